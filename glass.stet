@@ -1,0 +1,102 @@
+// What a caller says about one version of the glass: its memory, its fields, the bit behind each
+// segment, and the shapes of its glyphs. Nothing here is trusted until it has been checked.
+import ./refusal { Refusal }
+
+// An update names its changed words in one u64.
+pub const max_words = 64
+pub const max_word_bits = 32
+
+// The display's memory has `word_count` words, of which the low `word_bits` bits exist.
+pub data Glass {
+  word_count: Int,
+  word_bits: Int,
+  numbers: List<NumberMap> = [],
+  icons: List<IconMap> = [],
+}
+
+// A field that shows 0 to `max`, with its digits listed from left to right. Leading zeros are dark,
+// except in the last `min_digits` digits.
+pub data NumberMap { name: Text, max: Int, digits: List<DigitMap>, min_digits: Int = 1 }
+
+pub data DigitMap { wires: List<Wire>, shapes: Shapes = seven_segment }
+
+// The segment of a digit that has this letter is lit by this bit.
+pub data Wire { letter: Char, word: Int, bit: Int }
+
+pub fn Wire.new(letter: Char, word: Int, bit: Int) -> Wire { Wire { letter, word, bit } }
+
+pub data IconMap { name: Text, word: Int, bit: Int }
+
+// The letters of the segments that a digit lights for 0, 1, 2 and so on, and for its part of the
+// overflow mark.
+pub data Shapes { numerals: List<Text>, overflow: Text }
+
+//  aaa
+// f   b
+//  ggg
+// e   c
+//  ddd
+pub const seven_segment = Shapes {
+  numerals: [
+    "abcdef", "bc", "abdeg", "abcdg", "bcfg", "acdfg", "acdefg", "abc", "abcdefg", "abcdfg",
+  ],
+  overflow: "g",
+}
+
+// The "1" of a "188" field, which has only the segments b and c.
+pub const half_digit = Shapes { numerals: ["", "bc"], overflow: "" }
+
+// Any one segment of the glass. An icon has no `bar`.
+pub data Segment { field: Text, bar: Bar?, word: Int, bit: Int }
+
+// `digit` is an index into the field's digits, so 0 is the leftmost.
+pub data Bar { digit: Int, letter: Char }
+
+Segment is Shown {
+  fn text(self) -> Text {
+    if @bar is some(bar) { "{@field}[{bar.digit}].{bar.letter}" } else { @field }
+  }
+}
+
+pub fn Wire.segment(self, field: Str, digit: Int) -> Segment {
+  Segment { field, bar: Bar { digit, letter: @letter }, word: @word, bit: @bit }
+}
+
+pub fn IconMap.segment(self) -> Segment {
+  Segment { field: @name, bar: none, word: @word, bit: @bit }
+}
+
+fn Glass.segments(self) -> List<Segment> {
+  var segments = List<Segment>()
+  for number in @numbers {
+    for index, digit in number.digits {
+      for wire in digit.wires { segments.push(wire.segment(number.name, index)) }
+    }
+  }
+
+  for icon in @icons { segments.push(icon.segment()) }
+  segments
+}
+
+// Checks that each field has its own name, and each segment its own bit of the memory.
+pub fn Glass.check_wiring(self) fails Refusal {
+  if not (1 <= @word_count <= max_words and 1 <= @word_bits <= max_word_bits) {
+    fail :bad_memory_size(@word_count, @word_bits)
+  }
+
+  var names = Set<Text>()
+  for name in @numbers.map(number => number.name) + @icons.map(icon => icon.name) {
+    if names.has(name) { fail :repeated_name(name) }
+    names.add(name)
+  }
+
+  var owners = Map<(Int, Int), Segment>()
+  for segment in @segments() {
+    if not (0 <= segment.word < @word_count and 0 <= segment.bit < @word_bits) {
+      fail :outside_memory(segment)
+    }
+
+    if owners.get((segment.word, segment.bit)) is some(owner) { fail :shared_bit(owner, segment) }
+    owners[(segment.word, segment.bit)] = segment
+  }
+}
