@@ -2,6 +2,7 @@
 
 pub module
 
+import ./changed
 import ./glass
 import ./refusal
 
@@ -14,6 +15,7 @@ pub type Shapes = glass.Shapes
 pub type Segment = glass.Segment
 pub type Bar = glass.Bar
 pub type Refusal = refusal.Refusal
+pub type Changed = changed.Changed
 
 pub const seven_segment: glass.Shapes = glass.seven_segment
 pub const half_digit: glass.Shapes = glass.half_digit
