@@ -1,11 +1,24 @@
 // The reasons that a map can't be planned.
 import ./glass { Segment, max_word_bits, max_words }
+import ./shifts { picture_bits }
 
 pub type Refusal =
   | bad_memory_size(Int, Int)  // The count of words, and the bits in each.
   | repeated_name(Text)
   | outside_memory(Segment)
   | shared_bit(Segment, Segment)
+  | negative_max(Text)
+  | bad_min_digits(Text)
+  | bad_digit(Text, Int, DigitFault)  // The field, and the digit's index in it.
+  | dark_overflow(Text)
+
+pub type DigitFault =
+  | too_many_segments
+  | repeated_letter(Char)
+  | unwired(Char)
+  | missing_numeral(Int)
+  | dark_numeral(Int)  // It would look like a leading zero.
+  | lookalikes(Int, Int)
 
 Refusal is Shown {
   fn text(self) -> Text {
@@ -16,6 +29,23 @@ Refusal is Shown {
         "{segment} is wired to word {segment.word} bit {segment.bit}, which the memory doesn't have"
       :shared_bit(first, second) =>
         "{first} and {second} are both wired to word {first.word} bit {first.bit}"
+      :negative_max(field) => "{field} has a negative max"
+      :bad_min_digits(field) => "{field} needs a min_digits from 1 to its count of digits"
+      :bad_digit(field, index, fault) => "{field}[{index}] {fault}"
+      :dark_overflow(field) => "the overflow mark of {field} lights nothing"
+    }
+  }
+}
+
+DigitFault is Shown {
+  fn text(self) -> Text {
+    match self {
+      :too_many_segments => "has more than {picture_bits} segments"
+      :repeated_letter(letter) => "has two wires for segment {letter}"
+      :unwired(letter) => "has a shape with segment {letter}, and no wire for it"
+      :missing_numeral(numeral) => "has no shape for {numeral}, which it needs to reach the max"
+      :dark_numeral(numeral) => "lights nothing for {numeral}"
+      :lookalikes(first, second) => "has the same shape for {first} and {second}"
     }
   }
 }

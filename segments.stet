@@ -5,6 +5,7 @@ pub module
 import ./changed
 import ./glass
 import ./icon { plan_icon }
+import ./number { plan_number }
 import ./refusal
 
 pub type Glass = glass.Glass
@@ -16,6 +17,8 @@ pub type Shapes = glass.Shapes
 pub type Segment = glass.Segment
 pub type Bar = glass.Bar
 pub type Refusal = refusal.Refusal
+pub type DigitFault = refusal.DigitFault
+pub type Number = number.Number
 pub type Icon = icon.Icon
 pub type Changed = changed.Changed
 
@@ -24,12 +27,21 @@ pub const half_digit: glass.Shapes = glass.half_digit
 
 // The fields of one glass, ready to draw. They draw on an image, which is the caller's own copy of
 // the display's memory, with a u32 for each word.
-pub type Plan { pub readonly word_count: Int, pub readonly icons: List<Icon> }
+pub type Plan {
+  pub readonly word_count: Int,
+  pub readonly numbers: List<Number>,
+  pub readonly icons: List<Icon>,
+}
 
 // Checks a map, and plans its fields.
 pub fn plan(map: Glass) -> Plan fails Refusal {
   map.check_wiring()
-  Plan { word_count: map.word_count, icons: map.icons.map(plan_icon) }
+  numbers = map.numbers.map(each => plan_number(each, map.word_count))
+  Plan { word_count: map.word_count, numbers, icons: map.icons.map(plan_icon) }
+}
+
+pub fn Plan.number(self, name: Str) -> read Number? {
+  @numbers.first_where(each => each.name == name)
 }
 
 pub fn Plan.icon(self, name: Str) -> read Icon? {

@@ -49,6 +49,16 @@ fn largest_move(word: WordIndex, mask: u32, free: u64) -> Move {
 // Returns the part of a picture that this move finds in its word.
 fn Move.lift(self, bits: u32) -> u64 { u64(bits & @mask).rotate_left(@turn) }
 
+// Returns the bit of the picture that stands for a bit of the image.
+pub fn picture_bit(moves: [Move], word: Int, bit: Int) -> u64 {
+  mask = u32(1) << bit
+  move = moves.first_where(each => each.word == word and each.mask & mask != 0) else {
+    panic("the moves were planned for this bit")
+  }
+
+  move.lift(mask)
+}
+
 // Writes a picture into the image.
 pub inline fn deposit(moves: [Move], picture: u64, edit image: [u32]) -> Changed {
   // Moves never share a bit, so a later one can't undo a change that an earlier one reported.

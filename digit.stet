@@ -1,0 +1,59 @@
+// One digit of a number, with its shapes turned into bits of a picture.
+//
+// A digit is described by its prefix, which is the number without the digits to its right. The
+// tens of 147 have the prefix 14. A prefix of 0 is a leading zero.
+import ./glass { DigitMap }
+import ./refusal { DigitFault }
+import ./shifts { Move, picture_bit }
+
+// Where a digit stands in its number. A padded digit lights its leading zero.
+pub data Place { max_prefix: Int, is_leftmost: Bool, is_padded: Bool }
+
+pub type Digit {
+  place: Place,
+  numerals: List<u64>,  // Only those that the digit can be asked for.
+  leading_zero: u64,
+  pub readonly overflow: u64,
+}
+
+// `moves` have to cover the digit's wires.
+pub fn plan_digit(map: DigitMap, place: Place, moves: [Move]) -> Digit fails DigitFault {
+  var bits = Map<Char, u64>()
+  for wire in map.wires {
+    if bits.has(wire.letter) { fail :repeated_letter(wire.letter) }
+    bits[wire.letter] = picture_bit(moves, wire.word, wire.bit)
+  }
+
+  // The leftmost digit shows its whole prefix, so a gauge with any count of levels is one digit.
+  largest = if place.is_leftmost { place.max_prefix } else { min(place.max_prefix, 9) }
+  lights_zero = place.is_padded or place.max_prefix > largest
+
+  var numerals = List<u64>()
+  for numeral in 0..=largest {
+    if numeral == 0 and not lights_zero {
+      numerals.push(0)
+      continue
+    }
+
+    shape = map.shapes.numerals.get(numeral) else fail :missing_numeral(numeral)
+    glyph = glyph_of(shape, bits)
+    if glyph == 0 and numeral > 0 and not place.is_padded { fail :dark_numeral(numeral) }
+    if numerals.find(glyph) is some(other) { fail :lookalikes(other, numeral) }
+    numerals.push(glyph)
+  }
+
+  leading_zero = if place.is_padded { numerals[0] } else { 0 }
+  Digit { place, numerals, leading_zero, overflow: glyph_of(map.shapes.overflow, bits) }
+}
+
+fn glyph_of(shape: Str, bits: Map<Char, u64>) -> u64 fails DigitFault {
+  var glyph = u64(0)
+  for letter in shape.chars { glyph |= bits.get(letter) else fail :unwired(letter) }
+  glyph
+}
+
+// Returns the bits that the digit lights, for a prefix of at most its `max_prefix`.
+pub inline fn Digit.glyph(self, prefix: u64) -> u64 {
+  numeral = if @place.is_leftmost { prefix } else { prefix % 10 }
+  if prefix == 0 { @leading_zero } else { @numerals[Int(numeral)] }
+}

@@ -1,0 +1,94 @@
+// A field of digits, which shows a number or the overflow mark.
+import ./changed { Changed }
+import ./digit { Digit, Place, plan_digit }
+import ./glass { NumberMap }
+import ./refusal { Refusal }
+import ./shifts { Move, deposit, picture_bits, plan_moves }
+
+// Neighboring digits that share one picture. Nine seven-segment digits fit, so most numbers have
+// only one. Digits are kept from right to left, and so are a number's banks.
+type Bank { digits: List<Digit>, moves: List<Move> }
+
+pub type Number { pub readonly name: Text, pub readonly max: Int, banks: List<Bank> }
+
+// The map's wiring has to have been checked.
+internal fn plan_number(map: NumberMap, word_count: Int) -> Number fails Refusal {
+  if map.max < 0 { fail :negative_max(map.name) }
+  if not 1 <= map.min_digits <= map.digits.size { fail :bad_min_digits(map.name) }
+
+  var banks = List<Bank>(), end = map.digits.size, max_prefix = map.max
+  while end > 0 {
+    start = bank_start(map, end)
+    var masks = List.filled(word_count, u32(0))
+    for digit in map.digits[start..end] {
+      for wire in digit.wires { masks[wire.word] |= u32(1) << wire.bit }
+    }
+
+    var bank = Bank { digits: [], moves: plan_moves(masks) }
+    for index in reverse start..end {
+      is_padded = index >= map.digits.size - map.min_digits
+      place = Place { max_prefix, is_leftmost: index == 0, is_padded }
+      digit = plan_digit(map.digits[index], place, bank.moves) catch fault {
+        fail :bad_digit(map.name, index, fault)
+      }
+
+      bank.digits.push(digit)
+      max_prefix /= 10
+    }
+
+    banks.push(bank)
+    end = start
+  }
+
+  if banks.all(bank => bank.overflow_picture() == 0) { fail :dark_overflow(map.name) }
+  Number { name: map.name, max: map.max, banks }
+}
+
+// Returns where the longest run of digits starts that ends at `end` and fits in a picture.
+fn bank_start(map: NumberMap, end: Int) -> Int fails Refusal {
+  claim if succeeds { result < end }
+
+  var start = end, room = picture_bits
+  while start > 0 and map.digits[start - 1].wires.size <= room {
+    start -= 1
+    room -= map.digits[start].wires.size
+  }
+
+  if start == end { fail :bad_digit(map.name, end - 1, :too_many_segments) }
+  start
+}
+
+fn Bank.overflow_picture(self) -> u64 {
+  var picture = u64(0)
+  for digit in @digits { picture |= digit.overflow }
+  picture
+}
+
+// Shows a value, or the overflow mark if it's outside 0 to `max`. Returns the words that changed.
+pub fn Number.show(self, value: Int, edit image: [u32]) -> Changed {
+  claim never allocates
+
+  if not 0 <= value <= @max { return @show_overflow(edit image) }
+
+  var changed = Changed {}, prefix = u64(value)
+  for bank in @banks {
+    var picture = u64(0)
+    for digit in bank.digits {
+      picture |= digit.glyph(prefix)
+      prefix /= 10
+    }
+
+    changed = changed.union(deposit(bank.moves, picture, edit image))
+  }
+
+  changed
+}
+
+fn Number.show_overflow(self, edit image: [u32]) -> Changed {
+  var changed = Changed {}
+  for bank in @banks {
+    changed = changed.union(deposit(bank.moves, bank.overflow_picture(), edit image))
+  }
+
+  changed
+}

@@ -1,0 +1,29 @@
+import segments { DigitMap, Glass, Number, NumberMap, Shapes, Wire, seven_segment }
+
+// A digit that has a word to itself, with its letters on bits 0, 1, 2 and so on.
+pub fn straight(word: Int, letters: Str = "abcdefg", shapes: Shapes = seven_segment) -> DigitMap {
+  var wires = List<Wire>()
+  for letter in letters.chars { wires.push(Wire(letter, word, wires.size)) }
+  DigitMap { wires, shapes }
+}
+
+// Plans a glass whose only field is "n", with a word for each digit.
+pub fn number_of(max: Int, digits: List<DigitMap>, min_digits: Int = 1) -> Number {
+  map = NumberMap { name: "n", max, digits, min_digits }
+  segments.plan(Glass { word_count: 64, word_bits: 32, numbers: [map] }).numbers[0]
+}
+
+pub fn straight_digits(count: Int) -> List<DigitMap> {
+  List.filled_by(count, word => straight(word))
+}
+
+// The "188" of a speedometer.
+pub fn two_and_a_half() -> List<DigitMap> {
+  [straight(0, "bc", segments.half_digit), straight(1), straight(2)]
+}
+
+// A bar graph with 0 to 12 bars lit.
+pub fn gauge() -> DigitMap {
+  bars = "abcdefghijkl"
+  straight(0, bars, Shapes { numerals: List.filled_by(13, n => copy bars[..n]), overflow: "al" })
+}

@@ -1,0 +1,106 @@
+import segments { DigitMap, Glass, Number, NumberMap, Shapes, Wire }
+import ./helpers { gauge, number_of, straight, straight_digits, two_and_a_half }
+
+// The seven-segment codes that any data sheet gives, with a as bit 0.
+const codes: List<u32> = [0x3f, 0x06, 0x5b, 0x4f, 0x66, 0x6d, 0x7d, 0x07, 0x7f, 0x6f]
+const dash: u32 = 0x40
+
+fn image_of(number: Number, value: Int, word_count: Int) -> List<u32> {
+  var image = List.filled(word_count, u32(0))
+  _ = number.show(value, edit image)
+  image
+}
+
+test "each numeral has its usual shape" {
+  value = each(0..10)
+  expect image_of(number_of(9, straight_digits(1)), value, 1) == [codes[value]]
+}
+
+test "leading zeros are dark, apart from the last min_digits" {
+  expect image_of(number_of(999, straight_digits(3)), 0, 3) == [0, 0, codes[0]]
+  expect image_of(number_of(999, straight_digits(3)), 40, 3) == [0, codes[4], codes[0]]
+  expect image_of(number_of(999, straight_digits(3)), 205, 3) == [codes[2], codes[0], codes[5]]
+  expect image_of(number_of(999, straight_digits(3), 2), 5, 3) == [0, codes[0], codes[5]]
+}
+
+test "a number that doesn't fit shows the overflow mark" {
+  value = each(101, 199, 1000, 1100, Int.max_value(), -1, Int.min_value())
+  expect image_of(number_of(100, straight_digits(3)), value, 3) == [dash, dash, dash]
+  expect image_of(number_of(100, two_and_a_half()), value, 3) == [0, dash, dash]
+  expect image_of(number_of(100, two_and_a_half()), 100, 3) == [0b11, codes[0], codes[0]]
+}
+
+test "a gauge is one digit with a shape for each level" {
+  level = each(0..=12)
+  expect image_of(number_of(12, [gauge()]), level, 1) == [u32((1 << level) - 1)]
+  expect image_of(number_of(12, [gauge()]), 13, 1) == [0x801]
+}
+
+test "a number may have more segments than one picture holds" {
+  expect image_of(number_of(Int.max_value(), straight_digits(20)), Int.max_value(), 20)
+    == [u32(0)] + "9223372036854775807".bytes.map(byte => codes[byte - '0'])
+}
+
+test "an update names only the words that changed" {
+  speed = number_of(199, two_and_a_half())
+  var image = [u32(0); 3]
+  expect speed.show(47, edit image).list() == [1, 2]
+  expect speed.show(47, edit image).is_empty()
+  expect speed.show(48, edit image).list() == [2]
+  expect speed.show(148, edit image).list() == [0]
+  expect speed.show(200, edit image).list() == [0, 1, 2]
+  expect speed.show(300, edit image).is_empty()
+}
+
+fn refusal(max: Int, digits: List<DigitMap>, min_digits: Int = 1) -> Text {
+  _ = number_of(max, digits, min_digits) catch e { return "{e}" }
+  "accepted"
+}
+
+fn shaped(word: Int, numerals: List<Text>, overflow: Text = "g") -> DigitMap {
+  straight(word, shapes: Shapes { numerals, overflow })
+}
+
+test "a field that can't show every number up to its max is refused" {
+  expect refusal(-1, straight_digits(1)) == "n has a negative max"
+  expect refusal(100, straight_digits(2))
+    == "n[0] has no shape for 10, which it needs to reach the max"
+  expect refusal(200, two_and_a_half())
+    == "n[0] has no shape for 2, which it needs to reach the max"
+  expect refusal(9, [straight(0, "abcdeg")])
+    == "n[0] has a shape with segment f, and no wire for it"
+  expect refusal(9, [straight(0, "abcdefga")]) == "n[0] has two wires for segment a"
+  for (count, min_digits) in [(0, 1), (0, 0), (2, 0), (2, 3)] {
+    expect refusal(0, straight_digits(count), min_digits)
+      == "n needs a min_digits from 1 to its count of digits"
+  }
+}
+
+test "a digit needs wires only for the numerals that it shows" {
+  expect refusal(399, [straight(0, "abcdeg"), straight(1), straight(2)]) == "accepted"
+  expect refusal(400, [straight(0, "abcdeg"), straight(1), straight(2)])
+    == "n[0] has a shape with segment f, and no wire for it"
+}
+
+test "shapes that couldn't be told apart are refused" {
+  expect refusal(2, [shaped(0, ["ab", "c", "ba"])]) == "n[0] has the same shape for 0 and 2"
+  expect refusal(19, [shaped(0, ["a", ""]), straight(1)]) == "n[0] lights nothing for 1"
+  expect refusal(1, [shaped(0, ["a", "b"], "")]) == "the overflow mark of n lights nothing"
+}
+
+test "a digit has at most 64 segments" {
+  count = each(64, 65)
+  wires = List.filled_by(count, i => Wire(Char(u8('0' + i)), i / 32, i % 32))
+  digit = DigitMap { wires, shapes: Shapes { numerals: ["0"], overflow: "o" } }
+  glass = Glass {
+    word_count: 3,
+    word_bits: 32,
+    numbers: [NumberMap { name: "n", max: 0, digits: [digit] }],
+  }
+
+  if count == 64 {
+    expect image_of(segments.plan(glass).numbers[0], 1, 3) == [0, 0x8000_0000, 0]
+  } else {
+    expect segments.plan(glass) fails :bad_digit("n", 0, :too_many_segments)
+  }
+}
