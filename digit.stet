@@ -11,6 +11,7 @@ pub data Place { max_prefix: Int, is_leftmost: Bool, is_padded: Bool }
 
 pub type Digit {
   place: Place,
+  mask: u64,            // All of its segments.
   numerals: List<u64>,  // Only those that the digit can be asked for.
   leading_zero: u64,
   pub readonly overflow: u64,
@@ -18,10 +19,12 @@ pub type Digit {
 
 // `moves` have to cover the digit's wires.
 pub fn plan_digit(map: DigitMap, place: Place, moves: [Move]) -> Digit fails DigitFault {
-  var bits = Map<Char, u64>()
+  var bits = Map<Char, u64>(), mask = u64(0)
   for wire in map.wires {
     if bits.has(wire.letter) { fail :repeated_letter(wire.letter) }
-    bits[wire.letter] = picture_bit(moves, wire.word, wire.bit)
+    bit = picture_bit(moves, wire.word, wire.bit)
+    bits[wire.letter] = bit
+    mask |= bit
   }
 
   // The leftmost digit shows its whole prefix, so a gauge with any count of levels is one digit.
@@ -43,7 +46,7 @@ pub fn plan_digit(map: DigitMap, place: Place, moves: [Move]) -> Digit fails Dig
   }
 
   leading_zero = if place.is_padded { numerals[0] } else { 0 }
-  Digit { place, numerals, leading_zero, overflow: glyph_of(map.shapes.overflow, bits) }
+  Digit { place, mask, numerals, leading_zero, overflow: glyph_of(map.shapes.overflow, bits) }
 }
 
 fn glyph_of(shape: Str, bits: Map<Char, u64>) -> u64 fails DigitFault {
@@ -56,4 +59,15 @@ fn glyph_of(shape: Str, bits: Map<Char, u64>) -> u64 fails DigitFault {
 pub inline fn Digit.glyph(self, prefix: u64) -> u64 {
   numeral = if @place.is_leftmost { prefix } else { prefix % 10 }
   if prefix == 0 { @leading_zero } else { @numerals[Int(numeral)] }
+}
+
+// Returns the digit's prefix, given the one of the digit to its left, or none if no number up to
+// the max would light these segments.
+pub fn Digit.read(self, picture: u64, left_prefix: Int) -> Int? {
+  lit = picture & @mask
+  if left_prefix == 0 and lit == @leading_zero { return 0 }
+  numeral = try @numerals.find(lit)
+  is_stray_zero = left_prefix == 0 and numeral == 0
+  if is_stray_zero or numeral > @place.max_prefix - left_prefix * 10 { return none }
+  left_prefix * 10 + numeral
 }

@@ -3,13 +3,17 @@ import ./changed { Changed }
 import ./digit { Digit, Place, plan_digit }
 import ./glass { NumberMap }
 import ./refusal { Refusal }
-import ./shifts { Move, deposit, picture_bits, plan_moves }
+import ./shifts { Move, deposit, gather, picture_bits, plan_moves }
 
 // Neighboring digits that share one picture. Nine seven-segment digits fit, so most numbers have
 // only one. Digits are kept from right to left, and so are a number's banks.
 type Bank { digits: List<Digit>, moves: List<Move> }
 
 pub type Number { pub readonly name: Text, pub readonly max: Int, banks: List<Bank> }
+
+// A field is unreadable if no update would leave it that way, as in an image that's blank or
+// damaged.
+pub type Reading = number(Int) | overflow | unreadable
 
 // The map's wiring has to have been checked.
 internal fn plan_number(map: NumberMap, word_count: Int) -> Number fails Refusal {
@@ -40,8 +44,15 @@ internal fn plan_number(map: NumberMap, word_count: Int) -> Number fails Refusal
     end = start
   }
 
-  if banks.all(bank => bank.overflow_picture() == 0) { fail :dark_overflow(map.name) }
-  Number { name: map.name, max: map.max, banks }
+  number = Number { name: map.name, max: map.max, banks }
+  number.check_overflow_mark(word_count)
+  number
+}
+
+fn Number.check_overflow_mark(self, word_count: Int) fails Refusal {
+  var image = List.filled(word_count, u32(0))
+  if @show_overflow(edit image).is_empty() { fail :dark_overflow(@name) }
+  if @read_number(image) is some(value) { fail :overflow_looks_like(@name, value) }
 }
 
 // Returns where the longest run of digits starts that ends at `end` and fits in a picture.
@@ -91,4 +102,23 @@ fn Number.show_overflow(self, edit image: [u32]) -> Changed {
   }
 
   changed
+}
+
+// Returns what the field shows in an image.
+pub fn Number.read(self, image: [u32]) -> Reading {
+  claim never allocates
+
+  if @read_number(image) is some(value) { return :number(value) }
+  is_overflow = @banks.all(bank => gather(bank.moves, image) == bank.overflow_picture())
+  if is_overflow { :overflow } else { :unreadable }
+}
+
+fn Number.read_number(self, image: [u32]) -> Int? {
+  var prefix = 0
+  for bank in reverse @banks {
+    picture = gather(bank.moves, image)
+    for digit in reverse bank.digits { prefix = try digit.read(picture, prefix) }
+  }
+
+  prefix
 }

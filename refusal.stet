@@ -11,6 +11,7 @@ pub type Refusal =
   | bad_min_digits(Text)
   | bad_digit(Text, Int, DigitFault)  // The field, and the digit's index in it.
   | dark_overflow(Text)
+  | overflow_looks_like(Text, Int)
 
 pub type DigitFault =
   | too_many_segments
@@ -33,6 +34,7 @@ Refusal is Shown {
       :bad_min_digits(field) => "{field} needs a min_digits from 1 to its count of digits"
       :bad_digit(field, index, fault) => "{field}[{index}] {fault}"
       :dark_overflow(field) => "the overflow mark of {field} lights nothing"
+      :overflow_looks_like(field, value) => "the overflow mark of {field} looks like {value}"
     }
   }
 }

@@ -19,6 +19,7 @@ pub type Bar = glass.Bar
 pub type Refusal = refusal.Refusal
 pub type DigitFault = refusal.DigitFault
 pub type Number = number.Number
+pub type Reading = number.Reading
 pub type Icon = icon.Icon
 pub type Changed = changed.Changed
 

@@ -52,6 +52,35 @@ test "an update names only the words that changed" {
   expect speed.show(300, edit image).is_empty()
 }
 
+test "every value reads back, and any other reads as overflow" {
+  speed = number_of(199, two_and_a_half(), each(1, 2))
+  for value in 0..=199 {
+    expect speed.read(image_of(speed, value, 3)) == :number(value)
+  }
+
+  for value in [-1, 200] { expect speed.read(image_of(speed, value, 3)) == :overflow }
+}
+
+test "an image that no update makes is unreadable" {
+  charge = number_of(100, straight_digits(3))
+  expect charge.read([0, 0, 0]) == :unreadable
+  expect charge.read([0, codes[0], codes[7]]) == :unreadable  // A leading zero.
+  expect charge.read([codes[1], 0, codes[0]]) == :unreadable  // A gap.
+  expect charge.read([0, codes[4], 0]) == :unreadable
+  expect charge.read([codes[1], codes[0], codes[1]]) == :unreadable  // Above the max.
+  expect charge.read([0, 0, 0b11]) == :unreadable
+  expect charge.read([0, dash, dash]) == :unreadable
+}
+
+test "digits beyond the largest Int are unreadable" {
+  long = number_of(Int.max_value(), straight_digits(19))
+  var image = image_of(long, Int.max_value(), 19)
+  expect long.read(image) == :number(Int.max_value())
+  image[18] = codes[8]
+  expect long.read(image) == :unreadable
+  expect long.read([codes[9]; 19]) == :unreadable
+}
+
 fn refusal(max: Int, digits: List<DigitMap>, min_digits: Int = 1) -> Text {
   _ = number_of(max, digits, min_digits) catch e { return "{e}" }
   "accepted"
@@ -86,6 +115,7 @@ test "shapes that couldn't be told apart are refused" {
   expect refusal(2, [shaped(0, ["ab", "c", "ba"])]) == "n[0] has the same shape for 0 and 2"
   expect refusal(19, [shaped(0, ["a", ""]), straight(1)]) == "n[0] lights nothing for 1"
   expect refusal(1, [shaped(0, ["a", "b"], "")]) == "the overflow mark of n lights nothing"
+  expect refusal(1, [shaped(0, ["a", "b"], "b")]) == "the overflow mark of n looks like 1"
 }
 
 test "a digit has at most 64 segments" {
