@@ -1,0 +1,112 @@
+// A plain version of the package, which sets one segment at a time straight from the map, and
+// random glasses to compare the two on.
+import random
+import segments { DigitMap, Glass, IconMap, NumberMap, Reading, Shapes, Wire }
+
+pub fn set_bit(edit image: [u32], word: Int, bit: Int, is_on: Bool) {
+  if is_on { image[word] |= u32(1) << bit } else { image[word] &= ~(u32(1) << bit) }
+}
+
+// The letters that each digit lights for a value.
+fn shapes_for(map: NumberMap, value: Int) -> List<Text> {
+  if value < 0 or value > map.max { return map.digits.map(digit => digit.shapes.overflow) }
+
+  written = value.zero_pad(map.min_digits).pad_start(map.digits.size)
+  first_end = written.size - map.digits.size + 1
+  List.filled_by(map.digits.size, i => {
+    part = if i == 0 { written[..first_end] } else { written[first_end + i - 1..first_end + i] }
+    if part.to_int() is some(numeral) { map.digits[i].shapes.numerals[numeral] } else { "" }
+  })
+}
+
+pub fn show(map: NumberMap, value: Int, edit image: [u32]) {
+  for i, shape in shapes_for(map, value) {
+    for wire in map.digits[i].wires {
+      set_bit(edit image, wire.word, wire.bit, shape.chars.has(wire.letter))
+    }
+  }
+}
+
+// The field's segments in an image, and nothing else.
+pub fn look(map: NumberMap, image: [u32]) -> List<Bool> {
+  map.digits.flat_map(digit => digit.wires.map(wire => (image[wire.word] >> wire.bit) & 1 == 1))
+}
+
+// Every valid look of a field, found by showing each value, and one too many.
+pub fn valid_looks(map: NumberMap) -> Map<List<Bool>, Reading> {
+  var looks = Map<List<Bool>, Reading>(), image = [u32(0); 64]
+  for value in 0..=map.max + 1 {
+    show(map, value, edit image)
+    looks[look(map, image)] = if value <= map.max { :number(value) } else { :overflow }
+  }
+
+  looks
+}
+
+pub fn noise(edit rng: random.Rng, word_count: Int) -> List<u32> {
+  List.filled_by(word_count, _ => u32(rng.below(1 << 32)))
+}
+
+// Three numbers and three icons, on bits that are dealt out at random.
+pub fn random_glass(edit rng: random.Rng, max_digits: Int) -> Glass {
+  (word_count, word_bits) = [(64, 32), (64, 16), (28, 32), (40, 23)][rng.below(4)]
+  var pins = List.filled_by(word_count * word_bits, i => (i / word_bits, i % word_bits))
+
+  // Half of the glasses keep to a few words, which their fields then share.
+  if rng.below(2) == 0 { rng.shuffle(edit pins) } else { rng.shuffle(edit pins[pins.size - 128..]) }
+
+  var glass = Glass { word_count, word_bits }
+  for name in ["speed", "charge", "trip"] {
+    glass.numbers.push(random_number(edit rng, name, 1 + rng.below(max_digits), edit pins))
+  }
+
+  for name in ["left", "right", "beam"] {
+    (word, bit) = pins.pop() else panic("there are pins to spare")
+    glass.icons.push(IconMap { name, word, bit })
+  }
+
+  glass
+}
+
+fn random_number(
+  edit rng: random.Rng,
+  name: Str,
+  digit_count: Int,
+  edit pins: List<(Int, Int)>,
+) -> NumberMap {
+  var digits = List<DigitMap>()
+  for _ in 0..digit_count {
+    // With four segments, most dead ones make another numeral. With 24, three digits take two
+    // banks.
+    count = [4, 4, 7, 7, 14, 24][rng.below(6)]
+    letters = "abcdefghijklmnopqrstuvwx"[..count]
+    wires = letters.char_list().map(letter => {
+      (word, bit) = pins.pop() else panic("there are pins to spare")
+      Wire(letter, word, bit)
+    })
+
+    shapes = if count == 7 { segments.seven_segment } else { random_shapes(edit rng, letters) }
+    digits.push(DigitMap { wires, shapes })
+  }
+
+  first_levels = digits[0].shapes.numerals.size
+  limit = first_levels * 10.pow(digit_count - 1)
+  max = [limit - 1, rng.below(limit), rng.below(limit) / 10, limit / first_levels][rng.below(4)]
+  min_digits = if rng.below(2) == 0 { 1 } else { 1 + rng.below(digit_count) }
+  NumberMap { name, max, digits, min_digits }
+}
+
+// Twelve numerals and an overflow mark, which all differ and are all lit.
+fn random_shapes(edit rng: random.Rng, letters: Str) -> Shapes {
+  var shapes = List<Text>()
+  while shapes.size < 13 {
+    var shape = ""
+    for letter in letters.chars {
+      if rng.below(2) == 0 { shape.push_char(letter) }
+    }
+
+    if not shape.is_empty() { shapes.push_unique(shape) }
+  }
+
+  Shapes { numerals: copy shapes[1..], overflow: shapes[0] }
+}
