@@ -2,15 +2,21 @@
 //
 // A digit is described by its prefix, which is the number without the digits to its right. The
 // tens of 147 have the prefix 14. A prefix of 0 is a leading zero.
-import ./glass { DigitMap }
+import ./glass { DigitMap, Segment }
 import ./refusal { DigitFault }
 import ./shifts { Move, picture_bit }
 
-// Where a digit stands in its number. A padded digit lights its leading zero.
-pub data Place { max_prefix: Int, is_leftmost: Bool, is_padded: Bool }
+// Where a digit stands in its number.
+pub data Place {
+  weight: u64,  // 1, 10, 100 and so on. It stops growing once it's above the number's max.
+  max_prefix: Int,
+  is_leftmost: Bool,
+  is_padded: Bool,  // Whether it lights a leading zero.
+}
 
 pub type Digit {
-  place: Place,
+  pub readonly segments: List<Frozen<Segment>>,  // Shared with the disguises that name them.
+  pub readonly place: Place,
   mask: u64,            // All of its segments.
   numerals: List<u64>,  // Only those that the digit can be asked for.
   leading_zero: u64,
@@ -18,7 +24,8 @@ pub type Digit {
 }
 
 // `moves` have to cover the digit's wires.
-pub fn plan_digit(map: DigitMap, place: Place, moves: [Move]) -> Digit fails DigitFault {
+pub fn plan_digit(field: Str, index: Int, map: DigitMap, place: Place, moves: [Move]) -> Digit
+    fails DigitFault {
   var bits = Map<Char, u64>(), mask = u64(0)
   for wire in map.wires {
     if bits.has(wire.letter) { fail :repeated_letter(wire.letter) }
@@ -46,7 +53,15 @@ pub fn plan_digit(map: DigitMap, place: Place, moves: [Move]) -> Digit fails Dig
   }
 
   leading_zero = if place.is_padded { numerals[0] } else { 0 }
-  Digit { place, mask, numerals, leading_zero, overflow: glyph_of(map.shapes.overflow, bits) }
+  segments = map.wires.map(wire => Frozen.of(wire.segment(field, index)))
+  Digit {
+    segments,
+    place,
+    mask,
+    numerals,
+    leading_zero,
+    overflow: glyph_of(map.shapes.overflow, bits),
+  }
 }
 
 fn glyph_of(shape: Str, bits: Map<Char, u64>) -> u64 fails DigitFault {
@@ -70,4 +85,23 @@ pub fn Digit.read(self, picture: u64, left_prefix: Int) -> Int? {
   is_stray_zero = left_prefix == 0 and numeral == 0
   if is_stray_zero or numeral > @place.max_prefix - left_prefix * 10 { return none }
   left_prefix * 10 + numeral
+}
+
+// Visits, in rising order, each prefix that this digit would show as another one if the bit `dead`
+// of its picture stayed dark.
+pub fn Digit.each_mistaken_prefix<E>(self, dead: u64, visit: fn(Int) fails E) fails E {
+  max_left = if @place.is_leftmost { 0 } else { @place.max_prefix / 10 }
+  for left in 0..=max_left {
+    var is_any_mistaken = false
+    first = left * 10
+    for prefix in first..=first + min(@numerals.size - 1, @place.max_prefix - first) {
+      if @read(@glyph(u64(prefix)) & ~dead, left) is some(other) and other != prefix {
+        is_any_mistaken = true
+        visit(prefix)
+      }
+    }
+
+    // Past the leading zeros, every run of ten has the same glyphs.
+    if left > 0 and not is_any_mistaken { return }
+  }
 }

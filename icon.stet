@@ -1,5 +1,6 @@
 // A field of one segment, which is on or off.
 import ./changed { Changed, WordIndex }
+import ./disguise { Disguise }
 import ./glass { IconMap, Segment }
 
 pub type Icon { pub readonly segment: Segment, word: WordIndex, mask: u32 }
@@ -23,4 +24,9 @@ pub fn Icon.read(self, image: [u32]) -> Bool {
   claim never allocates
 
   image[@word] & @mask != 0
+}
+
+// A dead icon looks like one that's off.
+internal fn Icon.disguise(self) -> Disguise {
+  Disguise { dead: Frozen.of(@segment), shown: :on, seen: :off }
 }

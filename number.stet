@@ -1,9 +1,10 @@
 // A field of digits, which shows a number or the overflow mark.
 import ./changed { Changed }
 import ./digit { Digit, Place, plan_digit }
-import ./glass { NumberMap }
+import ./disguise { Disguise }
+import ./glass { NumberMap, Segment, max_words }
 import ./refusal { Refusal }
-import ./shifts { Move, deposit, gather, picture_bits, plan_moves }
+import ./shifts { Move, deposit, gather, picture_bit, picture_bits, plan_moves }
 
 // Neighboring digits that share one picture. Nine seven-segment digits fit, so most numbers have
 // only one. Digits are kept from right to left, and so are a number's banks.
@@ -20,7 +21,7 @@ internal fn plan_number(map: NumberMap, word_count: Int) -> Number fails Refusal
   if map.max < 0 { fail :negative_max(map.name) }
   if not 1 <= map.min_digits <= map.digits.size { fail :bad_min_digits(map.name) }
 
-  var banks = List<Bank>(), end = map.digits.size, max_prefix = map.max
+  var banks = List<Bank>(), end = map.digits.size, max_prefix = map.max, weight = u64(1)
   while end > 0 {
     start = bank_start(map, end)
     var masks = List.filled(word_count, u32(0))
@@ -31,12 +32,13 @@ internal fn plan_number(map: NumberMap, word_count: Int) -> Number fails Refusal
     var bank = Bank { digits: [], moves: plan_moves(masks) }
     for index in reverse start..end {
       is_padded = index >= map.digits.size - map.min_digits
-      place = Place { max_prefix, is_leftmost: index == 0, is_padded }
-      digit = plan_digit(map.digits[index], place, bank.moves) catch fault {
+      place = Place { weight, max_prefix, is_leftmost: index == 0, is_padded }
+      digit = plan_digit(map.name, index, map.digits[index], place, bank.moves) catch fault {
         fail :bad_digit(map.name, index, fault)
       }
 
       bank.digits.push(digit)
+      if max_prefix > 0 { weight *= 10 }
       max_prefix /= 10
     }
 
@@ -45,12 +47,12 @@ internal fn plan_number(map: NumberMap, word_count: Int) -> Number fails Refusal
   }
 
   number = Number { name: map.name, max: map.max, banks }
-  number.check_overflow_mark(word_count)
+  number.check_overflow_mark()
   number
 }
 
-fn Number.check_overflow_mark(self, word_count: Int) fails Refusal {
-  var image = List.filled(word_count, u32(0))
+fn Number.check_overflow_mark(self) fails Refusal {
+  var image = [u32(0); max_words]
   if @show_overflow(edit image).is_empty() { fail :dark_overflow(@name) }
   if @read_number(image) is some(value) { fail :overflow_looks_like(@name, value) }
 }
@@ -121,4 +123,61 @@ fn Number.read_number(self, image: [u32]) -> Int? {
   }
 
   prefix
+}
+
+// Lists each value that one dead segment would turn into another valid value. Segments come in the
+// map's order, and each one's numbers in rising order, followed by any case with the overflow mark.
+pub fn Number.disguises(self) -> List<Disguise> {
+  var found = List<Disguise>()
+  @each_disguise(disguise => found.push(disguise))
+  found
+}
+
+// Visits what `disguises` lists without storing it, as an odometer has millions. It stops if
+// `visit` fails.
+pub fn Number.each_disguise<E>(self, visit: fn(Disguise) fails E) fails E {
+  for bank in reverse @banks {
+    for digit in reverse bank.digits {
+      for dead in digit.segments {
+        @each_disguise_by(dead, digit, picture_bit(bank.moves, dead.word, dead.bit), visit)
+      }
+    }
+  }
+}
+
+// The digit only proposes values, which saves trying them all. Each is then drawn, damaged and
+// read.
+fn Number.each_disguise_by<E>(
+  self,
+  dead: Frozen<Segment>,
+  digit: Digit,
+  dead_in_picture: u64,
+  visit: fn(Disguise) fails E,
+) fails E {
+  dead_bit = u32(1) << dead.bit
+  var image = [u32(0); max_words]
+
+  weight = digit.place.weight
+  digit.each_mistaken_prefix(dead_in_picture, prefix => {
+    first = u64(prefix) * weight
+    for value in Int(first)..=Int(min(first + weight - 1, u64(@max))) {
+      _ = @show(value, edit image)
+      image[dead.word] &= ~dead_bit
+      if @read_number(image) is some(seen) {
+        visit(Disguise { dead, shown: :number(value), seen: :number(seen) })
+      }
+    }
+  })
+
+  // At most one number differs from the overflow mark by just this segment.
+  _ = @show_overflow(edit image)
+  is_in_mark = image[dead.word] & dead_bit != 0
+  image[dead.word] ^= dead_bit
+  if @read_number(image) is some(value) {
+    if is_in_mark {
+      visit(Disguise { dead, shown: :overflow, seen: :number(value) })
+    } else {
+      visit(Disguise { dead, shown: :number(value), seen: :overflow })
+    }
+  }
 }

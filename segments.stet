@@ -3,6 +3,7 @@
 pub module
 
 import ./changed
+import ./disguise
 import ./glass
 import ./icon { plan_icon }
 import ./number { plan_number }
@@ -20,6 +21,8 @@ pub type Refusal = refusal.Refusal
 pub type DigitFault = refusal.DigitFault
 pub type Number = number.Number
 pub type Reading = number.Reading
+pub type Disguise = disguise.Disguise
+pub type Value = disguise.Value
 pub type Icon = icon.Icon
 pub type Changed = changed.Changed
 
@@ -51,3 +54,9 @@ pub fn Plan.icon(self, name: Str) -> read Icon? {
 
 // Returns an image with every segment dark.
 pub fn Plan.blank_image(self) -> List<u32> { List.filled(@word_count, u32(0)) }
+
+// Lists each value that one dead segment would turn into another valid value, for every number and
+// then every icon.
+pub fn Plan.disguises(self) -> List<Disguise> {
+  @numbers.flat_map(each => each.disguises()) + @icons.map(each => each.disguise())
+}

@@ -1,0 +1,102 @@
+import random
+import segments { Glass, IconMap, Number, NumberMap, Reading, Shapes, Value }
+import ./helpers { gauge, number_of, straight, straight_digits, two_and_a_half }
+import ./model
+
+fn listed(number: Number) -> List<Text> { number.disguises().map(disguise => "{disguise}") }
+
+test "the disguises of one digit, worked by hand" {
+  expect listed(number_of(9, straight_digits(1))) == [
+    "with n[0].a dead, 7 reads as 1",
+    "with n[0].b dead, 8 reads as 6",
+    "with n[0].b dead, 9 reads as 5",
+    "with n[0].e dead, 6 reads as 5",
+    "with n[0].e dead, 8 reads as 9",
+    "with n[0].f dead, 9 reads as 3",
+    "with n[0].g dead, 8 reads as 0",
+  ]
+}
+
+test "a value above the max, or with a leading zero, is no disguise" {
+  expect listed(number_of(8, straight_digits(1))).all(line => not line.ends_with("as 9"))
+  lines = listed(number_of(199, two_and_a_half()))
+  expect lines.has("with n[1].g dead, 185 reads as 105")
+  expect not lines.any(line => line.starts_with("with n[1].g dead, 85 "))
+  expect listed(number_of(199, two_and_a_half(), 2)).has("with n[1].g dead, 85 reads as 5")
+}
+
+test "a hundreds digit on one wire can vanish" {
+  hundreds = straight(0, "k", Shapes { numerals: ["", "k"], overflow: "" })
+  disguises = number_of(199, [hundreds, straight(1), straight(2)]).disguises()
+
+  // 100 to 109 would be left with a leading zero.
+  expect disguises.filter(each => each.dead.word == 0).map(each => (each.shown, each.seen))
+    == List.filled_by(90, i => (Value.number(110 + i), Value.number(10 + i)))
+}
+
+test "the overflow mark can pass for a number, and a number for the mark" {
+  expect listed(number_of(12, [gauge()])).has("with n[0].l dead, overflow reads as 1")
+  letter_e = Shapes { ..segments.seven_segment, overflow: "adefg" }
+  expect listed(number_of(9, [straight(0, shapes: letter_e)]))
+    .has("with n[0].c dead, 6 reads as overflow")
+}
+
+test "a plan lists its numbers' disguises, and then its icons'" {
+  gear = NumberMap { name: "gear", max: 7, digits: straight_digits(1) }
+  stand = IconMap { name: "stand", word: 0, bit: 7 }
+  plan = segments.plan(Glass { word_count: 1, word_bits: 8, numbers: [gear], icons: [stand] })
+  expect plan.disguises().map(disguise => "{disguise}") == [
+    "with gear[0].a dead, 7 reads as 1",
+    "with gear[0].e dead, 6 reads as 5",
+    "with stand dead, on reads as off",
+  ]
+}
+
+test "a huge field with safe shapes is cleared without trying each value" {
+  // Every numeral lights two segments, so one that loses a segment is no numeral.
+  pairs = Shapes {
+    numerals: ["ab", "ac", "ad", "ae", "bc", "bd", "be", "cd", "ce", "de"],
+    overflow: "a",
+  }
+
+  digits = List.filled_by(21, word => straight(word, "abcde", pairs))
+  expect number_of(Int.max_value(), digits, each(1, 21)).disguises().is_empty()
+}
+
+data Stopped { at: Text }
+
+test "a visit stops at its first failure" {
+  expect number_of(Int.max_value(), straight_digits(19))
+    .each_disguise(disguise => { fail Stopped { at: "{disguise}" } }) fails Stopped {
+      at: "with n[0].a dead, 7000000000000000000 reads as 1000000000000000000",
+    }
+}
+
+fn word_for(reading: Reading) -> Text {
+  if reading is :number(n) { "{n}" } else { "overflow" }
+}
+
+test "the list is what killing each segment under each value finds" (seed: u64) {
+  var rng = random.new(seed)
+  glass = model.random_glass(edit rng, 3)
+  map = glass.numbers[0]
+  looks = model.valid_looks(map)
+  names = List.filled_by(map.digits.size, i => i).flat_map(i => {
+    map.digits[i].wires.map(wire => "{map.name}[{i}].{wire.letter}")
+  })
+
+  var expected = List<Text>()
+  for look, shown in looks {
+    var damaged = copy look
+    for i, is_lit in look {
+      damaged[i] = false
+      if is_lit and looks.get(damaged) is some(seen) {
+        expected.push("with {names[i]} dead, {word_for(shown)} reads as {word_for(seen)}")
+      }
+
+      damaged[i] = is_lit
+    }
+  }
+
+  expect listed(segments.plan(glass).numbers[0]).sorted() == expected.sorted()
+}
