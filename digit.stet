@@ -15,7 +15,7 @@ pub data Place {
 }
 
 pub type Digit {
-  pub readonly segments: List<Frozen<Segment>>,  // Shared with the disguises that name them.
+  pub readonly segments: List<Segment>,
   pub readonly place: Place,
   mask: u64,            // All of its segments.
   numerals: List<u64>,  // Only those that the digit can be asked for.
@@ -53,7 +53,7 @@ pub fn plan_digit(field: Str, index: Int, map: DigitMap, place: Place, moves: [M
   }
 
   leading_zero = if place.is_padded { numerals[0] } else { 0 }
-  segments = map.wires.map(wire => Frozen.of(wire.segment(field, index)))
+  segments = map.wires.map(wire => wire.segment(field, index))
   Digit {
     segments,
     place,

@@ -5,7 +5,7 @@ import ./glass { Segment }
 pub type Value = number(Int) | overflow | on | off
 
 // If the segment `dead` stays dark, then a field that was told to show `shown` looks exactly like a
-// healthy one that shows `seen`.
+// healthy one that shows `seen`. The disguises of one segment share their `dead`.
 pub data Disguise { dead: Frozen<Segment>, shown: Value, seen: Value }
 
 Value is Shown {

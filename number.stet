@@ -139,7 +139,8 @@ pub fn Number.each_disguise<E>(self, visit: fn(Disguise) fails E) fails E {
   for bank in reverse @banks {
     for digit in reverse bank.digits {
       for dead in digit.segments {
-        @each_disguise_by(dead, digit, picture_bit(bank.moves, dead.word, dead.bit), visit)
+        dead_in_picture = picture_bit(bank.moves, dead.word, dead.bit)
+        @each_disguise_by(Frozen.of(dead), digit, dead_in_picture, visit)
       }
     }
   }

@@ -134,3 +134,9 @@ test "a digit has at most 64 segments" {
     expect segments.plan(glass) fails :bad_digit("n", 0, :too_many_segments)
   }
 }
+
+const built_in: Number = number_of(199, two_and_a_half())
+
+test "a plan can be a constant, so that firmware needs no heap for it" {
+  expect image_of(built_in, 147, 3) == [0b11, codes[4], codes[7]]
+}
