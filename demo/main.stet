@@ -1,0 +1,83 @@
+// Takes the same short ride behind two versions of the glass, and then kills a segment.
+import segments { DigitMap, Glass, Plan }
+import ./glasses { mark_1, mark_2 }
+
+data Frame { kmh: Int, percent: Int, is_turning_left: Bool = false }
+
+const ride = [
+  Frame { kmh: 0, percent: 100 },
+  Frame { kmh: 47, percent: 99, is_turning_left: true },
+  Frame { kmh: 48, percent: 99, is_turning_left: true },
+  Frame { kmh: 250, percent: 98 },
+]
+
+fn take_ride(glass: Glass, plan: Plan) {
+  speed = plan.number("speed") else panic("every glass has a speed")
+  charge = plan.number("charge") else panic("every glass has a charge")
+  left = plan.icon("left") else panic("every glass has a left indicator")
+
+  var image = plan.blank_image()
+  for frame in ride {
+    changed = speed.show(frame.kmh, edit image)
+      .union(charge.show(frame.percent, edit image))
+      .union(left.show(frame.is_turning_left, edit image))
+
+    // Firmware would send these words to the controller.
+    writes = changed.map(word => "{word}={image[word].hex(glass.word_bits / 4)}")
+    print_glass(glass, image, "{frame.kmh} km/h, {frame.percent}%: write {writes.join(" ")}")
+  }
+}
+
+fn kill_a_segment(glass: Glass, plan: Plan) {
+  speed = plan.number("speed") else panic("every glass has a speed")
+  disguises = speed.disguises()
+  Console.print("\nA dead segment can disguise the speed in {disguises.size} ways. The worst:")
+
+  worst = disguises.max_by(each => {
+    if each.shown is :number(shown) and each.seen is :number(seen) { shown - seen } else { 0 }
+  }) else return
+
+  :number(kmh) = worst.shown else return
+
+  var image = plan.blank_image()
+  _ = speed.show(kmh, edit image)
+  image[worst.dead.word] &= ~(u32(1) << worst.dead.bit)
+  print_glass(glass, image, "{worst}")
+}
+
+// Draws what the rider would see, from the wiring and the image alone.
+fn print_glass(glass: Glass, image: [u32], caption: Str) {
+  var rows: List<Text> = ["", "", ""]
+  for number in glass.numbers {
+    for digit in number.digits {
+      for row, letters in [" a ", "fgb", "edc"] {
+        for column, letter in letters.char_list() {
+          rows[row].add(
+            if not is_lit(digit, letter, image) { " " } else if column == 1 { "_" } else { "|" }
+          )
+        }
+      }
+    }
+
+    for edit row in rows { row.add("   ") }
+  }
+
+  lamps = glass.icons.filter(icon => (image[icon.word] >> icon.bit) & 1 == 1)
+  rows[1].add(lamps.map(icon => "[{icon.name}]").join(" "))
+  rows[2].add(caption)
+  for row in rows { Console.print(row.trim_end()) }
+}
+
+fn is_lit(digit: DigitMap, letter: Char, image: [u32]) -> Bool {
+  digit.wires.any(wire => wire.letter == letter and (image[wire.word] >> wire.bit) & 1 == 1)
+}
+
+fn main() {
+  Console.print("Mark 1")
+  take_ride(mark_1, segments.plan(mark_1))
+
+  Console.print("\nMark 2")
+  plan = segments.plan(mark_2)
+  take_ride(mark_2, plan)
+  kill_a_segment(mark_2, plan)
+}
