@@ -17,9 +17,11 @@ pub data Place {
 pub type Digit {
   pub readonly segments: List<Segment>,
   pub readonly place: Place,
-  mask: u64,            // All of its segments.
-  numerals: List<u64>,  // Only those that the digit can be asked for.
-  leading_zero: u64,
+  mask: u64,  // All of its segments.
+
+  // The glyph for each prefix, up to `max_prefix`. After 19 they'd only repeat, so the list stops
+  // there, except in the leftmost digit.
+  glyphs: List<u64>,
   pub readonly overflow: u64,
 }
 
@@ -34,34 +36,33 @@ pub fn plan_digit(field: Str, index: Int, map: DigitMap, place: Place, moves: [M
     mask |= bit
   }
 
-  // The leftmost digit shows its whole prefix, so a gauge with any count of levels is one digit.
-  largest = if place.is_leftmost { place.max_prefix } else { min(place.max_prefix, 9) }
-  lights_zero = place.is_padded or place.max_prefix > largest
+  glyphs = plan_glyphs(map.shapes.numerals, place, bits)
+  segments = map.wires.map(wire => wire.segment(field, index))
+  Digit { segments, place, mask, glyphs, overflow: glyph_of(map.shapes.overflow, bits) }
+}
 
-  var numerals = List<u64>()
-  for numeral in 0..=largest {
-    if numeral == 0 and not lights_zero {
-      numerals.push(0)
-      continue
+fn plan_glyphs(shapes: [Text], place: Place, bits: Map<Char, u64>) -> List<u64> fails DigitFault {
+  // The leftmost digit shows its whole prefix, so a gauge with any count of levels is one digit.
+  last = if place.is_leftmost { place.max_prefix } else { min(place.max_prefix, 19) }
+
+  var glyphs = List<u64>()
+  for prefix in 0..=last {
+    numeral = if place.is_leftmost { prefix } else { prefix % 10 }
+    glyph = if prefix == 0 and not place.is_padded {
+      u64(0)
+    } else {
+      glyph_of(shapes.get(numeral) else fail :missing_numeral(numeral), bits)
     }
 
-    shape = map.shapes.numerals.get(numeral) else fail :missing_numeral(numeral)
-    glyph = glyph_of(shape, bits)
-    if glyph == 0 and numeral > 0 and not place.is_padded { fail :dark_numeral(numeral) }
-    if numerals.find(glyph) is some(other) { fail :lookalikes(other, numeral) }
-    numerals.push(glyph)
+    // Prefixes that differ only in this digit have to look different.
+    if glyphs[prefix - numeral..].find(glyph) is some(other) {
+      fail if glyph == 0 { :dark_numeral(numeral) } else { :lookalikes(other, numeral) }
+    }
+
+    glyphs.push(glyph)
   }
 
-  leading_zero = if place.is_padded { numerals[0] } else { 0 }
-  segments = map.wires.map(wire => wire.segment(field, index))
-  Digit {
-    segments,
-    place,
-    mask,
-    numerals,
-    leading_zero,
-    overflow: glyph_of(map.shapes.overflow, bits),
-  }
+  glyphs
 }
 
 fn glyph_of(shape: Str, bits: Map<Char, u64>) -> u64 fails DigitFault {
@@ -72,19 +73,22 @@ fn glyph_of(shape: Str, bits: Map<Char, u64>) -> u64 fails DigitFault {
 
 // Returns the bits that the digit lights, for a prefix of at most its `max_prefix`.
 pub inline fn Digit.glyph(self, prefix: u64) -> u64 {
-  numeral = if @place.is_leftmost { prefix } else { prefix % 10 }
-  if prefix == 0 { @leading_zero } else { @numerals[Int(numeral)] }
+  // Choosing an index, and not a glyph, keeps a leading zero from costing a branch.
+  repeat = 10 + prefix % 10
+  @glyphs[Int(if prefix < u64(@glyphs.size) { prefix } else { repeat })]
+}
+
+// The glyphs of the numerals 0, 1, 2 and so on, when the digit to the left has this prefix.
+fn Digit.numerals(self, left_prefix: Int) -> [u64] {
+  if @place.is_leftmost { return @glyphs }
+  row = if left_prefix == 0 { @glyphs.first_items(10) } else { @glyphs[10..] }
+  row[..min(row.size - 1, @place.max_prefix - left_prefix * 10) + 1]
 }
 
 // Returns the digit's prefix, given the one of the digit to its left, or none if no number up to
 // the max would light these segments.
 pub fn Digit.read(self, picture: u64, left_prefix: Int) -> Int? {
-  lit = picture & @mask
-  if left_prefix == 0 and lit == @leading_zero { return 0 }
-  numeral = try @numerals.find(lit)
-  is_stray_zero = left_prefix == 0 and numeral == 0
-  if is_stray_zero or numeral > @place.max_prefix - left_prefix * 10 { return none }
-  left_prefix * 10 + numeral
+  left_prefix * 10 + try @numerals(left_prefix).find(picture & @mask)
 }
 
 // Visits, in rising order, each prefix that this digit would show as another one if the bit `dead`
@@ -93,11 +97,10 @@ pub fn Digit.each_mistaken_prefix<E>(self, dead: u64, visit: fn(Int) fails E) fa
   max_left = if @place.is_leftmost { 0 } else { @place.max_prefix / 10 }
   for left in 0..=max_left {
     var is_any_mistaken = false
-    first = left * 10
-    for prefix in first..=first + min(@numerals.size - 1, @place.max_prefix - first) {
-      if @read(@glyph(u64(prefix)) & ~dead, left) is some(other) and other != prefix {
+    for numeral, glyph in @numerals(left) {
+      if glyph & dead != 0 and @read(glyph & ~dead, left) is not none {
         is_any_mistaken = true
-        visit(prefix)
+        visit(left * 10 + numeral)
       }
     }
 
