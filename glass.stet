@@ -58,15 +58,17 @@ Segment is Shown {
   }
 }
 
-pub fn Wire.segment(self, field: Str, digit: Int) -> Segment {
+internal fn Wire.segment(self, field: Str, digit: Int) -> Segment {
   Segment { field, bar: Bar { digit, letter: @letter }, word: @word, bit: @bit }
 }
 
-pub fn IconMap.segment(self) -> Segment {
+internal fn IconMap.segment(self) -> Segment {
   Segment { field: @name, bar: none, word: @word, bit: @bit }
 }
 
 fn Glass.segments(self) -> List<Segment> {
+  claim result.map(segment => (segment.word, segment.bit)) == @pins()
+
   var segments = List<Segment>()
   for number in @numbers {
     for index, digit in number.digits {
@@ -79,7 +81,10 @@ fn Glass.segments(self) -> List<Segment> {
 }
 
 // Checks that each field has its own name, and each segment its own bit of the memory.
-pub fn Glass.check_wiring(self) fails Refusal {
+internal fn Glass.check_wiring(self) fails Refusal {
+  claim if succeeds { are_distinct(@pins()) }
+  claim if fails :shared_bit(_, _) { not are_distinct(@pins()) }
+
   if not (1 <= @word_count <= max_words and 1 <= @word_bits <= max_word_bits) {
     fail :bad_memory_size(@word_count, @word_bits)
   }
@@ -91,12 +96,40 @@ pub fn Glass.check_wiring(self) fails Refusal {
   }
 
   var owners = Map<(Int, Int), Segment>()
-  for segment in @segments() {
+  segments = @segments()
+  for at, segment in segments {
+    invariant every pin, _ in owners {
+      any i in 0..at { @pins()[i] == pin }
+    }
+
+    invariant every i in 0..at { owners.has(@pins()[i]) }
+    invariant are_distinct(@pins()[..at])
+
+    prove @pins()[at] == (segment.word, segment.bit)
     if not (0 <= segment.word < @word_count and 0 <= segment.bit < @word_bits) {
       fail :outside_memory(segment)
     }
 
     if owners.get((segment.word, segment.bit)) is some(owner) { fail :shared_bit(owner, segment) }
     owners[(segment.word, segment.bit)] = segment
+  }
+}
+
+// The (word, bit) of every wire and every icon in the map.
+pub spec fn Glass.pins(self) -> [(Int, Int)] {
+  @numbers.flat_map(
+    number => number.digits.flat_map(digit => digit.wires.map(wire => (wire.word, wire.bit)))
+  ) + @icons.map(icon => (icon.word, icon.bit))
+}
+
+pub spec fn are_distinct(pins: [(Int, Int)]) -> Bool {
+  every i in 0..pins.size {
+    every j in 0..i { pins[i] != pins[j] }
+  }
+}
+
+pub spec fn is_wired(digits: [DigitMap], word: Int, bit: Int) -> Bool {
+  any digit in digits {
+    any wire in digit.wires { wire.word == word and wire.bit == bit }
   }
 }

@@ -4,15 +4,32 @@ import ./disguise { Disguise }
 import ./glass { IconMap, Segment }
 
 pub type Icon { pub readonly segment: Segment, word: WordIndex, mask: u32 }
+  claim @mask != 0
 
 // The map's wiring has to have been checked.
 internal fn plan_icon(map: IconMap) -> Icon {
+  claim every word: Int {
+    every bit in 0..32 {
+      result.owns(word, bit) == (word == map.word and bit == map.bit)
+    }
+  }
+
   Icon { segment: map.segment(), word: map.word, mask: u32(1) << map.bit }
 }
 
 // Turns the icon on or off, and returns its word if that changed.
 pub fn Icon.show(self, is_on: Bool, edit image: [u32]) -> Changed {
   claim never allocates
+  claim @read(image) == is_on
+  claim every word in 0..image.size {
+    every bit in 0..32 {
+      @owns(word, bit) or has_bit32(image[word], bit) == has_bit32((old image)[word], bit)
+    }
+  }
+
+  claim every word: Int {
+    result.has(word) == (0 <= word < image.size and image[word] != (old image)[word])
+  }
 
   flips = (image[@word] ^ if is_on { @mask } else { 0 }) & @mask
   image[@word] ^= flips
@@ -29,4 +46,9 @@ pub fn Icon.read(self, image: [u32]) -> Bool {
 // A dead icon looks like one that's off.
 internal fn Icon.disguise(self) -> Disguise {
   Disguise { dead: Frozen.of(@segment), shown: :on, seen: :off }
+}
+
+// Whether an update may write this bit.
+pub spec fn Icon.owns(self, word: Int, bit: Int) -> Bool {
+  word == @word and 0 <= bit < 32 and has_bit32(@mask, bit)
 }

@@ -2,9 +2,9 @@
 import ./changed { Changed }
 import ./digit { Digit, Place, plan_digit }
 import ./disguise { Disguise }
-import ./glass { NumberMap, Segment, max_words }
+import ./glass { DigitMap, NumberMap, Segment, is_wired, max_words }
 import ./refusal { Refusal }
-import ./shifts { Move, deposit, gather, picture_bit, picture_bits, plan_moves }
+import ./shifts { Move, covers, deposit, gather, picture_bit, picture_bits, plan_moves }
 
 // Neighboring digits that share one picture. Nine seven-segment digits fit, so most numbers have
 // only one. Digits are kept from right to left, and so are a number's banks.
@@ -18,18 +18,25 @@ pub type Reading = number(Int) | overflow | unreadable
 
 // The map's wiring has to have been checked.
 internal fn plan_number(map: NumberMap, word_count: Int) -> Number fails Refusal {
+  claim if succeeds {
+    every word: Int {
+      every bit: Int {
+        if result.owns(word, bit) { is_wired(map.digits, word, bit) }
+      }
+    }
+  }
+
   if map.max < 0 { fail :negative_max(map.name) }
   if not 1 <= map.min_digits <= map.digits.size { fail :bad_min_digits(map.name) }
 
   var banks = List<Bank>(), end = map.digits.size, max_prefix = map.max, weight = u64(1)
   while end > 0 {
     start = bank_start(map, end)
-    var masks = List.filled(word_count, u32(0))
-    for digit in map.digits[start..end] {
-      for wire in digit.wires { masks[wire.word] |= u32(1) << wire.bit }
+    var bank = Bank {
+      digits: [],
+      moves: plan_moves(wired_masks(map.digits[start..end], word_count)),
     }
 
-    var bank = Bank { digits: [], moves: plan_moves(masks) }
     for index in reverse start..end {
       is_padded = index >= map.digits.size - map.min_digits
       place = Place { weight, max_prefix, is_leftmost: index == 0, is_padded }
@@ -49,6 +56,22 @@ internal fn plan_number(map: NumberMap, word_count: Int) -> Number fails Refusal
   number = Number { name: map.name, max: map.max, banks }
   number.check_overflow_mark()
   number
+}
+
+// Returns the bits of each word that these digits are wired to.
+fn wired_masks(digits: [DigitMap], word_count: Int) -> List<u32> {
+  claim every word, mask in result {
+    every bit in 0..32 {
+      if has_bit32(mask, bit) { is_wired(digits, word, bit) }
+    }
+  }
+
+  var masks = List.filled(word_count, u32(0))
+  for digit in digits {
+    for wire in digit.wires { masks[wire.word] |= u32(1) << wire.bit }
+  }
+
+  masks
 }
 
 fn Number.check_overflow_mark(self) fails Refusal {
@@ -80,6 +103,13 @@ fn Bank.overflow_picture(self) -> u64 {
 // Shows a value, or the overflow mark if it's outside 0 to `max`. Returns the words that changed.
 pub fn Number.show(self, value: Int, edit image: [u32]) -> Changed {
   claim never allocates
+  claim every word in 0..image.size {
+    every bit in 0..32 {
+      @owns(word, bit) or has_bit32(image[word], bit) == has_bit32((old image)[word], bit)
+    }
+  }
+
+  claim every word in 0..image.size { result.has(word) or image[word] == (old image)[word] }
 
   if not 0 <= value <= @max { return @show_overflow(edit image) }
 
@@ -98,6 +128,14 @@ pub fn Number.show(self, value: Int, edit image: [u32]) -> Changed {
 }
 
 fn Number.show_overflow(self, edit image: [u32]) -> Changed {
+  claim every word in 0..image.size {
+    every bit in 0..32 {
+      @owns(word, bit) or has_bit32(image[word], bit) == has_bit32((old image)[word], bit)
+    }
+  }
+
+  claim every word in 0..image.size { result.has(word) or image[word] == (old image)[word] }
+
   var changed = Changed {}
   for bank in @banks {
     changed = changed.union(deposit(bank.moves, bank.overflow_picture(), edit image))
@@ -181,4 +219,9 @@ fn Number.each_disguise_by<E>(
       visit(Disguise { dead, shown: :number(value), seen: :overflow })
     }
   }
+}
+
+// Whether an update may write this bit.
+pub spec fn Number.owns(self, word: Int, bit: Int) -> Bool {
+  any bank in @banks { covers(bank.moves, word, bit) }
 }

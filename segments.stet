@@ -39,6 +39,8 @@ pub type Plan {
 
 // Checks a map, and plans its fields.
 pub fn plan(map: Glass) -> Plan fails Refusal {
+  claim if succeeds { glass.are_distinct(map.pins()) }
+
   map.check_wiring()
   numbers = map.numbers.map(each => plan_number(each, map.word_count))
   Plan { word_count: map.word_count, numbers, icons: map.icons.map(plan_icon) }

@@ -19,11 +19,17 @@ pub type Move { pub readonly word: WordIndex, pub readonly mask: u32, turn: Turn
 pub fn plan_moves(masks: [u32]) -> List<Move> {
   require masks.size <= max_words, masks.sum(mask => mask.count_ones()) <= picture_bits
 
+  claim stays_within(result, masks)
+
   var moves = List<Move>(), free = u64.max_value()
   for word, mask in masks {
+    invariant stays_within(moves, masks)
+
     // In a crowded picture a group may fit nowhere, and then it's placed in several pieces.
     var unplaced = mask
     while unplaced != 0 {
+      invariant stays_within(moves, masks) and unplaced & ~mask == 0
+
       move = largest_move(word, unplaced, free)
       if move.mask == 0 { panic("the picture has a free bit for each segment") }
       moves.push(move)
@@ -37,8 +43,12 @@ pub fn plan_moves(masks: [u32]) -> List<Move> {
 
 // Returns the move that puts as many bits of `mask` as it can on free bits of the picture.
 fn largest_move(word: WordIndex, mask: u32, free: u64) -> Move {
+  claim result.word == word and result.mask & ~mask == 0
+
   var best = Move { word, mask: 0, turn: 0 }
   for turn in 0..picture_bits {
+    invariant best.word == word and best.mask & ~mask == 0
+
     fitting = mask & u32.wrap(free.rotate_right(turn))
     if fitting.count_ones() > best.mask.count_ones() { best = Move { word, mask: fitting, turn } }
   }
@@ -61,6 +71,14 @@ pub fn picture_bit(moves: [Move], word: Int, bit: Int) -> u64 {
 
 // Writes a picture into the image.
 pub inline fn deposit(moves: [Move], picture: u64, edit image: [u32]) -> Changed {
+  claim every word in 0..image.size {
+    every bit in 0..32 {
+      covers(moves, word, bit) or has_bit32(image[word], bit) == has_bit32((old image)[word], bit)
+    }
+  }
+
+  claim every word in 0..image.size { result.has(word) or image[word] == (old image)[word] }
+
   // Moves never share a bit, so a later one can't undo a change that an earlier one reported.
   var changed = u64(0)
   for move in moves {
@@ -77,4 +95,14 @@ pub fn gather(moves: [Move], image: [u32]) -> u64 {
   var picture = u64(0)
   for move in moves { picture |= move.lift(image[move.word]) }
   picture
+}
+
+pub spec fn covers(moves: [Move], word: Int, bit: Int) -> Bool {
+  0 <= bit < 32 and any move in moves { move.word == word and has_bit32(move.mask, bit) }
+}
+
+pub spec fn stays_within(moves: [Move], masks: [u32]) -> Bool {
+  every move in moves {
+    move.word < masks.size and move.mask & ~masks[move.word] == 0
+  }
 }
