@@ -117,9 +117,13 @@ internal fn Glass.check_wiring(self) fails Refusal {
 
 // The (word, bit) of every wire and every icon in the map.
 pub spec fn Glass.pins(self) -> [(Int, Int)] {
-  @numbers.flat_map(
-    number => number.digits.flat_map(digit => digit.wires.map(wire => (wire.word, wire.bit)))
-  ) + @icons.map(icon => (icon.word, icon.bit))
+  number_pins(@numbers) + @icons.map(icon => (icon.word, icon.bit))
+}
+
+pub spec fn number_pins(numbers: [NumberMap]) -> [(Int, Int)] {
+  numbers.flat_map(number => {
+    number.digits.flat_map(digit => digit.wires.map(wire => (wire.word, wire.bit)))
+  })
 }
 
 pub spec fn are_distinct(pins: [(Int, Int)]) -> Bool {
