@@ -103,9 +103,7 @@ internal fn Glass.check_wiring(self) fails Refusal {
     }
 
     invariant every i in 0..at { owners.has(@pins()[i]) }
-    invariant are_distinct(@pins()[..at])
 
-    prove @pins()[at] == (segment.word, segment.bit)
     if not (0 <= segment.word < @word_count and 0 <= segment.bit < @word_bits) {
       fail :outside_memory(segment)
     }

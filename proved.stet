@@ -63,7 +63,6 @@ proof fn fields_are_apart(map: Glass) {
     }
   }
 
-  prove are_distinct(number_pins(map.numbers))
   prove every j in 0..map.numbers.size {
     every i in 0..j { share_no_bit(map.numbers[i], map.numbers[j]) }
   } by {

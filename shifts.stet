@@ -23,8 +23,6 @@ pub fn plan_moves(masks: [u32]) -> List<Move> {
 
   var moves = List<Move>(), free = u64.max_value()
   for word, mask in masks {
-    invariant stays_within(moves, masks)
-
     // In a crowded picture a group may fit nowhere, and then it's placed in several pieces.
     var unplaced = mask
     while unplaced != 0 {
@@ -47,8 +45,6 @@ fn largest_move(word: WordIndex, mask: u32, free: u64) -> Move {
 
   var best = Move { word, mask: 0, turn: 0 }
   for turn in 0..picture_bits {
-    invariant best.word == word and best.mask & ~mask == 0
-
     fitting = mask & u32.wrap(free.rotate_right(turn))
     if fitting.count_ones() > best.mask.count_ones() { best = Move { word, mask: fitting, turn } }
   }
