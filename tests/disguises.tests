@@ -1,5 +1,5 @@
 import random
-import segments { Glass, IconMap, Number, NumberMap, Reading, Shapes, Value }
+import segments { DigitMap, Glass, IconMap, Number, NumberMap, Reading, Shapes, Value }
 import ./helpers { gauge, number_of, straight, straight_digits, two_and_a_half }
 import ./model
 
@@ -63,6 +63,11 @@ test "a huge field with safe shapes is cleared without trying each value" {
   expect number_of(Int.max_value(), digits, each(1, 21)).disguises().is_empty()
 }
 
+// Each digit has seven disguises for each setting of the others, but a leading 8 can't pass for 0.
+test "a four-digit trip meter has the count of disguises that arithmetic gives" {
+  expect number_of(9999, straight_digits(4)).disguises().size == 4 * 7 * 1000 - (1000 + 100 + 10)
+}
+
 data Stopped { at: Text }
 
 test "a visit stops at its first failure" {
@@ -76,27 +81,66 @@ fn word_for(reading: Reading) -> Text {
   if reading is :number(n) { "{n}" } else { "overflow" }
 }
 
-test "the list is what killing each segment under each value finds" (seed: u64) {
-  var rng = random.new(seed)
-  glass = model.random_glass(edit rng, 3)
-  map = glass.numbers[0]
+// Kills each segment under each value of the plain version.
+fn plain_disguises(map: NumberMap) -> List<Text> {
   looks = model.valid_looks(map)
   names = List.filled_by(map.digits.size, i => i).flat_map(i => {
     map.digits[i].wires.map(wire => "{map.name}[{i}].{wire.letter}")
   })
 
-  var expected = List<Text>()
+  var lines = List<Text>()
   for look, shown in looks {
     var damaged = copy look
     for i, is_lit in look {
       damaged[i] = false
       if is_lit and looks.get(damaged) is some(seen) {
-        expected.push("with {names[i]} dead, {word_for(shown)} reads as {word_for(seen)}")
+        lines.push("with {names[i]} dead, {word_for(shown)} reads as {word_for(seen)}")
       }
 
       damaged[i] = is_lit
     }
   }
 
-  expect listed(segments.plan(glass).numbers[0]).sorted() == expected.sorted()
+  lines.sorted()
+}
+
+test "the list is what killing each segment under each value finds" (seed: u64) {
+  var rng = random.new(seed)
+  glass = model.random_glass(edit rng, 3)
+  expect listed(segments.plan(glass).numbers[0]).sorted() == plain_disguises(glass.numbers[0])
+}
+
+// Four segments, whose shapes may be dark or repeated, and whose overflow mark may be a numeral.
+fn careless_digit(edit rng: random.Rng, word: Int) -> DigitMap {
+  var shapes = List.filled_by(16, bits => {
+    List.filled_by(4, i => if (bits >> i) & 1 == 1 { "abcd"[i..i + 1] } else { "" }).join("")
+  })
+
+  rng.shuffle(edit shapes)
+  if rng.below(4) == 0 { shapes[rng.below(10)] = shapes[rng.below(10)] }
+  straight(word, "abcd", Shapes { numerals: copy shapes[..10], overflow: shapes[rng.below(16)] })
+}
+
+test "careless shapes are refused, or else read back and have the right disguises" (seed: u64) {
+  var rng = random.new(seed)
+  for _ in 0..10 {
+    count = 1 + rng.below(3)
+    digits = List.filled_by(count, word => careless_digit(edit rng, word))
+    max = rng.below(min(10.pow(count), 250))
+    map = NumberMap { name: "n", max, digits, min_digits: 1 + rng.below(count) }
+    number = number_of(max, digits, map.min_digits) catch refusal {
+      expect refusal is :bad_digit(_, _, :lookalikes(_, _) | :dark_numeral(_))
+        | :dark_overflow(_)
+        | :overflow_looks_like(_, _)
+      continue
+    }
+
+    var image = [u32(0); 3]
+    for value in 0..=max + 1 {
+      _ = number.show(value, edit image)
+      expect number.read(image) == if value <= max { :number(value) } else { :overflow }
+    }
+
+    expect listed(number).sorted() == plain_disguises(map)
+  }
 }
