@@ -11,11 +11,18 @@ pub fn Changed.has(self, word: Int) -> Bool { 0 <= word < max_words and (@bits >
 pub fn Changed.is_empty(self) -> Bool { @bits == 0 }
 
 // Combines the updates of one frame, so that a word that several fields share is sent once.
-pub fn Changed.union(self, other: Changed) -> Changed { Changed { bits: @bits | other.bits } }
+pub fn Changed.union(self, other: Changed) -> Changed {
+  claim never allocates
+  claim every word in 0..max_words { result.has(word) == (@has(word) or other.has(word)) }
+
+  Changed { bits: @bits | other.bits }
+}
 
 pub Changed is Iterator {
   fn next(edit self) -> Int? {
     claim never allocates
+    claim if result is some(found) { (old self).has(found) } else { (old self).is_empty() }
+    claim every word in 0..max_words { @has(word) == ((old self).has(word) and result != word) }
 
     if @bits == 0 { return none }
     word = @bits.trailing_zeros()

@@ -18,6 +18,7 @@ pub type Reading = number(Int) | overflow | unreadable
 
 // The map's wiring has to have been checked.
 internal fn plan_number(map: NumberMap, word_count: Int) -> Number fails Refusal {
+  claim never (fails :shared_bit(_, _))
   claim if succeeds {
     every word: Int {
       every bit: Int {

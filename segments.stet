@@ -40,6 +40,7 @@ pub type Plan {
 // Checks a map, and plans its fields.
 pub fn plan(map: Glass) -> Plan fails Refusal {
   claim if succeeds { glass.are_distinct(map.pins()) }
+  claim if fails :shared_bit(_, _) { not glass.are_distinct(map.pins()) }
 
   map.check_wiring()
   numbers = map.numbers.map(each => plan_number(each, map.word_count))
