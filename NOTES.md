@@ -14,3 +14,12 @@
 5. An update names every word that it changed, and no other.
 6. An update allocates nothing.
 7. Every value that one dead segment would turn into another valid value is listed, and nothing else is.
+
+## Other rules
+- A field's `max` decides what's too large, and not its count of digits. A charge of 101 overflows on a "188".
+- Only what an update could have drawn reads as a value. A stray leading zero, a gap or a number above the `max` is unreadable, and so isn't a disguise.
+- A field that's all dark is unreadable, unless that's the shape of one of its numbers, as with an empty gauge.
+- The overflow mark has to light something, and mustn't look like any number of its field.
+- A digit needs shapes and wires only for the numerals that it can be asked for. A wire that no shape uses is kept dark.
+- Every field has its own name, and a digit has one wire for each letter.
+- Messages count digits from 0 on the left, so `speed[1].g` is the middle bar of the second digit.
