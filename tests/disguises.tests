@@ -110,6 +110,14 @@ test "the list is what killing each segment under each value finds" (seed: u64) 
   expect listed(segments.plan(glass).numbers[0]).sorted() == plain_disguises(glass.numbers[0])
 }
 
+// With four digits, two of them have whole runs of ten to skip. The maxes end a run early, late or
+// exactly, and one is too small to need the leftmost digit.
+test "a four-digit field's list is what the plain version finds" {
+  max = each(999, 1000, 1087, 1888, 9999)
+  map = NumberMap { name: "n", max, digits: straight_digits(4), min_digits: each(1, 3) }
+  expect listed(number_of(max, map.digits, map.min_digits)).sorted() == plain_disguises(map)
+}
+
 // Four segments, whose shapes may be dark or repeated, and whose overflow mark may be a numeral.
 fn careless_digit(edit rng: random.Rng, word: Int) -> DigitMap {
   var shapes = List.filled_by(16, bits => {
