@@ -62,7 +62,7 @@ demo/main.stet draws a short ride on two versions of the glass, whose maps are i
 |-|-|
 | `segments.plan(glass)` | Checks a map and plans it, or fails with a `Refusal` that says what's wrong and where. |
 | `plan.number(name)`, `plan.icon(name)` | Finds a field. |
-| `plan.blank_image()` | Makes an image. Any array or list with a u32 for each word will do, but a shorter one can panic. |
+| `plan.blank_image()` | Makes an image. Any array or list with a u32 for each word will do. If it lacks one of a field's words, that field's `show` and `read` panic before they touch it. |
 | `number.show(value, edit image)` | Draws 0 to `max`, or the overflow mark for any other value. Returns the changed words. |
 | `icon.show(is_on, edit image)` | Does the same for an icon. |
 | `changed.union(other)` | Combines the changed words of a frame. If you update one field twice in it, a word may have changed back. |

@@ -19,6 +19,8 @@ internal fn plan_icon(map: IconMap) -> Icon {
 
 // Turns the icon on or off, and returns its word if that changed.
 pub fn Icon.show(self, is_on: Bool, edit image: [u32]) -> Changed {
+  require image.size > @segment.word, "the image is too short for this icon"
+
   claim never allocates
   claim @read(image) == is_on
   claim every word in 0..image.size {
@@ -38,6 +40,8 @@ pub fn Icon.show(self, is_on: Bool, edit image: [u32]) -> Changed {
 
 // Returns whether the icon is on.
 pub fn Icon.read(self, image: [u32]) -> Bool {
+  require image.size > @segment.word, "the image is too short for this icon"
+
   claim never allocates
 
   image[@word] & @mask != 0

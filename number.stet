@@ -10,7 +10,12 @@ import ./shifts { Move, covers, deposit, gather, picture_bit, picture_bits, plan
 // only one. Digits are kept from right to left, and so are a number's banks.
 type Bank { digits: List<Digit>, moves: List<Move> }
 
-pub type Number { pub readonly name: Text, pub readonly max: Int, banks: List<Bank> }
+pub type Number {
+  pub readonly name: Text,
+  pub readonly max: Int,
+  pub readonly min_image_size: Size,  // One more than the last word that it's wired to.
+  banks: List<Bank>,
+}
 
 // A field is unreadable if no update would leave it that way, as in an image that's blank or
 // damaged.
@@ -54,9 +59,18 @@ internal fn plan_number(map: NumberMap, word_count: Int) -> Number fails Refusal
     end = start
   }
 
-  number = Number { name: map.name, max: map.max, banks }
+  number = Number { name: map.name, max: map.max, min_image_size: words_reached(map.digits), banks }
   number.check_overflow_mark()
   number
+}
+
+fn words_reached(digits: [DigitMap]) -> Size {
+  var count = 0
+  for digit in digits {
+    for wire in digit.wires { count = max(count, wire.word + 1) }
+  }
+
+  count
 }
 
 // Returns the bits of each word that these digits are wired to.
@@ -103,6 +117,8 @@ fn Bank.overflow_picture(self) -> u64 {
 
 // Shows a value, or the overflow mark if it's outside 0 to `max`. Returns the words that changed.
 pub fn Number.show(self, value: Int, edit image: [u32]) -> Changed {
+  require image.size >= @min_image_size, "the image is too short for this number"
+
   claim never allocates
   claim every word in 0..image.size {
     every bit in 0..32 {
@@ -147,6 +163,8 @@ fn Number.show_overflow(self, edit image: [u32]) -> Changed {
 
 // Returns what the field shows in an image.
 pub fn Number.read(self, image: [u32]) -> Reading {
+  require image.size >= @min_image_size, "the image is too short for this number"
+
   claim never allocates
 
   if @read_number(image) is some(value) { return :number(value) }
