@@ -135,3 +135,7 @@ pub spec fn is_wired(digits: [DigitMap], word: Int, bit: Int) -> Bool {
     any wire in digit.wires { wire.word == word and wire.bit == bit }
   }
 }
+
+pub spec fn is_lit(image: [u32], word: Int, bit: Int) -> Bool {
+  0 <= word < image.size and has_bit32(image[word], bit)
+}

@@ -4,11 +4,12 @@ import ./digit { Digit, Place, plan_digit }
 import ./disguise { Disguise }
 import ./glass { DigitMap, NumberMap, Segment, is_wired, max_words }
 import ./refusal { Refusal }
-import ./shifts { Move, covers, deposit, gather, picture_bit, picture_bits, plan_moves }
+import ./shifts { Move, are_apart, covers, deposit, gather, picture_bit, picture_bits, plan_moves }
 
 // Neighboring digits that share one picture. Nine seven-segment digits fit, so most numbers have
 // only one. Digits are kept from right to left, and so are a number's banks.
 type Bank { digits: List<Digit>, moves: List<Move> }
+  claim are_apart(@moves)
 
 pub type Number {
   pub readonly name: Text,

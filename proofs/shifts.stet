@@ -1,0 +1,110 @@
+// Lemmas that take the shifts of whole words down to single bits.
+part of shifts
+
+spec fn Move.matches(self, picture: u64, bits: u32) -> Bool {
+  u32.wrap(picture.rotate_right(@turn)) & @mask == bits & @mask
+}
+
+proof fn turning_moves_bits(picture: u64, turn: Int, bit: Int) {
+  require 0 <= turn < 64, 0 <= bit < 64
+
+  claim has_bit(picture.rotate_right(turn), bit) == has_bit(picture, (bit + turn) % 64)
+}
+
+proof fn turning_keeps_masks(a: u64, b: u64, turn: Int) {
+  require 0 <= turn < 64
+
+  claim (a | b).rotate_right(turn) == a.rotate_right(turn) | b.rotate_right(turn)
+  claim (a & b).rotate_right(turn) == a.rotate_right(turn) & b.rotate_right(turn)
+  claim a.rotate_left(turn).rotate_right(turn) == a and u64(0).rotate_right(turn) == 0
+}
+
+proof fn masked_bits_match(turned: u64, mask: u32, bits: u32, bit: Int) {
+  require u32.wrap(turned) & mask == bits & mask, has_bit32(mask, bit)
+
+  claim has_bit32(bits, bit) == has_bit(turned, bit)
+}
+
+proof fn move_matches(move: Move, picture: u64, bits: u32, bit: Int) {
+  require move.matches(picture, bits), has_bit32(move.mask, bit)
+
+  claim has_bit32(bits, bit) == has_bit(picture, move.slot(bit))
+
+  turning_moves_bits(picture, move.turn, bit)
+  masked_bits_match(picture.rotate_right(move.turn), move.mask, bits, bit)
+}
+
+proof fn moves_match(moves: [Move], picture: u64, image: [u32]) {
+  require every move in moves {
+    move.word < image.size and move.matches(picture, image[move.word])
+  }
+
+  claim matches(moves, picture, image)
+
+  prove every move in moves {
+    every bit in 0..32 {
+      if has_bit32(move.mask, bit) {
+        has_bit32(image[move.word], bit) == has_bit(picture, move.slot(bit))
+      }
+    }
+  } by {
+    move_matches(move, picture, image[move.word], bit)
+  }
+}
+
+// Bits outside a move's span make no difference to it.
+proof fn ignores_others(move: Move, picture: u64, others: u64, bits: u32) {
+  require move.matches(picture, bits), others & move.span() == 0
+
+  claim move.matches(picture | others, bits)
+
+  turning_keeps_masks(picture, others, move.turn)
+  turning_keeps_masks(others, move.span(), move.turn)
+  turning_keeps_masks(u64(move.mask), 0, move.turn)
+  masking_hides(picture.rotate_right(move.turn), others.rotate_right(move.turn), move.mask)
+}
+
+proof fn masking_hides(turned: u64, others: u64, mask: u32) {
+  require others & u64(mask) == 0
+
+  claim u32.wrap(turned | others) & mask == u32.wrap(turned) & mask
+}
+
+proof fn lifting_matches(move: Move, bits: u32) {
+  claim move.lift(bits) & ~move.span() == 0 by bits
+  claim move.matches(move.lift(bits), bits)
+
+  turning_keeps_masks(u64(bits & move.mask), 0, move.turn)
+}
+
+proof fn slot_is_in_span(move: Move, bit: Int) {
+  require has_bit32(move.mask, bit)
+
+  claim has_bit(move.span(), move.slot(bit)) by bits
+}
+
+// Each bit that the moves cover has a bit of the picture to itself.
+pub proof fn slots_differ(moves: [Move], word: Int, bit: Int, other_word: Int, other_bit: Int) {
+  require are_apart(moves), covers(moves, word, bit), covers(moves, other_word, other_bit)
+  require word != other_word or bit != other_bit
+
+  claim slot(moves, word, bit) != slot(moves, other_word, other_bit)
+
+  i = moves.find_where(move => move.word == word and has_bit32(move.mask, bit)) else return
+  j = moves.find_where(move => move.word == other_word and has_bit32(move.mask, other_bit))
+    else return
+  slot_is_in_span(moves[i], bit)
+  slot_is_in_span(moves[j], other_bit)
+}
+
+proof fn one_more_move(moves: [Move], move: Move, free: u64, unplaced: u32) {
+  require are_apart(moves), move.span() & ~free == 0, move.mask & ~unplaced == 0
+  require every done in moves {
+    done.span() & free == 0 and (done.word != move.word or done.mask & unplaced == 0)
+  }
+
+  claim are_apart(moves + [move])
+  claim every done in moves + [move] { done.span() & (free & ~move.span()) == 0 }
+
+  prove every done in moves { done.is_apart_from(move) and move.is_apart_from(done) }
+}
