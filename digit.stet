@@ -2,14 +2,18 @@
 //
 // A digit is described by its prefix, which is the number without the digits to its right. The
 // tens of 147 have the prefix 14. A prefix of 0 is a leading zero.
-import ./glass { DigitMap, Segment }
+part proofs/digit
+
+import ./glass { DigitMap, Segment, Wire, has_letter }
 import ./refusal { DigitFault }
-import ./shifts { Move, picture_bit }
+import ./shifts { Move, are_apart, covers, matches, picture_bit, slot, slots_differ }
+
+pub type Prefix = Int where it >= 0
 
 // Where a digit stands in its number.
 pub data Place {
   weight: u64,  // 1, 10, 100 and so on. It stops growing once it's above the number's max.
-  max_prefix: Int,
+  max_prefix: Prefix,
   is_leftmost: Bool,
   is_padded: Bool,  // Whether it lights a leading zero.
 }
@@ -24,12 +28,24 @@ pub type Digit {
   glyphs: List<u64>,
   pub readonly overflow: u64,
 }
+  claim @glyphs.size == @place.last_glyph() + 1
+  claim are_told_apart(@glyphs, @place)
+  claim @overflow & ~@mask == 0 and every glyph in @glyphs { glyph & ~@mask == 0 }
 
 // `moves` have to cover the digit's wires.
 pub fn plan_digit(field: Str, index: Int, map: DigitMap, place: Place, moves: [Move]) -> Digit
     fails DigitFault {
+  proved require have_own_slots(map.wires, moves)
+
+  claim if succeeds { result.place == place and result.draws(map, moves) }
+  claim if succeeds {
+    result.segments == map.wires.map(wire => wire.segment(field, index))
+  }
+
   var bits = Map<Char, u64>(), mask = u64(0)
-  for wire in map.wires {
+  for at, wire in map.wires {
+    invariant are_bits_of(bits, map.wires[..at], moves) and is_mask_of(mask, map.wires[..at], moves)
+
     if bits.has(wire.letter) { fail :repeated_letter(wire.letter) }
     bit = picture_bit(moves, wire.word, wire.bit)
     bits[wire.letter] = bit
@@ -38,15 +54,34 @@ pub fn plan_digit(field: Str, index: Int, map: DigitMap, place: Place, moves: [M
 
   glyphs = plan_glyphs(map.shapes.numerals, place, bits)
   segments = map.wires.map(wire => wire.segment(field, index))
-  Digit { segments, place, mask, glyphs, overflow: glyph_of(map.shapes.overflow, bits) }
+  overflow = glyph_of(map.shapes.overflow, bits)
+  proof spelling_draws(overflow, map.shapes.overflow, bits, mask, map.wires, moves)
+  prove every prefix, glyph in glyphs {
+    glyph & ~mask == 0 and draws(glyph, place.shape(map.shapes.numerals, prefix), map.wires, moves)
+  } by {
+    spelling_draws(glyph, place.shape(map.shapes.numerals, prefix), bits, mask, map.wires, moves)
+  }
+
+  Digit { segments, place, mask, glyphs, overflow }
 }
 
 fn plan_glyphs(shapes: [Text], place: Place, bits: Map<Char, u64>) -> List<u64> fails DigitFault {
+  claim if succeeds {
+    result.size == place.last_glyph() + 1 and are_told_apart(result, place)
+  }
+
+  claim if succeeds {
+    every prefix, glyph in result { spells(glyph, place.shape(shapes, prefix), bits) }
+  }
+
   // The leftmost digit shows its whole prefix, so a gauge with any count of levels is one digit.
   last = if place.is_leftmost { place.max_prefix } else { min(place.max_prefix, 19) }
 
   var glyphs = List<u64>()
   for prefix in 0..=last {
+    invariant glyphs.size == prefix and are_told_apart(glyphs, place)
+    invariant every done, glyph in glyphs { spells(glyph, place.shape(shapes, done), bits) }
+
     numeral = if place.is_leftmost { prefix } else { prefix % 10 }
     glyph = if prefix == 0 and not place.is_padded {
       u64(0)
@@ -66,13 +101,24 @@ fn plan_glyphs(shapes: [Text], place: Place, bits: Map<Char, u64>) -> List<u64> 
 }
 
 fn glyph_of(shape: Str, bits: Map<Char, u64>) -> u64 fails DigitFault {
+  claim if succeeds { spells(result, shape, bits) }
+
   var glyph = u64(0)
-  for letter in shape.chars { glyph |= bits.get(letter) else fail :unwired(letter) }
+  for letter in shape.chars {
+    invariant every k in 0..64 {
+      (has_bit(glyph, k) or sets_bit(_rest, bits, k)) == sets_bit(shape, bits, k)
+    }
+
+    glyph |= bits.get(letter) else fail :unwired(letter)
+  }
+
   glyph
 }
 
 // Returns the bits that the digit lights, for a prefix of at most its `max_prefix`.
 pub inline fn Digit.glyph(self, prefix: u64) -> u64 {
+  claim if prefix <= @place.max_prefix { result == @glyph_at(prefix) }
+
   // Choosing an index, and not a glyph, keeps a leading zero from costing a branch.
   repeat = 10 + prefix % 10
   @glyphs[Int(if prefix < u64(@glyphs.size) { prefix } else { repeat })]
@@ -106,5 +152,33 @@ pub fn Digit.each_mistaken_prefix<E>(self, dead: u64, visit: fn(Int) fails E) fa
 
     // Past the leading zeros, every run of ten has the same glyphs.
     if left > 0 and not is_any_mistaken { return }
+  }
+}
+
+// The letters that a digit in this place lights for a prefix.
+pub spec fn Place.shape(self, numerals: [Text], prefix: Int) -> Str {
+  if prefix == 0 and not @is_padded { return "" }
+  numeral = if @is_leftmost { prefix } else { prefix % 10 }
+  if 0 <= numeral < numerals.size { numerals[numeral] } else { "" }
+}
+
+pub spec fn Digit.glyph_at(self, prefix: Int) -> u64 {
+  @glyphs.get(if prefix < @glyphs.size { prefix } else { 10 + prefix % 10 }) else 0
+}
+
+// The mask and the glyphs are the map's wires and shapes, as bits of the picture of these moves.
+pub spec fn Digit.draws(self, map: DigitMap, moves: [Move]) -> Bool {
+  is_mask_of(@mask, map.wires, moves)
+    and draws(@overflow, map.shapes.overflow, map.wires, moves)
+    and every prefix, glyph in @glyphs {
+      draws(glyph, @place.shape(map.shapes.numerals, prefix), map.wires, moves)
+    }
+}
+
+pub spec fn have_own_slots(wires: [Wire], moves: [Move]) -> Bool {
+  every i, a in wires {
+    every j, b in wires {
+      i == j or slot(moves, a.word, a.bit) != slot(moves, b.word, b.bit)
+    }
   }
 }

@@ -1,5 +1,7 @@
 // What a caller says about one version of the glass: its memory, its fields, the bit behind each
 // segment, and the shapes of its glyphs. Nothing here is trusted until it has been checked.
+part meaning, proofs/glass
+
 import ./refusal { Refusal }
 
 // An update names its changed words in one u64.
@@ -82,7 +84,7 @@ fn Glass.segments(self) -> List<Segment> {
 
 // Checks that each field has its own name, and each segment its own bit of the memory.
 internal fn Glass.check_wiring(self) fails Refusal {
-  claim if succeeds { are_distinct(@pins()) }
+  claim if succeeds { are_distinct(@pins()) and @fits_memory() }
   claim if fails :shared_bit(_, _) { not are_distinct(@pins()) }
 
   if not (1 <= @word_count <= max_words and 1 <= @word_bits <= max_word_bits) {
@@ -102,7 +104,7 @@ internal fn Glass.check_wiring(self) fails Refusal {
       any i in 0..at { @pins()[i] == pin }
     }
 
-    invariant every i in 0..at { owners.has(@pins()[i]) }
+    invariant every i in 0..at { owners.has(@pins()[i]) and @has_pin(@pins()[i]) }
 
     if not (0 <= segment.word < @word_count and 0 <= segment.bit < @word_bits) {
       fail :outside_memory(segment)
@@ -119,9 +121,15 @@ pub spec fn Glass.pins(self) -> [(Int, Int)] {
 }
 
 pub spec fn number_pins(numbers: [NumberMap]) -> [(Int, Int)] {
-  numbers.flat_map(number => {
-    number.digits.flat_map(digit => digit.wires.map(wire => (wire.word, wire.bit)))
-  })
+  numbers.flat_map(number => digit_pins(number.digits))
+}
+
+spec fn digit_pins(digits: [DigitMap]) -> [(Int, Int)] {
+  digits.flat_map(digit => wire_pins(digit))
+}
+
+spec fn wire_pins(digit: DigitMap) -> [(Int, Int)] {
+  digit.wires.map(wire => (wire.word, wire.bit))
 }
 
 pub spec fn are_distinct(pins: [(Int, Int)]) -> Bool {
@@ -136,6 +144,33 @@ pub spec fn is_wired(digits: [DigitMap], word: Int, bit: Int) -> Bool {
   }
 }
 
-pub spec fn is_lit(image: [u32], word: Int, bit: Int) -> Bool {
-  0 <= word < image.size and has_bit32(image[word], bit)
+// The memory is one that the package can drive, and it has each bit that's wired.
+pub spec fn Glass.fits_memory(self) -> Bool {
+  1 <= @word_count <= 64 and 1 <= @word_bits <= 32 and every pin in @pins() { @has_pin(pin) }
+}
+
+spec fn Glass.has_pin(self, pin: (Int, Int)) -> Bool {
+  0 <= pin.0 < @word_count and 0 <= pin.1 < @word_bits
+}
+
+// Each wire of these digits has its own bit, in a memory of this many words.
+pub spec fn are_wired_apart(digits: [DigitMap], word_count: Int) -> Bool {
+  word_count <= max_words
+    and (every digit in digits { digit.is_wired_apart(word_count) })
+    and every i, a in digits {
+      every j, b in digits { i == j or a.is_apart_from(b) }
+    }
+}
+
+pub spec fn DigitMap.is_wired_apart(self, word_count: Int) -> Bool {
+  (every wire in @wires { 0 <= wire.word < word_count and 0 <= wire.bit < 32 })
+    and every i, a in @wires {
+      every j, b in @wires { i == j or a.word != b.word or a.bit != b.bit }
+    }
+}
+
+pub spec fn DigitMap.is_apart_from(self, other: DigitMap) -> Bool {
+  every a in @wires {
+    every b in other.wires { a.word != b.word or a.bit != b.bit }
+  }
 }

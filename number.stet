@@ -1,8 +1,8 @@
 // A field of digits, which shows a number or the overflow mark.
 import ./changed { Changed }
-import ./digit { Digit, Place, plan_digit }
+import ./digit { Digit, Place, plan_digit, wires_have_own_slots }
 import ./disguise { Disguise }
-import ./glass { DigitMap, NumberMap, Segment, is_wired, max_words }
+import ./glass { DigitMap, NumberMap, Segment, are_wired_apart, is_lit, is_wired, max_words }
 import ./refusal { Refusal }
 import ./shifts { Move, are_apart, covers, deposit, gather, picture_bit, picture_bits, plan_moves }
 
@@ -22,8 +22,9 @@ pub type Number {
 // damaged.
 pub type Reading = number(Int) | overflow | unreadable
 
-// The map's wiring has to have been checked.
 internal fn plan_number(map: NumberMap, word_count: Int) -> Number fails Refusal {
+  proved require are_wired_apart(map.digits, word_count)
+
   claim never (fails :shared_bit(_, _))
   claim if succeeds {
     every word: Int {
@@ -45,6 +46,7 @@ internal fn plan_number(map: NumberMap, word_count: Int) -> Number fails Refusal
     }
 
     for index in reverse start..end {
+      proof wires_have_own_slots(map.digits[index], bank.moves, word_count)
       is_padded = index >= map.digits.size - map.min_digits
       place = Place { weight, max_prefix, is_leftmost: index == 0, is_padded }
       digit = plan_digit(map.name, index, map.digits[index], place, bank.moves) catch fault {
@@ -80,6 +82,10 @@ fn wired_masks(digits: [DigitMap], word_count: Int) -> List<u32> {
     every bit in 0..32 {
       if has_bit32(mask, bit) { is_wired(digits, word, bit) }
     }
+  }
+
+  claim every digit in digits {
+    every wire in digit.wires { is_lit(result, wire.word, wire.bit) }
   }
 
   var masks = List.filled(word_count, u32(0))

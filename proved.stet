@@ -1,6 +1,6 @@
 // Laws about planning a map and then using the plan. This file is only here for its proofs, and the
 // package's users can't import it.
-import ./glass { Glass, NumberMap, are_distinct, is_wired, number_pins }
+import ./glass { Glass, NumberMap, are_distinct, halves_are_apart, is_wired, number_pins }
 import ./segments
 
 // Updating a number changes no segment of another number, and no icon.
@@ -94,10 +94,4 @@ proof fn numbers_are_apart(numbers: [NumberMap], j: Int) {
   prove every digit in numbers[j].digits {
     every wire in digit.wires { after.has((wire.word, wire.bit)) }
   }
-}
-
-proof fn halves_are_apart(a: [(Int, Int)], b: [(Int, Int)]) {
-  require are_distinct(a + b)
-
-  claim every pin in a { not b.has(pin) }
 }

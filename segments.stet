@@ -43,6 +43,7 @@ pub fn plan(map: Glass) -> Plan fails Refusal {
   claim if fails :shared_bit(_, _) { not glass.are_distinct(map.pins()) }
 
   map.check_wiring()
+  proof glass.numbers_are_wired_apart(map)
   numbers = map.numbers.map(each => plan_number(each, map.word_count))
   Plan { word_count: map.word_count, numbers, icons: map.icons.map(plan_icon) }
 }

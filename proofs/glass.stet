@@ -1,0 +1,60 @@
+// What a check of the whole glass's wiring says about each of its numbers.
+part of glass
+
+pub proof fn numbers_are_wired_apart(map: Glass) {
+  require are_distinct(map.pins()), map.fits_memory()
+
+  claim every number in map.numbers { are_wired_apart(number.digits, map.word_count) }
+
+  prove are_distinct(number_pins(map.numbers))
+  prove every pin in number_pins(map.numbers) { map.has_pin(pin) }
+  prove every i, number in map.numbers { are_wired_apart(number.digits, map.word_count) } by {
+    piece_is_distinct(map.numbers, each => digit_pins(each.digits), i)
+    digits_are_wired_apart(number.digits, map.word_count)
+  }
+}
+
+proof fn digits_are_wired_apart(digits: [DigitMap], word_count: Int) {
+  require are_distinct(digit_pins(digits)), word_count <= max_words
+  require every pin in digit_pins(digits) { 0 <= pin.0 < word_count and 0 <= pin.1 < 32 }
+
+  claim are_wired_apart(digits, word_count)
+
+  prove every i, digit in digits {
+    digit.is_wired_apart(word_count) and every j in 0..i { digit.is_apart_from(digits[j]) }
+  } by {
+    piece_is_distinct(digits, each => wire_pins(each), i)
+    prove every x, wire in digit.wires { wire_pins(digit)[x] == (wire.word, wire.bit) }
+    prove every j in 0..i {
+      every x, wire in digits[j].wires { wire_pins(digits[j])[x] == (wire.word, wire.bit) }
+    }
+  }
+}
+
+proof fn piece_is_distinct<T: Exact>(items: [T], pins_of: fn(T) -> List<(Int, Int)>, i: Int) {
+  require 0 <= i < items.size, are_distinct(items.flat_map(pins_of))
+
+  claim are_distinct(pins_of(items[i]))
+  claim every pin in pins_of(items[i]) { items.flat_map(pins_of).has(pin) }
+  claim every j in 0..i {
+    every pin in pins_of(items[j]) { not pins_of(items[i]).has(pin) }
+  }
+
+  spec before = items[..i].flat_map(pins_of)
+  spec after = items[i + 1..].flat_map(pins_of)
+  prove items.flat_map(pins_of) == before + (pins_of(items[i]) + after)
+  halves_are_apart(before, pins_of(items[i]) + after)
+  halves_are_apart(pins_of(items[i]), after)
+  prove every j in 0..i {
+    every pin in pins_of(items[j]) { before.has(pin) }
+  }
+}
+
+pub proof fn halves_are_apart(a: [(Int, Int)], b: [(Int, Int)]) {
+  require are_distinct(a + b)
+
+  claim are_distinct(a) and are_distinct(b)
+  claim every pin in a { not b.has(pin) }
+
+  prove every i, pin in b { (a + b)[a.size + i] == pin }
+}
