@@ -30,3 +30,10 @@ pub Changed is Iterator {
     word
   }
 }
+
+// It has each word that differs between two images of one size, and no other.
+pub spec fn Changed.names_changes(self, before: [u32], after: [u32]) -> Bool {
+  before.size == after.size and every word: Int {
+    @has(word) == (0 <= word < after.size and after[word] != before[word])
+  }
+}

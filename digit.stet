@@ -4,7 +4,7 @@
 // tens of 147 have the prefix 14. A prefix of 0 is a leading zero.
 part proofs/digit
 
-import ./glass { DigitMap, Segment, Wire, has_letter }
+import ./glass { DigitMap, Segment, Wire, has_letter, is_lit }
 import ./refusal { DigitFault }
 import ./shifts { Move, are_apart, covers, matches, picture_bit, slot, slots_differ }
 
@@ -21,7 +21,7 @@ pub data Place {
 pub type Digit {
   pub readonly segments: List<Segment>,
   pub readonly place: Place,
-  mask: u64,  // All of its segments.
+  pub readonly mask: u64,  // All of its segments.
 
   // The glyph for each prefix, up to `max_prefix`. After 19 they'd only repeat, so the list stops
   // there, except in the leftmost digit.
@@ -163,11 +163,15 @@ pub spec fn Place.shape(self, numerals: [Text], prefix: Int) -> Str {
 }
 
 pub spec fn Digit.glyph_at(self, prefix: Int) -> u64 {
+  claim result & ~@mask == 0
+
   @glyphs.get(if prefix < @glyphs.size { prefix } else { 10 + prefix % 10 }) else 0
 }
 
 // The mask and the glyphs are the map's wires and shapes, as bits of the picture of these moves.
 pub spec fn Digit.draws(self, map: DigitMap, moves: [Move]) -> Bool {
+  opaque
+
   is_mask_of(@mask, map.wires, moves)
     and draws(@overflow, map.shapes.overflow, map.wires, moves)
     and every prefix, glyph in @glyphs {

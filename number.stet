@@ -1,22 +1,42 @@
 // A field of digits, which shows a number or the overflow mark.
+part proofs/number
+
 import ./changed { Changed }
-import ./digit { Digit, Place, plan_digit, wires_have_own_slots }
+import ./digit { Digit, Place, glyphs_are_seen, masks_are_apart, plan_digit, wires_have_own_slots }
 import ./disguise { Disguise }
-import ./glass { DigitMap, NumberMap, Segment, are_wired_apart, is_lit, is_wired, max_words }
+import ./glass {
+  DigitMap, NumberMap, Segment, are_wired_apart, is_lit, is_wired, max_words, prefixes_keep_order,
+}
 import ./refusal { Refusal }
-import ./shifts { Move, are_apart, covers, deposit, gather, picture_bit, picture_bits, plan_moves }
+import ./shifts {
+  Move, are_apart, covers, deposit, gather, matches, picture_bit, picture_bits, plan_moves,
+}
 
 // Neighboring digits that share one picture. Nine seven-segment digits fit, so most numbers have
 // only one. Digits are kept from right to left, and so are a number's banks.
-type Bank { digits: List<Digit>, moves: List<Move> }
-  claim are_apart(@moves)
+type Bank {
+  digits: List<Digit>,
+  moves: List<Move>,
+
+  // It has the digits start..end of this map.
+  map: ProofOnly<NumberMap>,
+  start: ProofOnly<Int>,
+  end: ProofOnly<Int>,
+}
+  claim are_apart(@moves) and are_wired_apart(@map.digits, max_words)
+  claim 0 <= @start < @end <= @map.digits.size and @digits.size == @end - @start
+  claim covers_digits(@moves, @map, @start, @end)
+  claim every at, digit in @digits { is_planned(digit, @map, @end - 1 - at, @moves) }
 
 pub type Number {
   pub readonly name: Text,
   pub readonly max: Int,
-  pub readonly min_image_size: Size,  // One more than the last word that it's wired to.
+  pub readonly min_image_size: Size,       // One more than the last word that it's wired to.
+  pub readonly map: ProofOnly<NumberMap>,  // The map that it was planned from.
   banks: List<Bank>,
 }
+  claim @name == @map.name and @max == @map.max and @max >= 0
+  claim are_in_a_row(@banks, @map, 0) and @banks.size > 0
 
 // A field is unreadable if no update would leave it that way, as in an image that's blank or
 // damaged.
@@ -26,6 +46,7 @@ internal fn plan_number(map: NumberMap, word_count: Int) -> Number fails Refusal
   proved require are_wired_apart(map.digits, word_count)
 
   claim never (fails :shared_bit(_, _))
+  claim if succeeds { result.map == map }
   claim if succeeds {
     every word: Int {
       every bit: Int {
@@ -39,30 +60,51 @@ internal fn plan_number(map: NumberMap, word_count: Int) -> Number fails Refusal
 
   var banks = List<Bank>(), end = map.digits.size, max_prefix = map.max, weight = u64(1)
   while end > 0 {
-    start = bank_start(map, end)
-    var bank = Bank {
-      digits: [],
-      moves: plan_moves(wired_masks(map.digits[start..end], word_count)),
-    }
+    invariant end <= map.digits.size
+      and are_in_a_row(banks, map, end)
+      and max_prefix == map.prefix(end - 1, map.max)
 
+    start = bank_start(map, end)
+    moves = plan_moves(wired_masks(map.digits[start..end], word_count))
+    prove every index in start..end { map.digits[index] == map.digits[start..end][index - start] }
+    prove covers_digits(moves, map, start, end)
+
+    var digits = List<Digit>()
     for index in reverse start..end {
-      proof wires_have_own_slots(map.digits[index], bank.moves, word_count)
+      invariant digits.size == end - index and max_prefix == map.prefix(index - 1, map.max)
+      invariant every at, done in digits { is_planned(done, map, end - 1 - at, moves) }
+
+      proof wires_have_own_slots(map.digits[index], moves, word_count)
       is_padded = index >= map.digits.size - map.min_digits
       place = Place { weight, max_prefix, is_leftmost: index == 0, is_padded }
-      digit = plan_digit(map.name, index, map.digits[index], place, bank.moves) catch fault {
+      digit = plan_digit(map.name, index, map.digits[index], place, moves) catch fault {
         fail :bad_digit(map.name, index, fault)
       }
 
-      bank.digits.push(digit)
+      digits.push(digit)
       if max_prefix > 0 { weight *= 10 }
       max_prefix /= 10
     }
 
-    banks.push(bank)
+    banks.push(Bank {
+      digits,
+      moves,
+      map: proof_only(map),
+      start: proof_only(start),
+      end: proof_only(end),
+    })
+
     end = start
   }
 
-  number = Number { name: map.name, max: map.max, min_image_size: words_reached(map.digits), banks }
+  number = Number {
+    name: map.name,
+    max: map.max,
+    min_image_size: words_reached(map.digits),
+    map: proof_only(map),
+    banks,
+  }
+
   number.check_overflow_mark()
   number
 }
@@ -104,7 +146,7 @@ fn Number.check_overflow_mark(self) fails Refusal {
 
 // Returns where the longest run of digits starts that ends at `end` and fits in a picture.
 fn bank_start(map: NumberMap, end: Int) -> Int fails Refusal {
-  claim if succeeds { result < end }
+  claim if succeeds and end >= 0 { 0 <= result < end }
 
   var start = end, room = picture_bits
   while start > 0 and map.digits[start - 1].wires.size <= room {
@@ -117,8 +159,16 @@ fn bank_start(map: NumberMap, end: Int) -> Int fails Refusal {
 }
 
 fn Bank.overflow_picture(self) -> u64 {
+  claim @pictures(result, -1)
+
   var picture = u64(0)
-  for digit in @digits { picture |= digit.overflow }
+  for at, digit in @digits {
+    invariant @pictures_up_to(picture, -1, at)
+
+    proof @adding_a_glyph(picture, -1, at)
+    picture |= digit.overflow
+  }
+
   picture
 }
 
@@ -127,44 +177,66 @@ pub fn Number.show(self, value: Int, edit image: [u32]) -> Changed {
   require image.size >= @min_image_size, "the image is too short for this number"
 
   claim never allocates
+  claim @map.shows(value, image)
   claim every word in 0..image.size {
     every bit in 0..32 {
       @owns(word, bit) or has_bit32(image[word], bit) == has_bit32((old image)[word], bit)
     }
   }
 
-  claim every word in 0..image.size { result.has(word) or image[word] == (old image)[word] }
+  claim result.names_changes(old image, image)
 
   if not 0 <= value <= @max { return @show_overflow(edit image) }
 
   var changed = Changed {}, prefix = u64(value)
-  for bank in @banks {
+  for at, bank in @banks {
+    invariant @is_drawn_up_to(at, value, old image, image)
+      and changed.names_changes(old image, image)
+    invariant prefix == @map.prefix(edge(@banks, at, @map) - 1, value)
+
     var picture = u64(0)
-    for digit in bank.digits {
+    for done, digit in bank.digits {
+      invariant bank.pictures_up_to(picture, value, done)
+        and prefix == @map.prefix(bank.end - 1 - done, value)
+
+      proof prefixes_keep_order(@map, bank.end - 1 - done, value, @max)
+      proof bank.adding_a_glyph(picture, value, done)
       picture |= digit.glyph(prefix)
       prefix /= 10
     }
 
-    changed = changed.union(deposit(bank.moves, picture, edit image))
+    spec before = image
+    written = deposit(bank.moves, picture, edit image)
+    proof @drawing_a_bank(at, value, picture, old image, before, image)
+    changed = changed.union(written)
   }
 
+  proof @is_all_drawn(value, old image, image)
   changed
 }
 
 fn Number.show_overflow(self, edit image: [u32]) -> Changed {
+  claim @map.shows(-1, image)
   claim every word in 0..image.size {
     every bit in 0..32 {
       @owns(word, bit) or has_bit32(image[word], bit) == has_bit32((old image)[word], bit)
     }
   }
 
-  claim every word in 0..image.size { result.has(word) or image[word] == (old image)[word] }
+  claim result.names_changes(old image, image)
 
   var changed = Changed {}
-  for bank in @banks {
-    changed = changed.union(deposit(bank.moves, bank.overflow_picture(), edit image))
+  for at, bank in @banks {
+    invariant @is_drawn_up_to(at, -1, old image, image) and changed.names_changes(old image, image)
+
+    picture = bank.overflow_picture()
+    spec before = image
+    written = deposit(bank.moves, picture, edit image)
+    proof @drawing_a_bank(at, -1, picture, old image, before, image)
+    changed = changed.union(written)
   }
 
+  proof @is_all_drawn(-1, old image, image)
   changed
 }
 

@@ -78,3 +78,72 @@ pub proof fn wires_have_own_slots(map: DigitMap, moves: [Move], word_count: Int)
     slots_differ(moves, a.word, a.bit, b.word, b.bit)
   }
 }
+
+// A digit's part of a picture is a glyph just when the image has that glyph's shape.
+pub proof fn glyphs_are_seen(
+  digit: Digit,
+  map: DigitMap,
+  moves: [Move],
+  picture: u64,
+  image: [u32],
+  prefix: Int,
+) {
+  require digit.draws(map, moves), matches(moves, picture, image)
+  require every wire in map.wires { covers(moves, wire.word, wire.bit) }
+
+  claim (picture & digit.mask == digit.overflow) == map.shows(map.shapes.overflow, image)
+  claim if 0 <= prefix <= digit.place.max_prefix {
+    (picture & digit.mask == digit.glyph_at(prefix))
+      == map.shows(digit.place.shape(map.shapes.numerals, prefix), image)
+  }
+
+  glyph_is_seen(digit.overflow, digit.mask, map.shapes.overflow, map, moves, picture, image)
+  if 0 <= prefix <= digit.place.max_prefix {
+    at = if prefix < digit.glyphs.size { prefix } else { 10 + prefix % 10 }
+    shape = digit.place.shape(map.shapes.numerals, at)
+    prove shape == digit.place.shape(map.shapes.numerals, prefix)
+    glyph_is_seen(digit.glyphs[at], digit.mask, shape, map, moves, picture, image)
+  }
+}
+
+proof fn glyph_is_seen(
+  glyph: u64,
+  mask: u64,
+  shape: Str,
+  map: DigitMap,
+  moves: [Move],
+  picture: u64,
+  image: [u32],
+) {
+  require draws(glyph, shape, map.wires, moves),
+    is_mask_of(mask, map.wires, moves),
+    glyph & ~mask == 0
+  require matches(moves, picture, image),
+    every wire in map.wires { covers(moves, wire.word, wire.bit) }
+
+  claim (picture & mask == glyph) == map.shows(shape, image)
+
+  prove every wire in map.wires {
+    is_lit(image, wire.word, wire.bit) == has_bit(picture, slot(moves, wire.word, wire.bit))
+  }
+
+  if map.shows(shape, image) {
+    prove every k in 0..64 { has_bit(picture & mask, k) == has_bit(glyph, k) }
+  }
+}
+
+pub proof fn masks_are_apart(a: Digit, a_map: DigitMap, b: Digit, b_map: DigitMap, moves: [Move]) {
+  require a.draws(a_map, moves), b.draws(b_map, moves), a_map.is_apart_from(b_map), are_apart(moves)
+  require every wire in a_map.wires { covers(moves, wire.word, wire.bit) }
+  require every wire in b_map.wires { covers(moves, wire.word, wire.bit) }
+
+  claim a.mask & b.mask == 0
+
+  prove every x in a_map.wires {
+    every y in b_map.wires { slot(moves, x.word, x.bit) != slot(moves, y.word, y.bit) }
+  } by {
+    slots_differ(moves, x.word, x.bit, y.word, y.bit)
+  }
+
+  prove every k in 0..64 { not has_bit(a.mask & b.mask, k) }
+}

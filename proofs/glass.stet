@@ -58,3 +58,12 @@ pub proof fn halves_are_apart(a: [(Int, Int)], b: [(Int, Int)]) {
 
   prove every i, pin in b { (a + b)[a.size + i] == pin }
 }
+
+pub proof fn prefixes_keep_order(map: NumberMap, index: Int, low: Int, high: Int) {
+  require 0 <= low <= high
+  decreases map.digits.size - index
+
+  claim map.prefix(index, low) <= map.prefix(index, high)
+
+  if index < map.digits.size - 1 { prefixes_keep_order(map, index + 1, low, high) }
+}

@@ -1,0 +1,208 @@
+// How a number's banks add up to its map.
+part of number
+
+// The moves cover the wires of the digits start..end, and nothing else.
+spec fn covers_digits(moves: [Move], map: NumberMap, start: Int, end: Int) -> Bool {
+  (every index, digit in map.digits {
+    if start <= index < end {
+      every wire in digit.wires { covers(moves, wire.word, wire.bit) }
+    }
+  })
+    and every word in 0..max_words {
+      every bit in 0..32 {
+        if covers(moves, word, bit) {
+          any index, digit in map.digits {
+            start <= index < end
+              and any wire in digit.wires { wire.word == word and wire.bit == bit }
+          }
+        }
+      }
+    }
+}
+
+spec fn is_planned(digit: Digit, map: NumberMap, index: Int, moves: [Move]) -> Bool {
+  0 <= index < map.digits.size
+    and digit.place.max_prefix == map.prefix(index, map.max)
+    and digit.place.is_leftmost == (index == 0)
+    and digit.place.is_padded == (index >= map.digits.size - map.min_digits)
+    and digit.draws(map.digits[index], moves)
+}
+
+// The first `count` banks have the digits from this one on.
+spec fn edge(banks: [Bank], count: Int, map: NumberMap) -> Int {
+  if 0 < count <= banks.size { banks[count - 1].start } else { map.digits.size }
+}
+
+// The banks have each digit from `start` on, once.
+spec fn are_in_a_row(banks: [Bank], map: NumberMap, start: Int) -> Bool {
+  edge(banks, banks.size, map) == start
+    and (every at, bank in banks { bank.map == map and bank.end == edge(banks, at, map) })
+    and every j, left in banks {
+      every i in 0..j { left.end <= banks[i].start }
+    }
+}
+
+spec fn Bank.glyph_for(self, at: Int, value: Int) -> u64 {
+  digit = @digits.get(at) else return 0
+  if @map.fits(value) { digit.glyph_at(@map.prefix(@end - 1 - at, value)) } else { digit.overflow }
+}
+
+// The picture has the value's glyphs for the bank's first `count` digits, and nothing else.
+spec fn Bank.pictures_up_to(self, picture: u64, value: Int, count: Int) -> Bool {
+  every at, digit in @digits {
+    picture & digit.mask == if at < count { @glyph_for(at, value) } else { 0 }
+  }
+}
+
+spec fn Bank.pictures(self, picture: u64, value: Int) -> Bool {
+  @pictures_up_to(picture, value, @digits.size)
+}
+
+spec fn Bank.shows(self, value: Int, image: [u32]) -> Bool {
+  every index, digit in @map.digits {
+    if @start <= index < @end { digit.shows(@map.shape(index, value), image) }
+  }
+}
+
+proof fn Bank.adding_a_glyph(self, picture: u64, value: Int, at: Int) {
+  require 0 <= at < @digits.size, @pictures_up_to(picture, value, at)
+
+  claim @pictures_up_to(picture | @glyph_for(at, value), value, at + 1)
+
+  glyph = @glyph_for(at, value)
+  own = @digits[at]
+  masking_one_glyph(picture, glyph, own.mask, 0)
+  prove every other, digit in @digits {
+    if other != at { (picture | glyph) & digit.mask == picture & digit.mask }
+  } by {
+    masks_are_apart(digit, @map.digits[@end - 1 - other], own, @map.digits[@end - 1 - at], @moves)
+    masking_one_glyph(picture, glyph, own.mask, digit.mask)
+  }
+}
+
+proof fn masking_one_glyph(picture: u64, glyph: u64, own: u64, other: u64) {
+  require glyph & ~own == 0, picture & own == 0
+
+  claim (picture | glyph) & own == glyph
+  claim if other & own == 0 { (picture | glyph) & other == picture & other }
+}
+
+proof fn Bank.digit_is_seen(self, at: Int, picture: u64, value: Int, image: [u32]) {
+  require 0 <= at < @digits.size, matches(@moves, picture, image)
+
+  spec index = @end - 1 - at
+  claim (picture & @digits[at].mask == @glyph_for(at, value))
+    == @map.digits[index].shows(@map.shape(index, value), image)
+
+  if @map.fits(value) { prefixes_keep_order(@map, index, value, @map.max) }
+  glyphs_are_seen(
+    @digits[at],
+    @map.digits[index],
+    @moves,
+    picture,
+    image,
+    @map.prefix(index, value),
+  )
+}
+
+proof fn Bank.picture_is_seen(self, picture: u64, value: Int, image: [u32]) {
+  require matches(@moves, picture, image)
+
+  claim @pictures(picture, value) == @shows(value, image)
+
+  prove every at, digit in @digits {
+    (picture & digit.mask == @glyph_for(at, value))
+      == @map.digits[@end - 1 - at].shows(@map.shape(@end - 1 - at, value), image)
+  } by {
+    @digit_is_seen(at, picture, value, image)
+  }
+
+  prove every index in @start..@end {
+    (picture & @digits[@end - 1 - index].mask == @glyph_for(@end - 1 - index, value))
+      == @map.digits[index].shows(@map.shape(index, value), image)
+  } by {
+    @digit_is_seen(@end - 1 - index, picture, value, image)
+  }
+}
+
+// The first `count` banks show the value, and no other bit has changed.
+spec fn Number.is_drawn_up_to(self, count: Int, value: Int, before: [u32], image: [u32]) -> Bool {
+  image.size == before.size
+    and (every index, digit in @map.digits {
+      if index >= edge(@banks, count, @map) { digit.shows(@map.shape(index, value), image) }
+    })
+    and every word in 0..image.size {
+      every bit in 0..32 {
+        has_bit32(image[word], bit) == has_bit32(before[word], bit)
+          or any at, bank in @banks { at < count and covers(bank.moves, word, bit) }
+      }
+    }
+}
+
+proof fn banks_are_apart(left: Bank, right: Bank) {
+  require left.map == right.map, left.end <= right.start
+
+  claim every word in 0..max_words {
+    every bit in 0..32 {
+      not (covers(left.moves, word, bit) and covers(right.moves, word, bit))
+    }
+  }
+}
+
+proof fn Number.drawing_a_bank(
+  self,
+  at: Int,
+  value: Int,
+  picture: u64,
+  first: [u32],
+  before: [u32],
+  after: [u32],
+) {
+  require 0 <= at < @banks.size,
+    @is_drawn_up_to(at, value, first, before),
+    after.size == before.size
+  require @banks[at].pictures(picture, value), matches(@banks[at].moves, picture, after)
+  require every word in 0..after.size {
+    every bit in 0..32 {
+      covers(@banks[at].moves, word, bit)
+        or has_bit32(after[word], bit) == has_bit32(before[word], bit)
+    }
+  }
+
+  claim @is_drawn_up_to(at + 1, value, first, after)
+
+  // One bank can't undo another's change.
+  claim every word in 0..after.size {
+    if after[word] == first[word] { before[word] == first[word] }
+  }
+
+  bank = @banks[at]
+  bank.picture_is_seen(picture, value, after)
+  prove every index, digit in @map.digits {
+    if index >= bank.end {
+      every wire in digit.wires { not covers(bank.moves, wire.word, wire.bit) }
+    }
+  }
+
+  prove every i in 0..at {
+    every word in 0..max_words {
+      every bit in 0..32 {
+        not (covers(bank.moves, word, bit) and covers(@banks[i].moves, word, bit))
+      }
+    }
+  } by {
+    banks_are_apart(bank, @banks[i])
+  }
+
+  prove every word in 0..after.size {
+    if after[word] == first[word] { before[word] == first[word] }
+  } by {
+    prove every bit in 0..32 { has_bit32(before[word], bit) == has_bit32(first[word], bit) }
+  }
+}
+
+proof fn Number.is_all_drawn(self, value: Int, before: [u32], image: [u32]) {
+  require @is_drawn_up_to(@banks.size, value, before, image)
+
+  claim @map.shows(value, image)
+}
