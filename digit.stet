@@ -126,6 +126,15 @@ pub inline fn Digit.glyph(self, prefix: u64) -> u64 {
 
 // The glyphs of the numerals 0, 1, 2 and so on, when the digit to the left has this prefix.
 fn Digit.numerals(self, left_prefix: Int) -> [u64] {
+  proved require @place.can_follow(left_prefix)
+
+  claim every numeral, glyph in result {
+    @place.follows(left_prefix, left_prefix * 10 + numeral)
+      and glyph == @glyph_at(left_prefix * 10 + numeral)
+  }
+
+  claim not @place.follows(left_prefix, left_prefix * 10 + result.size)
+
   if @place.is_leftmost { return @glyphs }
   row = if left_prefix == 0 { @glyphs.first_items(10) } else { @glyphs[10..] }
   row[..min(row.size - 1, @place.max_prefix - left_prefix * 10) + 1]
@@ -134,6 +143,13 @@ fn Digit.numerals(self, left_prefix: Int) -> [u64] {
 // Returns the digit's prefix, given the one of the digit to its left, or none if no number up to
 // the max would light these segments.
 pub fn Digit.read(self, picture: u64, left_prefix: Int) -> Int? {
+  proved require @place.can_follow(left_prefix)
+
+  claim every prefix: Int {
+    (result == prefix) == @reads_as(picture, left_prefix, prefix)
+  }
+
+  proof @siblings_differ(left_prefix)
   left_prefix * 10 + try @numerals(left_prefix).find(picture & @mask)
 }
 
@@ -160,6 +176,20 @@ pub spec fn Place.shape(self, numerals: [Text], prefix: Int) -> Str {
   if prefix == 0 and not @is_padded { return "" }
   numeral = if @is_leftmost { prefix } else { prefix % 10 }
   if 0 <= numeral < numerals.size { numerals[numeral] } else { "" }
+}
+
+// Some number up to the max gives the digit to the left this prefix.
+pub spec fn Place.can_follow(self, left_prefix: Int) -> Bool {
+  0 <= left_prefix and left_prefix * 10 <= @max_prefix and (left_prefix == 0 or not @is_leftmost)
+}
+
+// Some number up to the max gives this digit and the one to its left these prefixes.
+pub spec fn Place.follows(self, left_prefix: Int, prefix: Int) -> Bool {
+  0 <= prefix <= @max_prefix and (@is_leftmost or prefix / 10 == left_prefix)
+}
+
+pub spec fn Digit.reads_as(self, picture: u64, left_prefix: Int, prefix: Int) -> Bool {
+  @place.follows(left_prefix, prefix) and picture & @mask == @glyph_at(prefix)
 }
 
 pub spec fn Digit.glyph_at(self, prefix: Int) -> u64 {

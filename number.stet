@@ -9,7 +9,8 @@ import ./glass {
 }
 import ./refusal { Refusal }
 import ./shifts {
-  Move, are_apart, covers, deposit, gather, matches, picture_bit, picture_bits, plan_moves,
+  Move, are_apart, covers, deposit, gather, matches, picture_bit, picture_bits, plan_moves, slot,
+  span, span_has_only_slots,
 }
 
 // Neighboring digits that share one picture. Nine seven-segment digits fit, so most numbers have
@@ -159,17 +160,27 @@ fn bank_start(map: NumberMap, end: Int) -> Int fails Refusal {
 }
 
 fn Bank.overflow_picture(self) -> u64 {
-  claim @pictures(result, -1)
+  claim @pictures(result, -1) and @has_only_digits(result)
 
   var picture = u64(0)
   for at, digit in @digits {
-    invariant @pictures_up_to(picture, -1, at)
+    invariant @pictures_up_to(picture, -1, at) and @has_only_digits(picture)
 
     proof @adding_a_glyph(picture, -1, at)
     picture |= digit.overflow
   }
 
   picture
+}
+
+fn Bank.shows_overflow(self, image: [u32]) -> Bool {
+  claim result == @shows(-1, image)
+
+  picture = gather(@moves, image)
+  mark = @overflow_picture()
+  proof @picture_is_seen(picture, -1, image)
+  proof @pictures_are_whole(picture, mark, -1)
+  picture == mark
 }
 
 // Shows a value, or the overflow mark if it's outside 0 to `max`. Returns the words that changed.
@@ -245,17 +256,35 @@ pub fn Number.read(self, image: [u32]) -> Reading {
   require image.size >= @min_image_size, "the image is too short for this number"
 
   claim never allocates
+  claim every value: Int {
+    (result == :number(value)) == (@map.fits(value) and @map.shows(value, image))
+  }
+
+  claim (result is :overflow) == (result is not :number(_) and @map.shows(-1, image))
 
   if @read_number(image) is some(value) { return :number(value) }
-  is_overflow = @banks.all(bank => gather(bank.moves, image) == bank.overflow_picture())
+  is_overflow = @banks.all(bank => bank.shows_overflow(image))
+  proof @banks_show(-1, image)
   if is_overflow { :overflow } else { :unreadable }
 }
 
 fn Number.read_number(self, image: [u32]) -> Int? {
+  claim every value: Int {
+    (result == value) == (@map.fits(value) and @map.shows(value, image))
+  }
+
   var prefix = 0
-  for bank in reverse @banks {
+  for at, bank in reverse @banks {
+    invariant is_read_up_to(@map, edge(@banks, at, @map), prefix, image)
+
     picture = gather(bank.moves, image)
-    for digit in reverse bank.digits { prefix = try digit.read(picture, prefix) }
+    for left, digit in reverse bank.digits {
+      invariant is_read_up_to(@map, bank.end - left, prefix, image)
+
+      next = digit.read(picture, prefix)
+      proof bank.reading_a_digit(left, picture, prefix, next, image)
+      prefix = try next
+    }
   }
 
   prefix

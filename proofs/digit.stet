@@ -147,3 +147,13 @@ pub proof fn masks_are_apart(a: Digit, a_map: DigitMap, b: Digit, b_map: DigitMa
 
   prove every k in 0..64 { not has_bit(a.mask & b.mask, k) }
 }
+
+proof fn Digit.siblings_differ(self, left_prefix: Int) {
+  claim every a: Int {
+    every b: Int {
+      if @place.follows(left_prefix, a) and @place.follows(left_prefix, b) and a != b {
+        @glyph_at(a) != @glyph_at(b)
+      }
+    }
+  }
+}

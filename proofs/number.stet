@@ -206,3 +206,92 @@ proof fn Number.is_all_drawn(self, value: Int, before: [u32], image: [u32]) {
 
   claim @map.shows(value, image)
 }
+
+spec fn Bank.has_only_digits(self, picture: u64) -> Bool {
+  every k in 0..64 {
+    if has_bit(picture, k) {
+      any digit in @digits { has_bit(digit.mask, k) }
+    }
+  }
+}
+
+// A picture that was read from an image has nothing in it but the digits' glyphs.
+proof fn Bank.pictures_are_whole(self, seen: u64, drawn: u64, value: Int) {
+  require seen & ~span(@moves) == 0, @has_only_digits(drawn), @pictures(drawn, value)
+
+  claim (seen == drawn) == @pictures(seen, value)
+
+  prove every k in 0..64 {
+    if has_bit(seen, k) {
+      any digit in @digits { has_bit(digit.mask, k) }
+    }
+  } by {
+    span_has_only_slots(@moves, k)
+    prove every index, digit in @map.digits {
+      if @start <= index < @end {
+        every wire in digit.wires {
+          has_bit(@digits[@end - 1 - index].mask, slot(@moves, wire.word, wire.bit))
+        }
+      }
+    }
+  }
+
+  if @pictures(seen, value) {
+    prove every digit in @digits { seen & digit.mask == drawn & digit.mask }
+    prove every k in 0..64 { has_bit(seen, k) == has_bit(drawn, k) }
+  }
+}
+
+proof fn Number.banks_show(self, value: Int, image: [u32]) {
+  claim @map.shows(value, image) == every bank in @banks { bank.shows(value, image) }
+
+  prove every count in 0..=@banks.size {
+    every index in edge(@banks, count, @map)..@map.digits.size {
+      any bank in @banks { bank.start <= index < bank.end }
+    }
+  }
+}
+
+// The prefix of the digit to the left of this one.
+spec fn left_prefix(map: NumberMap, index: Int, value: Int) -> Int {
+  if index <= 0 { 0 } else { map.prefix(index - 1, value) }
+}
+
+spec fn shows_up_to(map: NumberMap, count: Int, value: Int, image: [u32]) -> Bool {
+  every index, digit in map.digits {
+    if index < count { digit.shows(map.shape(index, value), image) }
+  }
+}
+
+// The first `count` digits look like the values that have this prefix, and like no others.
+spec fn is_read_up_to(map: NumberMap, count: Int, prefix: Int, image: [u32]) -> Bool {
+  0 <= prefix <= left_prefix(map, count, map.max) and every value in 0..=map.max {
+    shows_up_to(map, count, value, image) == (left_prefix(map, count, value) == prefix)
+  }
+}
+
+proof fn Bank.reading_a_digit(self, at: Int, picture: u64, prefix: Int, next: Int?, image: [u32]) {
+  spec index = @end - 1 - at
+
+  require 0 <= at < @digits.size,
+    matches(@moves, picture, image),
+    is_read_up_to(@map, index, prefix, image)
+  require every other: Int {
+    (next == other) == @digits[at].reads_as(picture, prefix, other)
+  }
+
+  claim if next is some(longer) { is_read_up_to(@map, index + 1, longer, image) }
+  claim if next is none {
+    every value in 0..=@map.max { not @map.shows(value, image) }
+  }
+
+  prove every value in 0..=@map.max {
+    shows_up_to(@map, index + 1, value, image) == (next == @map.prefix(index, value))
+  } by {
+    @digit_is_seen(at, picture, value, image)
+    prefixes_keep_order(@map, index, value, @map.max)
+    prove shows_up_to(@map, index + 1, value, image)
+      == (shows_up_to(@map, index, value, image)
+        and @map.digits[index].shows(@map.shape(index, value), image))
+  }
+}

@@ -108,3 +108,23 @@ proof fn one_more_move(moves: [Move], move: Move, free: u64, unplaced: u32) {
 
   prove every done in moves { done.is_apart_from(move) and move.is_apart_from(done) }
 }
+
+pub proof fn span_has_only_slots(moves: [Move], k: Int) {
+  require are_apart(moves), has_bit(span(moves), k)
+
+  claim any word in 0..max_words {
+    any bit in 0..32 { covers(moves, word, bit) and slot(moves, word, bit) == k }
+  }
+
+  span_is_union(moves, k)
+  move = moves.first_where(each => has_bit(each.span(), k)) else return
+  bit = (k + 64 - move.turn) % 64
+  turning_moves_bits(move.span(), move.turn, bit)
+  turning_keeps_masks(u64(move.mask), 0, move.turn)
+  prove has_bit32(move.mask, bit)
+  prove covers(moves, move.word, bit) and slot(moves, move.word, bit) == k
+}
+
+proof fn span_is_union(moves: [Move], k: Int) {
+  claim has_bit(span(moves), k) == any move in moves { has_bit(move.span(), k) }
+}
