@@ -4,7 +4,7 @@
 // tens of 147 have the prefix 14. A prefix of 0 is a leading zero.
 part proofs/digit
 
-import ./glass { DigitMap, Segment, Wire, has_letter, is_lit }
+import ./glass { DigitMap, NumberMap, Segment, Wire, has_letter, is_lit }
 import ./refusal { DigitFault }
 import ./shifts { Move, are_apart, covers, matches, picture_bit, slot, slots_differ }
 
@@ -37,6 +37,8 @@ pub fn plan_digit(field: Str, index: Int, map: DigitMap, place: Place, moves: [M
     fails DigitFault {
   proved require have_own_slots(map.wires, moves)
 
+  claim succeeds
+    == (map.has_distinct_letters() and map.can_draw(map.shapes.overflow) and place.suits(map))
   claim if succeeds { result.place == place and result.draws(map, moves) }
   claim if succeeds {
     result.segments == map.wires.map(wire => wire.segment(field, index))
@@ -46,14 +48,20 @@ pub fn plan_digit(field: Str, index: Int, map: DigitMap, place: Place, moves: [M
   for at, wire in map.wires {
     invariant are_bits_of(bits, map.wires[..at], moves) and is_mask_of(mask, map.wires[..at], moves)
 
+    invariant every j in 0..at {
+      every i in 0..j { map.wires[i].letter != map.wires[j].letter }
+    }
+
     if bits.has(wire.letter) { fail :repeated_letter(wire.letter) }
     bit = picture_bit(moves, wire.word, wire.bit)
     bits[wire.letter] = bit
     mask |= bit
   }
 
-  glyphs = plan_glyphs(map.shapes.numerals, place, bits)
+  proof letters_have_own_bits(bits, map, moves)
+  glyphs = plan_glyphs(map, place, bits)
   segments = map.wires.map(wire => wire.segment(field, index))
+  proof spelling_needs_wires(map.shapes.overflow, bits, map)
   overflow = glyph_of(map.shapes.overflow, bits)
   proof spelling_draws(overflow, map.shapes.overflow, bits, mask, map.wires, moves)
   prove every prefix, glyph in glyphs {
@@ -65,28 +73,49 @@ pub fn plan_digit(field: Str, index: Int, map: DigitMap, place: Place, moves: [M
   Digit { segments, place, mask, glyphs, overflow }
 }
 
-fn plan_glyphs(shapes: [Text], place: Place, bits: Map<Char, u64>) -> List<u64> fails DigitFault {
+fn plan_glyphs(map: DigitMap, place: Place, bits: Map<Char, u64>) -> List<u64> fails DigitFault {
+  proved require are_own_bits(bits, map)
+
+  claim succeeds == place.suits(map)
   claim if succeeds {
     result.size == place.last_glyph() + 1 and are_told_apart(result, place)
   }
 
   claim if succeeds {
-    every prefix, glyph in result { spells(glyph, place.shape(shapes, prefix), bits) }
+    every prefix, glyph in result {
+      spells(glyph, place.shape(map.shapes.numerals, prefix), bits)
+    }
   }
 
   // The leftmost digit shows its whole prefix, so a gauge with any count of levels is one digit.
   last = if place.is_leftmost { place.max_prefix } else { min(place.max_prefix, 19) }
 
+  shapes = map.shapes.numerals
   var glyphs = List<u64>()
   for prefix in 0..=last {
     invariant glyphs.size == prefix and are_told_apart(glyphs, place)
     invariant every done, glyph in glyphs { spells(glyph, place.shape(shapes, done), bits) }
+    invariant every done in 0..prefix { place.suits_prefix(map, done) }
 
+    proof spelling_needs_wires(place.shape(shapes, prefix), bits, map)
     numeral = if place.is_leftmost { prefix } else { prefix % 10 }
     glyph = if prefix == 0 and not place.is_padded {
       u64(0)
     } else {
       glyph_of(shapes.get(numeral) else fail :missing_numeral(numeral), bits)
+    }
+
+    prove every done, other in glyphs {
+      (other == glyph) == map.look_alike(place.shape(shapes, done), place.shape(shapes, prefix))
+    } by {
+      spellings_differ(
+        other,
+        place.shape(shapes, done),
+        glyph,
+        place.shape(shapes, prefix),
+        bits,
+        map,
+      )
     }
 
     // Prefixes that differ only in this digit have to look different.
@@ -101,6 +130,7 @@ fn plan_glyphs(shapes: [Text], place: Place, bits: Map<Char, u64>) -> List<u64> 
 }
 
 fn glyph_of(shape: Str, bits: Map<Char, u64>) -> u64 fails DigitFault {
+  claim succeeds == can_spell(shape, bits)
   claim if succeeds { spells(result, shape, bits) }
 
   var glyph = u64(0)
@@ -108,6 +138,8 @@ fn glyph_of(shape: Str, bits: Map<Char, u64>) -> u64 fails DigitFault {
     invariant every k in 0..64 {
       (has_bit(glyph, k) or sets_bit(_rest, bits, k)) == sets_bit(shape, bits, k)
     }
+
+    invariant can_spell(_rest, bits) == can_spell(shape, bits)
 
     glyph |= bits.get(letter) else fail :unwired(letter)
   }
@@ -171,6 +203,12 @@ pub fn Digit.each_mistaken_prefix<E>(self, dead: u64, visit: fn(Int) fails E) fa
   }
 }
 
+pub spec fn Place.is_of(self, map: NumberMap, index: Int) -> Bool {
+  @max_prefix == map.prefix(index, map.max)
+    and @is_leftmost == (index == 0)
+    and @is_padded == (index >= map.digits.size - map.min_digits)
+}
+
 // The letters that a digit in this place lights for a prefix.
 pub spec fn Place.shape(self, numerals: [Text], prefix: Int) -> Str {
   if prefix == 0 and not @is_padded { return "" }
@@ -190,6 +228,21 @@ pub spec fn Place.follows(self, left_prefix: Int, prefix: Int) -> Bool {
 
 pub spec fn Digit.reads_as(self, picture: u64, left_prefix: Int, prefix: Int) -> Bool {
   @place.follows(left_prefix, prefix) and picture & @mask == @glyph_at(prefix)
+}
+
+// A digit in this place has a good shape for each prefix that it keeps a glyph for.
+pub spec fn Place.suits(self, map: DigitMap) -> Bool {
+  every prefix in 0..=@last_glyph() { @suits_prefix(map, prefix) }
+}
+
+pub spec fn Place.suits_prefix(self, map: DigitMap, prefix: Int) -> Bool {
+  shape = @shape(map.shapes.numerals, prefix)
+  numeral = if @is_leftmost { prefix } else { prefix % 10 }
+  ((prefix == 0 and not @is_padded) or numeral < map.shapes.numerals.size)
+    and map.can_draw(shape)
+    and every other in prefix - numeral..prefix {
+      not map.look_alike(@shape(map.shapes.numerals, other), shape)
+    }
 }
 
 pub spec fn Digit.glyph_at(self, prefix: Int) -> u64 {

@@ -84,7 +84,7 @@ fn Glass.segments(self) -> List<Segment> {
 
 // Checks that each field has its own name, and each segment its own bit of the memory.
 internal fn Glass.check_wiring(self) fails Refusal {
-  claim if succeeds { are_distinct(@pins()) and @fits_memory() }
+  claim succeeds == (@fits_memory() and are_distinct(@pins()) and @has_distinct_names())
   claim if fails :shared_bit(_, _) { not are_distinct(@pins()) }
 
   if not (1 <= @word_count <= max_words and 1 <= @word_bits <= max_word_bits) {
@@ -92,7 +92,15 @@ internal fn Glass.check_wiring(self) fails Refusal {
   }
 
   var names = Set<Text>()
-  for name in @numbers.map(number => number.name) + @icons.map(icon => icon.name) {
+  for at, name in @numbers.map(number => number.name) + @icons.map(icon => icon.name) {
+    invariant every seen in names {
+      any i in 0..at { @names()[i] == seen }
+    }
+
+    invariant every j in 0..at {
+      names.has(@names()[j]) and every i in 0..j { @names()[i] != @names()[j] }
+    }
+
     if names.has(name) { fail :repeated_name(name) }
     names.add(name)
   }

@@ -45,3 +45,73 @@ pub spec fn NumberMap.prefix_shape(self, index: Int, prefix: Int) -> Str {
 pub spec fn NumberMap.shows(self, value: Int, image: [u32]) -> Bool {
   every index, digit in @digits { digit.shows(@shape(index, value), image) }
 }
+
+// No segment of the field tells the two values apart.
+pub spec fn NumberMap.look_alike(self, a: Int, b: Int) -> Bool {
+  every index, digit in @digits { digit.look_alike(@shape(index, a), @shape(index, b)) }
+}
+
+pub spec fn DigitMap.look_alike(self, a: Str, b: Str) -> Bool {
+  every wire in @wires { has_letter(a, wire.letter) == has_letter(b, wire.letter) }
+}
+
+// The maps that can be planned.
+pub spec fn Glass.is_valid(self) -> Bool {
+  @fits_memory()
+    and are_distinct(@pins())
+    and @has_distinct_names()
+    and every number in @numbers { number.is_valid() }
+}
+
+pub spec fn Glass.names(self) -> [Text] {
+  @numbers.map(number => number.name) + @icons.map(icon => icon.name)
+}
+
+pub spec fn Glass.has_distinct_names(self) -> Bool {
+  every j in 0..@names().size {
+    every i in 0..j { @names()[i] != @names()[j] }
+  }
+}
+
+pub spec fn NumberMap.is_valid(self) -> Bool {
+  @max >= 0
+    and 1 <= @min_digits <= @digits.size
+    and (every index, digit in @digits { digit.wires.size <= 64 and @is_valid_digit(index) })
+    and @has_clear_mark()
+}
+
+// The digit can draw its part of the overflow mark and of each number, and two prefixes that differ
+// only in this digit don't look alike.
+pub spec fn NumberMap.is_valid_digit(self, index: Int) -> Bool {
+  digit = @digits.get(index) else return false
+  digit.has_distinct_letters()
+    and digit.can_draw(digit.shapes.overflow)
+    and every prefix in 0..=@prefix(index, @max) {
+      shape = @prefix_shape(index, prefix)
+      numeral = if index == 0 { prefix } else { prefix % 10 }
+      is_dark = prefix == 0 and index < @digits.size - @min_digits
+      (is_dark or numeral < digit.shapes.numerals.size)
+        and digit.can_draw(shape)
+        and every other in prefix - numeral..prefix {
+          not digit.look_alike(@prefix_shape(index, other), shape)
+        }
+    }
+}
+
+pub spec fn DigitMap.has_distinct_letters(self) -> Bool {
+  every j in 0..@wires.size {
+    every i in 0..j { @wires[i].letter != @wires[j].letter }
+  }
+}
+
+pub spec fn DigitMap.can_draw(self, shape: Str) -> Bool {
+  every letter in utf8_chars(shape) {
+    any wire in @wires { Int(wire.letter) == letter }
+  }
+}
+
+// The overflow mark lights something, and looks like no number.
+pub spec fn NumberMap.has_clear_mark(self) -> Bool {
+  (any digit in @digits { not digit.look_alike(digit.shapes.overflow, "") })
+    and every value in 0..=@max { not @look_alike(value, -1) }
+}

@@ -2,7 +2,10 @@
 part proofs/number
 
 import ./changed { Changed }
-import ./digit { Digit, Place, glyphs_are_seen, masks_are_apart, plan_digit, wires_have_own_slots }
+import ./digit {
+  Digit, Place, glyphs_are_seen, masks_are_apart, plan_digit, suiting_is_valid,
+  wires_have_own_slots,
+}
 import ./disguise { Disguise }
 import ./glass {
   DigitMap, NumberMap, Segment, are_wired_apart, is_lit, is_wired, max_words, prefixes_keep_order,
@@ -46,6 +49,7 @@ pub type Reading = number(Int) | overflow | unreadable
 internal fn plan_number(map: NumberMap, word_count: Int) -> Number fails Refusal {
   proved require are_wired_apart(map.digits, word_count)
 
+  claim succeeds == map.is_valid()
   claim never (fails :shared_bit(_, _))
   claim if succeeds { result.map == map }
   claim if succeeds {
@@ -65,6 +69,10 @@ internal fn plan_number(map: NumberMap, word_count: Int) -> Number fails Refusal
       and are_in_a_row(banks, map, end)
       and max_prefix == map.prefix(end - 1, map.max)
 
+    invariant every index in end..map.digits.size {
+      map.digits[index].wires.size <= 64 and map.is_valid_digit(index)
+    }
+
     start = bank_start(map, end)
     moves = plan_moves(wired_masks(map.digits[start..end], word_count))
     prove every index in start..end { map.digits[index] == map.digits[start..end][index - start] }
@@ -75,9 +83,12 @@ internal fn plan_number(map: NumberMap, word_count: Int) -> Number fails Refusal
       invariant digits.size == end - index and max_prefix == map.prefix(index - 1, map.max)
       invariant every at, done in digits { is_planned(done, map, end - 1 - at, moves) }
 
+      invariant every done in index..map.digits.size { map.is_valid_digit(done) }
+
       proof wires_have_own_slots(map.digits[index], moves, word_count)
       is_padded = index >= map.digits.size - map.min_digits
       place = Place { weight, max_prefix, is_leftmost: index == 0, is_padded }
+      proof suiting_is_valid(place, map, index)
       digit = plan_digit(map.name, index, map.digits[index], place, moves) catch fault {
         fail :bad_digit(map.name, index, fault)
       }
@@ -140,14 +151,29 @@ fn wired_masks(digits: [DigitMap], word_count: Int) -> List<u32> {
 }
 
 fn Number.check_overflow_mark(self) fails Refusal {
+  claim succeeds == @map.has_clear_mark()
+
   var image = [u32(0); max_words]
-  if @show_overflow(edit image).is_empty() { fail :dark_overflow(@name) }
-  if @read_number(image) is some(value) { fail :overflow_looks_like(@name, value) }
+  spec blank = image
+  changed = @show_overflow(edit image)
+  proof @drawing_the_mark(blank, image, changed)
+  if changed.is_empty() { fail :dark_overflow(@name) }
+  if @read_number(image) is some(value) {
+    prove @map.fits(value) and @map.shows(value, image)
+    prove @map.look_alike(value, -1)
+    fail :overflow_looks_like(@name, value)
+  }
 }
 
 // Returns where the longest run of digits starts that ends at `end` and fits in a picture.
 fn bank_start(map: NumberMap, end: Int) -> Int fails Refusal {
-  claim if succeeds and end >= 0 { 0 <= result < end }
+  proved require 0 < end <= map.digits.size
+
+  claim succeeds == (map.digits[end - 1].wires.size <= picture_bits)
+  claim if succeeds { 0 <= result < end }
+  claim if succeeds {
+    every index in result..end { map.digits[index].wires.size <= picture_bits }
+  }
 
   var start = end, room = picture_bits
   while start > 0 and map.digits[start - 1].wires.size <= room {

@@ -39,6 +39,7 @@ pub type Plan {
 
 // Checks a map, and plans its fields.
 pub fn plan(map: Glass) -> Plan fails Refusal {
+  claim succeeds == map.is_valid()
   claim if succeeds { glass.are_distinct(map.pins()) }
   claim if fails :shared_bit(_, _) { not glass.are_distinct(map.pins()) }
 

@@ -157,3 +157,82 @@ proof fn Digit.siblings_differ(self, left_prefix: Int) {
     }
   }
 }
+
+// Each of the digit's letters has a bit that no other has.
+spec fn are_own_bits(bits: Map<Char, u64>, map: DigitMap) -> Bool {
+  (every wire in map.wires { bits.has(wire.letter) }) and every letter, bit in bits {
+    (any wire in map.wires { wire.letter == letter }) and any k in 0..64 {
+      has_bit(bit, k)
+        and every other, other_bit in bits { other == letter or not has_bit(other_bit, k) }
+    }
+  }
+}
+
+proof fn letters_have_own_bits(bits: Map<Char, u64>, map: DigitMap, moves: [Move]) {
+  require are_bits_of(bits, map.wires, moves), have_own_slots(map.wires, moves)
+  require every wire in map.wires { 0 <= slot(moves, wire.word, wire.bit) < 64 }
+
+  claim are_own_bits(bits, map)
+
+  prove every wire in map.wires {
+    every letter, bit in bits {
+      has_bit(bit, slot(moves, wire.word, wire.bit)) == (letter == wire.letter)
+    }
+  }
+}
+
+spec fn can_spell(shape: Str, bits: Map<Char, u64>) -> Bool {
+  every point in utf8_chars(shape) {
+    any letter, _ in bits { Int(letter) == point }
+  }
+}
+
+proof fn spelling_needs_wires(shape: Str, bits: Map<Char, u64>, map: DigitMap) {
+  require are_own_bits(bits, map)
+
+  claim can_spell(shape, bits) == map.can_draw(shape)
+}
+
+proof fn spellings_differ(
+  a: u64,
+  a_shape: Str,
+  b: u64,
+  b_shape: Str,
+  bits: Map<Char, u64>,
+  map: DigitMap,
+) {
+  require are_own_bits(bits, map), spells(a, a_shape, bits), spells(b, b_shape, bits)
+
+  claim (a == b) == map.look_alike(a_shape, b_shape)
+
+  if map.look_alike(a_shape, b_shape) {
+    prove every k in 0..64 { has_bit(a, k) == has_bit(b, k) }
+  }
+}
+
+// After 19 the prefixes only repeat the shapes of 10 to 19.
+pub proof fn suiting_is_valid(place: Place, map: NumberMap, index: Int) {
+  require 0 <= index < map.digits.size, place.is_of(map, index)
+
+  spec digit = map.digits[index]
+  claim map.is_valid_digit(index)
+    == (digit.has_distinct_letters()
+      and digit.can_draw(digit.shapes.overflow)
+      and place.suits(digit))
+
+  prove every prefix in 0..=place.max_prefix {
+    place.shape(digit.shapes.numerals, prefix) == map.prefix_shape(index, prefix)
+  }
+
+  if place.suits(digit) {
+    prove every prefix in 0..=place.max_prefix { place.suits_prefix(digit, prefix) } by {
+      if prefix > place.last_glyph() {
+        prove place.suits_prefix(digit, 10 + prefix % 10)
+        prove every other in prefix - prefix % 10..=prefix {
+          place.shape(digit.shapes.numerals, other)
+            == place.shape(digit.shapes.numerals, 10 + other % 10)
+        }
+      }
+    }
+  }
+}

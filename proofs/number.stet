@@ -22,9 +22,7 @@ spec fn covers_digits(moves: [Move], map: NumberMap, start: Int, end: Int) -> Bo
 
 spec fn is_planned(digit: Digit, map: NumberMap, index: Int, moves: [Move]) -> Bool {
   0 <= index < map.digits.size
-    and digit.place.max_prefix == map.prefix(index, map.max)
-    and digit.place.is_leftmost == (index == 0)
-    and digit.place.is_padded == (index >= map.digits.size - map.min_digits)
+    and digit.place.is_of(map, index)
     and digit.draws(map.digits[index], moves)
 }
 
@@ -293,5 +291,28 @@ proof fn Bank.reading_a_digit(self, at: Int, picture: u64, prefix: Int, next: In
     prove shows_up_to(@map, index + 1, value, image)
       == (shows_up_to(@map, index, value, image)
         and @map.digits[index].shows(@map.shape(index, value), image))
+  }
+}
+
+proof fn Number.drawing_the_mark(self, blank: [u32], image: [u32], changed: Changed) {
+  require blank.size == max_words, every word in blank { word == 0 }
+  require @map.shows(-1, image), changed.names_changes(blank, image)
+  require every word in 0..image.size {
+    every bit in 0..32 {
+      @owns(word, bit) or has_bit32(image[word], bit) == has_bit32(blank[word], bit)
+    }
+  }
+
+  claim changed.is_empty()
+    == every digit in @map.digits { digit.look_alike(digit.shapes.overflow, "") }
+  claim every value in 0..=@max { @map.shows(value, image) == @map.look_alike(value, -1) }
+
+  if changed.is_empty() {
+    prove every word in 0..max_words { not changed.has(word) and image[word] == 0 }
+  } else {
+    word = changed.bits.trailing_zeros()
+    bit = image[word].trailing_zeros()
+    prove changed.has(word) and image[word] != 0
+    prove is_lit(image, word, bit) and @owns(word, bit)
   }
 }
