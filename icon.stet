@@ -1,13 +1,16 @@
 // A field of one segment, which is on or off.
 import ./changed { Changed, WordIndex }
 import ./disguise { Disguise }
-import ./glass { IconMap, Segment }
+import ./glass { IconMap, Segment, is_lit, max_words }
 
 pub type Icon { pub readonly segment: Segment, word: WordIndex, mask: u32 }
   claim @mask != 0
+  claim @word == @segment.word and 0 <= @segment.bit < 32 and @mask == u32(1) << @segment.bit
 
-// The map's wiring has to have been checked.
 internal fn plan_icon(map: IconMap) -> Icon {
+  proved require 0 <= map.word < max_words and 0 <= map.bit < 32
+
+  claim result.is_plan_of(map)
   claim every word: Int {
     every bit in 0..32 {
       result.owns(word, bit) == (word == map.word and bit == map.bit)
@@ -43,6 +46,7 @@ pub fn Icon.read(self, image: [u32]) -> Bool {
   require image.size > @segment.word, "the image is too short for this icon"
 
   claim never allocates
+  claim result == is_lit(image, @segment.word, @segment.bit)
 
   image[@word] & @mask != 0
 }
@@ -55,4 +59,11 @@ internal fn Icon.disguise(self) -> Disguise {
 // Whether an update may write this bit.
 pub spec fn Icon.owns(self, word: Int, bit: Int) -> Bool {
   word == @word and 0 <= bit < 32 and has_bit32(@mask, bit)
+}
+
+pub spec fn Icon.is_plan_of(self, map: IconMap) -> Bool {
+  @segment.field == map.name
+    and @segment.bar is none
+    and @segment.word == map.word
+    and @segment.bit == map.bit
 }

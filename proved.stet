@@ -1,7 +1,7 @@
 // Laws about planning a map and then using the plan. This file is only here for its proofs, and the
 // package's users can't import it.
-import ./glass { Glass, NumberMap, are_distinct, halves_are_apart, is_wired, number_pins }
-import ./segments
+import ./glass { Glass, NumberMap, are_distinct, halves_are_apart, is_lit, is_wired, number_pins }
+import ./segments { Plan, Reading }
 
 // Updating a number changes no segment of another number, and no icon.
 pub fn show_number(map: Glass, index: Size, value: Int, edit image: [u32]) {
@@ -40,6 +40,164 @@ pub fn show_icon(map: Glass, index: Size, is_on: Bool, edit image: [u32]) {
   plan = segments.plan(map)
   proof fields_are_apart(map)
   _ = plan.icons[index].show(is_on, edit image)
+}
+
+pub type Update = number(Text, Int) | icon(Text, Bool)
+
+// Makes an update as a caller would, by the field's name.
+fn apply(plan: Plan, update: Update, edit image: [u32]) {
+  claim every word in 0..image.size {
+    every bit in 0..32 {
+      has_bit32(image[word], bit) == has_bit32((old image)[word], bit)
+        or writes(plan, update, word, bit)
+    }
+  }
+
+  match update {
+    :number(name, value) => if plan.number(name) is some(number) {
+      _ = number.show(value, edit image)
+    }
+    :icon(name, is_on) => if plan.icon(name) is some(icon) { _ = icon.show(is_on, edit image) }
+  }
+}
+
+spec fn name_in(update: Update) -> Str {
+  match update {
+    :number(name, _) | :icon(name, _) => name
+  }
+}
+
+spec fn writes(plan: Plan, update: Update, word: Int, bit: Int) -> Bool {
+  (any number in plan.numbers {
+    number.name == name_in(update) and is_wired(number.map.digits, word, bit)
+  })
+    or any icon in plan.icons {
+      icon.segment.field == name_in(update)
+        and icon.segment.word == word
+        and icon.segment.bit == bit
+    }
+}
+
+// The number that the map gives a name is the one that's found by it. It lights what the map says,
+// and reads back as it was shown, after any updates of other fields.
+pub fn number_reads_back(
+  map: Glass,
+  index: Size,
+  value: Int,
+  later: [Update],
+  edit image: [u32],
+) -> Reading? {
+  require index < map.numbers.size
+  proved require every update in later { name_in(update) != map.numbers[index].name }
+
+  spec field = map.numbers[index]
+  claim succeeds == map.is_valid()
+  claim if succeeds { field.shows(value, image) }
+  claim if succeeds {
+    if 0 <= value <= field.max {
+      result == Reading.number(value)
+    } else {
+      result == Reading.overflow
+    }
+  }
+
+  plan = segments.plan(map)
+  proof names_are_apart(map)
+  proof fields_are_apart(map)
+  prove plan.numbers[index].name == field.name
+  number = try plan.number(map.numbers[index].name)
+  prove number.map == field
+  _ = number.show(value, edit image)
+  for update in later {
+    invariant field.shows(value, image)
+
+    spec before = image
+    apply(plan, update, edit image)
+    prove every digit in field.digits {
+      every wire in digit.wires { not writes(plan, update, wire.word, wire.bit) }
+    }
+
+    prove every digit in field.digits {
+      every wire in digit.wires {
+        is_lit(image, wire.word, wire.bit) == is_lit(before, wire.word, wire.bit)
+      }
+    }
+  }
+
+  proof mark_is_no_number(field, value, image)
+  number.read(image)
+}
+
+// The same goes for an icon.
+pub fn icon_reads_back(
+  map: Glass,
+  index: Size,
+  is_on: Bool,
+  later: [Update],
+  edit image: [u32],
+) -> Bool? {
+  require index < map.icons.size
+  proved require every update in later { name_in(update) != map.icons[index].name }
+
+  spec field = map.icons[index]
+  claim succeeds == map.is_valid()
+  claim if succeeds {
+    is_lit(image, field.word, field.bit) == is_on and result == is_on
+  }
+
+  plan = segments.plan(map)
+  proof names_are_apart(map)
+  proof fields_are_apart(map)
+  prove plan.icons[index].segment.field == field.name
+  icon = try plan.icon(map.icons[index].name)
+  prove icon.is_plan_of(field)
+  _ = icon.show(is_on, edit image)
+  for update in later {
+    invariant is_lit(image, field.word, field.bit) == is_on
+
+    prove not writes(plan, update, field.word, field.bit)
+    apply(plan, update, edit image)
+  }
+
+  icon.read(image)
+}
+
+// A name that the map doesn't give a number finds none, and the same goes for icons.
+pub proof fn only_mapped_names_are_found(map: Glass, name: Str) {
+  claim if segments.plan(map) returns plan {
+    (plan.number(name) is not none) == map.numbers.any(number => number.name == name)
+      and (plan.icon(name) is not none) == map.icons.any(icon => icon.name == name)
+  }
+}
+
+proof fn mark_is_no_number(map: NumberMap, value: Int, image: [u32]) {
+  require map.has_clear_mark(), map.shows(value, image)
+
+  claim if not map.fits(value) {
+    map.shows(-1, image) and every other in 0..=map.max { not map.shows(other, image) }
+  }
+
+  if not map.fits(value) {
+    prove map.shows(-1, image)
+    prove every other in 0..=map.max {
+      if map.shows(other, image) { map.look_alike(other, -1) }
+    }
+  }
+}
+
+proof fn names_are_apart(map: Glass) {
+  require map.has_distinct_names()
+
+  claim every i, a in map.numbers {
+    every j, b in map.numbers { i == j or a.name != b.name }
+  }
+
+  claim every i, a in map.icons {
+    every j, b in map.icons { i == j or a.name != b.name }
+  }
+
+  prove every i, number in map.numbers { map.names()[i] == number.name }
+  prove every i, icon in map.icons { map.names()[map.numbers.size + i] == icon.name }
 }
 
 proof fn fields_are_apart(map: Glass) {

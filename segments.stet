@@ -40,6 +40,7 @@ pub type Plan {
 // Checks a map, and plans its fields.
 pub fn plan(map: Glass) -> Plan fails Refusal {
   claim succeeds == map.is_valid()
+  claim if succeeds { result.is_plan_of(map) }
   claim if succeeds { glass.are_distinct(map.pins()) }
   claim if fails :shared_bit(_, _) { not glass.are_distinct(map.pins()) }
 
@@ -50,18 +51,43 @@ pub fn plan(map: Glass) -> Plan fails Refusal {
 }
 
 pub fn Plan.number(self, name: Str) -> read Number? {
+  claim if result is some(found) {
+    found.name == name and any each in @numbers { identical(each, found) }
+  }
+
+  claim (result is none) == every each in @numbers { each.name != name }
+
   @numbers.first_where(each => each.name == name)
 }
 
 pub fn Plan.icon(self, name: Str) -> read Icon? {
+  claim if result is some(found) {
+    found.segment.field == name and any each in @icons { identical(each, found) }
+  }
+
+  claim (result is none) == every each in @icons { each.segment.field != name }
+
   @icons.first_where(each => each.segment.field == name)
 }
 
 // Returns an image with every segment dark.
-pub fn Plan.blank_image(self) -> List<u32> { List.filled(@word_count, u32(0)) }
+pub fn Plan.blank_image(self) -> List<u32> {
+  claim result.size == @word_count and every word in result { word == 0 }
+
+  List.filled(@word_count, u32(0))
+}
 
 // Lists each value that one dead segment would turn into another valid value, for every number and
 // then every icon.
 pub fn Plan.disguises(self) -> List<Disguise> {
   @numbers.flat_map(each => each.disguises()) + @icons.map(each => each.disguise())
+}
+
+// It has a field for each of the map's, in the same order.
+pub spec fn Plan.is_plan_of(self, map: Glass) -> Bool {
+  @word_count == map.word_count
+    and @numbers.size == map.numbers.size
+    and @icons.size == map.icons.size
+    and (every i, each in @numbers { each.map == map.numbers[i] })
+    and every i, each in @icons { each.is_plan_of(map.icons[i]) }
 }
