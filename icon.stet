@@ -25,6 +25,7 @@ pub fn Icon.show(self, is_on: Bool, edit image: [u32]) -> Changed {
   require image.size > @segment.word, "the image is too short for this icon"
 
   claim never allocates
+  claim never panics
   claim @read(image) == is_on
   claim every word in 0..image.size {
     every bit in 0..32 {
@@ -46,6 +47,7 @@ pub fn Icon.read(self, image: [u32]) -> Bool {
   require image.size > @segment.word, "the image is too short for this icon"
 
   claim never allocates
+  claim never panics
   claim result == is_lit(image, @segment.word, @segment.bit)
 
   image[@word] & @mask != 0

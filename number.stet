@@ -29,7 +29,7 @@ type Bank {
 }
   claim are_apart(@moves) and are_wired_apart(@map.digits, max_words)
   claim 0 <= @start < @end <= @map.digits.size and @digits.size == @end - @start
-  claim covers_digits(@moves, @map, @start, @end)
+  claim covers_digits(@moves, @map, @start, @end) and every move in @moves { move.mask != 0 }
   claim every at, digit in @digits { is_planned(digit, @map, @end - 1 - at, @moves) }
 
 pub type Number {
@@ -41,17 +41,20 @@ pub type Number {
 }
   claim @name == @map.name and @max == @map.max and @max >= 0
   claim are_in_a_row(@banks, @map, 0) and @banks.size > 0
+  claim @min_image_size <= max_words and every bank in @banks {
+    every move in bank.moves { move.word < @min_image_size }
+  }
 
 // A field is unreadable if no update would leave it that way, as in an image that's blank or
 // damaged.
 pub type Reading = number(Int) | overflow | unreadable
 
 internal fn plan_number(map: NumberMap, word_count: Int) -> Number fails Refusal {
-  proved require are_wired_apart(map.digits, word_count)
+  proved require word_count >= 0 and are_wired_apart(map.digits, word_count)
 
   claim succeeds == map.is_valid()
   claim never (fails :shared_bit(_, _))
-  claim if succeeds { result.map == map }
+  claim if succeeds { result.map == map and result.min_image_size <= word_count }
   claim if succeeds {
     every word: Int {
       every bit: Int {
@@ -109,19 +112,28 @@ internal fn plan_number(map: NumberMap, word_count: Int) -> Number fails Refusal
     end = start
   }
 
-  number = Number {
-    name: map.name,
-    max: map.max,
-    min_image_size: words_reached(map.digits),
-    map: proof_only(map),
-    banks,
+  min_image_size = words_reached(map.digits)
+  prove every bank in banks {
+    every move in bank.moves { move.word < min_image_size }
+  } by {
+    bank.moves_a_wire(move)
   }
+
+  number = Number { name: map.name, max: map.max, min_image_size, map: proof_only(map), banks }
 
   number.check_overflow_mark()
   number
 }
 
 fn words_reached(digits: [DigitMap]) -> Size {
+  claim every digit in digits {
+    every wire in digit.wires { wire.word < result }
+  }
+
+  claim result == 0 or any digit in digits {
+    any wire in digit.wires { wire.word + 1 == result }
+  }
+
   var count = 0
   for digit in digits {
     for wire in digit.wires { count = max(count, wire.word + 1) }
@@ -214,6 +226,8 @@ pub fn Number.show(self, value: Int, edit image: [u32]) -> Changed {
   require image.size >= @min_image_size, "the image is too short for this number"
 
   claim never allocates
+  claim never panics
+  claim terminates
   claim @map.shows(value, image)
   claim every word in 0..image.size {
     every bit in 0..32 {
@@ -282,6 +296,8 @@ pub fn Number.read(self, image: [u32]) -> Reading {
   require image.size >= @min_image_size, "the image is too short for this number"
 
   claim never allocates
+  claim never panics
+  claim terminates
   claim every value: Int {
     (result == :number(value)) == (@map.fits(value) and @map.shows(value, image))
   }

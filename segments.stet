@@ -83,11 +83,16 @@ pub fn Plan.disguises(self) -> List<Disguise> {
   @numbers.flat_map(each => each.disguises()) + @icons.map(each => each.disguise())
 }
 
-// It has a field for each of the map's, in the same order.
+// It has a field for each of the map's, in the same order, and `word_count` words are enough for
+// each.
 pub spec fn Plan.is_plan_of(self, map: Glass) -> Bool {
   @word_count == map.word_count
     and @numbers.size == map.numbers.size
     and @icons.size == map.icons.size
-    and (every i, each in @numbers { each.map == map.numbers[i] })
-    and every i, each in @icons { each.is_plan_of(map.icons[i]) }
+    and (every i, each in @numbers {
+      each.map == map.numbers[i] and each.min_image_size <= @word_count
+    })
+    and every i, each in @icons {
+      each.is_plan_of(map.icons[i]) and each.segment.word < @word_count
+    }
 }

@@ -21,7 +21,9 @@ pub type Move { pub readonly word: WordIndex, pub readonly mask: u32, turn: Turn
 pub fn plan_moves(masks: [u32]) -> List<Move> {
   require masks.size <= max_words, masks.sum(mask => mask.count_ones()) <= picture_bits
 
-  claim stays_within(result, masks) and are_apart(result)
+  claim stays_within(result, masks)
+    and are_apart(result)
+    and every move in result { move.mask != 0 }
   claim every word, mask in masks {
     every bit in 0..32 { covers(result, word, bit) == has_bit32(mask, bit) }
   }

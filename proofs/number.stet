@@ -316,3 +316,13 @@ proof fn Number.drawing_the_mark(self, blank: [u32], image: [u32], changed: Chan
     prove is_lit(image, word, bit) and @owns(word, bit)
   }
 }
+
+proof fn Bank.moves_a_wire(self, move: Move) {
+  require @moves.has(move)
+
+  claim any digit in @map.digits {
+    any wire in digit.wires { wire.word == move.word }
+  }
+
+  prove covers(@moves, move.word, move.mask.trailing_zeros())
+}
