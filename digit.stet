@@ -32,17 +32,16 @@ pub type Digit {
   claim are_told_apart(@glyphs, @place)
   claim @overflow & ~@mask == 0 and every glyph in @glyphs { glyph & ~@mask == 0 }
 
-// `moves` have to cover the digit's wires.
 pub fn plan_digit(field: Str, index: Int, map: DigitMap, place: Place, moves: [Move]) -> Digit
     fails DigitFault {
   proved require have_own_slots(map.wires, moves)
+  proved require every wire in map.wires { covers(moves, wire.word, wire.bit) }
 
+  claim never panics
   claim succeeds
     == (map.has_distinct_letters() and map.can_draw(map.shapes.overflow) and place.suits(map))
   claim if succeeds { result.place == place and result.draws(map, moves) }
-  claim if succeeds {
-    result.segments == map.wires.map(wire => wire.segment(field, index))
-  }
+  claim if succeeds { result.has_segments(field, index, map) }
 
   var bits = Map<Char, u64>(), mask = u64(0)
   for at, wire in map.wires {
@@ -260,6 +259,11 @@ pub spec fn Digit.draws(self, map: DigitMap, moves: [Move]) -> Bool {
     and every prefix, glyph in @glyphs {
       draws(glyph, @place.shape(map.shapes.numerals, prefix), map.wires, moves)
     }
+}
+
+pub spec fn Digit.has_segments(self, field: Str, index: Int, map: DigitMap) -> Bool {
+  @segments.size == map.wires.size
+    and every at, segment in @segments { segment.is_wire(field, index, map.wires[at]) }
 }
 
 pub spec fn have_own_slots(wires: [Wire], moves: [Move]) -> Bool {

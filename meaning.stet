@@ -115,3 +115,13 @@ pub spec fn NumberMap.has_clear_mark(self) -> Bool {
   (any digit in @digits { not digit.look_alike(digit.shapes.overflow, "") })
     and every value in 0..=@max { not @look_alike(value, -1) }
 }
+
+// It's the segment that this wire of a field's digit lights.
+pub spec fn Segment.is_wire(self, field: Str, index: Int, wire: Wire) -> Bool {
+  @field == field
+    and @word == wire.word
+    and @bit == wire.bit
+    and @bar is some(bar)
+    and bar.digit == index
+    and bar.letter == wire.letter
+}

@@ -52,6 +52,7 @@ pub type Reading = number(Int) | overflow | unreadable
 internal fn plan_number(map: NumberMap, word_count: Int) -> Number fails Refusal {
   proved require word_count >= 0 and are_wired_apart(map.digits, word_count)
 
+  claim never panics
   claim succeeds == map.is_valid()
   claim never (fails :shared_bit(_, _))
   claim if succeeds { result.map == map and result.min_image_size <= word_count }
@@ -76,6 +77,8 @@ internal fn plan_number(map: NumberMap, word_count: Int) -> Number fails Refusal
       map.digits[index].wires.size <= 64 and map.is_valid_digit(index)
     }
 
+    invariant is_power_of_ten(weight) and weighs(weight, map, end - 1)
+
     start = bank_start(map, end)
     moves = plan_moves(wired_masks(map.digits[start..end], word_count))
     prove every index in start..end { map.digits[index] == map.digits[start..end][index - start] }
@@ -88,6 +91,8 @@ internal fn plan_number(map: NumberMap, word_count: Int) -> Number fails Refusal
 
       invariant every done in index..map.digits.size { map.is_valid_digit(done) }
 
+      invariant is_power_of_ten(weight) and weighs(weight, map, index - 1)
+
       proof wires_have_own_slots(map.digits[index], moves, word_count)
       is_padded = index >= map.digits.size - map.min_digits
       place = Place { weight, max_prefix, is_leftmost: index == 0, is_padded }
@@ -97,6 +102,7 @@ internal fn plan_number(map: NumberMap, word_count: Int) -> Number fails Refusal
       }
 
       digits.push(digit)
+      proof next_weight(weight, map, index)
       if max_prefix > 0 { weight *= 10 }
       max_prefix /= 10
     }
@@ -126,6 +132,9 @@ internal fn plan_number(map: NumberMap, word_count: Int) -> Number fails Refusal
 }
 
 fn words_reached(digits: [DigitMap]) -> Size {
+  proved require every digit in digits { digit.is_wired_apart(max_words) }
+
+  claim never panics
   claim every digit in digits {
     every wire in digit.wires { wire.word < result }
   }
@@ -144,6 +153,10 @@ fn words_reached(digits: [DigitMap]) -> Size {
 
 // Returns the bits of each word that these digits are wired to.
 fn wired_masks(digits: [DigitMap], word_count: Int) -> List<u32> {
+  proved require word_count >= 0 and every digit in digits { digit.is_wired_apart(word_count) }
+
+  claim never panics
+  claim result.size == word_count and result.sum(mask => mask.count_ones()) <= wire_count(digits)
   claim every word, mask in result {
     every bit in 0..32 {
       if has_bit32(mask, bit) { is_wired(digits, word, bit) }
@@ -155,14 +168,21 @@ fn wired_masks(digits: [DigitMap], word_count: Int) -> List<u32> {
   }
 
   var masks = List.filled(word_count, u32(0))
-  for digit in digits {
-    for wire in digit.wires { masks[wire.word] |= u32(1) << wire.bit }
+  for at, digit in digits {
+    invariant masks.sum(mask => mask.count_ones()) <= wire_count(digits[..at])
+
+    for done, wire in digit.wires {
+      invariant masks.sum(mask => mask.count_ones()) <= wire_count(digits[..at]) + done
+
+      masks[wire.word] |= u32(1) << wire.bit
+    }
   }
 
   masks
 }
 
 fn Number.check_overflow_mark(self) fails Refusal {
+  claim never panics
   claim succeeds == @map.has_clear_mark()
 
   var image = [u32(0); max_words]
@@ -182,13 +202,20 @@ fn bank_start(map: NumberMap, end: Int) -> Int fails Refusal {
   proved require 0 < end <= map.digits.size
 
   claim succeeds == (map.digits[end - 1].wires.size <= picture_bits)
-  claim if succeeds { 0 <= result < end }
+  claim if succeeds {
+    0 <= result < end and wire_count(map.digits[result..end]) <= picture_bits
+  }
+
   claim if succeeds {
     every index in result..end { map.digits[index].wires.size <= picture_bits }
   }
 
   var start = end, room = picture_bits
   while start > 0 and map.digits[start - 1].wires.size <= room {
+    invariant 0 <= start <= end
+      and room >= 0
+      and room == picture_bits - wire_count(map.digits[start..end])
+
     start -= 1
     room -= map.digits[start].wires.size
   }

@@ -39,6 +39,8 @@ pub type Plan {
 
 // Checks a map, and plans its fields.
 pub fn plan(map: Glass) -> Plan fails Refusal {
+  claim never panics
+  claim terminates
   claim succeeds == map.is_valid()
   claim if succeeds { result.is_plan_of(map) }
   claim if succeeds { glass.are_distinct(map.pins()) }

@@ -21,6 +21,8 @@ pub type Move { pub readonly word: WordIndex, pub readonly mask: u32, turn: Turn
 pub fn plan_moves(masks: [u32]) -> List<Move> {
   require masks.size <= max_words, masks.sum(mask => mask.count_ones()) <= picture_bits
 
+  claim never panics
+  claim terminates
   claim stays_within(result, masks)
     and are_apart(result)
     and every move in result { move.mask != 0 }
@@ -37,6 +39,8 @@ pub fn plan_moves(masks: [u32]) -> List<Move> {
         if has_bit32(masks[done], bit) { covers(moves, done, bit) }
       }
     }
+
+    invariant free.count_ones() >= masks[word..].sum(each => each.count_ones())
 
     // In a crowded picture a group may fit nowhere, and then it's placed in several pieces.
     var unplaced = mask
@@ -55,10 +59,15 @@ pub fn plan_moves(masks: [u32]) -> List<Move> {
         if has_bit32(mask, bit) { has_bit32(unplaced, bit) or covers(moves, word, bit) }
       }
 
+      invariant free.count_ones()
+        >= unplaced.count_ones() + masks[word + 1..].sum(each => each.count_ones())
+      decreases unplaced.count_ones()
+
       move = largest_move(word, unplaced, free)
       if move.mask == 0 { panic("the picture has a free bit for each segment") }
       proof one_more_move(moves, move, free, unplaced)
       prove move.lift(move.mask) == move.span()
+      proof placing_counts(move, free, unplaced)
       moves.push(move)
       free &= ~move.lift(move.mask)
       unplaced &= ~move.mask
@@ -71,13 +80,17 @@ pub fn plan_moves(masks: [u32]) -> List<Move> {
 // Returns the move that puts as many bits of `mask` as it can on free bits of the picture.
 fn largest_move(word: WordIndex, mask: u32, free: u64) -> Move {
   claim result.word == word and result.mask & ~mask == 0 and result.span() & ~free == 0
+  claim if mask != 0 and free != 0 { result.mask != 0 }
 
   var best = Move { word, mask: 0, turn: 0 }
   for turn in 0..picture_bits {
+    invariant best.mask != 0 or every tried in 0..turn { not fits(mask, free, tried) }
+
     fitting = mask & u32.wrap(free.rotate_right(turn))
     if fitting.count_ones() > best.mask.count_ones() { best = Move { word, mask: fitting, turn } }
   }
 
+  prove if best.mask == 0 { mask == 0 or free == 0 } by { some_turn_fits(mask, free) }
   best
 }
 
@@ -86,6 +99,9 @@ fn Move.lift(self, bits: u32) -> u64 { u64(bits & @mask).rotate_left(@turn) }
 
 // Returns the bit of the picture that stands for a bit of the image.
 pub fn picture_bit(moves: [Move], word: Int, bit: Int) -> u64 {
+  proved require covers(moves, word, bit)
+
+  claim never panics
   claim 0 <= slot(moves, word, bit) < picture_bits and result == u64(1) << slot(moves, word, bit)
 
   mask = u32(1) << bit

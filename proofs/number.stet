@@ -23,7 +23,9 @@ spec fn covers_digits(moves: [Move], map: NumberMap, start: Int, end: Int) -> Bo
 spec fn is_planned(digit: Digit, map: NumberMap, index: Int, moves: [Move]) -> Bool {
   0 <= index < map.digits.size
     and digit.place.is_of(map, index)
+    and weighs(digit.place.weight, map, index)
     and digit.draws(map.digits[index], moves)
+    and digit.has_segments(map.name, index, map.digits[index])
 }
 
 // The first `count` banks have the digits from this one on.
@@ -325,4 +327,31 @@ proof fn Bank.moves_a_wire(self, move: Move) {
   }
 
   prove covers(@moves, move.word, move.mask.trailing_zeros())
+}
+
+spec fn wire_count(digits: [DigitMap]) -> Int { digits.sum(digit => digit.wires.size) }
+
+spec fn is_power_of_ten(weight: Int) -> Bool {
+  any power in 0..20 { weight == pow10(power) }
+}
+
+// Dividing a number by the weight gives this digit's prefix.
+spec fn weighs(weight: Int, map: NumberMap, index: Int) -> Bool {
+  opaque
+
+  weight > 0 and every value in 0..=map.max { value / weight == map.prefix(index, value) }
+}
+
+proof fn next_weight(weight: u64, map: NumberMap, index: Int) {
+  require index < map.digits.size, map.max >= 0, is_power_of_ten(weight), weighs(weight, map, index)
+
+  spec next = if map.prefix(index, map.max) > 0 { 10 * weight } else { weight }
+  claim next <= u64.max_value() and is_power_of_ten(next) and weighs(next, map, index - 1)
+
+  prove map.max / weight == map.prefix(index, map.max)
+  prove pow10(19) == 10_000_000_000_000_000_000
+  prove every value in 0..=map.max { value / next == map.prefix(index - 1, value) } by {
+    prefixes_keep_order(map, index, value, map.max)
+    prove value / (10 * weight) == value / weight / 10
+  }
 }

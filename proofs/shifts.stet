@@ -128,3 +128,46 @@ pub proof fn span_has_only_slots(moves: [Move], k: Int) {
 proof fn span_is_union(moves: [Move], k: Int) {
   claim has_bit(span(moves), k) == any move in moves { has_bit(move.span(), k) }
 }
+
+// Any one bit can be turned onto any free one.
+proof fn some_turn_fits(mask: u32, free: u64) {
+  require every turn in 0..picture_bits { not fits(mask, free, turn) }
+
+  claim mask == 0 or free == 0
+
+  if mask != 0 and free != 0 {
+    bit = mask.trailing_zeros()
+    turn = (free.trailing_zeros() + 64 - bit) % 64
+    turning_moves_bits(free, turn, bit)
+    prove has_bit32(mask, bit) and has_bit(free.rotate_right(turn), bit)
+    prove fits(mask, free, turn)
+  }
+}
+
+spec fn fits(mask: u32, free: u64, turn: Int) -> Bool {
+  opaque
+
+  mask & u32.wrap(free.rotate_right(turn)) != 0
+}
+
+proof fn placing_counts(move: Move, free: u64, unplaced: u32) {
+  require move.span() & ~free == 0, move.mask & ~unplaced == 0
+
+  claim (free & ~move.span()).count_ones() == free.count_ones() - move.mask.count_ones()
+  claim (unplaced & ~move.mask).count_ones() == unplaced.count_ones() - move.mask.count_ones()
+
+  turning_keeps_count(move.mask, move.turn)
+  removing_counts(free, move.span())
+}
+
+proof fn turning_keeps_count(mask: u32, turn: Int) {
+  require 0 <= turn < 64
+
+  claim u64(mask).rotate_left(turn).count_ones() == mask.count_ones()
+}
+
+proof fn removing_counts(whole: u64, removed: u64) {
+  require removed & ~whole == 0
+
+  claim (whole & ~removed).count_ones() == whole.count_ones() - removed.count_ones()
+}
