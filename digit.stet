@@ -184,21 +184,42 @@ pub fn Digit.read(self, picture: u64, left_prefix: Int) -> Int? {
   left_prefix * 10 + try @numerals(left_prefix).find(picture & @mask)
 }
 
-// Visits, in rising order, each prefix that this digit would show as another one if the bit `dead`
-// of its picture stayed dark.
-pub fn Digit.each_mistaken_prefix<E>(self, dead: u64, visit: fn(Int) fails E) fails E {
-  max_left = if @place.is_leftmost { 0 } else { @place.max_prefix / 10 }
-  for left in 0..=max_left {
-    var is_any_mistaken = false
-    for numeral, glyph in @numerals(left) {
-      if glyph & dead != 0 and @read(glyph & ~dead, left) is not none {
-        is_any_mistaken = true
-        visit(left * 10 + numeral)
-      }
-    }
+// Returns the lowest prefix above `after` that this digit would show as another one if the bit
+// `dead` of its picture stayed dark.
+pub fn Digit.next_mistaken_prefix(self, dead: u64, after: Int) -> Int? {
+  proved require after >= -1
+
+  claim never panics
+  claim if result is some(next) {
+    after < next <= @place.max_prefix and @is_mistaken(dead, next)
+  }
+
+  claim every prefix in after + 1..=@place.max_prefix {
+    if @is_mistaken(dead, prefix) { result is some(next) and next <= prefix }
+  }
+
+  if after >= @place.max_prefix { return none }
+  for prefix in after + 1..=@place.max_prefix {
+    invariant every tried in after + 1..prefix { not @is_mistaken(dead, tried) }
+
+    glyph = @glyph(u64(prefix))
+    left = if @place.is_leftmost { 0 } else { prefix / 10 }
+    if glyph & dead != 0 and @read(glyph & ~dead, left) is not none { return prefix }
 
     // Past the leading zeros, every run of ten has the same glyphs.
-    if left > 0 and not is_any_mistaken { return }
+    if not @place.is_leftmost and prefix - max(after, 9) >= 10 {
+      proof @mistakes_repeat(dead, prefix)
+      return none
+    }
+  }
+
+  none
+}
+
+// Without the bit `dead`, the prefix's glyph is that of another which differs only in this digit.
+pub spec fn Digit.is_mistaken(self, dead: u64, prefix: Int) -> Bool {
+  @glyph_at(prefix) & dead != 0 and any other in 0..=@place.max_prefix {
+    @reads_as(@glyph_at(prefix) & ~dead, prefix / 10, other)
   }
 }
 

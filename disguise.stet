@@ -1,5 +1,5 @@
 // What a dead segment can hide.
-import ./glass { Segment }
+import ./glass { NumberMap, Segment }
 
 // A valid value of a number or of an icon.
 pub type Value = number(Int) | overflow | on | off
@@ -21,4 +21,23 @@ Value is Shown {
 
 Disguise is Shown {
   fn text(self) -> Text { "with {@dead} dead, {@shown} reads as {@seen}" }
+}
+
+// A number's value as NumberMap.is_disguised takes it, or -2 if it's no value of a number.
+pub spec fn Value.as_int(self) -> Int {
+  match self {
+    :number(value) if value >= 0 => value
+    :overflow => -1
+    else => -2
+  }
+}
+
+// It names a segment of the field, and the field really has this disguise.
+pub spec fn Disguise.is_real(self, map: NumberMap) -> Bool {
+  map.has_segment(@dead)
+    and map.is_disguised(@dead.word, @dead.bit, @shown.as_int(), @seen.as_int())
+}
+
+pub spec fn Disguise.is_about(self, word: Int, bit: Int, shown: Int, seen: Int) -> Bool {
+  @dead.word == word and @dead.bit == bit and @shown.as_int() == shown and @seen.as_int() == seen
 }

@@ -125,3 +125,37 @@ pub spec fn Segment.is_wire(self, field: Str, index: Int, wire: Wire) -> Bool {
     and bar.digit == index
     and bar.letter == wire.letter
 }
+
+// With the segment on this bit dead, the field looks like `seen` when it should show `shown`. Here
+// -1 stands for the overflow mark.
+pub spec fn NumberMap.is_disguised(self, word: Int, bit: Int, shown: Int, seen: Int) -> Bool {
+  -1 <= shown <= @max
+    and -1 <= seen <= @max
+    and @lights(shown, word, bit)
+    and @fades_to(word, bit, shown, seen)
+}
+
+pub spec fn NumberMap.lights(self, value: Int, word: Int, bit: Int) -> Bool {
+  any index, digit in @digits {
+    any wire in digit.wires {
+      wire.word == word and wire.bit == bit and has_letter(@shape(index, value), wire.letter)
+    }
+  }
+}
+
+// `seen` lights the segments that `shown` does, except the one on this bit.
+pub spec fn NumberMap.fades_to(self, word: Int, bit: Int, shown: Int, seen: Int) -> Bool {
+  every index, digit in @digits {
+    every wire in digit.wires {
+      has_letter(@shape(index, seen), wire.letter)
+        == (has_letter(@shape(index, shown), wire.letter)
+          and (wire.word != word or wire.bit != bit))
+    }
+  }
+}
+
+pub spec fn NumberMap.has_segment(self, segment: Segment) -> Bool {
+  any index, digit in @digits {
+    any wire in digit.wires { segment.is_wire(@name, index, wire) }
+  }
+}

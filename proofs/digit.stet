@@ -236,3 +236,42 @@ pub proof fn suiting_is_valid(place: Place, map: NumberMap, index: Int) {
     }
   }
 }
+
+proof fn Digit.mistakes_repeat(self, dead: u64, last: Int) {
+  require not @place.is_leftmost, 19 <= last <= @place.max_prefix
+  require every tried in last - 9..=last { not @is_mistaken(dead, tried) }
+
+  claim every prefix in last..=@place.max_prefix { not @is_mistaken(dead, prefix) }
+
+  prove every prefix in last + 1..=@place.max_prefix { not @is_mistaken(dead, prefix) } by {
+    tried = last - (last + 10 - prefix % 10) % 10
+    prove tried % 10 == prefix % 10
+      and @glyph_at(tried) == @glyph_at(prefix)
+      and not @is_mistaken(dead, tried)
+    prove every other in 0..=@place.max_prefix {
+      if @reads_as(@glyph_at(prefix) & ~dead, prefix / 10, other) {
+        @reads_as(@glyph_at(tried) & ~dead, tried / 10, tried / 10 * 10 + other % 10)
+      }
+    }
+  }
+}
+
+// A prefix's glyph has a wire's bit just when its shape has that wire's letter.
+pub proof fn glyph_has_shape(digit: Digit, map: DigitMap, moves: [Move], prefix: Int) {
+  require digit.draws(map, moves), 0 <= prefix <= digit.place.max_prefix
+
+  claim every wire in map.wires {
+    has_bit(digit.glyph_at(prefix), slot(moves, wire.word, wire.bit))
+      == has_letter(digit.place.shape(map.shapes.numerals, prefix), wire.letter)
+  }
+
+  claim every k in 0..64 {
+    if has_bit(digit.glyph_at(prefix), k) {
+      any wire in map.wires { slot(moves, wire.word, wire.bit) == k }
+    }
+  }
+
+  at = if prefix < digit.glyphs.size { prefix } else { 10 + prefix % 10 }
+  prove digit.place.shape(map.shapes.numerals, at) == digit.place.shape(map.shapes.numerals, prefix)
+  prove digit.glyph_at(prefix) == digit.glyphs[at]
+}
