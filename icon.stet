@@ -55,6 +55,8 @@ pub fn Icon.read(self, image: [u32]) -> Bool {
 
 // A dead icon looks like one that's off.
 internal fn Icon.disguise(self) -> Disguise {
+  claim result.dead == @segment and result.shown is :on and result.seen is :off
+
   Disguise { dead: Frozen.of(@segment), shown: :on, seen: :off }
 }
 

@@ -296,6 +296,9 @@ pub fn Number.show(self, value: Int, edit image: [u32]) -> Changed {
 }
 
 fn Number.show_overflow(self, edit image: [u32]) -> Changed {
+  proved require image.size >= @min_image_size
+
+  claim never panics
   claim @map.shows(-1, image)
   claim every word in 0..image.size {
     every bit in 0..32 {
@@ -340,6 +343,9 @@ pub fn Number.read(self, image: [u32]) -> Reading {
 }
 
 fn Number.read_number(self, image: [u32]) -> Int? {
+  proved require image.size >= @min_image_size
+
+  claim never panics
   claim every value: Int {
     (result == value) == (@map.fits(value) and @map.shows(value, image))
   }
@@ -364,6 +370,9 @@ fn Number.read_number(self, image: [u32]) -> Int? {
 // Lists each value that one dead segment would turn into another valid value. Segments come in the
 // map's order, and each one's numbers in rising order, followed by any case with the overflow mark.
 pub fn Number.disguises(self) -> List<Disguise> {
+  claim never panics
+  claim terminates
+
   var found = List<Disguise>()
   @each_disguise(disguise => found.push(disguise))
   found

@@ -1,6 +1,11 @@
 // Laws about planning a map and then using the plan. This file is only here for its proofs, and the
 // package's users can't import it.
-import ./glass { Glass, NumberMap, are_distinct, halves_are_apart, is_lit, is_wired, number_pins }
+import ./glass {
+  Glass, NumberMap, are_distinct, halves_are_apart, is_lit, is_wired, number_pins,
+  numbers_are_wired_apart,
+}
+import ./changed { WordIndex }
+import ./number { darkening, values_look_different }
 import ./segments { Plan, Reading }
 
 // Updating a number changes no segment of another number, and no icon.
@@ -168,6 +173,49 @@ pub proof fn only_mapped_names_are_found(map: Glass, name: Str) {
     (plan.number(name) is not none) == map.numbers.any(number => number.name == name)
       and (plan.icon(name) is not none) == map.icons.any(icon => icon.name == name)
   }
+}
+
+// What the search calls a disguise is what a rider would meet. Show a value and kill a segment, and
+// the field reads as another valid value just when that's one of its disguises.
+pub fn read_with_a_dead_segment(
+  map: Glass,
+  index: Size,
+  shown: Int,
+  word: WordIndex,
+  bit: Size,
+  edit image: [u32],
+) -> Reading {
+  require index < map.numbers.size, word < image.size, bit < 32
+
+  spec field = map.numbers[index]
+  claim if succeeds and -1 <= shown <= field.max {
+    every seen in -1..=field.max {
+      field.is_disguised(word, bit, shown, seen)
+        == (seen != shown
+          and if seen == -1 { result is :overflow } else { result is :number(n) and n == seen })
+    }
+  }
+
+  plan = segments.plan(map)
+  proof numbers_are_wired_apart(map)
+  _ = plan.numbers[index].show(shown, edit image)
+  spec healthy = image
+  image[word] &= ~(u32(1) << bit)
+  proof darkening(field, word, bit, shown, healthy, image)
+  proof values_look_different(field)
+  prove if field.shows(-1, image) {
+    every other in 0..=field.max { not field.shows(other, image) }
+  } by {
+    mark_is_no_number(field, -1, image)
+  }
+
+  prove if not field.lights(shown, word, bit) {
+    field.fades_to(word, bit, shown, shown) and every seen in -1..=field.max {
+      if field.fades_to(word, bit, shown, seen) { field.look_alike(shown, seen) }
+    }
+  }
+
+  plan.numbers[index].read(image)
 }
 
 proof fn mark_is_no_number(map: NumberMap, value: Int, image: [u32]) {

@@ -82,6 +82,8 @@ pub fn Plan.blank_image(self) -> List<u32> {
 // Lists each value that one dead segment would turn into another valid value, for every number and
 // then every icon.
 pub fn Plan.disguises(self) -> List<Disguise> {
+  claim never panics
+
   @numbers.flat_map(each => each.disguises()) + @icons.map(each => each.disguise())
 }
 

@@ -70,7 +70,7 @@ spec fn differs_only_at(before: [u32], after: [u32], word: Int, bit: Int) -> Boo
   }
 }
 
-proof fn darkening(
+pub proof fn darkening(
   map: NumberMap,
   word: Int,
   bit: Int,
@@ -124,6 +124,24 @@ proof fn alike_digits_share_a_prefix(map: NumberMap, count: Int, a: Int, b: Int)
     prefixes_keep_order(map, count - 1, b, map.max)
     prove map.digits[count - 1].look_alike(map.shape(count - 1, b), map.shape(count - 1, a))
   }
+}
+
+pub proof fn values_look_different(map: NumberMap) {
+  require map.is_valid()
+
+  claim every a in -1..=map.max {
+    every b in -1..=map.max { a == b or not map.look_alike(a, b) }
+  }
+
+  prove every a in 0..=map.max {
+    every b in 0..=map.max {
+      if map.look_alike(a, b) { a == b }
+    }
+  } by {
+    alike_digits_share_a_prefix(map, map.digits.size, a, b)
+  }
+
+  prove every b in 0..=map.max { map.look_alike(-1, b) == map.look_alike(b, -1) }
 }
 
 proof fn Bank.glyph_has_shape(self, at: Int, value: Int) {
