@@ -32,7 +32,7 @@ pub const half_digit: glass.Shapes = glass.half_digit
 // The fields of one glass, ready to draw. They draw on an image, which is the caller's own copy of
 // the display's memory, with a u32 for each word.
 pub type Plan {
-  pub readonly word_count: Int,
+  pub readonly word_count: Size,
   pub readonly numbers: List<Number>,
   pub readonly icons: List<Icon>,
 }
@@ -74,6 +74,7 @@ pub fn Plan.icon(self, name: Str) -> read Icon? {
 
 // Returns an image with every segment dark.
 pub fn Plan.blank_image(self) -> List<u32> {
+  claim never panics
   claim result.size == @word_count and every word in result { word == 0 }
 
   List.filled(@word_count, u32(0))
