@@ -89,25 +89,37 @@ fn plain_disguises(map: NumberMap) -> List<Text> {
   })
 
   var lines = List<Text>()
-  for look, shown in looks {
-    var damaged = copy look
-    for i, is_lit in look {
+  for i, name in names {
+    var found = List<(Reading, Reading)>()
+    for look, shown in looks {
+      var damaged = copy look
       damaged[i] = false
-      if is_lit and looks.get(damaged) is some(seen) {
-        lines.push("with {names[i]} dead, {word_for(shown)} reads as {word_for(seen)}")
-      }
+      if look[i] and looks.get(damaged) is some(seen) { found.push((shown, seen)) }
+    }
 
-      damaged[i] = is_lit
+    // A case with the overflow mark comes after the segment's others.
+    for (shown, seen) in found.sorted_by(
+      ((shown, seen)) => shown is :overflow or seen is :overflow
+    ) {
+      lines.push("with {name} dead, {word_for(shown)} reads as {word_for(seen)}")
     }
   }
 
-  lines.sorted()
+  lines
 }
 
 test "the list is what killing each segment under each value finds" (seed: u64) {
   var rng = random.new(seed)
   glass = model.random_glass(edit rng, 3)
-  expect listed(segments.plan(glass).numbers[0]).sorted() == plain_disguises(glass.numbers[0])
+  expect listed(segments.plan(glass).numbers[0]) == plain_disguises(glass.numbers[0])
+}
+
+test "a plan's list has every field's disguises, in the map's order" (seed: u64) {
+  var rng = random.new(seed)
+  glass = model.random_glass(edit rng, 2)
+  expect segments.plan(glass).disguises().map(disguise => "{disguise}")
+    == glass.numbers.flat_map(plain_disguises)
+      + glass.icons.map(icon => "with {icon.name} dead, on reads as off")
 }
 
 // With four digits, two of them have whole runs of ten to skip. The maxes end a run early, late or
@@ -115,7 +127,7 @@ test "the list is what killing each segment under each value finds" (seed: u64) 
 test "a four-digit field's list is what the plain version finds" {
   max = each(999, 1000, 1087, 1888, 9999)
   map = NumberMap { name: "n", max, digits: straight_digits(4), min_digits: each(1, 3) }
-  expect listed(number_of(max, map.digits, map.min_digits)).sorted() == plain_disguises(map)
+  expect listed(number_of(max, map.digits, map.min_digits)) == plain_disguises(map)
 }
 
 // Four segments, whose shapes may be dark or repeated, and whose overflow mark may be a numeral.
@@ -149,6 +161,6 @@ test "careless shapes are refused, or else read back and have the right disguise
       expect number.read(image) == if value <= max { :number(value) } else { :overflow }
     }
 
-    expect listed(number).sorted() == plain_disguises(map)
+    expect listed(number) == plain_disguises(map)
   }
 }
