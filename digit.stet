@@ -94,7 +94,6 @@ fn plan_glyphs(map: DigitMap, place: Place, bits: Map<Char, u64>) -> List<u64> f
   for prefix in 0..=last {
     invariant glyphs.size == prefix and are_told_apart(glyphs, place)
     invariant every done, glyph in glyphs { spells(glyph, place.shape(shapes, done), bits) }
-    invariant every done in 0..prefix { place.suits_prefix(map, done) }
 
     proof spelling_needs_wires(place.shape(shapes, prefix), bits, map)
     numeral = if place.is_leftmost { prefix } else { prefix % 10 }
@@ -180,7 +179,6 @@ pub fn Digit.read(self, picture: u64, left_prefix: Int) -> Int? {
     (result == prefix) == @reads_as(picture, left_prefix, prefix)
   }
 
-  proof @siblings_differ(left_prefix)
   left_prefix * 10 + try @numerals(left_prefix).find(picture & @mask)
 }
 

@@ -90,9 +90,7 @@ internal fn plan_number(map: NumberMap, word_count: Int) -> Number fails Refusal
     for index in reverse start..end {
       invariant digits.size == end - index and max_prefix == map.prefix(index - 1, map.max)
       invariant every at, done in digits { is_planned(done, map, end - 1 - at, moves) }
-
       invariant every done in index..map.digits.size { map.is_valid_digit(done) }
-
       invariant is_power_of_ten(weight) and weighs(weight, map, index - 1)
 
       proof wires_have_own_slots(map.digits[index], moves, word_count)
@@ -194,7 +192,6 @@ fn Number.check_overflow_mark(self) fails Refusal {
   if changed.is_empty() { fail :dark_overflow(@name) }
   if @read_number(image) is some(value) {
     prove @map.fits(value) and @map.shows(value, image)
-    prove @map.look_alike(value, -1)
     fail :overflow_looks_like(@name, value)
   }
 }
@@ -231,8 +228,6 @@ fn Bank.overflow_picture(self) -> u64 {
 
   var picture = u64(0)
   for at, digit in @digits {
-    invariant @pictures_up_to(picture, -1, at) and @has_only_digits(picture)
-
     proof @adding_a_glyph(picture, -1, at)
     picture |= digit.overflow
   }
@@ -270,6 +265,7 @@ pub fn Number.show(self, value: Int, edit image: [u32]) -> Changed {
 
   var changed = Changed {}, prefix = u64(value)
   for at, bank in @banks {
+    // The banks so far show the value, and `changed` names just the words that they changed.
     invariant @is_drawn_up_to(at, value, old image, image)
       and changed.names_changes(old image, image)
     invariant prefix == @map.prefix(edge(@banks, at, @map) - 1, value)
@@ -291,7 +287,6 @@ pub fn Number.show(self, value: Int, edit image: [u32]) -> Changed {
     changed = changed.union(written)
   }
 
-  proof @is_all_drawn(value, old image, image)
   changed
 }
 
@@ -310,6 +305,7 @@ fn Number.show_overflow(self, edit image: [u32]) -> Changed {
 
   var changed = Changed {}
   for at, bank in @banks {
+    // As in `show`.
     invariant @is_drawn_up_to(at, -1, old image, image) and changed.names_changes(old image, image)
 
     picture = bank.overflow_picture()
@@ -319,7 +315,6 @@ fn Number.show_overflow(self, edit image: [u32]) -> Changed {
     changed = changed.union(written)
   }
 
-  proof @is_all_drawn(-1, old image, image)
   changed
 }
 
@@ -392,7 +387,6 @@ pub fn Number.each_disguise<E>(self, visit: fn(Disguise) fails E) fails E {
 
       spec index = bank.end - 1 - left
       for done, dead in digit.segments {
-        invariant are_reported_up_to(@map, index)
         invariant every i, wire in @map.digits[index].wires {
           if i < done { are_reported(@map, wire.word, wire.bit) }
         }
@@ -402,10 +396,6 @@ pub fn Number.each_disguise<E>(self, visit: fn(Disguise) fails E) fails E {
         spec own = @map.digits[index].wires[done]
         prove dead.word == own.word and dead.bit == own.bit
         @each_disguise_by(Frozen.of(dead), digit, dead_in_picture, visit)
-        prove are_reported(@map, own.word, own.bit)
-        prove every i, wire in @map.digits[index].wires {
-          if i < done { are_reported(@map, wire.word, wire.bit) }
-        }
       }
     }
   }
@@ -431,7 +421,6 @@ fn Number.each_disguise_by<E>(
   weight = digit.place.weight
   var prefix = -1
   while digit.next_mistaken_prefix(dead_in_picture, prefix) is some(next) {
-    invariant -1 <= prefix <= digit.place.max_prefix
     invariant every value in 0..=@max {
       if value / weight <= prefix { is_reported(@map, dead.word, dead.bit, value) }
     }

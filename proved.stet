@@ -114,18 +114,12 @@ pub fn number_reads_back(
   prove number.map == field
   _ = number.show(value, edit image)
   for update in later {
+    // No other field's update writes a bit of this one.
     invariant field.shows(value, image)
 
-    spec before = image
     apply(plan, update, edit image)
     prove every digit in field.digits {
       every wire in digit.wires { not writes(plan, update, wire.word, wire.bit) }
-    }
-
-    prove every digit in field.digits {
-      every wire in digit.wires {
-        is_lit(image, wire.word, wire.bit) == is_lit(before, wire.word, wire.bit)
-      }
     }
   }
 
@@ -151,15 +145,11 @@ pub fn icon_reads_back(
   }
 
   plan = segments.plan(map)
-  proof names_are_apart(map)
   proof fields_are_apart(map)
-  prove plan.icons[index].segment.field == field.name
   icon = try plan.icon(map.icons[index].name)
   prove icon.is_plan_of(field)
   _ = icon.show(is_on, edit image)
   for update in later {
-    invariant is_lit(image, field.word, field.bit) == is_on
-
     prove not writes(plan, update, field.word, field.bit)
     apply(plan, update, edit image)
   }
@@ -197,7 +187,6 @@ pub fn read_with_a_dead_segment(
   }
 
   plan = segments.plan(map)
-  proof numbers_are_wired_apart(map)
   _ = plan.numbers[index].show(shown, edit image)
   spec healthy = image
   image[word] &= ~(u32(1) << bit)
@@ -225,12 +214,7 @@ proof fn mark_is_no_number(map: NumberMap, value: Int, image: [u32]) {
     map.shows(-1, image) and every other in 0..=map.max { not map.shows(other, image) }
   }
 
-  if not map.fits(value) {
-    prove map.shows(-1, image)
-    prove every other in 0..=map.max {
-      if map.shows(other, image) { map.look_alike(other, -1) }
-    }
-  }
+  if not map.fits(value) { prove map.shows(-1, image) }
 }
 
 proof fn names_are_apart(map: Glass) {
@@ -243,9 +227,6 @@ proof fn names_are_apart(map: Glass) {
   claim every i, a in map.icons {
     every j, b in map.icons { i == j or a.name != b.name }
   }
-
-  prove every i, number in map.numbers { map.names()[i] == number.name }
-  prove every i, icon in map.icons { map.names()[map.numbers.size + i] == icon.name }
 }
 
 proof fn fields_are_apart(map: Glass) {

@@ -146,7 +146,14 @@ pub inline fn deposit(moves: [Move], picture: u64, edit image: [u32]) -> Changed
     spec before = image[move.word]
     image[move.word] ^= flips
     prove move.matches(picture, image[move.word]) and (image[move.word] ^ before) & ~move.mask == 0
-    prove every done in moves[..at] { done.is_apart_from(move) }
+
+    // The earlier moves' bits are as they were.
+    prove every done in moves[..at] {
+      if done.word == move.word { done.matches(picture, image[move.word]) }
+    } by {
+      other_bits_stay(done, move.mask, picture, before, image[move.word])
+    }
+
     changed |= u64(Int(flips != 0)) << move.word
   }
 

@@ -101,7 +101,6 @@ pub proof fn glyphs_are_seen(
   if 0 <= prefix <= digit.place.max_prefix {
     at = if prefix < digit.glyphs.size { prefix } else { 10 + prefix % 10 }
     shape = digit.place.shape(map.shapes.numerals, at)
-    prove shape == digit.place.shape(map.shapes.numerals, prefix)
     glyph_is_seen(digit.glyphs[at], digit.mask, shape, map, moves, picture, image)
   }
 }
@@ -122,14 +121,6 @@ proof fn glyph_is_seen(
     every wire in map.wires { covers(moves, wire.word, wire.bit) }
 
   claim (picture & mask == glyph) == map.shows(shape, image)
-
-  prove every wire in map.wires {
-    is_lit(image, wire.word, wire.bit) == has_bit(picture, slot(moves, wire.word, wire.bit))
-  }
-
-  if map.shows(shape, image) {
-    prove every k in 0..64 { has_bit(picture & mask, k) == has_bit(glyph, k) }
-  }
 }
 
 pub proof fn masks_are_apart(a: Digit, a_map: DigitMap, b: Digit, b_map: DigitMap, moves: [Move]) {
@@ -143,18 +134,6 @@ pub proof fn masks_are_apart(a: Digit, a_map: DigitMap, b: Digit, b_map: DigitMa
     every y in b_map.wires { slot(moves, x.word, x.bit) != slot(moves, y.word, y.bit) }
   } by {
     slots_differ(moves, x.word, x.bit, y.word, y.bit)
-  }
-
-  prove every k in 0..64 { not has_bit(a.mask & b.mask, k) }
-}
-
-proof fn Digit.siblings_differ(self, left_prefix: Int) {
-  claim every a: Int {
-    every b: Int {
-      if @place.follows(left_prefix, a) and @place.follows(left_prefix, b) and a != b {
-        @glyph_at(a) != @glyph_at(b)
-      }
-    }
   }
 }
 
@@ -204,10 +183,6 @@ proof fn spellings_differ(
   require are_own_bits(bits, map), spells(a, a_shape, bits), spells(b, b_shape, bits)
 
   claim (a == b) == map.look_alike(a_shape, b_shape)
-
-  if map.look_alike(a_shape, b_shape) {
-    prove every k in 0..64 { has_bit(a, k) == has_bit(b, k) }
-  }
 }
 
 // After 19 the prefixes only repeat the shapes of 10 to 19.
@@ -220,14 +195,9 @@ pub proof fn suiting_is_valid(place: Place, map: NumberMap, index: Int) {
       and digit.can_draw(digit.shapes.overflow)
       and place.suits(digit))
 
-  prove every prefix in 0..=place.max_prefix {
-    place.shape(digit.shapes.numerals, prefix) == map.prefix_shape(index, prefix)
-  }
-
   if place.suits(digit) {
     prove every prefix in 0..=place.max_prefix { place.suits_prefix(digit, prefix) } by {
       if prefix > place.last_glyph() {
-        prove place.suits_prefix(digit, 10 + prefix % 10)
         prove every other in prefix - prefix % 10..=prefix {
           place.shape(digit.shapes.numerals, other)
             == place.shape(digit.shapes.numerals, 10 + other % 10)
@@ -245,9 +215,6 @@ proof fn Digit.mistakes_repeat(self, dead: u64, last: Int) {
 
   prove every prefix in last + 1..=@place.max_prefix { not @is_mistaken(dead, prefix) } by {
     tried = last - (last + 10 - prefix % 10) % 10
-    prove tried % 10 == prefix % 10
-      and @glyph_at(tried) == @glyph_at(prefix)
-      and not @is_mistaken(dead, tried)
     prove every other in 0..=@place.max_prefix {
       if @reads_as(@glyph_at(prefix) & ~dead, prefix / 10, other) {
         @reads_as(@glyph_at(tried) & ~dead, tried / 10, tried / 10 * 10 + other % 10)
@@ -270,8 +237,4 @@ pub proof fn glyph_has_shape(digit: Digit, map: DigitMap, moves: [Move], prefix:
       any wire in map.wires { slot(moves, wire.word, wire.bit) == k }
     }
   }
-
-  at = if prefix < digit.glyphs.size { prefix } else { 10 + prefix % 10 }
-  prove digit.place.shape(map.shapes.numerals, at) == digit.place.shape(map.shapes.numerals, prefix)
-  prove digit.glyph_at(prefix) == digit.glyphs[at]
 }

@@ -103,7 +103,6 @@ proof fn flipping_the_mark(map: NumberMap, dead: Segment, mark: [u32], flipped: 
   }
 
   prove map.lights(-1, dead.word, dead.bit) == is_in_mark
-  if is_in_mark { darkening(map, dead.word, dead.bit, -1, mark, flipped) }
 }
 
 // Two numbers that look alike in their first `count` digits have the same prefix there.
@@ -122,7 +121,6 @@ proof fn alike_digits_share_a_prefix(map: NumberMap, count: Int, a: Int, b: Int)
     alike_digits_share_a_prefix(map, count - 1, a, b)
     prefixes_keep_order(map, count - 1, a, map.max)
     prefixes_keep_order(map, count - 1, b, map.max)
-    prove map.digits[count - 1].look_alike(map.shape(count - 1, b), map.shape(count - 1, a))
   }
 }
 
@@ -140,8 +138,6 @@ pub proof fn values_look_different(map: NumberMap) {
   } by {
     alike_digits_share_a_prefix(map, map.digits.size, a, b)
   }
-
-  prove every b in 0..=map.max { map.look_alike(-1, b) == map.look_alike(b, -1) }
 }
 
 proof fn Bank.glyph_has_shape(self, at: Int, value: Int) {
@@ -161,7 +157,6 @@ proof fn Bank.glyph_has_shape(self, at: Int, value: Int) {
     }
   }
 
-  prefixes_keep_order(@map, index, value, @map.max)
   glyph_has_shape(@digits[at], @map.digits[index], @moves, @map.prefix(index, value))
 }
 
@@ -225,16 +220,12 @@ proof fn Bank.proposes_enough(self, at: Int, wire_at: Int, dead: u64) {
   claim proposes(@digits[at], dead, @map, wire.word, wire.bit)
 
   digit = @digits[at]
-  prove digit.place.weight > 0
-    and every value in 0..=@map.max { value / digit.place.weight == @map.prefix(index, value) }
   prove every shown in 0..=@map.max {
     if digit.is_mistaken(dead, @map.prefix(index, shown)) {
       @map.lights(shown, wire.word, wire.bit)
     }
   } by {
     @glyph_has_shape(at, shown)
-    common = digit.glyph_at(@map.prefix(index, shown)) & dead
-    prove has_bit(common, common.trailing_zeros())
   }
 
   prove every shown in 0..=@map.max {

@@ -6,8 +6,6 @@ pub proof fn numbers_are_wired_apart(map: Glass) {
 
   claim every number in map.numbers { are_wired_apart(number.digits, map.word_count) }
 
-  prove are_distinct(number_pins(map.numbers))
-  prove every pin in number_pins(map.numbers) { map.has_pin(pin) }
   prove every i, number in map.numbers { are_wired_apart(number.digits, map.word_count) } by {
     piece_is_distinct(map.numbers, each => digit_pins(each.digits), i)
     digits_are_wired_apart(number.digits, map.word_count)
@@ -24,10 +22,6 @@ proof fn digits_are_wired_apart(digits: [DigitMap], word_count: Int) {
     digit.is_wired_apart(word_count) and every j in 0..i { digit.is_apart_from(digits[j]) }
   } by {
     piece_is_distinct(digits, each => wire_pins(each), i)
-    prove every x, wire in digit.wires { wire_pins(digit)[x] == (wire.word, wire.bit) }
-    prove every j in 0..i {
-      every x, wire in digits[j].wires { wire_pins(digits[j])[x] == (wire.word, wire.bit) }
-    }
   }
 }
 
@@ -40,11 +34,9 @@ proof fn piece_is_distinct<T: Exact>(items: [T], pins_of: fn(T) -> List<(Int, In
     every pin in pins_of(items[j]) { not pins_of(items[i]).has(pin) }
   }
 
+  // The piece stands in the whole list, right after those before it.
   spec before = items[..i].flat_map(pins_of)
-  spec after = items[i + 1..].flat_map(pins_of)
-  prove items.flat_map(pins_of) == before + (pins_of(items[i]) + after)
-  halves_are_apart(before, pins_of(items[i]) + after)
-  halves_are_apart(pins_of(items[i]), after)
+  prove items.flat_map(pins_of) == before + (pins_of(items[i]) + items[i + 1..].flat_map(pins_of))
   prove every j in 0..i {
     every pin in pins_of(items[j]) { before.has(pin) }
   }
@@ -55,8 +47,6 @@ pub proof fn halves_are_apart(a: [(Int, Int)], b: [(Int, Int)]) {
 
   claim are_distinct(a) and are_distinct(b)
   claim every pin in a { not b.has(pin) }
-
-  prove every i, pin in b { (a + b)[a.size + i] == pin }
 }
 
 pub proof fn prefixes_keep_order(map: NumberMap, index: Int, low: Int, high: Int) {

@@ -76,7 +76,6 @@ proof fn Bank.adding_a_glyph(self, picture: u64, value: Int, at: Int) {
     if other != at { (picture | glyph) & digit.mask == picture & digit.mask }
   } by {
     masks_are_apart(digit, @map.digits[@end - 1 - other], own, @map.digits[@end - 1 - at], @moves)
-    masking_one_glyph(picture, glyph, own.mask, digit.mask)
   }
 }
 
@@ -116,13 +115,6 @@ proof fn Bank.picture_is_seen(self, picture: u64, value: Int, image: [u32]) {
   } by {
     @digit_is_seen(at, picture, value, image)
   }
-
-  prove every index in @start..@end {
-    (picture & @digits[@end - 1 - index].mask == @glyph_for(@end - 1 - index, value))
-      == @map.digits[index].shows(@map.shape(index, value), image)
-  } by {
-    @digit_is_seen(@end - 1 - index, picture, value, image)
-  }
 }
 
 // The first `count` banks show the value, and no other bit has changed.
@@ -137,16 +129,6 @@ spec fn Number.is_drawn_up_to(self, count: Int, value: Int, before: [u32], image
           or any at, bank in @banks { at < count and covers(bank.moves, word, bit) }
       }
     }
-}
-
-proof fn banks_are_apart(left: Bank, right: Bank) {
-  require left.map == right.map, left.end <= right.start
-
-  claim every word in 0..max_words {
-    every bit in 0..32 {
-      not (covers(left.moves, word, bit) and covers(right.moves, word, bit))
-    }
-  }
 }
 
 proof fn Number.drawing_a_bank(
@@ -190,8 +172,6 @@ proof fn Number.drawing_a_bank(
         not (covers(bank.moves, word, bit) and covers(@banks[i].moves, word, bit))
       }
     }
-  } by {
-    banks_are_apart(bank, @banks[i])
   }
 
   prove every word in 0..after.size {
@@ -199,12 +179,6 @@ proof fn Number.drawing_a_bank(
   } by {
     prove every bit in 0..32 { has_bit32(before[word], bit) == has_bit32(first[word], bit) }
   }
-}
-
-proof fn Number.is_all_drawn(self, value: Int, before: [u32], image: [u32]) {
-  require @is_drawn_up_to(@banks.size, value, before, image)
-
-  claim @map.shows(value, image)
 }
 
 spec fn Bank.has_only_digits(self, picture: u64) -> Bool {
@@ -234,11 +208,6 @@ proof fn Bank.pictures_are_whole(self, seen: u64, drawn: u64, value: Int) {
         }
       }
     }
-  }
-
-  if @pictures(seen, value) {
-    prove every digit in @digits { seen & digit.mask == drawn & digit.mask }
-    prove every k in 0..64 { has_bit(seen, k) == has_bit(drawn, k) }
   }
 }
 
@@ -289,7 +258,6 @@ proof fn Bank.reading_a_digit(self, at: Int, picture: u64, prefix: Int, next: In
     shows_up_to(@map, index + 1, value, image) == (next == @map.prefix(index, value))
   } by {
     @digit_is_seen(at, picture, value, image)
-    prefixes_keep_order(@map, index, value, @map.max)
     prove shows_up_to(@map, index + 1, value, image)
       == (shows_up_to(@map, index, value, image)
         and @map.digits[index].shows(@map.shape(index, value), image))
@@ -347,11 +315,4 @@ proof fn next_weight(weight: u64, map: NumberMap, index: Int) {
 
   spec next = if map.prefix(index, map.max) > 0 { 10 * weight } else { weight }
   claim next <= u64.max_value() and is_power_of_ten(next) and weighs(next, map, index - 1)
-
-  prove map.max / weight == map.prefix(index, map.max)
-  prove pow10(19) == 10_000_000_000_000_000_000
-  prove every value in 0..=map.max { value / next == map.prefix(index - 1, value) } by {
-    prefixes_keep_order(map, index, value, map.max)
-    prove value / (10 * weight) == value / weight / 10
-  }
 }

@@ -30,7 +30,6 @@ proof fn move_matches(move: Move, picture: u64, bits: u32, bit: Int) {
 
   claim has_bit32(bits, bit) == has_bit(picture, move.slot(bit))
 
-  turning_moves_bits(picture, move.turn, bit)
   masked_bits_match(picture.rotate_right(move.turn), move.mask, bits, bit)
 }
 
@@ -50,6 +49,15 @@ proof fn moves_match(moves: [Move], picture: u64, image: [u32]) {
   } by {
     move_matches(move, picture, image[move.word], bit)
   }
+}
+
+proof fn other_bits_stay(move: Move, written: u32, picture: u64, before: u32, after: u32) {
+  require move.matches(picture, before), move.mask & written == 0, (after ^ before) & ~written == 0
+
+  claim move.matches(picture, after)
+
+  // This leaves the rotation out of it, which makes the proof quick.
+  prove after & move.mask == before & move.mask
 }
 
 // Bits outside a move's span make no difference to it.
@@ -93,6 +101,8 @@ pub proof fn slots_differ(moves: [Move], word: Int, bit: Int, other_word: Int, o
   i = moves.find_where(move => move.word == word and has_bit32(move.mask, bit)) else return
   j = moves.find_where(move => move.word == other_word and has_bit32(move.mask, other_bit))
     else return
+
+  // Each slot is in its own move's span, and the spans of two moves are apart.
   slot_is_in_span(moves[i], bit)
   slot_is_in_span(moves[j], other_bit)
 }
@@ -139,7 +149,6 @@ proof fn some_turn_fits(mask: u32, free: u64) {
     bit = mask.trailing_zeros()
     turn = (free.trailing_zeros() + 64 - bit) % 64
     turning_moves_bits(free, turn, bit)
-    prove has_bit32(mask, bit) and has_bit(free.rotate_right(turn), bit)
     prove fits(mask, free, turn)
   }
 }
@@ -157,17 +166,10 @@ proof fn placing_counts(move: Move, free: u64, unplaced: u32) {
   claim (unplaced & ~move.mask).count_ones() == unplaced.count_ones() - move.mask.count_ones()
 
   turning_keeps_count(move.mask, move.turn)
-  removing_counts(free, move.span())
 }
 
 proof fn turning_keeps_count(mask: u32, turn: Int) {
   require 0 <= turn < 64
 
   claim u64(mask).rotate_left(turn).count_ones() == mask.count_ones()
-}
-
-proof fn removing_counts(whole: u64, removed: u64) {
-  require removed & ~whole == 0
-
-  claim (whole & ~removed).count_ones() == whole.count_ones() - removed.count_ones()
 }
