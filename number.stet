@@ -1,5 +1,5 @@
 // A field of digits, which shows a number or the overflow mark.
-part proofs/disguises, proofs/number
+part search, proofs/disguises, proofs/number
 
 import ./changed { Changed }
 import ./digit {
@@ -361,143 +361,6 @@ fn Number.read_number(self, image: [u32]) -> Int? {
 
   prefix
 }
-
-// Lists each value that one dead segment would turn into another valid value. Segments come in the
-// map's order, and each one's numbers in rising order, followed by any case with the overflow mark.
-pub fn Number.disguises(self) -> List<Disguise> {
-  claim never panics
-  claim terminates
-
-  var found = List<Disguise>()
-  @each_disguise(disguise => found.push(disguise))
-  found
-}
-
-// Visits what `disguises` lists without storing it, as an odometer has millions. It stops if
-// `visit` fails.
-pub fn Number.each_disguise<E>(self, visit: fn(Disguise) fails E) fails E {
-  claim before report(disguise, _) { disguise.is_real(@map) }
-  claim if succeeds { are_reported_up_to(@map, @map.digits.size) }
-
-  for at, bank in reverse @banks {
-    invariant are_reported_up_to(@map, edge(@banks, at, @map))
-
-    for left, digit in reverse bank.digits {
-      invariant are_reported_up_to(@map, bank.end - left)
-
-      spec index = bank.end - 1 - left
-      for done, dead in digit.segments {
-        invariant every i, wire in @map.digits[index].wires {
-          if i < done { are_reported(@map, wire.word, wire.bit) }
-        }
-
-        dead_in_picture = picture_bit(bank.moves, dead.word, dead.bit)
-        proof bank.proposes_enough(left, done, dead_in_picture)
-        spec own = @map.digits[index].wires[done]
-        prove dead.word == own.word and dead.bit == own.bit
-        @each_disguise_by(Frozen.of(dead), digit, dead_in_picture, visit)
-      }
-    }
-  }
-}
-
-// The digit only proposes values, which saves trying them all. Each is then drawn, damaged and
-// read.
-fn Number.each_disguise_by<E>(
-  self,
-  dead: Frozen<Segment>,
-  digit: Digit,
-  dead_in_picture: u64,
-  visit: fn(Disguise) fails E,
-) fails E {
-  proved require @map.has_segment(dead) and 0 <= dead.word < max_words and 0 <= dead.bit < 32
-  proved require proposes(digit, dead_in_picture, @map, dead.word, dead.bit)
-
-  claim before report(disguise, _) { disguise.is_real(@map) }
-  claim if succeeds { are_reported(@map, dead.word, dead.bit) }
-
-  var image = [u32(0); max_words]
-
-  weight = digit.place.weight
-  var prefix = -1
-  while digit.next_mistaken_prefix(dead_in_picture, prefix) is some(next) {
-    invariant every value in 0..=@max {
-      if value / weight <= prefix { is_reported(@map, dead.word, dead.bit, value) }
-    }
-
-    decreases digit.place.max_prefix - prefix
-
-    proof values_with_prefix(next, weight, @max)
-    first = u64(next) * weight
-    last = min(first + weight - 1, u64(@max))
-    @each_disguise_among(Int(first), Int(last), dead, edit image, visit)
-    prefix = next
-  }
-
-  @each_overflow_disguise(dead, edit image, visit)
-}
-
-// Visits the numbers that first..=last would pass for. `image` is only scratch space.
-fn Number.each_disguise_among<E>(
-  self,
-  first: Int,
-  last: Int,
-  dead: Frozen<Segment>,
-  edit image: [u32; max_words],
-  visit: fn(Disguise) fails E,
-) fails E {
-  proved require @map.has_segment(dead) and 0 <= dead.word < max_words and 0 <= dead.bit < 32
-  proved require 0 <= first
-    and last <= @max
-    and every value in first..=last { @map.lights(value, dead.word, dead.bit) }
-
-  claim before report(disguise, _) { disguise.is_real(@map) }
-  claim if succeeds {
-    every value in first..=last { is_reported(@map, dead.word, dead.bit, value) }
-  }
-
-  for value in first..=last {
-    invariant every done in first..value { is_reported(@map, dead.word, dead.bit, done) }
-
-    _ = @show(value, edit image)
-    spec healthy = image
-    image[dead.word] &= ~(u32(1) << dead.bit)
-    proof darkening(@map, dead.word, dead.bit, value, healthy, image)
-    if @read_number(image) is some(seen) {
-      report(Disguise { dead, shown: :number(value), seen: :number(seen) }, visit)
-    }
-  }
-}
-
-// At most one number differs from the overflow mark by just this segment.
-fn Number.each_overflow_disguise<E>(
-  self,
-  dead: Frozen<Segment>,
-  edit image: [u32; max_words],
-  visit: fn(Disguise) fails E,
-) fails E {
-  proved require @map.has_segment(dead) and 0 <= dead.word < max_words and 0 <= dead.bit < 32
-
-  claim before report(disguise, _) { disguise.is_real(@map) }
-  claim if succeeds { is_mark_reported(@map, dead.word, dead.bit) }
-
-  dead_bit = u32(1) << dead.bit
-  _ = @show_overflow(edit image)
-  spec healthy = image
-  is_in_mark = image[dead.word] & dead_bit != 0
-  image[dead.word] ^= dead_bit
-  proof flipping_the_mark(@map, dead, healthy, image)
-  if @read_number(image) is some(value) {
-    if is_in_mark {
-      report(Disguise { dead, shown: :overflow, seen: :number(value) }, visit)
-    } else {
-      report(Disguise { dead, shown: :number(value), seen: :overflow }, visit)
-    }
-  }
-}
-
-// Claims can't name the calls of `visit`, so they name these. Don't call `visit` any other way.
-inline fn report<E>(disguise: Disguise, visit: fn(Disguise) fails E) fails E { visit(disguise) }
 
 // Whether an update may write this bit.
 pub spec fn Number.owns(self, word: Int, bit: Int) -> Bool {

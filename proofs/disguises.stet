@@ -1,10 +1,6 @@
 // Why the values that a digit proposes are all that a dead segment can disguise.
 part of number
 
-spec fn was_reported(word: Int, bit: Int, shown: Int, seen: Int) -> Bool {
-  any report(disguise, _) returned _ { disguise.is_about(word, bit, shown, seen) }
-}
-
 // Any number that this one passes for has been reported.
 spec fn is_reported(map: NumberMap, word: Int, bit: Int, shown: Int) -> Bool {
   every seen in 0..=map.max {
@@ -16,23 +12,6 @@ spec fn is_mark_reported(map: NumberMap, word: Int, bit: Int) -> Bool {
   every value in -1..=map.max {
     (if map.is_disguised(word, bit, -1, value) { was_reported(word, bit, -1, value) })
       and if map.is_disguised(word, bit, value, -1) { was_reported(word, bit, value, -1) }
-  }
-}
-
-// Every disguise by the segment on this bit has been reported.
-spec fn are_reported(map: NumberMap, word: Int, bit: Int) -> Bool {
-  every shown in -1..=map.max {
-    every seen in -1..=map.max {
-      if map.is_disguised(word, bit, shown, seen) { was_reported(word, bit, shown, seen) }
-    }
-  }
-}
-
-spec fn are_reported_up_to(map: NumberMap, count: Int) -> Bool {
-  every index, digit in map.digits {
-    if index < count {
-      every wire in digit.wires { are_reported(map, wire.word, wire.bit) }
-    }
   }
 }
 
