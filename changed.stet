@@ -8,7 +8,11 @@ pub data Changed { bits: u64 = 0 }
 
 pub fn Changed.has(self, word: Int) -> Bool { 0 <= word < max_words and (@bits >> word) & 1 == 1 }
 
-pub fn Changed.is_empty(self) -> Bool { @bits == 0 }
+pub fn Changed.is_empty(self) -> Bool {
+  claim result == every word in 0..max_words { not @has(word) }
+
+  @bits == 0
+}
 
 // Combines the updates of one frame, so that a word that several fields share is sent once.
 pub fn Changed.union(self, other: Changed) -> Changed {

@@ -284,6 +284,9 @@ proof fn Number.drawing_the_mark(self, blank: [u32], image: [u32], changed: Chan
     bit = image[word].trailing_zeros()
     prove changed.has(word) and image[word] != 0
     prove is_lit(image, word, bit) and @owns(word, bit)
+
+    // A bit that's owned is a wire's, so the mark has that wire's letter.
+    prove @map.lights(-1, word, bit)
   }
 }
 
