@@ -14,6 +14,8 @@
 5. An update names every word that it changed, and no other.
 6. An update allocates nothing.
 7. Every value that one dead segment would turn into another valid value is listed, and nothing else is.
+8. A map is refused only for a fault that README.md or these notes give.
+9. An update is never left half made.
 
 ## Other rules
 - A field's `max` decides what's too large, and not its count of digits. A charge of 101 overflows on a "188".
@@ -22,4 +24,5 @@
 - The overflow mark has to light something, and mustn't look like any number of its field.
 - A digit needs shapes and wires only for the numerals that it can be asked for. A wire that no shape uses is kept dark.
 - Every field has its own name, and a digit has one wire for each letter.
+- An image may be shorter than the memory, so long as it has each word that the field is wired to.
 - Messages count digits from 0 on the left, so `speed[1].g` is the middle bar of the second digit.

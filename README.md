@@ -94,16 +94,24 @@ Visiting the odometer's 4,088,890 disguises takes about a quarter of a second.
 
 ## What's proved, and what's tested
 
-Proved, for every map and image, of the calls that return:
-- A map that gives two segments one bit is refused, and no other map is refused for that reason.
-- An update changes only bits that the map wires to that field, and never a segment of another field (proved.stet).
-- An update names every word that it changed. An icon's update names no other word.
-- An icon reads back as it was shown.
-- `show` and `read` allocate nothing, and nor does a `for` loop over the changed words.
+The claims are stated in terms of the map alone. meaning.stet says which maps are valid, what a value looks like and what a disguise is, and proved.stet has the rules that span several calls.
 
-Only tested, with examples and against a plain version on random glasses:
-- A number lights the right segments and reads back as it was shown, and one that doesn't fit shows the overflow mark.
-- A number's update names no word that stayed the same.
-- The list of disguises has all that there are, and nothing else.
-- Good maps are accepted, the other refusals are right, and fields are found by name.
-- No call panics on an image of the right size. Indexes and sums are checked at run time where the compiler couldn't prove them.
+Proved, for every map, value and image:
+- **Planning.** Every valid map is accepted, and no other, without a panic. A map that gives two segments one bit is refused, and no other map is refused for that reason.
+- **Names.** A name finds the field that the map gives it, and any other name finds none.
+- **Showing.** A number's update lights the segments of the map's shapes for that value, or of the overflow mark if it doesn't fit, and darkens the field's others. An icon's sets its own bit.
+- **Other fields.** An update changes only bits that the map wires to that field, and never a segment of another field.
+- **Changed words.** An update names every word that it changed, and no other. A union and a `for` loop lose none of them.
+- **Reading.** A field reads back as it was shown, or as overflow if that didn't fit, after any updates of other fields. Any image reads as a number or as overflow only if the field's segments look exactly like that.
+- **Disguises.** `number.each_disguise` finds every disguise, and nothing else, unless your `visit` stops it. A disguise is just what you'd get by showing a value, darkening one segment and reading another valid value.
+- **No panics.** `show` and `read` never panic on an image that has the plan's `word_count` words, and nor does `disguises` on any plan. Running out of memory isn't covered, and a long field can have more disguises than fit.
+- **No allocation.** `show` and `read` allocate nothing, and nor does a `for` loop over the changed words.
+
+Checked at run time: `show` and `read` first test that the image has the field's words, and panic if it doesn't, with nothing written. A number needs `min_image_size` words.
+
+Only tested, with examples and against a plain version:
+- What's found is handed over. The disguise proof stops at the one line that calls `visit`, so that line is only tested, and so are the few by which `number.disguises` and `plan.disguises` collect the list.
+- Disguises come in order, and each comes once. Whole lists are compared on random fields of up to three digits, on four-digit ones, and on a six-digit odometer (test/odometer.stet).
+- A refusal gives the right reason and place, apart from what's said above of a shared bit. The texts of refusals and disguises are right.
+- `seven_segment` and `half_digit` are the usual shapes.
+- An update takes few shifts.
