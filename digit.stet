@@ -175,8 +175,10 @@ fn Digit.numerals(self, left_prefix: Int) -> [u64] {
 pub fn Digit.read(self, picture: u64, left_prefix: Int) -> Int? {
   proved require @place.can_follow(left_prefix)
 
+  // These are two claims, as the prover is slow to apply an `every` to the result itself.
+  claim if result is some(prefix) { @reads_as(picture, left_prefix, prefix) }
   claim every prefix: Int {
-    (result == prefix) == @reads_as(picture, left_prefix, prefix)
+    if @reads_as(picture, left_prefix, prefix) { result == prefix }
   }
 
   left_prefix * 10 + try @numerals(left_prefix).find(picture & @mask)

@@ -245,8 +245,9 @@ proof fn Bank.reading_a_digit(self, at: Int, picture: u64, prefix: Int, next: In
   require 0 <= at < @digits.size,
     matches(@moves, picture, image),
     is_read_up_to(@map, index, prefix, image)
+  require if next is some(found) { @digits[at].reads_as(picture, prefix, found) }
   require every other: Int {
-    (next == other) == @digits[at].reads_as(picture, prefix, other)
+    if @digits[at].reads_as(picture, prefix, other) { next == other }
   }
 
   claim if next is some(longer) { is_read_up_to(@map, index + 1, longer, image) }
