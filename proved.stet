@@ -6,7 +6,7 @@ import ./glass {
 }
 import ./changed { WordIndex }
 import ./number { darkening, values_look_different }
-import ./segments { Plan, Reading }
+import ./segments { Disguise, Number, Plan, Reading }
 
 // Updating a number changes no segment of another number, and no icon.
 pub fn show_number(map: Glass, index: Size, value: Int, edit image: [u32]) {
@@ -205,6 +205,17 @@ pub fn read_with_a_dead_segment(
   }
 
   plan.numbers[index].read(image)
+}
+
+pub data Stop {}
+
+// A generic function's claims are only proved for the closures that the package gives it, and the
+// one in `disguises` can't fail. This has them proved for a `visit` that may fail at any disguise,
+// so that the search can't swallow a failure and report success.
+pub fn search_until(number: Number, should_stop: pure fn(Disguise) -> Bool) fails Stop {
+  number.each_disguise(disguise => {
+    if should_stop(disguise) { fail Stop {} }
+  })
 }
 
 proof fn mark_is_no_number(map: NumberMap, value: Int, image: [u32]) {

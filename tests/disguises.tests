@@ -77,6 +77,26 @@ test "a visit stops at its first failure" {
     }
 }
 
+test "whichever disguise a visit fails at, it's the last, and its failure is passed on" {
+  shapes = Shapes { numerals: ["a", "ac", "abc"], overflow: "ab" }
+  number = number_of(2, [straight(0, "abc", shapes)])
+  lines: List<Text> = [
+    "with n[0].b dead, 2 reads as 1",
+    "with n[0].b dead, overflow reads as 0",
+    "with n[0].c dead, 1 reads as 0",
+    "with n[0].c dead, 2 reads as overflow",
+  ]
+
+  last = each(0..4)
+  var visited = List<Text>()
+  expect number.each_disguise(disguise => {
+    visited.push("{disguise}")
+    if visited.size > last { fail Stopped { at: "{disguise}" } }
+  }) fails Stopped { .. }
+
+  expect visited == lines[..last + 1]
+}
+
 fn word_for(reading: Reading) -> Text {
   if reading is :number(n) { "{n}" } else { "overflow" }
 }
