@@ -8,7 +8,7 @@ pub fn set_bit(edit image: [u32], word: Int, bit: Int, is_on: Bool) {
 }
 
 // The letters that each digit lights for a value.
-fn shapes_for(map: NumberMap, value: Int) -> List<Text> {
+pub fn shapes_for(map: NumberMap, value: Int) -> List<Text> {
   if value < 0 or value > map.max { return map.digits.map(digit => digit.shapes.overflow) }
 
   written = value.zero_pad(map.min_digits).pad_start(map.digits.size)

@@ -1,0 +1,123 @@
+import random
+import segments { Glass, NumberMap, Wire }
+import ./model
+
+type Fault =
+  | repeated_name
+  | outside_memory
+  | shared_bit
+  | negative_max
+  | bad_min_digits
+  | too_many_segments
+  | repeated_letter
+  | unwired_numeral
+  | unwired_overflow
+  | missing_numeral
+  | dark_numeral
+  | lookalikes
+  | dark_overflow
+  | overflow_looks_like
+
+fn refusal(glass: Glass) -> Text {
+  _ = segments.plan(glass) catch e { return "{e}" }
+  "accepted"
+}
+
+fn unwired_pins(glass: Glass) -> List<(Int, Int)> {
+  wires = glass.numbers.flat_map(number => number.digits.flat_map(digit => digit.wires))
+  wired = Set.of(
+    wires.map(wire => (wire.word, wire.bit)) + glass.icons.map(icon => (icon.word, icon.bit))
+  )
+  List.filled_by(64 * 32, pin => (pin / 32, pin % 32)).filter(pin => not wired.has(pin))
+}
+
+// Puts one fault at a random place in a number, and returns what the refusal should say.
+fn spoil(edit rng: random.Rng, fault: Fault, edit number: NumberMap, glass: Glass) -> Text {
+  name = copy number.name
+  index = rng.below(number.digits.size)
+  at = 1 + rng.below(number.digits[index].wires.size - 1)
+  wire = number.digits[index].wires[at]
+  numeral = 2 + rng.below(8)
+  icon = glass.icons[rng.below(3)]
+  match fault {
+    :repeated_name => {
+      number.name = icon.name
+      "two fields are named {icon.name}"
+    }
+    :outside_memory => {
+      number.digits[index].wires[at].bit = 32
+      "{name}[{index}].{wire.letter} is wired to word {wire.word} bit 32, which the memory doesn't have"
+    }
+    :shared_bit => {
+      number.digits[index].wires[at] = Wire(wire.letter, icon.word, icon.bit)
+      "{name}[{index}].{wire.letter} and {icon.name} are both wired to word {icon.word} bit {icon.bit}"
+    }
+    :negative_max => {
+      number.max = -1
+      "{name} has a negative max"
+    }
+    :bad_min_digits => {
+      number.min_digits = number.digits.size + 1
+      "{name} needs a min_digits from 1 to its count of digits"
+    }
+    :too_many_segments => {
+      pins = unwired_pins(glass)
+      number.digits[index].wires =
+        List.filled_by(65, i => Wire(Char(u8('0' + i)), pins[i].0, pins[i].1))
+      "{name}[{index}] has more than 64 segments"
+    }
+    :repeated_letter => {
+      number.digits[index].wires[0].letter = wire.letter
+      "{name}[{index}] has two wires for segment {wire.letter}"
+    }
+    :unwired_numeral => {
+      number.digits[index].shapes.numerals[numeral].add("z")
+      "{name}[{index}] has a shape with segment z, and no wire for it"
+    }
+    :unwired_overflow => {
+      number.digits[index].shapes.overflow.add("z")
+      "{name}[{index}] has a shape with segment z, and no wire for it"
+    }
+    :missing_numeral => {
+      number.digits[index].shapes.numerals.truncate(numeral)
+      "{name}[{index}] has no shape for {numeral}, which it needs to reach the max"
+    }
+    :dark_numeral => {
+      number.digits[index].shapes.numerals[numeral] = ""
+
+      // A digit that lights its leading zero is free to use the dark for a numeral.
+      is_padded = index >= number.digits.size - number.min_digits
+      if is_padded { "accepted" } else { "{name}[{index}] lights nothing for {numeral}" }
+    }
+    :lookalikes => {
+      other = if index == 0 { 1 } else { rng.below(2) }  // The leftmost digit may never light a 0.
+      edit numerals = number.digits[index].shapes.numerals
+      numerals[numeral] = numerals[other]
+      "{name}[{index}] has the same shape for {other} and {numeral}"
+    }
+    :dark_overflow => {
+      for edit digit in number.digits { digit.shapes.overflow = "" }
+      "the overflow mark of {name} lights nothing"
+    }
+    :overflow_looks_like => {
+      value = rng.below(number.max + 1)
+      for i, shape in model.shapes_for(number, value) { number.digits[i].shapes.overflow = shape }
+      "the overflow mark of {name} looks like {value}"
+    }
+  }
+}
+
+test "a map with one fault is refused for that fault, at its place" (seed: u64) {
+  var rng = random.new(seed)
+  var glass = Glass { ..model.random_glass(edit rng, 12), word_count: 64, word_bits: 32 }
+
+  // With this max, each digit is asked for every numeral.
+  for edit number in glass.numbers { number.max = 10.pow(number.digits.size) - 1 }
+  expect refusal(glass) == "accepted"
+
+  for fault in Fault.all {
+    var spoiled = copy glass
+    expected = spoil(edit rng, fault, edit spoiled.numbers[rng.below(3)], glass)
+    expect refusal(spoiled) == expected
+  }
+}
