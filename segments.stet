@@ -53,6 +53,7 @@ pub fn plan(map: Glass) -> Plan fails Refusal {
 }
 
 pub fn Plan.number(self, name: Str) -> read Number? {
+  claim never allocates
   claim if result is some(found) {
     found.name == name and any each in @numbers { identical(each, found) }
   }
@@ -63,6 +64,7 @@ pub fn Plan.number(self, name: Str) -> read Number? {
 }
 
 pub fn Plan.icon(self, name: Str) -> read Icon? {
+  claim never allocates
   claim if result is some(found) {
     found.segment.field == name and any each in @icons { identical(each, found) }
   }
