@@ -87,7 +87,11 @@ pub fn Plan.blank_image(self) -> List<u32> {
 pub fn Plan.disguises(self) -> List<Disguise> {
   claim never panics
 
-  @numbers.flat_map(each => each.disguises()) + @icons.map(each => each.disguise())
+  // Joining a list from each number would hold an odometer's millions twice.
+  var found = List<Disguise>()
+  for each in @numbers { each.add_disguises(edit found) }
+  for each in @icons { found.push(each.disguise()) }
+  found
 }
 
 // It has a field for each of the map's, in the same order, and `word_count` words are enough for
