@@ -1,7 +1,8 @@
 # Notes
 
 ## Open questions
-- **Can a dead segment be stuck on?** It's taken to be stuck dark, and only one is dead at a time.
+- **Is a stray leading zero a disguise?** With the middle bar of the tens dead, 85 looks like "05", which a rider would take for 5. No update draws that, so it's taken to be unreadable, and isn't listed. The alternative is to list it as 85 reading as 5.
+- **Can a dead segment be stuck on?** It's taken to be stuck dark, and only one is dead at a time. The list for a segment that's stuck on would be the same one, with `shown` and `seen` swapped.
 - **Is the overflow mark a valid value?** It's taken to be one, so a dead segment that turns it into a number, or a number into it, is listed.
 - **What does a negative number show?** The spec only speaks of numbers that are too large. A negative one doesn't fit either, so it shows the overflow mark too.
 - **How many are "a few words"?** Up to 64, of up to 32 bits each, so that the changed ones can be named in one register.
@@ -22,7 +23,9 @@
 - Only what an update could have drawn reads as a value. A stray leading zero, a gap or a number above the `max` is unreadable, and so isn't a disguise.
 - A field that's all dark is unreadable, unless that's the shape of one of its numbers, as with an empty gauge.
 - The overflow mark has to light something, and mustn't look like any number of its field.
-- A digit needs shapes and wires only for the numerals that it can be asked for. A wire that no shape uses is kept dark.
+- A digit needs shapes and wires only for the numerals that it can be asked for, and for its part of the overflow mark. A wire that no shape uses is kept dark.
+- A digit whose leading zero is dark has to light something for each other numeral, even if the values could still be told apart. So 100 can't be shown as "00".
+- Every wire and icon has to be on a bit that the memory has. A `max` can't be negative, and `min_digits` is from 1 to the count of digits.
 - Every field has its own name, and a digit has one wire for each letter.
 - An image may be shorter than the memory, so long as it has each word that the field is wired to.
 - Messages count digits from 0 on the left, so `speed[1].g` is the middle bar of the second digit.

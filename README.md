@@ -2,7 +2,7 @@
 
 A Stet package for segment displays whose wiring keeps changing. Give it a map of which memory bit lights each segment, and it plans the masked shifts that put speed, charge and icons into the display's words. It also reads images back, and lists the values that a dead segment would turn into other valid values.
 
-Add it to a program with `stet add PATH/TO/THIS/FOLDER dash/segments`.
+Add it to a program with `stet add PATH/TO/THIS/FOLDER dash/segments`. Your first `stet prove` or release then proves the package again, which takes most of a minute.
 
 ```stet
 import dash/segments { DigitMap, Glass, IconMap, NumberMap, Plan, Wire }
@@ -68,7 +68,7 @@ demo/main.stet draws a short ride on two versions of the glass, whose maps are i
 | `changed.union(other)` | Combines the changed words of a frame. If you update one field twice in it, a word may have changed back. |
 | `number.read(image)` | Returns `:number(n)`, `:overflow` or `:unreadable`. An icon's `read` returns a Bool. |
 | `plan.disguises()`, `number.disguises()` | Lists each `dead` segment, value `shown` and value `seen` instead. A dead icon always passes for one that's off. |
-| `number.each_disguise(visit)` | Visits them without storing them. A six-digit odometer has four million. |
+| `number.each_disguise(visit)` | Visits them without storing them. A six-digit odometer has four million, which take 130 MB as a list, and each further digit has about twelve times as many. |
 
 ## Describing a glass
 
@@ -79,18 +79,18 @@ The memory has up to 64 words of up to 32 bits, and a digit has up to 64 segment
 - **A bar gauge:** make it one digit, with a numeral for each level, as in `Shapes { numerals: ["", "a", "ab", "abc"], overflow: "ac" }`.
 - **Leading zeros** are dark, except in the last `min_digits` digits. A decimal point is an icon.
 
-A map is also refused if a field couldn't show every number up to its `max`, or if two of its values would look the same.
+A map is also refused if a field couldn't show every number up to its `max`, or if two of its values would look the same. NOTES.md has the other reasons.
 
 ## Speed
 
-The planner arranges each field's glyphs to match its wiring, so an update is one table lookup for each digit, and usually one masked shift for each word. These times are from bench/main.stet, with random values on an x86-64 server.
+The planner arranges each field's glyphs to match its wiring, so an update is one table lookup for each digit, and usually one masked shift for each word. Six or more digits that are scattered over wide words may take a few more. These times are from bench/main.stet, with random values on an x86-64 server.
 
 | Field | An update | One that sets a segment at a time |
 |-|-|-|
 | Speed, 2½ digits | 11 ns | 34 ns |
 | Odometer, 6 digits | 15 ns | 80 ns |
 
-Visiting the odometer's 4,088,890 disguises takes about a quarter of a second.
+Visiting the odometer's 4,088,890 disguises takes about a quarter of a second. With unusual shapes the search may try most values for each segment, even if it finds few.
 
 ## What's proved, and what's tested
 
@@ -105,7 +105,7 @@ Proved, for every map, value and image:
 - **Reading.** A field reads back as it was shown, or as overflow if that didn't fit, after any updates of other fields. Any image reads as a number or as overflow only if the field's segments look exactly like that.
 - **Disguises.** `number.each_disguise` finds every disguise, and nothing else, unless your `visit` stops it. A disguise is just what you'd get by showing a value, darkening one segment and reading another valid value.
 - **No panics.** `show` and `read` never panic on an image that has the plan's `word_count` words, and nor does `disguises` on any plan. Running out of memory isn't covered, and a long field can have more disguises than fit.
-- **No allocation.** `show` and `read` allocate nothing, and nor does a `for` loop over the changed words.
+- **No allocation.** `show` and `read` allocate nothing, and nor does finding a field by name, a union, or a `for` loop over the changed words.
 
 Checked at run time: `show` and `read` first test that the image has the field's words, and panic if it doesn't, with nothing written. A number needs `min_image_size` words.
 
@@ -115,3 +115,4 @@ Only tested, with examples and against a plain version:
 - A refusal gives the right reason and place, apart from what's said above of a shared bit. The texts of refusals and disguises are right.
 - `seven_segment` and `half_digit` are the usual shapes.
 - An update takes few shifts.
+- A program that adds the package can be released, and the example above prints what it says (test/readme.sh, test/every_call.sh).
