@@ -1,0 +1,94 @@
+// A dead segment can leave a stray leading zero, as in "05", which a rider takes for 5.
+import segments { DigitMap, Glass, Number, NumberMap, Shapes, seven_segment }
+import ./helpers { straight, straight_digits }
+
+fn field(name: Str, max: Int, digits: List<DigitMap>, min_digits: Int = 1) -> Number {
+  map = NumberMap { name, max, digits, min_digits }
+  segments.plan(Glass { word_count: digits.size, word_bits: 8, numbers: [map] }).numbers[0]
+}
+
+fn listed(number: Number) -> List<Text> { number.disguises().map(disguise => "{disguise}") }
+
+// The disguises by one segment, each as "85 as 5".
+fn by_segment(number: Number, dead: Str) -> List<Text> {
+  number.disguises()
+    .filter(each => "{each.dead}" == dead)
+    .map(each => "{each.shown} as {each.seen}")
+}
+
+// `count` disguises in a row, from this one on.
+fn run(count: Int, shown: Int, seen: Int) -> List<Text> {
+  List.filled_by(count, i => "{shown + i} as {seen + i}")
+}
+
+fn with_shown(number: Number, shown: Str) -> List<Text> {
+  number.disguises()
+    .filter(each => "{each.shown}" == shown)
+    .map(each => "{each.dead} as {each.seen}")
+}
+
+// A two-digit speed whose overflow mark is these two numerals.
+fn marked_speed(tens: Int, ones: Int) -> Number {
+  marks = [tens, ones].map(n => Shapes { ..seven_segment, overflow: seven_segment.numerals[n] })
+  field("speed", 99, [straight(0, shapes: marks[0]), straight(1, shapes: marks[1])])
+}
+
+test "with the middle bar of the tens dead, 80 to 89 pass for 0 to 9" {
+  speed = field("speed", 99, straight_digits(2), each(1, 2))
+  expect by_segment(speed, "speed[0].g") == run(10, 80, 0)
+  expect listed(speed).has("with speed[0].g dead, 85 reads as 5")
+  expect listed(speed).size == 140 and Set.of(listed(speed)).size == 140
+}
+
+test "a stray zero is still unreadable" {
+  speed = field("speed", 99, straight_digits(2))
+  var image = [u32(0); 2]
+  _ = speed.show(85, edit image)
+  image[0] &= ~(u32(1) << 6)
+  expect speed.read(image) == :unreadable
+}
+
+test "a 188 that loses its 1 passes for the rest, even if that starts with a zero" {
+  hundreds = straight(0, "k", Shapes { numerals: ["", "k"], overflow: "" })
+  speed = field("speed", 199, [hundreds, straight(1), straight(2)])
+  expect speed.disguises().size == 380
+  expect by_segment(speed, "speed[0].k") == run(100, 100, 0)
+  expect by_segment(speed, "speed[1].g") == run(10, 80, 0) + run(10, 180, 100)
+
+  charge = listed(field("charge", 100, [hundreds, straight(1), straight(2)]))
+  expect charge.size == 141
+  expect charge[0] == "with charge[0].k dead, 100 reads as 0"
+}
+
+test "there may be several stray zeros" {
+  trip = field("trip", 999, straight_digits(3))
+  expect trip.disguises().size == 2100
+  expect with_shown(trip, "805") == ["trip[0].b as 605", "trip[0].e as 905", "trip[0].g as 5"]
+}
+
+test "a number above the max passes for nothing" {
+  speed = field("speed", 85, straight_digits(2))
+  expect speed.disguises().size == 88
+  expect with_shown(speed, "85") == ["speed[0].b as 65", "speed[0].g as 5"]
+}
+
+test "an overflow mark of 00 is the mark, and not a zero" {
+  speed = marked_speed(0, 0)
+  expect speed.disguises().size == 140
+  expect by_segment(speed, "speed[0].g") == run(9, 81, 1) + ["80 as overflow"]
+  expect with_shown(speed, "overflow").is_empty()
+}
+
+test "an overflow mark of 08 can be left as a number with a stray zero" {
+  speed = marked_speed(0, 8)
+  expect speed.disguises().size == 143
+  expect with_shown(speed, "overflow") == ["speed[1].b as 6", "speed[1].e as 9", "speed[1].g as 0"]
+  expect by_segment(speed, "speed[0].g") == run(8, 80, 0) + ["89 as 9", "88 as overflow"]
+}
+
+test "a six-digit odometer has 4,200,000 disguises" {
+  set_time_limit(120s)
+  var count = 0
+  field("odometer", 999_999, straight_digits(6)).each_disguise(_ => { count += 1 })
+  expect count == 4_200_000
+}
