@@ -46,6 +46,30 @@ pub spec fn NumberMap.shows(self, value: Int, image: [u32]) -> Bool {
   every index, digit in @digits { digit.shows(@shape(index, value), image) }
 }
 
+pub spec fn DigitMap.zero(self) -> Str {
+  if @shapes.numerals.size > 0 { @shapes.numerals[0] } else { "" }
+}
+
+pub spec fn DigitMap.has_zero(self) -> Bool { @shapes.numerals.size > 0 and @can_draw(@zero()) }
+
+// The digit is dark for this number, but would show a zero if `min_digits` were `width`.
+pub spec fn NumberMap.is_stray_zero(self, width: Int, index: Int, value: Int) -> Bool {
+  @digits.size - width <= index < @digits.size - @min_digits and @prefix(index, value) == 0
+}
+
+// The field has the zeros to draw this number with `width` for its `min_digits`.
+pub spec fn NumberMap.can_pad(self, width: Int, value: Int) -> Bool {
+  @fits(value) and every index, digit in @digits {
+    if @is_stray_zero(width, index, value) { digit.has_zero() }
+  }
+}
+
+// The letters that a digit would light for it then.
+pub spec fn NumberMap.padded_shape(self, width: Int, index: Int, value: Int) -> Str {
+  digit = @digits.get(index) else return ""
+  if @is_stray_zero(width, index, value) { digit.zero() } else { @shape(index, value) }
+}
+
 // No segment of the field tells the two values apart.
 pub spec fn NumberMap.look_alike(self, a: Int, b: Int) -> Bool {
   every index, digit in @digits { digit.look_alike(@shape(index, a), @shape(index, b)) }
@@ -126,13 +150,27 @@ pub spec fn Segment.is_wire(self, field: Str, index: Int, wire: Wire) -> Bool {
     and bar.letter == wire.letter
 }
 
-// With the segment on this bit dead, the field looks like `seen` when it should show `shown`. Here
+// With the segment on this bit dead, the field passes for `seen` when it should show `shown`. Here
 // -1 stands for the overflow mark.
 pub spec fn NumberMap.is_disguised(self, word: Int, bit: Int, shown: Int, seen: Int) -> Bool {
   -1 <= shown <= @max
     and -1 <= seen <= @max
     and @lights(shown, word, bit)
-    and @fades_to(word, bit, shown, seen)
+    and (@fades_to(word, bit, shown, seen) or @fades_to_stray_zeros(word, bit, shown, seen))
+}
+
+// What's left of `shown` looks like no value, and `seen` is the largest number that it would look
+// like with a larger `min_digits`.
+pub spec fn NumberMap.fades_to_stray_zeros(
+  self,
+  word: Int,
+  bit: Int,
+  shown: Int,
+  seen: Int,
+) -> Bool {
+  (every value in -1..=@max { not @fades_to(word, bit, shown, value) })
+    and @fades_to_padded(word, bit, shown, seen)
+    and every larger in seen + 1..=@max { not @fades_to_padded(word, bit, shown, larger) }
 }
 
 pub spec fn NumberMap.lights(self, value: Int, word: Int, bit: Int) -> Bool {
@@ -146,11 +184,23 @@ pub spec fn NumberMap.lights(self, value: Int, word: Int, bit: Int) -> Bool {
 // `seen` lights the segments that `shown` does, except the one on this bit.
 pub spec fn NumberMap.fades_to(self, word: Int, bit: Int, shown: Int, seen: Int) -> Bool {
   every index, digit in @digits {
-    every wire in digit.wires {
-      has_letter(@shape(index, seen), wire.letter)
-        == (has_letter(@shape(index, shown), wire.letter)
-          and (wire.word != word or wire.bit != bit))
+    digit.fades_to(word, bit, @shape(index, shown), @shape(index, seen))
+  }
+}
+
+// It would do so with any count of stray zeros before it.
+pub spec fn NumberMap.fades_to_padded(self, word: Int, bit: Int, shown: Int, seen: Int) -> Bool {
+  any width in @min_digits..=@digits.size {
+    @can_pad(width, seen) and every index, digit in @digits {
+      digit.fades_to(word, bit, @shape(index, shown), @padded_shape(width, index, seen))
     }
+  }
+}
+
+pub spec fn DigitMap.fades_to(self, word: Int, bit: Int, shown: Str, seen: Str) -> Bool {
+  every wire in @wires {
+    has_letter(seen, wire.letter)
+      == (has_letter(shown, wire.letter) and (wire.word != word or wire.bit != bit))
   }
 }
 

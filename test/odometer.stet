@@ -19,12 +19,16 @@ fn look_of(value: Int, min_digits: Int) -> u64 {
 
 // Returns each (segment, shown, seen). A row of dashes is never one segment from a number.
 fn plain_disguises(max: Int, min_digits: Int) -> List<(Int, Int, Int)> {
-  var values = Map<u64, Int>(), found = List<(Int, Int, Int)>()
-  for value in 0..=max { values[look_of(value, min_digits)] = value }
+  var values = Map<u64, Int>(), passing = Map<u64, Int>(), found = List<(Int, Int, Int)>()
+  for value in 0..=max {
+    values[look_of(value, min_digits)] = value
+    for width in min_digits..=digit_count { passing[look_of(value, width)] = value }
+  }
+
   for segment in 0..digit_count * 7 {
     dead = u64(1) << segment
     for look, shown in values {
-      if look & dead != 0 and values.get(look & ~dead) is some(seen) {
+      if look & dead != 0 and passing.get(look & ~dead) is some(seen) {
         found.push((segment, shown, seen))
       }
     }

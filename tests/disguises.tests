@@ -1,5 +1,5 @@
 import random
-import segments { DigitMap, Glass, IconMap, Number, NumberMap, Reading, Shapes, Value }
+import segments { DigitMap, Glass, IconMap, Number, NumberMap, Reading, Shapes, Value, Wire }
 import ./helpers { gauge, number_of, straight, straight_digits, two_and_a_half }
 import ./model
 
@@ -17,21 +17,19 @@ test "the disguises of one digit, worked by hand" {
   ]
 }
 
-test "a value above the max, or with a leading zero, is no disguise" {
+test "a value above the max is no disguise, but one with a leading zero is" {
   expect listed(number_of(8, straight_digits(1))).all(line => not line.ends_with("as 9"))
   lines = listed(number_of(199, two_and_a_half()))
   expect lines.has("with n[1].g dead, 185 reads as 105")
-  expect not lines.any(line => line.starts_with("with n[1].g dead, 85 "))
+  expect lines.has("with n[1].g dead, 85 reads as 5")
   expect listed(number_of(199, two_and_a_half(), 2)).has("with n[1].g dead, 85 reads as 5")
 }
 
 test "a hundreds digit on one wire can vanish" {
   hundreds = straight(0, "k", Shapes { numerals: ["", "k"], overflow: "" })
   disguises = number_of(199, [hundreds, straight(1), straight(2)]).disguises()
-
-  // 100 to 109 would be left with a leading zero.
   expect disguises.filter(each => each.dead.word == 0).map(each => (each.shown, each.seen))
-    == List.filled_by(90, i => (Value.number(110 + i), Value.number(10 + i)))
+    == List.filled_by(100, i => (Value.number(100 + i), Value.number(i)))
 }
 
 test "the overflow mark can pass for a number, and a number for the mark" {
@@ -63,9 +61,9 @@ test "a huge field with safe shapes is cleared without trying each value" {
   expect number_of(Int.max_value(), digits, each(1, 21)).disguises().is_empty()
 }
 
-// Each digit has seven disguises for each setting of the others, but a leading 8 can't pass for 0.
+// Each digit has seven disguises for each setting of the others.
 test "a four-digit trip meter has the count of disguises that arithmetic gives" {
-  expect number_of(9999, straight_digits(4)).disguises().size == 4 * 7 * 1000 - (1000 + 100 + 10)
+  expect number_of(9999, straight_digits(4)).disguises().size == 4 * 7 * 1000
 }
 
 data Stopped { at: Text }
@@ -104,6 +102,7 @@ fn word_for(reading: Reading) -> Text {
 // Kills each segment under each value of the plain version.
 fn plain_disguises(map: NumberMap) -> List<Text> {
   looks = model.valid_looks(map)
+  passing = model.passing_looks(map)
   names = List.filled_by(map.digits.size, i => i).flat_map(i => {
     map.digits[i].wires.map(wire => "{map.name}[{i}].{wire.letter}")
   })
@@ -114,7 +113,7 @@ fn plain_disguises(map: NumberMap) -> List<Text> {
     for look, shown in looks {
       var damaged = copy look
       damaged[i] = false
-      if look[i] and looks.get(damaged) is some(seen) { found.push((shown, seen)) }
+      if look[i] and passing.get(damaged) is some(seen) { found.push((shown, seen)) }
     }
 
     // A case with the overflow mark comes after the segment's others.
@@ -182,5 +181,59 @@ test "careless shapes are refused, or else read back and have the right disguise
     }
 
     expect listed(number) == plain_disguises(map)
+  }
+}
+
+// A careless digit whose zero may be dark, unwired, missing or the twin of another numeral. With
+// spare wires, it may have a picture to itself.
+fn digit_with_odd_zero(edit rng: random.Rng, word: Int, top: Int) -> DigitMap {
+  var digit = careless_digit(edit rng, word)
+  edit numerals = digit.shapes.numerals
+  match rng.below(8) {
+    0 => numerals[0] = ""
+    1 => numerals[0] += "z"
+    2 => if top == 0 { numerals.clear() }
+    3 | 4 => if top < 10 { numerals[0] = numerals[top] }
+    5 => if top < 10 { numerals[0] = numerals[rng.below(10)] }
+    else => {}
+  }
+
+  if rng.below(2) == 0 {
+    for letter in "ABCDEFGHIJKLMNOPQRSTUVWXYZ".chars {
+      digit.wires.push(Wire(letter, word, digit.wires.size))
+    }
+  }
+
+  digit
+}
+
+// Its leftmost digits are often ones that no number needs. Its overflow mark is often made of
+// zeros, numerals and gaps, give or take a segment.
+fn map_with_odd_zeros(edit rng: random.Rng) -> NumberMap {
+  count = 2 + rng.below(3)
+  max = rng.below([10, 100, 100, 300][rng.below(4)]) % 10.pow(count)
+  var digits = List.filled_by(count, word => {
+    digit_with_odd_zero(edit rng, word, max / 10.pow(count - 1 - word))
+  })
+
+  if rng.below(4) > 0 {
+    for edit digit in digits {
+      numeral = if rng.below(2) == 0 { 0 } else { rng.below(12) }
+      digit.shapes.overflow = (digit.shapes.numerals.get(numeral) else "").replace("z", "")
+    }
+
+    if rng.below(2) == 0 { digits[rng.below(count)].shapes.overflow += "a" }
+  }
+
+  NumberMap { name: "n", max, digits, min_digits: 1 + rng.below(2) * rng.below(count) }
+}
+
+test "with odd zeros and marks, the list is still what the plain version finds" (seed: u64) {
+  var rng = random.new(seed), accepted = 0
+  while accepted < 5 {
+    map = map_with_odd_zeros(edit rng)
+    number = number_of(map.max, map.digits, map.min_digits) catch _ { continue }
+    expect listed(number) == plain_disguises(map)
+    accepted += 1
   }
 }

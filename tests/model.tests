@@ -43,6 +43,40 @@ pub fn valid_looks(map: NumberMap) -> Map<List<Bool>, Reading> {
   looks
 }
 
+// Every look that a rider takes for a value. Those with stray zeros are found by showing each
+// number with each larger `min_digits`.
+pub fn passing_looks(map: NumberMap) -> Map<List<Bool>, Reading> {
+  var looks = Map<List<Bool>, Reading>(), image = [u32(0); 64]
+  wider = List.filled_by(map.digits.size - map.min_digits, more => NumberMap {
+    ..map,
+    min_digits: map.min_digits + 1 + more,
+  })
+
+  // A larger number replaces a smaller one, and a valid look replaces them all.
+  for value in 0..=map.max {
+    for padded in wider {
+      if not has_zeros_for(padded, value) { continue }
+      show(padded, value, edit image)
+      looks[look(map, image)] = :number(value)
+    }
+  }
+
+  for valid, reading in valid_looks(map) { looks[valid] = reading }
+  looks
+}
+
+fn has_zeros_for(map: NumberMap, value: Int) -> Bool {
+  first_numeral = map.digits.size - "{value}".size
+  for i in map.digits.size - map.min_digits..first_numeral {
+    zero = map.digits[i].shapes.numerals.first() else return false
+    if not zero.chars.all(letter => map.digits[i].wires.any(wire => wire.letter == letter)) {
+      return false
+    }
+  }
+
+  true
+}
+
 pub fn noise(edit rng: random.Rng, word_count: Int) -> List<u32> {
   List.filled_by(word_count, _ => u32(rng.below(1 << 32)))
 }
