@@ -27,6 +27,10 @@ pub type Digit {
   // there, except in the leftmost digit.
   glyphs: List<u64>,
   pub readonly overflow: u64,
+
+  // The glyph of its zero, if it has the shape and the wires. A digit that's never asked for one
+  // needn't, but a dead segment can still leave it looking like one.
+  pub readonly zero: u64?,
 }
   claim @glyphs.size == @place.last_glyph() + 1
   claim are_told_apart(@glyphs, @place)
@@ -69,7 +73,13 @@ pub fn plan_digit(field: Str, index: Int, map: DigitMap, place: Place, moves: [M
     spelling_draws(glyph, place.shape(map.shapes.numerals, prefix), bits, mask, map.wires, moves)
   }
 
-  Digit { segments, place, mask, glyphs, overflow }
+  zero = zero_glyph(map, bits)
+  Digit { segments, place, mask, glyphs, overflow, zero }
+}
+
+fn zero_glyph(map: DigitMap, bits: Map<Char, u64>) -> u64? {
+  glyph = glyph_of(try map.shapes.numerals.first(), bits) catch _ { return none }
+  glyph
 }
 
 fn plan_glyphs(map: DigitMap, place: Place, bits: Map<Char, u64>) -> List<u64> fails DigitFault {
@@ -184,8 +194,8 @@ pub fn Digit.read(self, picture: u64, left_prefix: Int) -> Int? {
   left_prefix * 10 + try @numerals(left_prefix).find(picture & @mask)
 }
 
-// Returns the lowest prefix above `after` that this digit would show as another one if the bit
-// `dead` of its picture stayed dark.
+// Returns the lowest prefix above `after` whose glyph could pass for another if the bit `dead` of
+// its picture stayed dark.
 pub fn Digit.next_mistaken_prefix(self, dead: u64, after: Int) -> Int? {
   proved require after >= -1
 
@@ -203,8 +213,7 @@ pub fn Digit.next_mistaken_prefix(self, dead: u64, after: Int) -> Int? {
     invariant every tried in after + 1..prefix { not @is_mistaken(dead, tried) }
 
     glyph = @glyph(u64(prefix))
-    left = if @place.is_leftmost { 0 } else { prefix / 10 }
-    if glyph & dead != 0 and @read(glyph & ~dead, left) is not none { return prefix }
+    if glyph & dead != 0 and @could_pass(glyph & ~dead, prefix) { return prefix }
 
     // Past the leading zeros, every run of ten has the same glyphs.
     if not @place.is_leftmost and prefix - max(after, 9) >= 10 {
@@ -214,6 +223,13 @@ pub fn Digit.next_mistaken_prefix(self, dead: u64, after: Int) -> Int? {
   }
 
   none
+}
+
+// Whether the glyph is a numeral, or a blank where this prefix has nothing to its left. A numeral
+// counts even if it goes above the max, since the digits to the left may pass for stray zeros.
+fn Digit.could_pass(self, glyph: u64, prefix: Int) -> Bool {
+  is_leading = @place.is_leftmost or prefix < 10
+  @zero == glyph or (@read(glyph, 0) is some(numeral) and (numeral > 0 or is_leading))
 }
 
 // Without the bit `dead`, the prefix's glyph is that of another which differs only in this digit.

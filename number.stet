@@ -1,5 +1,5 @@
 // A field of digits, which shows a number or the overflow mark.
-part search, proofs/disguises, proofs/number
+part search, stray_zeros, proofs/disguises, proofs/number
 
 import ./changed { Changed }
 import ./digit {
@@ -345,7 +345,14 @@ fn Number.read_number(self, image: [u32]) -> Int? {
     (result == value) == (@map.fits(value) and @map.shows(value, image))
   }
 
-  var prefix = 0
+  @read_from(0, image)
+}
+
+// Reads the digits from `first` on, as a number that needs none of those before them.
+inline fn Number.read_from(self, first: Int, image: [u32]) -> Int? {
+  proved require image.size >= @min_image_size
+
+  var prefix = 0, index = 0
   for at, bank in reverse @banks {
     invariant is_read_up_to(@map, edge(@banks, at, @map), prefix, image)
 
@@ -353,9 +360,13 @@ fn Number.read_number(self, image: [u32]) -> Int? {
     for left, digit in reverse bank.digits {
       invariant is_read_up_to(@map, bank.end - left, prefix, image)
 
-      next = digit.read(picture, prefix)
-      proof bank.reading_a_digit(left, picture, prefix, next, image)
-      prefix = try next
+      if index >= first {
+        next = digit.read(picture, prefix)
+        proof bank.reading_a_digit(left, picture, prefix, next, image)
+        prefix = try next
+      }
+
+      index += 1
     }
   }
 

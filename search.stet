@@ -109,13 +109,14 @@ fn Number.each_disguise_among<E>(
     spec healthy = image
     image[dead.word] &= ~(u32(1) << dead.bit)
     proof darkening(@map, dead.word, dead.bit, value, healthy, image)
-    if @read_number(image) is some(seen) {
+    if @passes_for(image) is some(seen) {
       report(Disguise { dead, shown: :number(value), seen: :number(seen) }, visit)
     }
   }
 }
 
-// At most one number differs from the overflow mark by just this segment.
+// A segment has at most one disguise with the overflow mark, as `shown` if the mark lights it, and
+// otherwise as `seen`.
 fn Number.each_overflow_disguise<E>(
   self,
   dead: Frozen<Segment>,
@@ -133,12 +134,13 @@ fn Number.each_overflow_disguise<E>(
   is_in_mark = image[dead.word] & dead_bit != 0
   image[dead.word] ^= dead_bit
   proof flipping_the_mark(@map, dead, healthy, image)
-  if @read_number(image) is some(value) {
-    if is_in_mark {
-      report(Disguise { dead, shown: :overflow, seen: :number(value) }, visit)
-    } else {
-      report(Disguise { dead, shown: :number(value), seen: :overflow }, visit)
-    }
+  if is_in_mark {
+    seen = @passes_for(image) else return
+    report(Disguise { dead, shown: :overflow, seen: :number(seen) }, visit)
+  } else {
+    // This is the image before the damage, so an update has to have drawn it.
+    shown = @read_number(image) else return
+    report(Disguise { dead, shown: :number(shown), seen: :overflow }, visit)
   }
 }
 

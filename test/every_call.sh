@@ -48,6 +48,6 @@ stet release -o out/every_call
 out/every_call > printed
 diff - printed <<'END'
 number(47) true
-403 270
+423 280
 with speed[1].a dead, 70 reads as 10
 END
