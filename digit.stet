@@ -4,7 +4,7 @@
 // tens of 147 have the prefix 14. A prefix of 0 is a leading zero.
 part proofs/digit
 
-import ./glass { DigitMap, NumberMap, Segment, Wire, has_letter, is_lit }
+import ./glass { DigitMap, NumberMap, Segment, Wire, has_letter, is_lit, max_words }
 import ./refusal { DigitFault }
 import ./shifts { Move, are_apart, covers, matches, picture_bit, slot, slots_differ }
 
@@ -74,10 +74,14 @@ pub fn plan_digit(field: Str, index: Int, map: DigitMap, place: Place, moves: [M
   }
 
   zero = zero_glyph(map, bits)
+  proof zero_draws(zero, bits, mask, map, moves)
   Digit { segments, place, mask, glyphs, overflow, zero }
 }
 
 fn zero_glyph(map: DigitMap, bits: Map<Char, u64>) -> u64? {
+  claim (result is not none) == (map.shapes.numerals.size > 0 and can_spell(map.zero(), bits))
+  claim if result is some(glyph) { spells(glyph, map.zero(), bits) }
+
   glyph = glyph_of(try map.shapes.numerals.first(), bits) catch _ { return none }
   glyph
 }
@@ -228,14 +232,20 @@ pub fn Digit.next_mistaken_prefix(self, dead: u64, after: Int) -> Int? {
 // Whether the glyph is a numeral, or a blank where this prefix has nothing to its left. A numeral
 // counts even if it goes above the max, since the digits to the left may pass for stray zeros.
 fn Digit.could_pass(self, glyph: u64, prefix: Int) -> Bool {
+  claim result == @is_passable(glyph, prefix)
+
   is_leading = @place.is_leftmost or prefix < 10
   @zero == glyph or (@read(glyph, 0) is some(numeral) and (numeral > 0 or is_leading))
 }
 
-// Without the bit `dead`, the prefix's glyph is that of another which differs only in this digit.
+// Without the bit `dead`, the prefix's glyph could pass for another.
 pub spec fn Digit.is_mistaken(self, dead: u64, prefix: Int) -> Bool {
-  @glyph_at(prefix) & dead != 0 and any other in 0..=@place.max_prefix {
-    @reads_as(@glyph_at(prefix) & ~dead, prefix / 10, other)
+  @glyph_at(prefix) & dead != 0 and @is_passable(@glyph_at(prefix) & ~dead, prefix)
+}
+
+pub spec fn Digit.is_passable(self, glyph: u64, prefix: Int) -> Bool {
+  @zero == glyph or any numeral in 0..=@place.max_prefix {
+    @reads_as(glyph, 0, numeral) and (numeral > 0 or @place.is_leftmost or prefix < 10)
   }
 }
 
@@ -293,6 +303,7 @@ pub spec fn Digit.draws(self, map: DigitMap, moves: [Move]) -> Bool {
 
   is_mask_of(@mask, map.wires, moves)
     and draws(@overflow, map.shapes.overflow, map.wires, moves)
+    and is_zero_of(@zero, @mask, map, moves)
     and every prefix, glyph in @glyphs {
       draws(glyph, @place.shape(map.shapes.numerals, prefix), map.wires, moves)
     }

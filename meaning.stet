@@ -70,6 +70,29 @@ pub spec fn NumberMap.padded_shape(self, width: Int, index: Int, value: Int) -> 
   if @is_stray_zero(width, index, value) { digit.zero() } else { @shape(index, value) }
 }
 
+// The field looks like the number, with any count of stray zeros before it.
+pub spec fn NumberMap.shows_padded(self, value: Int, image: [u32]) -> Bool {
+  any width in @min_digits..=@digits.size { @shows_padded_to(width, value, image) }
+}
+
+pub spec fn NumberMap.shows_padded_to(self, width: Int, value: Int, image: [u32]) -> Bool {
+  @can_pad(width, value)
+    and every index, digit in @digits { digit.shows(@padded_shape(width, index, value), image) }
+}
+
+pub spec fn NumberMap.is_largest_padded(self, value: Int, image: [u32]) -> Bool {
+  @shows_padded(value, image)
+    and every larger in value + 1..=@max { not @shows_padded(larger, image) }
+}
+
+// A rider takes the field for this value: it looks just like it, or else it looks like no value,
+// and this is the largest number that it looks like with stray zeros.
+pub spec fn NumberMap.passes_for(self, value: Int, image: [u32]) -> Bool {
+  @shows(value, image)
+    or ((every other in -1..=@max { not @shows(other, image) })
+      and @is_largest_padded(value, image))
+}
+
 // No segment of the field tells the two values apart.
 pub spec fn NumberMap.look_alike(self, a: Int, b: Int) -> Bool {
   every index, digit in @digits { digit.look_alike(@shape(index, a), @shape(index, b)) }
@@ -190,10 +213,19 @@ pub spec fn NumberMap.fades_to(self, word: Int, bit: Int, shown: Int, seen: Int)
 
 // It would do so with any count of stray zeros before it.
 pub spec fn NumberMap.fades_to_padded(self, word: Int, bit: Int, shown: Int, seen: Int) -> Bool {
-  any width in @min_digits..=@digits.size {
-    @can_pad(width, seen) and every index, digit in @digits {
-      digit.fades_to(word, bit, @shape(index, shown), @padded_shape(width, index, seen))
-    }
+  any width in @min_digits..=@digits.size { @fades_to_width(word, bit, shown, seen, width) }
+}
+
+pub spec fn NumberMap.fades_to_width(
+  self,
+  word: Int,
+  bit: Int,
+  shown: Int,
+  seen: Int,
+  width: Int,
+) -> Bool {
+  @can_pad(width, seen) and every index, digit in @digits {
+    digit.fades_to(word, bit, @shape(index, shown), @padded_shape(width, index, seen))
   }
 }
 

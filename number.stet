@@ -1,10 +1,10 @@
 // A field of digits, which shows a number or the overflow mark.
-part search, stray_zeros, proofs/disguises, proofs/number
+part search, stray_zeros, proofs/disguises, proofs/number, proofs/stray_zeros
 
 import ./changed { Changed }
 import ./digit {
-  Digit, Place, glyph_has_shape, glyphs_are_seen, masks_are_apart, plan_digit, suiting_is_valid,
-  wires_have_own_slots,
+  Digit, Place, glyph_fades, glyph_has_shape, glyphs_are_seen, masks_are_apart, plan_digit,
+  suiting_is_valid, wires_have_own_slots, zero_is_seen,
 }
 import ./disguise { Disguise }
 import ./glass {
@@ -41,6 +41,7 @@ pub type Number {
   banks: List<Bank>,
 }
   claim @name == @map.name and @max == @map.max and @max >= 0
+  claim 1 <= @map.min_digits <= @map.digits.size
   claim are_in_a_row(@banks, @map, 0) and @banks.size > 0
   claim every index in 0..@map.digits.size { @map.is_valid_digit(index) }
   claim @min_image_size <= max_words and every bank in @banks {
@@ -350,20 +351,27 @@ fn Number.read_number(self, image: [u32]) -> Int? {
 
 // Reads the digits from `first` on, as a number that needs none of those before them.
 inline fn Number.read_from(self, first: Int, image: [u32]) -> Int? {
-  proved require image.size >= @min_image_size
+  proved require image.size >= @min_image_size and 0 <= first < @map.digits.size
+
+  claim never panics
+  claim every value: Int {
+    (result == value) == (@map.fits(value) and shows_from(@map, first, value, image))
+  }
 
   var prefix = 0, index = 0
   for at, bank in reverse @banks {
-    invariant is_read_up_to(@map, edge(@banks, at, @map), prefix, image)
+    invariant index == edge(@banks, at, @map) and is_read_up_to(@map, first, index, prefix, image)
 
     picture = gather(bank.moves, image)
     for left, digit in reverse bank.digits {
-      invariant is_read_up_to(@map, bank.end - left, prefix, image)
+      invariant index == bank.end - left and is_read_up_to(@map, first, index, prefix, image)
 
       if index >= first {
         next = digit.read(picture, prefix)
-        proof bank.reading_a_digit(left, picture, prefix, next, image)
+        proof bank.reading_a_digit(first, left, picture, prefix, next, image)
         prefix = try next
+      } else {
+        proof skipping_a_digit(@map, first, index, image)
       }
 
       index += 1

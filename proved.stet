@@ -166,7 +166,8 @@ pub proof fn only_mapped_names_are_found(map: Glass, name: Str) {
 }
 
 // What the search calls a disguise is what a rider would meet. Show a value and kill a segment, and
-// the field reads as another valid value just when that's one of its disguises.
+// another valid value is one of its disguises just when the field reads as that, or else is
+// unreadable, and has that number behind stray zeros.
 pub fn read_with_a_dead_segment(
   map: Glass,
   index: Size,
@@ -181,8 +182,11 @@ pub fn read_with_a_dead_segment(
   claim if succeeds and -1 <= shown <= field.max {
     every seen in -1..=field.max {
       field.is_disguised(word, bit, shown, seen)
-        == (seen != shown
-          and if seen == -1 { result is :overflow } else { result is :number(n) and n == seen })
+        == (seen != shown and match result {
+          :number(n) => n == seen
+          :overflow => seen == -1
+          :unreadable => field.is_largest_padded(seen, image)
+        })
     }
   }
 
@@ -191,20 +195,10 @@ pub fn read_with_a_dead_segment(
   spec healthy = image
   image[word] &= ~(u32(1) << bit)
   proof darkening(field, word, bit, shown, healthy, image)
-  proof values_look_different(field)
-  prove if field.shows(-1, image) {
-    every other in 0..=field.max { not field.shows(other, image) }
-  } by {
-    mark_is_no_number(field, -1, image)
-  }
-
-  prove if not field.lights(shown, word, bit) {
-    field.fades_to(word, bit, shown, shown) and every seen in -1..=field.max {
-      if field.fades_to(word, bit, shown, seen) { field.look_alike(shown, seen) }
-    }
-  }
-
-  plan.numbers[index].read(image)
+  proof only_lit_segments_disguise(field, word, bit, shown, image)
+  reading = plan.numbers[index].read(image)
+  proof readings_pass(field, reading, image)
+  reading
 }
 
 pub data Stop {}
@@ -226,6 +220,57 @@ proof fn mark_is_no_number(map: NumberMap, value: Int, image: [u32]) {
   }
 
   if not map.fits(value) { prove map.shows(-1, image) }
+}
+
+// A damaged field passes for the value that was shown just when the dead segment was dark anyway.
+proof fn only_lit_segments_disguise(map: NumberMap, word: Int, bit: Int, shown: Int, image: [u32]) {
+  require map.is_valid()
+  require every seen in -1..=map.max {
+    map.shows(seen, image) == map.fades_to(word, bit, shown, seen)
+      and map.shows_padded(seen, image) == map.fades_to_padded(word, bit, shown, seen)
+  }
+
+  claim every seen in -1..=map.max {
+    if -1 <= shown <= map.max and map.passes_for(seen, image) {
+      map.lights(shown, word, bit) == (seen != shown)
+    }
+  }
+
+  values_look_different(map)
+  if map.lights(shown, word, bit) {
+    prove not map.fades_to(word, bit, shown, shown)
+    prove every width in map.min_digits..=map.digits.size {
+      not map.fades_to_width(word, bit, shown, shown, width)
+    }
+  } else {
+    prove map.fades_to(word, bit, shown, shown) and every seen in -1..=map.max {
+      if map.fades_to(word, bit, shown, seen) { map.look_alike(shown, seen) }
+    }
+  }
+}
+
+proof fn readings_pass(map: NumberMap, reading: Reading, image: [u32]) {
+  require map.has_clear_mark()
+  require every value: Int {
+    (reading == :number(value)) == (map.fits(value) and map.shows(value, image))
+  }
+
+  require (reading is :overflow) == (reading is not :number(_) and map.shows(-1, image))
+
+  claim every seen in -1..=map.max {
+    map.passes_for(seen, image) == match reading {
+      :number(n) => n == seen
+      :overflow => seen == -1
+      :unreadable => map.is_largest_padded(seen, image)
+    }
+  }
+
+  if map.shows(-1, image) { mark_is_no_number(map, -1, image) }
+  prove every value in 0..=map.max {
+    map.shows(value, image) == (reading is :number(n) and n == value)
+  }
+
+  if reading is :number(n) { prove map.fits(n) and map.shows(n, image) }
 }
 
 proof fn names_are_apart(map: Glass) {

@@ -5,8 +5,22 @@ part of number
 fn Number.passes_for(self, image: [u32]) -> Int? {
   proved require image.size >= @min_image_size
 
-  match @read(image) {
-    :number(value) => value
+  claim never panics
+  claim if result is some(value) { @map.fits(value) and @map.passes_for(value, image) }
+  claim every value in 0..=@max {
+    if @map.passes_for(value, image) { result == value }
+  }
+
+  reading = @read(image)
+  prove every value in 0..=@max {
+    @map.shows(value, image) == (reading is :number(n) and n == value)
+  }
+
+  match reading {
+    :number(value) => {
+      prove @map.fits(value) and @map.shows(value, image)
+      value
+    }
     :overflow => none
     :unreadable => @read_padded(image)
   }
@@ -16,19 +30,30 @@ fn Number.passes_for(self, image: [u32]) -> Int? {
 fn Number.read_padded(self, image: [u32]) -> Int? {
   proved require image.size >= @min_image_size
 
+  claim never panics
+  claim if result is some(value) { @map.fits(value) and @map.is_largest_padded(value, image) }
+  claim if result is none { is_never_padded(@map, image) }
+
   // The digits before `index` are `blanks` dark ones, and then zeros.
   var index = 0, blanks = 0
-  for bank in reverse @banks {
+  for at, bank in reverse @banks {
+    invariant index == edge(@banks, at, @map) and is_scanned_up_to(@map, index, blanks, image)
+    invariant 0 <= blanks <= index <= @map.digits.size - @map.min_digits
+
     picture = gather(bank.moves, image)
-    for digit in reverse bank.digits {
-      if digit.place.is_padded { return @read_from(index, image) }
+    for left, digit in reverse bank.digits {
+      invariant index == bank.end - left and is_scanned_up_to(@map, index, blanks, image)
+      invariant 0 <= blanks <= index <= @map.digits.size - @map.min_digits
 
       // An odd zero can look like a numeral too, and the number that starts here is the larger.
       glyph = picture & digit.mask
-      if glyph != 0 and digit.read(picture, 0) is not none {
-        if @read_from(index, image) is some(value) { return value }
-      }
+      could_start = digit.place.is_padded or (glyph != 0 and digit.read(picture, 0) is not none)
+      found = if could_start { @read_from(index, image) } else { none }
+      proof bank.seeing_a_leading_digit(left, picture, image)
+      proof starting_a_number(@map, index, blanks, found, image)
+      if found is not none or digit.place.is_padded { return found }
 
+      proof passing_a_leading_digit(@map, index, blanks, image)
       if glyph == 0 and blanks == index { blanks += 1 } else if digit.zero != glyph { return none }
       index += 1
     }

@@ -28,6 +28,15 @@ spec fn draws(glyph: u64, shape: Str, wires: [Wire], moves: [Move]) -> Bool {
   }
 }
 
+spec fn is_zero_of(zero: u64?, mask: u64, map: DigitMap, moves: [Move]) -> Bool {
+  opaque
+
+  (zero is not none) == map.has_zero()
+    and if zero is some(glyph) {
+      glyph & ~mask == 0 and draws(glyph, map.zero(), map.wires, moves)
+    }
+}
+
 spec fn are_bits_of(bits: Map<Char, u64>, wires: [Wire], moves: [Move]) -> Bool {
   (every wire in wires {
     bits.get(wire.letter) is some(bit)
@@ -61,6 +70,20 @@ proof fn spelling_draws(
 
   prove every k in 0..64 {
     if has_bit(glyph, k) { has_bit(mask, k) }
+  }
+}
+
+proof fn zero_draws(zero: u64?, bits: Map<Char, u64>, mask: u64, map: DigitMap, moves: [Move]) {
+  require are_bits_of(bits, map.wires, moves), are_own_bits(bits, map)
+  require is_mask_of(mask, map.wires, moves), have_own_slots(map.wires, moves)
+  require (zero is not none) == (map.shapes.numerals.size > 0 and can_spell(map.zero(), bits))
+  require if zero is some(glyph) { spells(glyph, map.zero(), bits) }
+
+  claim is_zero_of(zero, mask, map, moves)
+
+  spelling_needs_wires(map.zero(), bits, map)
+  if zero is some(glyph) {
+    spelling_draws(glyph, map.zero(), bits, mask, map.wires, moves)
   }
 }
 
@@ -102,6 +125,22 @@ pub proof fn glyphs_are_seen(
     at = if prefix < digit.glyphs.size { prefix } else { 10 + prefix % 10 }
     shape = digit.place.shape(map.shapes.numerals, at)
     glyph_is_seen(digit.glyphs[at], digit.mask, shape, map, moves, picture, image)
+  }
+}
+
+// The same goes for a blank and for a zero.
+pub proof fn zero_is_seen(digit: Digit, map: DigitMap, moves: [Move], picture: u64, image: [u32]) {
+  require digit.draws(map, moves), matches(moves, picture, image)
+  require every wire in map.wires { covers(moves, wire.word, wire.bit) }
+
+  claim (picture & digit.mask == 0) == map.shows("", image)
+  claim (digit.zero == picture & digit.mask) == (map.has_zero() and map.shows(map.zero(), image))
+
+  prove is_zero_of(digit.zero, digit.mask, map, moves)
+
+  glyph_is_seen(0, digit.mask, "", map, moves, picture, image)
+  if digit.zero is some(zero) {
+    glyph_is_seen(zero, digit.mask, map.zero(), map, moves, picture, image)
   }
 }
 
@@ -215,11 +254,8 @@ proof fn Digit.mistakes_repeat(self, dead: u64, last: Int) {
 
   prove every prefix in last + 1..=@place.max_prefix { not @is_mistaken(dead, prefix) } by {
     tried = last - (last + 10 - prefix % 10) % 10
-    prove every other in 0..=@place.max_prefix {
-      if @reads_as(@glyph_at(prefix) & ~dead, prefix / 10, other) {
-        @reads_as(@glyph_at(tried) & ~dead, tried / 10, tried / 10 * 10 + other % 10)
-      }
-    }
+    prove @glyph_at(prefix) == @glyph_at(tried)
+    prove not @is_mistaken(dead, tried)
   }
 }
 
@@ -235,6 +271,74 @@ pub proof fn glyph_has_shape(digit: Digit, map: DigitMap, moves: [Move], prefix:
   claim every k in 0..64 {
     if has_bit(digit.glyph_at(prefix), k) {
       any wire in map.wires { slot(moves, wire.word, wire.bit) == k }
+    }
+  }
+}
+
+// If a prefix's shape fades to the zero's or to a numeral's, then so does its glyph.
+pub proof fn glyph_fades(
+  digit: Digit,
+  map: DigitMap,
+  moves: [Move],
+  wire_at: Int,
+  dead: u64,
+  prefix: Int,
+  numeral: Int,
+) {
+  require digit.draws(map, moves), have_own_slots(map.wires, moves), 0 <= wire_at < map.wires.size
+  require map.is_wired_apart(max_words)
+  require 0 <= prefix <= digit.place.max_prefix, 0 <= numeral <= digit.place.max_prefix
+
+  spec wire = map.wires[wire_at]
+
+  require every k in 0..64 { has_bit(dead, k) == (k == slot(moves, wire.word, wire.bit)) }
+
+  spec glyph = digit.glyph_at(prefix)
+  spec shape = digit.place.shape(map.shapes.numerals, prefix)
+  spec other = digit.place.shape(map.shapes.numerals, numeral)
+  claim if map.has_zero() and map.fades_to(wire.word, wire.bit, shape, map.zero()) {
+    digit.zero == glyph & ~dead
+  }
+
+  claim if map.fades_to(wire.word, wire.bit, shape, other) {
+    digit.glyph_at(numeral) == glyph & ~dead
+  }
+
+  prove is_zero_of(digit.zero, digit.mask, map, moves)
+  prove is_mask_of(digit.mask, map.wires, moves)
+  glyph_has_shape(digit, map, moves, prefix)
+  glyph_has_shape(digit, map, moves, numeral)
+  losing_a_bit(glyph, shape, digit.glyph_at(numeral), other, digit.mask, map, moves, wire_at, dead)
+  if digit.zero is some(zero) {
+    losing_a_bit(glyph, shape, zero, map.zero(), digit.mask, map, moves, wire_at, dead)
+  }
+}
+
+proof fn losing_a_bit(
+  glyph: u64,
+  shape: Str,
+  other: u64,
+  other_shape: Str,
+  mask: u64,
+  map: DigitMap,
+  moves: [Move],
+  wire_at: Int,
+  dead: u64,
+) {
+  require draws(glyph, shape, map.wires, moves), draws(other, other_shape, map.wires, moves)
+  require is_mask_of(mask, map.wires, moves), glyph & ~mask == 0, other & ~mask == 0
+  require have_own_slots(map.wires, moves), 0 <= wire_at < map.wires.size
+  require map.is_wired_apart(max_words)
+
+  spec wire = map.wires[wire_at]
+
+  require every k in 0..64 { has_bit(dead, k) == (k == slot(moves, wire.word, wire.bit)) }
+
+  claim if map.fades_to(wire.word, wire.bit, shape, other_shape) { other == glyph & ~dead }
+
+  if map.fades_to(wire.word, wire.bit, shape, other_shape) {
+    prove every k in 0..64 { has_bit(other, k) == has_bit(glyph & ~dead, k) } by {
+      cases has_bit(mask, k)
     }
   }
 }

@@ -62,6 +62,33 @@ pub proof fn darkening(
 
   claim every seen in -1..=map.max {
     map.shows(seen, damaged) == map.fades_to(word, bit, shown, seen)
+      and map.shows_padded(seen, damaged) == map.fades_to_padded(word, bit, shown, seen)
+  }
+
+  claim every seen in -1..=map.max {
+    map.is_disguised(word, bit, shown, seen)
+      == (-1 <= shown <= map.max and map.lights(shown, word, bit) and map.passes_for(seen, damaged))
+  }
+
+  prove every seen in -1..=map.max {
+    map.shows(seen, damaged) == map.fades_to(word, bit, shown, seen)
+  }
+
+  prove every seen in -1..=map.max {
+    map.shows_padded(seen, damaged) == map.fades_to_padded(word, bit, shown, seen)
+  } by {
+    prove every width in map.min_digits..=map.digits.size {
+      map.shows_padded_to(width, seen, damaged) == map.fades_to_width(word, bit, shown, seen, width)
+    } by {
+      prove every index, digit in map.digits {
+        digit.shows(map.padded_shape(width, index, seen), damaged) == digit.fades_to(
+          word,
+          bit,
+          map.shape(index, shown),
+          map.padded_shape(width, index, seen),
+        )
+      }
+    }
   }
 }
 
@@ -73,7 +100,7 @@ proof fn flipping_the_mark(map: NumberMap, dead: Segment, mark: [u32], flipped: 
   spec is_in_mark = is_lit(mark, dead.word, dead.bit)
   claim every value in -1..=map.max {
     map.is_disguised(dead.word, dead.bit, -1, value)
-      == (is_in_mark and value >= 0 and map.shows(value, flipped))
+      == (is_in_mark and value >= 0 and map.passes_for(value, flipped))
   }
 
   claim every value in -1..=map.max {
@@ -82,6 +109,18 @@ proof fn flipping_the_mark(map: NumberMap, dead: Segment, mark: [u32], flipped: 
   }
 
   prove map.lights(-1, dead.word, dead.bit) == is_in_mark
+  if is_in_mark { darkening(map, dead.word, dead.bit, -1, mark, flipped) }
+
+  // Stray zeros never make the mark.
+  prove every value in -1..=map.max {
+    map.is_disguised(dead.word, dead.bit, value, -1)
+      == (map.lights(value, dead.word, dead.bit) and map.fades_to(dead.word, dead.bit, value, -1))
+  }
+
+  prove every value in -1..=map.max {
+    (map.lights(value, dead.word, dead.bit) and map.fades_to(dead.word, dead.bit, value, -1))
+      == (not is_in_mark and value >= 0 and map.shows(value, flipped))
+  }
 }
 
 // Two numbers that look alike in their first `count` digits have the same prefix there.
@@ -139,6 +178,58 @@ proof fn Bank.glyph_has_shape(self, at: Int, value: Int) {
   glyph_has_shape(@digits[at], @map.digits[index], @moves, @map.prefix(index, value))
 }
 
+// What's left of the damaged digit is a zero or a numeral, or else a blank with none lit before it.
+proof fn what_is_left(map: NumberMap, index: Int, wire_at: Int, shown: Int, seen: Int, width: Int) {
+  require 0 <= index < map.digits.size, 0 <= wire_at < map.digits[index].wires.size
+
+  spec digit = map.digits[index]
+  spec wire = digit.wires[wire_at]
+
+  require are_wired_apart(map.digits, max_words), every i in 0..=index { map.is_valid_digit(i) }
+  require map.fits(shown), map.fades_to_width(wire.word, wire.bit, shown, seen, width)
+
+  spec left = map.padded_shape(width, index, seen)
+  spec numeral = numeral_of(map, index, seen)
+  claim 0 <= numeral <= map.prefix(index, map.max)
+  claim (digit.has_zero() and left == digit.zero())
+    or (left == map.prefix_shape(index, numeral)
+      and (numeral > 0 or index == 0 or map.prefix(index, shown) < 10))
+
+  prefixes_keep_order(map, index, seen, map.max)
+  if numeral == 0 and index > 0 and not map.is_stray_zero(width, index, seen) {
+    if map.prefix(index, seen) > 0 or index >= map.digits.size - map.min_digits {
+      prove map.is_valid_digit(index)
+      prove map.prefix_shape(index, map.prefix(index, seen)) == digit.zero()
+      prove digit.has_zero()
+    } else {
+      prove every i in 0..index {
+        map.digits[i].look_alike(map.shape(i, shown), map.shape(i, seen))
+      } by {
+        prove map.padded_shape(width, i, seen) == map.shape(i, seen)
+        prove map.digits[i].is_apart_from(digit)
+        prove map.digits[i].fades_to(wire.word, wire.bit, map.shape(i, shown), map.shape(i, seen))
+      }
+
+      alike_digits_share_a_prefix(map, index, shown, seen)
+    }
+  }
+}
+
+spec fn numeral_of(map: NumberMap, index: Int, value: Int) -> Int {
+  if index == 0 { map.prefix(index, value) } else { map.prefix(index, value) % 10 }
+}
+
+// An exact likeness is one with no more zeros than usual.
+proof fn disguises_are_padded(map: NumberMap, word: Int, bit: Int, shown: Int, seen: Int) {
+  require map.min_digits <= map.digits.size, seen >= 0, map.is_disguised(word, bit, shown, seen)
+
+  claim map.fades_to_padded(word, bit, shown, seen)
+
+  if map.fades_to(word, bit, shown, seen) {
+    prove map.fades_to_width(word, bit, shown, seen, map.min_digits)
+  }
+}
+
 proof fn Bank.disguises_are_mistakes(
   self,
   at: Int,
@@ -146,6 +237,7 @@ proof fn Bank.disguises_are_mistakes(
   dead: u64,
   shown: Int,
   seen: Int,
+  width: Int,
 ) {
   spec index = @end - 1 - at
 
@@ -155,35 +247,35 @@ proof fn Bank.disguises_are_mistakes(
 
   require every i in 0..@map.digits.size { @map.is_valid_digit(i) }
   require every k in 0..64 { has_bit(dead, k) == (k == slot(@moves, wire.word, wire.bit)) }
-  require shown >= 0, seen >= 0, @map.is_disguised(wire.word, wire.bit, shown, seen)
+  require @map.fits(shown), @map.lights(shown, wire.word, wire.bit)
+  require @map.fades_to_width(wire.word, wire.bit, shown, seen, width)
 
   claim @digits[at].is_mistaken(dead, @map.prefix(index, shown))
 
   digit = @digits[at]
-  glyph = digit.glyph_at(@map.prefix(index, shown))
-  other = digit.glyph_at(@map.prefix(index, seen))
+  own = @map.digits[index]
+  prefix = @map.prefix(index, shown)
+  numeral = numeral_of(@map, index, seen)
+  glyph = digit.glyph_at(prefix)
   @glyph_has_shape(at, shown)
-  @glyph_has_shape(at, seen)
   prove has_letter(@map.shape(index, shown), wire.letter)
   prove has_bit(glyph & dead, slot(@moves, wire.word, wire.bit))
 
-  prove every i, each in @map.digits[index].wires {
-    if i != wire_at {
-      slot(@moves, each.word, each.bit) != slot(@moves, wire.word, wire.bit)
-    }
-  } by {
-    slots_differ(@moves, each.word, each.bit, wire.word, wire.bit)
+  what_is_left(@map, index, wire_at, shown, seen, width)
+  wires_have_own_slots(own, @moves, max_words)
+  glyph_fades(digit, own, @moves, wire_at, dead, prefix, numeral)
+  prove digit.place.shape(own.shapes.numerals, prefix) == @map.shape(index, shown)
+  prove digit.place.shape(own.shapes.numerals, numeral) == @map.prefix_shape(index, numeral)
+  prove own.fades_to(
+    wire.word,
+    wire.bit,
+    @map.shape(index, shown),
+    @map.padded_shape(width, index, seen),
+  )
+  if digit.zero != glyph & ~dead {
+    prove digit.glyph_at(numeral) == glyph & ~dead
+    prove digit.reads_as(glyph & ~dead, 0, numeral)
   }
-
-  prove every k in 0..64 { has_bit(other, k) == has_bit(glyph & ~dead, k) }
-  prove other == glyph & ~dead
-
-  prove every i in 0..index {
-    @map.digits[i].look_alike(@map.shape(i, shown), @map.shape(i, seen))
-  }
-
-  alike_digits_share_a_prefix(@map, index, shown, seen)
-  prove digit.reads_as(glyph & ~dead, @map.prefix(index, shown) / 10, @map.prefix(index, seen))
 }
 
 proof fn Bank.proposes_enough(self, at: Int, wire_at: Int, dead: u64) {
@@ -193,7 +285,8 @@ proof fn Bank.proposes_enough(self, at: Int, wire_at: Int, dead: u64) {
 
   spec wire = @map.digits[index].wires[wire_at]
 
-  require @map.max >= 0, every i in 0..@map.digits.size { @map.is_valid_digit(i) }
+  require @map.max >= 0, @map.min_digits <= @map.digits.size
+  require every i in 0..@map.digits.size { @map.is_valid_digit(i) }
   require every k in 0..64 { has_bit(dead, k) == (k == slot(@moves, wire.word, wire.bit)) }
 
   claim proposes(@digits[at], dead, @map, wire.word, wire.bit)
@@ -214,6 +307,13 @@ proof fn Bank.proposes_enough(self, at: Int, wire_at: Int, dead: u64) {
       }
     }
   } by {
-    @disguises_are_mistakes(at, wire_at, dead, shown, seen)
+    disguises_are_padded(@map, wire.word, wire.bit, shown, seen)
+    prove every width in @map.min_digits..=@map.digits.size {
+      if @map.fades_to_width(wire.word, wire.bit, shown, seen, width) {
+        digit.is_mistaken(dead, @map.prefix(index, shown))
+      }
+    } by {
+      @disguises_are_mistakes(at, wire_at, dead, shown, seen, width)
+    }
   }
 }

@@ -226,41 +226,75 @@ spec fn left_prefix(map: NumberMap, index: Int, value: Int) -> Int {
   if index <= 0 { 0 } else { map.prefix(index - 1, value) }
 }
 
-spec fn shows_up_to(map: NumberMap, count: Int, value: Int, image: [u32]) -> Bool {
+// Of the first `count` digits, the value needs none before `first`, and the others show it.
+spec fn shows_up_to(map: NumberMap, first: Int, count: Int, value: Int, image: [u32]) -> Bool {
   every index, digit in map.digits {
-    if index < count { digit.shows(map.shape(index, value), image) }
+    if index < count {
+      if index < first {
+        map.prefix(index, value) == 0
+      } else {
+        digit.shows(map.shape(index, value), image)
+      }
+    }
   }
+}
+
+spec fn shows_from(map: NumberMap, first: Int, value: Int, image: [u32]) -> Bool {
+  shows_up_to(map, first, map.digits.size, value, image)
 }
 
 // The first `count` digits look like the values that have this prefix, and like no others.
-spec fn is_read_up_to(map: NumberMap, count: Int, prefix: Int, image: [u32]) -> Bool {
-  0 <= prefix <= left_prefix(map, count, map.max) and every value in 0..=map.max {
-    shows_up_to(map, count, value, image) == (left_prefix(map, count, value) == prefix)
+spec fn is_read_up_to(map: NumberMap, first: Int, count: Int, prefix: Int, image: [u32]) -> Bool {
+  0 <= prefix <= left_prefix(map, count, map.max)
+    and (count > first or prefix == 0)
+    and every value in 0..=map.max {
+      shows_up_to(map, first, count, value, image) == (left_prefix(map, count, value) == prefix)
+    }
+}
+
+proof fn skipping_a_digit(map: NumberMap, first: Int, index: Int, image: [u32]) {
+  require 0 <= index < first, first < map.digits.size, map.max >= 0
+  require is_read_up_to(map, first, index, 0, image)
+
+  claim is_read_up_to(map, first, index + 1, 0, image)
+
+  prove every value in 0..=map.max {
+    shows_up_to(map, first, index + 1, value, image) == (map.prefix(index, value) == 0)
+  } by {
+    prove shows_up_to(map, first, index + 1, value, image)
+      == (shows_up_to(map, first, index, value, image) and map.prefix(index, value) == 0)
   }
 }
 
-proof fn Bank.reading_a_digit(self, at: Int, picture: u64, prefix: Int, next: Int?, image: [u32]) {
+proof fn Bank.reading_a_digit(
+  self,
+  first: Int,
+  at: Int,
+  picture: u64,
+  prefix: Int,
+  next: Int?,
+  image: [u32],
+) {
   spec index = @end - 1 - at
 
-  require 0 <= at < @digits.size,
-    matches(@moves, picture, image),
-    is_read_up_to(@map, index, prefix, image)
+  require 0 <= at < @digits.size, first <= index, matches(@moves, picture, image)
+  require is_read_up_to(@map, first, index, prefix, image)
   require if next is some(found) { @digits[at].reads_as(picture, prefix, found) }
   require every other: Int {
     if @digits[at].reads_as(picture, prefix, other) { next == other }
   }
 
-  claim if next is some(longer) { is_read_up_to(@map, index + 1, longer, image) }
+  claim if next is some(longer) { is_read_up_to(@map, first, index + 1, longer, image) }
   claim if next is none {
-    every value in 0..=@map.max { not @map.shows(value, image) }
+    every value in 0..=@map.max { not shows_from(@map, first, value, image) }
   }
 
   prove every value in 0..=@map.max {
-    shows_up_to(@map, index + 1, value, image) == (next == @map.prefix(index, value))
+    shows_up_to(@map, first, index + 1, value, image) == (next == @map.prefix(index, value))
   } by {
     @digit_is_seen(at, picture, value, image)
-    prove shows_up_to(@map, index + 1, value, image)
-      == (shows_up_to(@map, index, value, image)
+    prove shows_up_to(@map, first, index + 1, value, image)
+      == (shows_up_to(@map, first, index, value, image)
         and @map.digits[index].shows(@map.shape(index, value), image))
   }
 }

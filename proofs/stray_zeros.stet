@@ -1,0 +1,196 @@
+// Why the first number that's found behind blanks and zeros is the largest that there is.
+part of number
+
+spec fn is_never_padded(map: NumberMap, image: [u32]) -> Bool {
+  every value in 0..=map.max { not map.shows_padded(value, image) }
+}
+
+spec fn looks_dark(map: NumberMap, index: Int, image: [u32]) -> Bool {
+  digit = map.digits.get(index) else return false
+  digit.shows("", image)
+}
+
+spec fn looks_zero(map: NumberMap, index: Int, image: [u32]) -> Bool {
+  digit = map.digits.get(index) else return false
+  digit.has_zero() and digit.shows(digit.zero(), image)
+}
+
+// The first `count` digits are `blanks` dark ones, and then zeros.
+spec fn leads_with(map: NumberMap, count: Int, blanks: Int, image: [u32]) -> Bool {
+  every index in 0..count {
+    if index < blanks { looks_dark(map, index, image) } else { looks_zero(map, index, image) }
+  }
+}
+
+// The field looks like no padded number that needs any of the first `count` digits.
+spec fn none_starts_before(map: NumberMap, count: Int, image: [u32]) -> Bool {
+  every value in 0..=map.max {
+    if map.shows_padded(value, image) { left_prefix(map, count, value) == 0 }
+  }
+}
+
+spec fn is_scanned_up_to(map: NumberMap, count: Int, blanks: Int, image: [u32]) -> Bool {
+  opaque
+
+  leads_with(map, count, blanks, image)
+    and (blanks == count or not looks_dark(map, blanks, image))
+    and none_starts_before(map, count, image)
+}
+
+// An update of the value lights the field from this digit on, and the image agrees with it there.
+spec fn starts_at(map: NumberMap, index: Int, value: Int, image: [u32]) -> Bool {
+  map.fits(value)
+    and shows_from(map, index, value, image)
+    and (index == map.digits.size - map.min_digits or map.prefix(index, value) > 0)
+}
+
+proof fn Bank.seeing_a_leading_digit(self, at: Int, picture: u64, image: [u32]) {
+  require 0 <= at < @digits.size, matches(@moves, picture, image)
+
+  spec index = @end - 1 - at
+
+  require index <= @map.digits.size - @map.min_digits, @map.max >= 0, @map.is_valid_digit(index)
+
+  spec digit = @digits[at]
+  spec glyph = picture & digit.mask
+  claim (glyph == 0) == looks_dark(@map, index, image)
+  claim (digit.zero == glyph) == looks_zero(@map, index, image)
+  claim every value in 0..=@map.max {
+    starts_at(@map, index, value, image)
+      == (shows_from(@map, index, value, image) and (digit.place.is_padded or glyph != 0))
+  }
+
+  claim every value in 0..=@map.max {
+    if shows_from(@map, index, value, image) {
+      digit.reads_as(picture, 0, @map.prefix(index, value))
+    }
+  }
+
+  zero_is_seen(digit, @map.digits[index], @moves, picture, image)
+  prove every value in 0..=@map.max {
+    if shows_from(@map, index, value, image) {
+      digit.reads_as(picture, 0, @map.prefix(index, value))
+        and (digit.place.is_padded or (glyph != 0) == (@map.prefix(index, value) > 0))
+    }
+  } by {
+    prefixes_keep_order(@map, index, value, @map.max)
+    @digit_is_seen(at, picture, value, image)
+    prove left_prefix(@map, index, value) == 0
+    prove @map.digits[index].shows(@map.shape(index, value), image)
+    if not digit.place.is_padded and @map.prefix(index, value) > 0 {
+      prove not @map.digits[index].look_alike(@map.prefix_shape(index, 0), @map.shape(index, value))
+    }
+  }
+}
+
+proof fn prefixes_grow(map: NumberMap, left: Int, right: Int, value: Int) {
+  require left <= right, value >= 0
+  decreases right - left
+
+  claim map.prefix(left, value) <= map.prefix(right, value)
+
+  if left < right { prefixes_grow(map, left + 1, right, value) }
+}
+
+// A padded number is drawn as usual from its first digit on, and has blanks and zeros before that.
+proof fn padding(map: NumberMap, width: Int, first: Int, value: Int, image: [u32]) {
+  require 1 <= map.min_digits <= width <= map.digits.size, map.fits(value)
+  require 0 <= first <= map.digits.size - map.min_digits, left_prefix(map, first, value) == 0
+  require first == map.digits.size - map.min_digits or map.prefix(first, value) > 0
+
+  spec blanks = map.digits.size - width
+  claim map.shows_padded_to(width, value, image)
+    == (leads_with(map, first, blanks, image) and starts_at(map, first, value, image))
+
+  prove every index in 0..first { map.prefix(index, value) == 0 } by {
+    prefixes_grow(map, index, first - 1, value)
+  }
+
+  prove every index in first..map.digits.size { not map.is_stray_zero(width, index, value) } by {
+    prefixes_grow(map, first, index, value)
+  }
+
+  prove every index in 0..first {
+    map.is_stray_zero(width, index, value) == (index >= blanks)
+      and map.padded_shape(width, index, value)
+        == if index < blanks { "" } else { map.digits[index].zero() }
+  }
+
+  if map.shows_padded_to(width, value, image) {
+    prove leads_with(map, first, blanks, image)
+    prove shows_from(map, first, value, image)
+  } else if leads_with(map, first, blanks, image) {
+    prove map.can_pad(width, value)
+    prove not shows_from(map, first, value, image)
+  }
+}
+
+proof fn starting_a_number(map: NumberMap, index: Int, blanks: Int, found: Int?, image: [u32]) {
+  require 1 <= map.min_digits, 0 <= blanks <= index <= map.digits.size - map.min_digits
+  require is_scanned_up_to(map, index, blanks, image)
+  require if found is some(value) { starts_at(map, index, value, image) }
+  require every value in 0..=map.max {
+    if starts_at(map, index, value, image) { found == value }
+  }
+
+  spec is_last = index == map.digits.size - map.min_digits
+  claim if found is some(value) { map.is_largest_padded(value, image) }
+  claim if found is none {
+    if is_last { is_never_padded(map, image) } else { none_starts_before(map, index + 1, image) }
+  }
+
+  // Any other padded number has a zero or a blank here, so it's smaller.
+  prove every other in 0..=map.max {
+    if map.shows_padded(other, image) {
+      found == other or (not is_last and map.prefix(index, other) == 0)
+    }
+  } by {
+    prove left_prefix(map, index, other) == 0
+    if is_last or map.prefix(index, other) > 0 {
+      prove every width in map.min_digits..=map.digits.size {
+        if map.shows_padded_to(width, other, image) { starts_at(map, index, other, image) }
+      } by {
+        padding(map, width, index, other, image)
+      }
+    }
+  }
+
+  if found is some(value) {
+    padding(map, map.digits.size - blanks, index, value, image)
+    prove map.shows_padded_to(map.digits.size - blanks, value, image)
+    prove every larger in value + 1..=map.max { not map.shows_padded(larger, image) } by {
+      prefixes_keep_order(map, index, value, larger)
+    }
+  }
+}
+
+proof fn passing_a_leading_digit(map: NumberMap, index: Int, blanks: Int, image: [u32]) {
+  require 1 <= map.min_digits, 0 <= blanks <= index < map.digits.size - map.min_digits
+  require is_scanned_up_to(map, index, blanks, image), none_starts_before(map, index + 1, image)
+
+  claim if looks_dark(map, index, image) and blanks == index {
+    is_scanned_up_to(map, index + 1, blanks + 1, image)
+  } else if looks_zero(map, index, image) {
+    is_scanned_up_to(map, index + 1, blanks, image)
+  } else {
+    is_never_padded(map, image)
+  }
+
+  if not (looks_dark(map, index, image) and blanks == index) and not looks_zero(map, index, image) {
+    // A padded number has a zero here, or else only blanks so far.
+    prove not looks_dark(map, blanks, image)
+    prove every value in 0..=map.max { not map.shows_padded(value, image) } by {
+      prove every width in map.min_digits..=map.digits.size {
+        not map.shows_padded_to(width, value, image)
+      } by {
+        if map.shows_padded_to(width, value, image) {
+          prove map.shows_padded(value, image)
+          prove map.prefix(index, value) == 0
+          prefixes_grow(map, blanks, index, value)
+          prove not map.is_stray_zero(width, index, value)
+          prove map.padded_shape(width, blanks, value) == ""
+        }
+      }
+    }
+  }
+}
