@@ -201,6 +201,56 @@ pub fn read_with_a_dead_segment(
   reading
 }
 
+// A number with stray zeros is just what an update would draw if `min_digits` were that large, on
+// any map that could be planned so.
+pub proof fn stray_zeros_are_a_wider_field(
+  map: NumberMap,
+  wider: NumberMap,
+  value: Int,
+  image: [u32],
+) {
+  require wider.digits == map.digits, wider.max == map.max, wider.min_digits >= map.min_digits
+  require wider.is_valid(), map.fits(value)
+
+  claim map.shows_padded_to(wider.min_digits, value, image) == wider.shows(value, image)
+
+  prove every index, digit in map.digits {
+    map.padded_shape(wider.min_digits, index, value) == wider.shape(index, value)
+      and if map.is_stray_zero(wider.min_digits, index, value) { digit.has_zero() }
+  } by {
+    prefixes_agree(map, wider, index, value)
+    prove wider.is_valid_digit(index)
+    prove if map.is_stray_zero(wider.min_digits, index, value) {
+      wider.prefix_shape(index, 0) == digit.zero()
+    }
+  }
+}
+
+// A dead segment turns a value into one other at most, and never into itself.
+pub proof fn a_value_has_one_disguise(
+  map: NumberMap,
+  word: Int,
+  bit: Int,
+  shown: Int,
+  a: Int,
+  b: Int,
+) {
+  require map.is_valid()
+  require map.is_disguised(word, bit, shown, a), map.is_disguised(word, bit, shown, b)
+
+  claim a == b and a != shown
+
+  values_look_different(map)
+  prove if map.fades_to(word, bit, shown, a) and map.fades_to(word, bit, shown, b) {
+    map.look_alike(a, b)
+  }
+
+  prove not map.fades_to(word, bit, shown, shown)
+  prove every width in map.min_digits..=map.digits.size {
+    not map.fades_to_width(word, bit, shown, shown, width)
+  }
+}
+
 pub data Stop {}
 
 // A generic function's claims are only proved for the closures that the package gives it, and the
@@ -271,6 +321,15 @@ proof fn readings_pass(map: NumberMap, reading: Reading, image: [u32]) {
   }
 
   if reading is :number(n) { prove map.fits(n) and map.shows(n, image) }
+}
+
+proof fn prefixes_agree(a: NumberMap, b: NumberMap, index: Int, value: Int) {
+  require a.digits.size == b.digits.size
+  decreases a.digits.size - index
+
+  claim a.prefix(index, value) == b.prefix(index, value)
+
+  if index < a.digits.size - 1 { prefixes_agree(a, b, index + 1, value) }
 }
 
 proof fn names_are_apart(map: Glass) {
