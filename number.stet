@@ -370,8 +370,6 @@ inline fn Number.read_from(self, first: Int, image: [u32]) -> Int? {
         next = digit.read(picture, prefix)
         proof bank.reading_a_digit(first, left, picture, prefix, next, image)
         prefix = try next
-      } else {
-        proof skipping_a_digit(@map, first, index, image)
       }
 
       index += 1

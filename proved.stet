@@ -213,17 +213,6 @@ pub proof fn stray_zeros_are_a_wider_field(
   require wider.is_valid(), map.fits(value)
 
   claim map.shows_padded_to(wider.min_digits, value, image) == wider.shows(value, image)
-
-  prove every index, digit in map.digits {
-    map.padded_shape(wider.min_digits, index, value) == wider.shape(index, value)
-      and if map.is_stray_zero(wider.min_digits, index, value) { digit.has_zero() }
-  } by {
-    prefixes_agree(map, wider, index, value)
-    prove wider.is_valid_digit(index)
-    prove if map.is_stray_zero(wider.min_digits, index, value) {
-      wider.prefix_shape(index, 0) == digit.zero()
-    }
-  }
 }
 
 // A dead segment turns a value into one other at most, and never into itself.
@@ -243,11 +232,6 @@ pub proof fn a_value_has_one_disguise(
   values_look_different(map)
   prove if map.fades_to(word, bit, shown, a) and map.fades_to(word, bit, shown, b) {
     map.look_alike(a, b)
-  }
-
-  prove not map.fades_to(word, bit, shown, shown)
-  prove every width in map.min_digits..=map.digits.size {
-    not map.fades_to_width(word, bit, shown, shown, width)
   }
 }
 
@@ -287,12 +271,7 @@ proof fn only_lit_segments_disguise(map: NumberMap, word: Int, bit: Int, shown: 
   }
 
   values_look_different(map)
-  if map.lights(shown, word, bit) {
-    prove not map.fades_to(word, bit, shown, shown)
-    prove every width in map.min_digits..=map.digits.size {
-      not map.fades_to_width(word, bit, shown, shown, width)
-    }
-  } else {
+  if not map.lights(shown, word, bit) {
     prove map.fades_to(word, bit, shown, shown) and every seen in -1..=map.max {
       if map.fades_to(word, bit, shown, seen) { map.look_alike(shown, seen) }
     }
@@ -319,17 +298,6 @@ proof fn readings_pass(map: NumberMap, reading: Reading, image: [u32]) {
   prove every value in 0..=map.max {
     map.shows(value, image) == (reading is :number(n) and n == value)
   }
-
-  if reading is :number(n) { prove map.fits(n) and map.shows(n, image) }
-}
-
-proof fn prefixes_agree(a: NumberMap, b: NumberMap, index: Int, value: Int) {
-  require a.digits.size == b.digits.size
-  decreases a.digits.size - index
-
-  claim a.prefix(index, value) == b.prefix(index, value)
-
-  if index < a.digits.size - 1 { prefixes_agree(a, b, index + 1, value) }
 }
 
 proof fn names_are_apart(map: Glass) {

@@ -26,6 +26,7 @@ pub fn Number.each_disguise<E>(self, visit: fn(Disguise) fails E) fails E {
   claim if succeeds { are_reported_up_to(@map, @map.digits.size) }
 
   for at, bank in reverse @banks {
+    // The digits to the left of this bank are done.
     invariant are_reported_up_to(@map, edge(@banks, at, @map))
 
     for left, digit in reverse bank.digits {

@@ -11,16 +11,8 @@ fn Number.passes_for(self, image: [u32]) -> Int? {
     if @map.passes_for(value, image) { result == value }
   }
 
-  reading = @read(image)
-  prove every value in 0..=@max {
-    @map.shows(value, image) == (reading is :number(n) and n == value)
-  }
-
-  match reading {
-    :number(value) => {
-      prove @map.fits(value) and @map.shows(value, image)
-      value
-    }
+  match @read(image) {
+    :number(value) => value
     :overflow => none
     :unreadable => @read_padded(image)
   }
@@ -43,7 +35,6 @@ fn Number.read_padded(self, image: [u32]) -> Int? {
     picture = gather(bank.moves, image)
     for left, digit in reverse bank.digits {
       invariant index == bank.end - left and is_scanned_up_to(@map, index, blanks, image)
-      invariant 0 <= blanks <= index <= @map.digits.size - @map.min_digits
 
       // An odd zero can look like a numeral too, and the number that starts here is the larger.
       glyph = picture & digit.mask

@@ -81,7 +81,6 @@ proof fn zero_draws(zero: u64?, bits: Map<Char, u64>, mask: u64, map: DigitMap, 
 
   claim is_zero_of(zero, mask, map, moves)
 
-  spelling_needs_wires(map.zero(), bits, map)
   if zero is some(glyph) {
     spelling_draws(glyph, map.zero(), bits, mask, map.wires, moves)
   }
@@ -135,8 +134,6 @@ pub proof fn zero_is_seen(digit: Digit, map: DigitMap, moves: [Move], picture: u
 
   claim (picture & digit.mask == 0) == map.shows("", image)
   claim (digit.zero == picture & digit.mask) == (map.has_zero() and map.shows(map.zero(), image))
-
-  prove is_zero_of(digit.zero, digit.mask, map, moves)
 
   glyph_is_seen(0, digit.mask, "", map, moves, picture, image)
   if digit.zero is some(zero) {
@@ -255,7 +252,6 @@ proof fn Digit.mistakes_repeat(self, dead: u64, last: Int) {
   prove every prefix in last + 1..=@place.max_prefix { not @is_mistaken(dead, prefix) } by {
     tried = last - (last + 10 - prefix % 10) % 10
     prove @glyph_at(prefix) == @glyph_at(tried)
-    prove not @is_mistaken(dead, tried)
   }
 }
 
@@ -305,9 +301,6 @@ pub proof fn glyph_fades(
   }
 
   prove is_zero_of(digit.zero, digit.mask, map, moves)
-  prove is_mask_of(digit.mask, map.wires, moves)
-  glyph_has_shape(digit, map, moves, prefix)
-  glyph_has_shape(digit, map, moves, numeral)
   losing_a_bit(glyph, shape, digit.glyph_at(numeral), other, digit.mask, map, moves, wire_at, dead)
   if digit.zero is some(zero) {
     losing_a_bit(glyph, shape, zero, map.zero(), digit.mask, map, moves, wire_at, dead)
@@ -337,8 +330,6 @@ proof fn losing_a_bit(
   claim if map.fades_to(wire.word, wire.bit, shape, other_shape) { other == glyph & ~dead }
 
   if map.fades_to(wire.word, wire.bit, shape, other_shape) {
-    prove every k in 0..64 { has_bit(other, k) == has_bit(glyph & ~dead, k) } by {
-      cases has_bit(mask, k)
-    }
+    prove every k in 0..64 { has_bit(other, k) == has_bit(glyph & ~dead, k) }
   }
 }

@@ -71,10 +71,6 @@ pub proof fn darkening(
   }
 
   prove every seen in -1..=map.max {
-    map.shows(seen, damaged) == map.fades_to(word, bit, shown, seen)
-  }
-
-  prove every seen in -1..=map.max {
     map.shows_padded(seen, damaged) == map.fades_to_padded(word, bit, shown, seen)
   } by {
     prove every width in map.min_digits..=map.digits.size {
@@ -108,7 +104,6 @@ proof fn flipping_the_mark(map: NumberMap, dead: Segment, mark: [u32], flipped: 
       == (not is_in_mark and value >= 0 and map.shows(value, flipped))
   }
 
-  prove map.lights(-1, dead.word, dead.bit) == is_in_mark
   if is_in_mark { darkening(map, dead.word, dead.bit, -1, mark, flipped) }
 
   // Stray zeros never make the mark.
@@ -196,22 +191,10 @@ proof fn what_is_left(map: NumberMap, index: Int, wire_at: Int, shown: Int, seen
       and (numeral > 0 or index == 0 or map.prefix(index, shown) < 10))
 
   prefixes_keep_order(map, index, seen, map.max)
-  if numeral == 0 and index > 0 and not map.is_stray_zero(width, index, seen) {
-    if map.prefix(index, seen) > 0 or index >= map.digits.size - map.min_digits {
-      prove map.is_valid_digit(index)
-      prove map.prefix_shape(index, map.prefix(index, seen)) == digit.zero()
-      prove digit.has_zero()
-    } else {
-      prove every i in 0..index {
-        map.digits[i].look_alike(map.shape(i, shown), map.shape(i, seen))
-      } by {
-        prove map.padded_shape(width, i, seen) == map.shape(i, seen)
-        prove map.digits[i].is_apart_from(digit)
-        prove map.digits[i].fades_to(wire.word, wire.bit, map.shape(i, shown), map.shape(i, seen))
-      }
 
-      alike_digits_share_a_prefix(map, index, shown, seen)
-    }
+  // Before a blank there are no stray zeros, so the two numbers look alike there.
+  if map.prefix(index, seen) == 0 and index < map.digits.size - max(width, map.min_digits) {
+    alike_digits_share_a_prefix(map, index, shown, seen)
   }
 }
 
@@ -224,10 +207,6 @@ proof fn disguises_are_padded(map: NumberMap, word: Int, bit: Int, shown: Int, s
   require map.min_digits <= map.digits.size, seen >= 0, map.is_disguised(word, bit, shown, seen)
 
   claim map.fades_to_padded(word, bit, shown, seen)
-
-  if map.fades_to(word, bit, shown, seen) {
-    prove map.fades_to_width(word, bit, shown, seen, map.min_digits)
-  }
 }
 
 proof fn Bank.disguises_are_mistakes(
@@ -266,12 +245,6 @@ proof fn Bank.disguises_are_mistakes(
   glyph_fades(digit, own, @moves, wire_at, dead, prefix, numeral)
   prove digit.place.shape(own.shapes.numerals, prefix) == @map.shape(index, shown)
   prove digit.place.shape(own.shapes.numerals, numeral) == @map.prefix_shape(index, numeral)
-  prove own.fades_to(
-    wire.word,
-    wire.bit,
-    @map.shape(index, shown),
-    @map.padded_shape(width, index, seen),
-  )
   if digit.zero != glyph & ~dead {
     prove digit.glyph_at(numeral) == glyph & ~dead
     prove digit.reads_as(glyph & ~dead, 0, numeral)

@@ -252,20 +252,6 @@ spec fn is_read_up_to(map: NumberMap, first: Int, count: Int, prefix: Int, image
     }
 }
 
-proof fn skipping_a_digit(map: NumberMap, first: Int, index: Int, image: [u32]) {
-  require 0 <= index < first, first < map.digits.size, map.max >= 0
-  require is_read_up_to(map, first, index, 0, image)
-
-  claim is_read_up_to(map, first, index + 1, 0, image)
-
-  prove every value in 0..=map.max {
-    shows_up_to(map, first, index + 1, value, image) == (map.prefix(index, value) == 0)
-  } by {
-    prove shows_up_to(map, first, index + 1, value, image)
-      == (shows_up_to(map, first, index, value, image) and map.prefix(index, value) == 0)
-  }
-}
-
 proof fn Bank.reading_a_digit(
   self,
   first: Int,
@@ -293,6 +279,8 @@ proof fn Bank.reading_a_digit(
     shows_up_to(@map, first, index + 1, value, image) == (next == @map.prefix(index, value))
   } by {
     @digit_is_seen(at, picture, value, image)
+
+    // Only this digit is new.
     prove shows_up_to(@map, first, index + 1, value, image)
       == (shows_up_to(@map, first, index, value, image)
         and @map.digits[index].shows(@map.shape(index, value), image))

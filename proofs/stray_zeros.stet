@@ -76,7 +76,6 @@ proof fn Bank.seeing_a_leading_digit(self, at: Int, picture: u64, image: [u32]) 
     prefixes_keep_order(@map, index, value, @map.max)
     @digit_is_seen(at, picture, value, image)
     prove left_prefix(@map, index, value) == 0
-    prove @map.digits[index].shows(@map.shape(index, value), image)
     if not digit.place.is_padded and @map.prefix(index, value) > 0 {
       prove not @map.digits[index].look_alike(@map.prefix_shape(index, 0), @map.shape(index, value))
     }
@@ -102,26 +101,10 @@ proof fn padding(map: NumberMap, width: Int, first: Int, value: Int, image: [u32
   claim map.shows_padded_to(width, value, image)
     == (leads_with(map, first, blanks, image) and starts_at(map, first, value, image))
 
-  prove every index in 0..first { map.prefix(index, value) == 0 } by {
-    prefixes_grow(map, index, first - 1, value)
-  }
+  prove every index in 0..first { map.prefix(index, value) == 0 }
 
   prove every index in first..map.digits.size { not map.is_stray_zero(width, index, value) } by {
     prefixes_grow(map, first, index, value)
-  }
-
-  prove every index in 0..first {
-    map.is_stray_zero(width, index, value) == (index >= blanks)
-      and map.padded_shape(width, index, value)
-        == if index < blanks { "" } else { map.digits[index].zero() }
-  }
-
-  if map.shows_padded_to(width, value, image) {
-    prove leads_with(map, first, blanks, image)
-    prove shows_from(map, first, value, image)
-  } else if leads_with(map, first, blanks, image) {
-    prove map.can_pad(width, value)
-    prove not shows_from(map, first, value, image)
   }
 }
 
@@ -145,7 +128,7 @@ proof fn starting_a_number(map: NumberMap, index: Int, blanks: Int, found: Int?,
       found == other or (not is_last and map.prefix(index, other) == 0)
     }
   } by {
-    prove left_prefix(map, index, other) == 0
+    // One that starts here is drawn as usual from here on, so it's the one that was found.
     if is_last or map.prefix(index, other) > 0 {
       prove every width in map.min_digits..=map.digits.size {
         if map.shows_padded_to(width, other, image) { starts_at(map, index, other, image) }
@@ -157,7 +140,6 @@ proof fn starting_a_number(map: NumberMap, index: Int, blanks: Int, found: Int?,
 
   if found is some(value) {
     padding(map, map.digits.size - blanks, index, value, image)
-    prove map.shows_padded_to(map.digits.size - blanks, value, image)
     prove every larger in value + 1..=map.max { not map.shows_padded(larger, image) } by {
       prefixes_keep_order(map, index, value, larger)
     }
@@ -183,13 +165,7 @@ proof fn passing_a_leading_digit(map: NumberMap, index: Int, blanks: Int, image:
       prove every width in map.min_digits..=map.digits.size {
         not map.shows_padded_to(width, value, image)
       } by {
-        if map.shows_padded_to(width, value, image) {
-          prove map.shows_padded(value, image)
-          prove map.prefix(index, value) == 0
-          prefixes_grow(map, blanks, index, value)
-          prove not map.is_stray_zero(width, index, value)
-          prove map.padded_shape(width, blanks, value) == ""
-        }
+        if map.shows_padded_to(width, value, image) { prefixes_grow(map, blanks, index, value) }
       }
     }
   }
