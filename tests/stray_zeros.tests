@@ -92,3 +92,45 @@ test "a six-digit odometer has 4,200,000 disguises" {
   field("odometer", 999_999, straight_digits(6)).each_disguise(_ => { count += 1 })
   expect count == 4_200_000
 }
+
+fn with_zero(zero: Str, overflow: Str = "g") -> Shapes {
+  var shapes = Shapes { ..seven_segment, overflow }
+  shapes.numerals[0] = zero
+  shapes
+}
+
+test "a zero that looks like a 7 passes for the largest number that fits" {
+  seven = with_zero("abc")
+
+  // 78 is left as "79", which is above the max, but is also how 09 would look.
+  speed = field("speed", 78, [straight(0, shapes: seven), straight(1)])
+  expect with_shown(speed, "78")
+    == ["speed[0].a as 18", "speed[1].b as 76", "speed[1].e as 9", "speed[1].g as 70"]
+
+  // The mark "078" is left as "076", which is 76 or 6, or as "079", which can only be 9.
+  marked = field("n", 78, [
+    straight(0, shapes: with_zero("abcdef", "abcdef")),
+    straight(1, shapes: with_zero("abc", "abc")),
+    straight(2, shapes: with_zero("abcdef", "abcdefg")),
+  ])
+
+  expect with_shown(marked, "overflow")
+    == ["n[1].a as 18", "n[2].b as 76", "n[2].e as 9", "n[2].g as 70"]
+}
+
+test "a digit that lacks a wire for its zero never looks like one" {
+  speed = field("speed", 99, [straight(0, shapes: with_zero("abcdefz")), straight(1)])
+  expect by_segment(speed, "speed[0].g").is_empty()
+}
+
+test "a gap after a stray zero passes for nothing" {
+  // The mark is "8 5" or "805".
+  middle = each("", "abcdef")
+  marked = field("n", 99, [
+    straight(0, shapes: with_zero("abcdef", "abcdefg")),
+    straight(1, shapes: with_zero("abcdef", middle)),
+    straight(2, shapes: with_zero("abcdef", "acdfg")),
+  ])
+
+  expect by_segment(marked, "n[0].g") == if middle == "" { [] } else { ["overflow as 5"] }
+}
