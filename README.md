@@ -1,6 +1,6 @@
 # segments
 
-A Stet package for segment displays whose wiring keeps changing. Give it a map of which memory bit lights each segment, and it plans the masked shifts that put speed, charge and icons into the display's words. It also reads images back, and lists the values that a dead segment would turn into other valid values.
+A Stet package for segment displays whose wiring keeps changing. Give it a map of which memory bit lights each segment, and it plans the masked shifts that put speed, charge and icons into the display's words. It also reads images back, and lists the values that a dead segment would make pass for other valid values.
 
 Add it to a program with `stet add PATH/TO/THIS/FOLDER dash/segments`. Your first `stet prove` or release then proves the package again, which takes most of a minute.
 
@@ -70,6 +70,17 @@ demo/main.stet draws a short ride on two versions of the glass, whose maps are i
 | `plan.disguises()`, `number.disguises()` | Lists each `dead` segment, value `shown` and value `seen` instead. A dead icon always passes for one that's off. |
 | `number.each_disguise(visit)` | Visits them without storing them. A six-digit odometer has four million, which take 130 MB as a list, and each further digit has about twelve times as many. |
 
+## Readings and disguises
+
+A reading is strict, so that firmware can check its own image: a field reads as a value only if an update could have drawn it. A disguise is about what a rider would make of the glass. With a lit segment dead, a field passes for a value in either of two ways:
+
+1. It looks exactly like that value, which may be the overflow mark.
+2. It looks like no value, but looks as the field would draw a number from 0 to `max` if its `min_digits` were larger. If odd shapes leave a choice of numbers, it passes for the largest.
+
+So with the middle bar of the tens dead, 85 shows as "05". That's listed as "with speed[0].g dead, 85 reads as 5", though `read` calls the image `:unreadable`. If "05" were the field's overflow mark, it would be listed as overflow instead.
+
+A digit that lacks the shape or a wire for its zero never looks like a zero. A gap between lit digits, or a number above the `max`, passes for nothing.
+
 ## Describing a glass
 
 The memory has up to 64 words of up to 32 bits, and a digit has up to 64 segments. Digits are listed from left to right, and have the usual seven-segment shapes, with a dash for overflow, unless you give them others.
@@ -90,7 +101,7 @@ The planner arranges each field's glyphs to match its wiring, so an update is on
 | Speed, 2½ digits | 11 ns | 34 ns |
 | Odometer, 6 digits | 15 ns | 80 ns |
 
-Visiting the odometer's 4,088,890 disguises takes about a quarter of a second. With unusual shapes the search may try most values for each segment, even if it finds few.
+Visiting the odometer's 4,200,000 disguises takes about a quarter of a second. One with a stray zero takes about half as long again as the others. With unusual shapes the search may try most values for each segment, even if it finds few.
 
 ## What's proved, and what's tested
 
@@ -103,7 +114,7 @@ Proved, for every map, value and image:
 - **Other fields.** An update changes only bits that the map wires to that field, and never a segment of another field.
 - **Changed words.** An update names every word that it changed, and no other. A union and a `for` loop lose none of them.
 - **Reading.** A field reads back as it was shown, or as overflow if that didn't fit, after any updates of other fields. Any image reads as a number or as overflow only if the field's segments look exactly like that.
-- **Disguises.** `number.each_disguise` finds every disguise, and nothing else, unless your `visit` stops it. A disguise is just what you'd get by showing a value, darkening one segment and reading another valid value.
+- **Disguises.** `number.each_disguise` finds every disguise, and nothing else, unless your `visit` stops it. A disguise is just what you'd get by showing a value, darkening one segment, and finding that the field passes for another value in one of the two ways above. A segment and a value shown pass for one value at most.
 - **No panics.** `show` and `read` never panic on an image that has the plan's `word_count` words, and nor does `disguises` on any plan. Running out of memory isn't covered, and a long field can have more disguises than fit.
 - **No allocation.** `show` and `read` allocate nothing, and nor does finding a field by name, a union, or a `for` loop over the changed words.
 
@@ -111,7 +122,7 @@ Checked at run time: `show` and `read` first test that the image has the field's
 
 Only tested, with examples and against a plain version:
 - What's found is handed over. The disguise proof stops at the one line that calls `visit`, so that line is only tested, and so are the few by which `number.disguises` and `plan.disguises` collect the list.
-- Disguises come in order, and each comes once. Whole lists are compared on random fields of up to three digits, on four-digit ones, and on a six-digit odometer (test/odometer.stet).
+- Disguises come in order, and each comes once. Whole lists are compared on random fields of up to four digits, some with odd zeros and overflow marks, and on a six-digit odometer (test/odometer.stet).
 - A refusal gives the right reason and place, apart from what's said above of a shared bit. The texts of refusals and disguises are right.
 - `seven_segment` and `half_digit` are the usual shapes.
 - An update takes few shifts.

@@ -4,8 +4,9 @@ import ./glass { NumberMap, Segment }
 // A valid value of a number or of an icon.
 pub type Value = number(Int) | overflow | on | off
 
-// If the segment `dead` stays dark, then a field that was told to show `shown` looks exactly like a
-// healthy one that shows `seen`. The disguises of one segment share their `dead`.
+// If the segment `dead` stays dark, then a field that was told to show `shown` looks like a healthy
+// one that shows `seen`, apart from any stray leading zeros. The disguises of one segment share
+// their `dead`.
 pub data Disguise { dead: Frozen<Segment>, shown: Value, seen: Value }
 
 Value is Shown {

@@ -1,8 +1,9 @@
 // Finds the values of a number that a dead segment would disguise.
 part of number
 
-// Lists each value that one dead segment would turn into another valid value. Segments come in the
-// map's order, and each one's numbers in rising order, followed by any case with the overflow mark.
+// Lists each value that one dead segment would make pass for another valid value. Segments come in
+// the map's order, and each one's numbers in rising order, followed by any case with the overflow
+// mark.
 pub fn Number.disguises(self) -> List<Disguise> {
   claim never panics
   claim terminates
@@ -48,8 +49,8 @@ pub fn Number.each_disguise<E>(self, visit: fn(Disguise) fails E) fails E {
   }
 }
 
-// The digit only proposes values, which saves trying them all. Each is then drawn, damaged and
-// read.
+// The digit only proposes values, which saves trying them all. Each is then drawn and damaged, to
+// see what it passes for.
 fn Number.each_disguise_by<E>(
   self,
   dead: Frozen<Segment>,

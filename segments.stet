@@ -82,8 +82,8 @@ pub fn Plan.blank_image(self) -> List<u32> {
   List.filled(@word_count, u32(0))
 }
 
-// Lists each value that one dead segment would turn into another valid value, for every number and
-// then every icon.
+// Lists each value that one dead segment would make pass for another valid value, for every number
+// and then every icon.
 pub fn Plan.disguises(self) -> List<Disguise> {
   claim never panics
 
