@@ -5,15 +5,17 @@ None.
 
 ## Rules that must always hold
 1. Updating one field never changes another field's segments, or a bit that isn't wired.
-2. A healthy image reads back as the values that were shown.
+2. A healthy image reads back as the values that were shown, legends included.
 3. A number too large for its field shows the overflow mark, and never a wrong number.
 4. A map that gives two segments one bit is refused.
 5. An update names every word that it changed, and no other.
 6. An update allocates nothing.
-7. Every value that one dead segment would make pass for another valid value is listed, and nothing else is.
+7. Every value that one dead segment would make pass for another valid value is listed, legends included, and nothing else is.
 8. A map is refused only for a fault that README.md or these notes give.
 9. An update is never left half made.
 10. An image reads as a value only if an update could have drawn it.
+11. On a healthy glass, a legend never looks like a number of its field, with or without stray zeros, its overflow mark or another of its legends.
+12. A text that a field doesn't list as a legend shows the overflow mark, so an old value is never left standing.
 
 ## Other rules
 - A field's `max` decides what's too large, and not its count of digits. A charge of 101 overflows on a "188".
@@ -24,11 +26,16 @@ None.
 - The search for disguises may be slow on long fields with contrived shapes.
 - A stray leading zero, a gap or a number above the `max` is unreadable. Of those, only a stray zero is a disguise.
 - A stray zero has the digit's own shape for 0, whatever that is. If that shape is dark, the digit counts as a zero and not as a gap.
-- A field that's all dark is unreadable, unless that's the shape of one of its numbers, as with an empty gauge.
+- A field that's all dark is unreadable, unless that's the shape of one of its numbers, as with an empty gauge, or it lists a dark legend.
 - The overflow mark has to light something, and mustn't look like any number of its field.
-- A digit needs shapes and wires only for the numerals that it can be asked for, and for its part of the overflow mark. A wire that no shape uses is kept dark.
+- A digit needs shapes and wires only for the numerals that it can be asked for, and for its part of the overflow mark and of each legend. A wire that no shape uses is kept dark.
 - A digit whose leading zero is dark has to light something for each other numeral, even if the values could still be told apart. So a map that would show 100 as "00" is refused.
 - Every wire and icon has to be on a bit that the memory has. A `max` can't be negative, and `min_digits` is from 1 to the count of digits.
 - Every field has its own name, and a digit has one wire for each letter.
 - An image may be shorter than the memory, so long as it has each word that the field is wired to.
+- A legend's characters are Unicode code points, so "°C" takes two digits. Its spaces count, even at the left.
+- A shape that a digit gives to a space, or to one of 0 to 9, among its other characters is never used.
+- A legend that's refused is said to look like what a rider would take it for. So if it's both the overflow mark and a number behind stray zeros, the refusal names the mark.
+- Of two legends that look alike, the later is refused, and is said to look like the earlier.
+- An entry's text puts a legend in double quotes just as the map gives it, and escapes nothing.
 - Messages count digits from 0 on the left, so `speed[1].g` is the middle bar of the second digit.
