@@ -17,8 +17,15 @@ pub data Glass {
 }
 
 // A field that shows 0 to `max`, with its digits listed from left to right. Leading zeros are dark,
-// except in the last `min_digits` digits.
-pub data NumberMap { name: Text, max: Int, digits: List<DigitMap>, min_digits: Int = 1 }
+// except in the last `min_digits` digits. It can also show each of its `legends`, such as "Err",
+// which has a character for each digit, and stands at the right if it's shorter.
+pub data NumberMap {
+  name: Text,
+  max: Int,
+  digits: List<DigitMap>,
+  min_digits: Int = 1,
+  legends: List<Text> = [],
+}
 
 pub data DigitMap { wires: List<Wire>, shapes: Shapes = seven_segment }
 
@@ -29,9 +36,9 @@ pub fn Wire.new(letter: Char, word: Int, bit: Int) -> Wire { Wire { letter, word
 
 pub data IconMap { name: Text, word: Int, bit: Int }
 
-// The letters of the segments that a digit lights for 0, 1, 2 and so on, and for its part of the
-// overflow mark.
-pub data Shapes { numerals: List<Text>, overflow: Text }
+// The letters of the segments that a digit lights for 0, 1, 2 and so on, for its part of the
+// overflow mark, and for the characters that a legend may use besides a space and 0 to 9.
+pub data Shapes { numerals: List<Text>, overflow: Text, characters: Map<Char, Text> = Map() }
 
 //  aaa
 // f   b
@@ -43,6 +50,29 @@ pub const seven_segment = Shapes {
     "abcdef", "bc", "abdeg", "abcdg", "bcfg", "acdfg", "acdefg", "abc", "abcdefg", "abcdfg",
   ],
   overflow: "g",
+  characters: Map.of_pairs([
+    ('A', "abcefg"),
+    ('b', "cdefg"),
+    ('C', "adef"),
+    ('c', "deg"),
+    ('d', "bcdeg"),
+    ('E', "adefg"),
+    ('F', "aefg"),
+    ('H', "bcefg"),
+    ('h', "cefg"),
+    ('I', "bc"),
+    ('L', "def"),
+    ('n', "ceg"),
+    ('O', "abcdef"),
+    ('o', "cdeg"),
+    ('P', "abefg"),
+    ('r', "eg"),
+    ('S', "acdfg"),
+    ('t', "defg"),
+    ('U', "bcdef"),
+    ('u', "cde"),
+    ('-', "g"),
+  ]),
 }
 
 // The "1" of a "188" field, which has only the segments b and c.
@@ -58,6 +88,13 @@ Segment is Shown {
   fn text(self) -> Text {
     if @bar is some(bar) { "{@field}[{bar.digit}].{bar.letter}" } else { @field }
   }
+}
+
+// Returns the letters that a digit lights for a character of a legend.
+internal fn Shapes.of_character(self, character: Char) -> Str? {
+  if character == ' ' { return "" }
+  if character.to_digit(10) is some(numeral) { return try @numerals.get(numeral) }
+  try @characters.get(character)
 }
 
 internal fn Wire.segment(self, field: Str, digit: Int) -> Segment {

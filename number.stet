@@ -1,5 +1,5 @@
-// A field of digits, which shows a number or the overflow mark.
-part search, stray_zeros, proofs/disguises, proofs/number, proofs/stray_zeros
+// A field of digits, which shows a number, the overflow mark or a legend.
+part legends, search, stray_zeros, proofs/disguises, proofs/number, proofs/stray_zeros
 
 import ./changed { Changed }
 import ./digit {
@@ -11,7 +11,7 @@ import ./glass {
   DigitMap, NumberMap, Segment, Wire, are_wired_apart, has_letter, is_lit, is_wired, max_words,
   prefixes_keep_order,
 }
-import ./refusal { Refusal }
+import ./refusal { LegendFault, Refusal }
 import ./shifts {
   Move, are_apart, covers, deposit, gather, matches, picture_bit, picture_bits, plan_moves, slot,
   slots_differ, span, span_has_only_slots,
@@ -36,9 +36,11 @@ type Bank {
 pub type Number {
   pub readonly name: Text,
   pub readonly max: Int,
+  pub readonly legends: List<Text>,
   pub readonly min_image_size: Size,       // One more than the last word that it's wired to.
   pub readonly map: ProofOnly<NumberMap>,  // The map that it was planned from.
   banks: List<Bank>,
+  legend_pictures: List<List<u64>>,  // Each legend has a picture for each bank.
 }
   claim @name == @map.name and @max == @map.max and @max >= 0
   claim 1 <= @map.min_digits <= @map.digits.size
@@ -126,7 +128,16 @@ internal fn plan_number(map: NumberMap, word_count: Int) -> Number fails Refusal
     bank.moves_a_wire(move)
   }
 
-  number = Number { name: map.name, max: map.max, min_image_size, map: proof_only(map), banks }
+  legend_pictures = plan_legends(map, banks)
+  number = Number {
+    name: map.name,
+    max: map.max,
+    legends: map.legends,
+    min_image_size,
+    map: proof_only(map),
+    banks,
+    legend_pictures,
+  }
 
   number.check_overflow_mark()
   number

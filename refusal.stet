@@ -12,6 +12,7 @@ pub type Refusal =
   | bad_digit(Text, Int, DigitFault)  // The field, and the digit's index in it.
   | dark_overflow(Text)
   | overflow_looks_like(Text, Int)
+  | bad_legend(Text, Text, LegendFault)  // The field, and the legend.
 
 pub type DigitFault =
   | too_many_segments
@@ -20,6 +21,11 @@ pub type DigitFault =
   | missing_numeral(Int)
   | dark_numeral(Int)  // It would look like a leading zero.
   | lookalikes(Int, Int)
+
+pub type LegendFault =
+  | too_long
+  | missing_shape(Int, Char)  // The digit's index, and the character.
+  | unwired(Int, Char, Char)  // The same, and the letter of the segment.
 
 Refusal is Shown {
   fn text(self) -> Text {
@@ -35,6 +41,7 @@ Refusal is Shown {
       :bad_digit(field, index, fault) => "{field}[{index}] {fault}"
       :dark_overflow(field) => "the overflow mark of {field} lights nothing"
       :overflow_looks_like(field, value) => "the overflow mark of {field} looks like {value}"
+      :bad_legend(field, legend, fault) => "the legend \"{legend}\" of {field} {fault}"
     }
   }
 }
@@ -48,6 +55,17 @@ DigitFault is Shown {
       :missing_numeral(numeral) => "has no shape for {numeral}, which it needs to reach the max"
       :dark_numeral(numeral) => "lights nothing for {numeral}"
       :lookalikes(first, second) => "has the same shape for {first} and {second}"
+    }
+  }
+}
+
+LegendFault is Shown {
+  fn text(self) -> Text {
+    match self {
+      :too_long => "has more characters than the field has digits"
+      :missing_shape(index, character) => "needs digit {index} to have a shape for {character}"
+      :unwired(index, character, letter) =>
+        "needs digit {index} to have a wire for segment {letter} of {character}"
     }
   }
 }

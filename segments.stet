@@ -19,6 +19,7 @@ pub type Segment = glass.Segment
 pub type Bar = glass.Bar
 pub type Refusal = refusal.Refusal
 pub type DigitFault = refusal.DigitFault
+pub type LegendFault = refusal.LegendFault
 pub type Number = number.Number
 pub type Reading = number.Reading
 pub type Disguise = disguise.Disguise

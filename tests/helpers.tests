@@ -13,6 +13,12 @@ pub fn number_of(max: Int, digits: List<DigitMap>, min_digits: Int = 1) -> Numbe
   segments.plan(Glass { word_count: 64, word_bits: 32, numbers: [map] }).numbers[0]
 }
 
+// Plans a glass with one field, which has these legends.
+pub fn with_legends(name: Str, max: Int, digits: List<DigitMap>, legends: List<Text>) -> Number {
+  map = NumberMap { name, max, digits, legends }
+  segments.plan(Glass { word_count: 64, word_bits: 32, numbers: [map] }).numbers[0]
+}
+
 pub fn straight_digits(count: Int) -> List<DigitMap> {
   List.filled_by(count, word => straight(word))
 }

@@ -2,7 +2,7 @@ import runtime
 import segments { Glass, IconMap }
 import sim
 import tasks
-import ./helpers { number_of, straight }
+import ./helpers { number_of, straight, with_legends }
 
 // Returns the kind of panic that a call ends in. One of the kind "Requires" comes on the way in,
 // before anything has been written.
@@ -22,6 +22,17 @@ test "a number refuses an image that lacks one of its words, before it writes an
   expect panic_of(() => {
     var image = List.filled(size, u32(0))
     _ = number.show(value, edit image)
+  }) == expected
+}
+
+test "a legend's update does the same, whether or not the field lists it" {
+  number = with_legends("n", 99, [straight(0), straight(4)], ["Lo", ""])
+  size = each(0, 1, 4, 5)
+  text = each("Lo", "", "Hi")
+  expected: Text? = if size == 5 { none } else { "Requires" }
+  expect panic_of(() => {
+    var image = List.filled(size, u32(0))
+    _ = number.show_legend(text, edit image)
   }) == expected
 }
 

@@ -1,0 +1,103 @@
+import segments { DigitMap, Number, Shapes, seven_segment }
+import ./helpers { straight, straight_digits, two_and_a_half, with_legends }
+
+// As a constant, it needs no heap.
+const trip: Number = with_legends("trip", 999, straight_digits(3), ["Err", "Lo", "P  ", ""])
+
+fn image_of(number: Number, text: Str) -> List<u32> {
+  var image = List.filled(number.min_image_size, u32(0))
+  _ = number.show_legend(text, edit image)
+  image
+}
+
+fn refusal(max: Int, digits: List<DigitMap>, legends: List<Text>) -> Text {
+  _ = with_legends("speed", max, digits, legends) catch e { return "{e}" }
+  "accepted"
+}
+
+test "a legend replaces all that the field showed, and names just the changed words" {
+  steps: List<(Text, List<u32>, List<Int>)> = [
+    ("Err", [0x79, 0x50, 0x50], [0, 1, 2]),
+    ("Lo", [0x00, 0x38, 0x5c], [0, 1, 2]),
+    ("Lo", [0x00, 0x38, 0x5c], []),
+    ("P  ", [0x73, 0x00, 0x00], [0, 1, 2]),
+    ("", [0x00, 0x00, 0x00], [0]),
+  ]
+
+  var image = [u32(0); 3]
+  expect trip.show(47, edit image).list() == [1, 2]
+  expect image == [0x00, 0x66, 0x07]
+  for (text, words, changed) in steps {
+    expect trip.show_legend(text, edit image).list() == changed
+    expect image == words
+  }
+
+  expect trip.show(5, edit image).list() == [2]
+  expect image == [0x00, 0x00, 0x6d]
+}
+
+test "a text that the field doesn't list shows the overflow mark" {
+  var image = [u32(0); 3]
+  _ = trip.show(47, edit image)
+  expect trip.show_legend(each("ECO", "lo", " Lo", "47", "P", " "), edit image).list() == [0, 1, 2]
+  expect image == [0x40, 0x40, 0x40]
+  expect trip.read(image) == :overflow
+}
+
+test "each of the usual characters has the code that a data sheet gives" {
+  codes: List<u32> = [
+    0x77, 0x7c, 0x39, 0x58, 0x5e, 0x79, 0x71, 0x76, 0x74, 0x06, 0x38, 0x54, 0x3f, 0x5c, 0x73, 0x50,
+    0x6d, 0x78, 0x3e, 0x1c, 0x40,
+  ]
+
+  expect seven_segment.characters.size == codes.size
+  for at, character in "AbCcdEFHhILnOoPrStUu-".char_list() {
+    text = "{character} "
+    expect image_of(with_legends("n", 99, straight_digits(2), [text]), text) == [codes[at], 0]
+  }
+}
+
+test "a digit can be given characters, but not another shape for a space or a numeral" {
+  characters = Map<Char, Text>.of_pairs([('°', "abfg"), (' ', "d"), ('7', "d"), ('٣', "a")])
+  digits = List.filled_by(4, word => straight(word, shapes: Shapes { ..seven_segment, characters }))
+  expect image_of(with_legends("n", 9, digits, ["7 °٣"]), "7 °٣") == [0x07, 0x00, 0x63, 0x01]
+}
+
+test "a legend may span several pictures" {
+  text = "E" + " ".repeat(17) + "Lo"
+  expect image_of(with_legends("n", 9, straight_digits(20), [text]), text)
+    == [u32(0x79)] + List.filled(17, u32(0)) + [u32(0x38), 0x5c]
+}
+
+test "a legend that's too long is refused, even if it starts with a space" {
+  text = each("Err", " Lo")
+  expect refusal(99, straight_digits(2), ["Lo", text])
+    == "the legend \"{text}\" of speed has more characters than the field has digits"
+}
+
+test "a legend is refused if a digit lacks a shape for its character" {
+  expect refusal(99, straight_digits(2), ["Mo"])
+    == `the legend "Mo" of speed needs digit 0 to have a shape for M`
+  expect refusal(99, straight_digits(2), ["e"])
+    == `the legend "e" of speed needs digit 1 to have a shape for e`
+  expect refusal(100, two_and_a_half(), ["Lo", ""]) == "accepted"
+  expect refusal(100, two_and_a_half(), ["Err"])
+    == `the legend "Err" of speed needs digit 0 to have a shape for E`
+  expect refusal(100, two_and_a_half(), ["2Lo"])
+    == `the legend "2Lo" of speed needs digit 0 to have a shape for 2`
+}
+
+test "other shapes have the usual characters only if they borrow them" {
+  own = Shapes { numerals: seven_segment.numerals, overflow: "d" }
+  borrowed = Shapes { ..own, characters: seven_segment.characters }
+  expect refusal(9, [straight(0, shapes: own)], ["E"])
+    == `the legend "E" of speed needs digit 0 to have a shape for E`
+  expect refusal(9, [straight(0, shapes: borrowed)], ["E"]) == "accepted"
+}
+
+test "a digit needs wires only for the characters that it's asked for" {
+  digits = [straight(0, "abcdeg"), straight(1)]
+  expect refusal(39, digits, ["oF", "E"]) == "accepted"
+  expect refusal(39, digits, ["Lo"])
+    == `the legend "Lo" of speed needs digit 0 to have a wire for segment f of L`
+}
