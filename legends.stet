@@ -52,3 +52,18 @@ fn Number.draw_legend(self, legend: Int, edit image: [u32]) -> Changed {
 
   changed
 }
+
+// Returns the index of the first legend that the field looks just like.
+fn Number.read_legend(self, image: [u32]) -> Int? {
+  // Most legends differ in the first bank, so that's gathered once for them all.
+  first = gather(@banks[0].moves, image)
+  @legend_pictures.find_where(pictures => pictures[0] == first and @has_pictures(pictures, image))
+}
+
+fn Number.has_pictures(self, pictures: [u64], image: [u32]) -> Bool {
+  for at, bank in @banks {
+    if gather(bank.moves, image) != pictures[at] { return false }
+  }
+
+  true
+}

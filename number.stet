@@ -51,8 +51,8 @@ pub type Number {
   }
 
 // A field is unreadable if no update would leave it that way, as in an image that's blank or
-// damaged.
-pub type Reading = number(Int) | overflow | unreadable
+// damaged. A legend is given by its index in the field's `legends`.
+pub type Reading = number(Int) | overflow | legend(Int) | unreadable
 
 internal fn plan_number(map: NumberMap, word_count: Int) -> Number fails Refusal {
   proved require word_count >= 0 and are_wired_apart(map.digits, word_count)
@@ -344,9 +344,18 @@ pub fn Number.read(self, image: [u32]) -> Reading {
   claim (result is :overflow) == (result is not :number(_) and @map.shows(-1, image))
 
   if @read_number(image) is some(value) { return :number(value) }
-  is_overflow = @banks.all(bank => bank.shows_overflow(image))
+  if @shows_overflow(image) { return :overflow }
+  if @read_legend(image) is some(legend) { :legend(legend) } else { :unreadable }
+}
+
+fn Number.shows_overflow(self, image: [u32]) -> Bool {
+  proved require image.size >= @min_image_size
+
+  claim never panics
+  claim result == @map.shows(-1, image)
+
   proof @banks_show(-1, image)
-  if is_overflow { :overflow } else { :unreadable }
+  @banks.all(bank => bank.shows_overflow(image))
 }
 
 fn Number.read_number(self, image: [u32]) -> Int? {

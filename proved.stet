@@ -185,6 +185,7 @@ pub fn read_with_a_dead_segment(
         == (seen != shown and match result {
           :number(n) => n == seen
           :overflow => seen == -1
+          :legend(_) => false
           :unreadable => field.is_largest_padded(seen, image)
         })
     }
@@ -290,6 +291,7 @@ proof fn readings_pass(map: NumberMap, reading: Reading, image: [u32]) {
     map.passes_for(seen, image) == match reading {
       :number(n) => n == seen
       :overflow => seen == -1
+      :legend(_) => false
       :unreadable => map.is_largest_padded(seen, image)
     }
   }

@@ -1,7 +1,7 @@
 // What a rider takes a damaged field for. It's laxer than `read`, as "05" passes for 5.
 part of number
 
-// Returns the number that the field passes for, or none if that's the overflow mark or nothing.
+// Returns the number that the field passes for, or none if it passes for no number.
 fn Number.passes_for(self, image: [u32]) -> Int? {
   proved require image.size >= @min_image_size
 
@@ -11,11 +11,9 @@ fn Number.passes_for(self, image: [u32]) -> Int? {
     if @map.passes_for(value, image) { result == value }
   }
 
-  match @read(image) {
-    :number(value) => value
-    :overflow => none
-    :unreadable => @read_padded(image)
-  }
+  // No legend looks like a number with stray zeros, so the search needn't spend time on them here.
+  if @read_number(image) is some(value) { return value }
+  if @shows_overflow(image) { none } else { @read_padded(image) }
 }
 
 // Returns the largest number that the field looks like, with any count of stray zeros before it.

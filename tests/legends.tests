@@ -10,12 +10,16 @@ fn image_of(number: Number, text: Str) -> List<u32> {
   image
 }
 
+fn legend_in(number: Number, image: [u32]) -> Text? {
+  if number.read(image) is :legend(index) { number.legends[index] } else { none }
+}
+
 fn refusal(max: Int, digits: List<DigitMap>, legends: List<Text>) -> Text {
   _ = with_legends("speed", max, digits, legends) catch e { return "{e}" }
   "accepted"
 }
 
-test "a legend replaces all that the field showed, and names just the changed words" {
+test "a legend replaces all that the field showed, names just the changed words, and reads back" {
   steps: List<(Text, List<u32>, List<Int>)> = [
     ("Err", [0x79, 0x50, 0x50], [0, 1, 2]),
     ("Lo", [0x00, 0x38, 0x5c], [0, 1, 2]),
@@ -25,15 +29,16 @@ test "a legend replaces all that the field showed, and names just the changed wo
   ]
 
   var image = [u32(0); 3]
+  expect legend_in(trip, image) == ""
   expect trip.show(47, edit image).list() == [1, 2]
-  expect image == [0x00, 0x66, 0x07]
+  expect image == [0x00, 0x66, 0x07] and trip.read(image) == :number(47)
   for (text, words, changed) in steps {
     expect trip.show_legend(text, edit image).list() == changed
-    expect image == words
+    expect image == words and legend_in(trip, image) == text
   }
 
   expect trip.show(5, edit image).list() == [2]
-  expect image == [0x00, 0x00, 0x6d]
+  expect image == [0x00, 0x00, 0x6d] and trip.read(image) == :number(5)
 }
 
 test "a text that the field doesn't list shows the overflow mark" {
@@ -42,6 +47,15 @@ test "a text that the field doesn't list shows the overflow mark" {
   expect trip.show_legend(each("ECO", "lo", " Lo", "47", "P", " "), edit image).list() == [0, 1, 2]
   expect image == [0x40, 0x40, 0x40]
   expect trip.read(image) == :overflow
+}
+
+test "a field reads as a legend only if it looks just like one that it lists" {
+  expect trip.read([0x79, 0x50, 0x40]) == :unreadable
+  expect trip.read([0x79, 0x50, 0x51]) == :unreadable
+  expect with_legends("trip", 999, straight_digits(3), ["Err"]).read([0, 0, 0]) == :unreadable
+
+  // These bits aren't the field's.
+  expect trip.read([0xf9, 0x150, 0x50, 0xff]) == :legend(0)
 }
 
 test "each of the usual characters has the code that a data sheet gives" {
@@ -65,8 +79,12 @@ test "a digit can be given characters, but not another shape for a space or a nu
 
 test "a legend may span several pictures" {
   text = "E" + " ".repeat(17) + "Lo"
-  expect image_of(with_legends("n", 9, straight_digits(20), [text]), text)
-    == [u32(0x79)] + List.filled(17, u32(0)) + [u32(0x38), 0x5c]
+  long = with_legends("n", 9, straight_digits(20), ["Lo", text])
+  var image = image_of(long, text)
+  expect image == [u32(0x79)] + List.filled(17, u32(0)) + [u32(0x38), 0x5c]
+  expect long.read(image) == :legend(1)
+  image[each(0, 5, 19)] ^= 1
+  expect long.read(image) == :unreadable
 }
 
 test "a legend that's too long is refused, even if it starts with a space" {
