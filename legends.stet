@@ -34,6 +34,26 @@ fn spell(map: NumberMap, text: Str) -> [u32; max_words] fails LegendFault {
   image
 }
 
+// Draws each legend and reads it as a rider would, which takes no longer for a larger max.
+fn Number.check_legends(self) fails Refusal {
+  var image = [u32(0); max_words]
+  for legend, text in @legends {
+    _ = @draw_legend(legend, edit image)
+    if @lookalike(legend, image) is some(fault) { fail :bad_legend(@name, text, fault) }
+  }
+}
+
+// Returns what else an image of this legend would be taken for, apart from any later legend.
+fn Number.lookalike(self, legend: Int, image: [u32]) -> LegendFault? {
+  if @passes_for(image) is some(value) { return :looks_like_number(value) }
+  if @shows_overflow(image) { return :looks_like_overflow }
+  if @read_legend(image) is some(first) and first != legend {
+    return :looks_like_legend(@legends[first])
+  }
+
+  none
+}
+
 // Shows the legend that has just this text, or the overflow mark if the field lists none. Returns
 // the words that changed.
 pub fn Number.show_legend(self, text: Str, edit image: [u32]) -> Changed {

@@ -140,6 +140,7 @@ internal fn plan_number(map: NumberMap, word_count: Int) -> Number fails Refusal
   }
 
   number.check_overflow_mark()
+  number.check_legends()
   number
 }
 

@@ -26,6 +26,9 @@ pub type LegendFault =
   | too_long
   | missing_shape(Int, Char)  // The digit's index, and the character.
   | unwired(Int, Char, Char)  // The same, and the letter of the segment.
+  | looks_like_number(Int)
+  | looks_like_overflow
+  | looks_like_legend(Text)
 
 Refusal is Shown {
   fn text(self) -> Text {
@@ -66,6 +69,9 @@ LegendFault is Shown {
       :missing_shape(index, character) => "needs digit {index} to have a shape for {character}"
       :unwired(index, character, letter) =>
         "needs digit {index} to have a wire for segment {letter} of {character}"
+      :looks_like_number(value) => "looks like {value}"
+      :looks_like_overflow => "looks like the overflow mark"
+      :looks_like_legend(other) => "looks like the legend \"{other}\""
     }
   }
 }

@@ -119,3 +119,35 @@ test "a digit needs wires only for the characters that it's asked for" {
   expect refusal(39, digits, ["Lo"])
     == `the legend "Lo" of speed needs digit 0 to have a wire for segment f of L`
 }
+
+test "a legend that looks like another of the field's values is refused" {
+  digits = straight_digits(2)
+  expect refusal(99, digits, ["SO"]) == `the legend "SO" of speed looks like 50`
+  expect refusal(99, digits, ["O5"]) == `the legend "O5" of speed looks like 5`
+  expect refusal(99, digits, ["--"]) == `the legend "--" of speed looks like the overflow mark`
+  expect refusal(99, digits, ["HI", "H1"]) == `the legend "H1" of speed looks like the legend "HI"`
+  expect refusal(99, digits, ["Lo", "Lo"]) == `the legend "Lo" of speed looks like the legend "Lo"`
+  expect refusal(99, digits, ["", "E", " "]) == `the legend " " of speed looks like the legend ""`
+}
+
+test "a legend may have a gap, or look like a number above the max" {
+  expect refusal(45, straight_digits(2), ["SO"]) == "accepted"
+  expect refusal(45, straight_digits(2), ["46", "5 ", "0 "]) == "accepted"
+}
+
+test "a legend that's both the mark and a number behind a stray zero is said to be the mark" {
+  zero = Shapes { ..seven_segment, overflow: "abcdef" }
+  expect refusal(99, [straight(0, shapes: zero), straight(1, shapes: zero)], ["OO"])
+    == `the legend "OO" of speed looks like the overflow mark`
+}
+
+test "legends are checked without trying each number" {
+  max = 999_999_999_999_999_999
+  expect refusal(max, straight_digits(18), ["Err"]) == "accepted"
+  expect refusal(max, straight_digits(18), ["SOS"]) == `the legend "SOS" of speed looks like 505`
+}
+
+test "a dark legend is refused on a gauge whose 0 is dark" {
+  gauge = straight(0, shapes: Shapes { numerals: ["", "a", "ab", "abc"], overflow: "ac" })
+  expect refusal(3, [gauge], [""]) == `the legend "" of speed looks like 0`
+}
