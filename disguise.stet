@@ -1,8 +1,9 @@
 // What a dead segment can hide.
 import ./glass { NumberMap, Segment }
 
-// A valid value of a number or of an icon.
-pub type Value = number(Int) | overflow | on | off
+// A valid value of a number or of an icon. A legend's text is Frozen to keep a Value small, as an
+// odometer's list has millions.
+pub type Value = number(Int) | overflow | legend(Frozen<Text>) | on | off
 
 // If the segment `dead` stays dark, then a field that was told to show `shown` looks like a healthy
 // one that shows `seen`, apart from any stray leading zeros. The disguises of one segment share
@@ -14,6 +15,7 @@ Value is Shown {
     match self {
       :number(value) => "{value}"
       :overflow => "overflow"
+      :legend(text) => "\"{text}\""
       :on => "on"
       :off => "off"
     }

@@ -1,12 +1,18 @@
 // A field of digits, which shows a number, the overflow mark or a legend.
-part legends, search, stray_zeros, proofs/disguises, proofs/number, proofs/stray_zeros
+part legend_search
+part legends
+part search
+part stray_zeros
+part proofs/disguises
+part proofs/number
+part proofs/stray_zeros
 
 import ./changed { Changed }
 import ./digit {
   Digit, Place, glyph_fades, glyph_has_shape, glyphs_are_seen, masks_are_apart, plan_digit,
   suiting_is_valid, wires_have_own_slots, zero_is_seen,
 }
-import ./disguise { Disguise }
+import ./disguise { Disguise, Value }
 import ./glass {
   DigitMap, NumberMap, Segment, Wire, are_wired_apart, has_letter, is_lit, is_wired, max_words,
   prefixes_keep_order,

@@ -3,7 +3,8 @@ part of number
 
 // Lists each value that one dead segment would make pass for another valid value. Segments come in
 // the map's order, and each one's numbers in rising order, followed by any case with the overflow
-// mark.
+// mark. Its cases with a legend come last, by the value shown: numbers rising, the overflow mark,
+// and then legends in the map's order.
 pub fn Number.disguises(self) -> List<Disguise> {
   claim never panics
   claim terminates
@@ -83,6 +84,9 @@ fn Number.each_disguise_by<E>(
   }
 
   @each_overflow_disguise(dead, edit image, visit)
+  @each_number_as_legend(dead, edit image, visit)
+  @each_overflow_as_legend(dead, edit image, visit)
+  @each_disguised_legend(dead, edit image, visit)
 }
 
 // Visits the numbers that first..=last would pass for. `image` is only scratch space.

@@ -1,9 +1,7 @@
 import random
 import segments { DigitMap, Glass, IconMap, Number, NumberMap, Reading, Shapes, Value, Wire }
-import ./helpers { gauge, number_of, straight, straight_digits, two_and_a_half }
+import ./helpers { gauge, listed, number_of, straight, straight_digits, two_and_a_half }
 import ./model
-
-fn listed(number: Number) -> List<Text> { number.disguises().map(disguise => "{disguise}") }
 
 test "the disguises of one digit, worked by hand" {
   expect listed(number_of(9, straight_digits(1))) == [

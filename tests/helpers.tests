@@ -23,6 +23,15 @@ pub fn straight_digits(count: Int) -> List<DigitMap> {
   List.filled_by(count, word => straight(word))
 }
 
+pub fn listed(number: Number) -> List<Text> { number.disguises().map(disguise => "{disguise}") }
+
+// The disguises by one segment, each as "85 as 5".
+pub fn by_segment(number: Number, dead: Str) -> List<Text> {
+  number.disguises()
+    .filter(each => "{each.dead}" == dead)
+    .map(each => "{each.shown} as {each.seen}")
+}
+
 // The "188" of a speedometer.
 pub fn two_and_a_half() -> List<DigitMap> {
   [straight(0, "bc", segments.half_digit), straight(1), straight(2)]

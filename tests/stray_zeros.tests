@@ -1,19 +1,10 @@
 // A dead segment can leave a stray leading zero, as in "05", which a rider takes for 5.
 import segments { DigitMap, Glass, Number, NumberMap, Shapes, seven_segment }
-import ./helpers { straight, straight_digits }
+import ./helpers { by_segment, listed, straight, straight_digits }
 
 fn field(name: Str, max: Int, digits: List<DigitMap>, min_digits: Int = 1) -> Number {
   map = NumberMap { name, max, digits, min_digits }
   segments.plan(Glass { word_count: digits.size, word_bits: 8, numbers: [map] }).numbers[0]
-}
-
-fn listed(number: Number) -> List<Text> { number.disguises().map(disguise => "{disguise}") }
-
-// The disguises by one segment, each as "85 as 5".
-fn by_segment(number: Number, dead: Str) -> List<Text> {
-  number.disguises()
-    .filter(each => "{each.dead}" == dead)
-    .map(each => "{each.shown} as {each.seen}")
 }
 
 // `count` disguises in a row, from this one on.
