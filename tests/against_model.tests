@@ -26,6 +26,13 @@ test "updates match the plain version, and leave every other field reading the s
       lamps[i] = rng.below(2) == 0
       model.set_bit(edit expected, glass.icons[i].word, glass.icons[i].bit, lamps[i])
       plan.icons[i].show(lamps[i], edit image)
+    } else if rng.below(3) == 0 {
+      legends = glass.numbers[i].legends
+      index = rng.below(legends.size + 1)
+      text = legends.get(index) else "1"
+      readings[i] = if index < legends.size { :legend(index) } else { :overflow }
+      model.show_legend(glass.numbers[i], text, edit expected)
+      plan.numbers[i].show_legend(text, edit image)
     } else {
       value = random_value(edit rng, glass.numbers[i].max)
       readings[i] = if 0 <= value <= glass.numbers[i].max { :number(value) } else { :overflow }
@@ -50,6 +57,10 @@ test "a damaged image reads as the value that it looks like, or else as unreadab
   var image = model.noise(edit rng, glass.word_count)
   for _ in 0..200 {
     model.show(map, random_value(edit rng, map.max), edit image)
+    if rng.below(3) == 0 and rng.choice(map.legends) is some(text) {
+      model.show_legend(map, text, edit image)
+    }
+
     wires = map.digits[rng.below(map.digits.size)].wires
     is_wiped = rng.below(4) == 0
     for wire in wires {

@@ -1,5 +1,7 @@
 import random
-import segments { DigitMap, Glass, IconMap, Number, NumberMap, Reading, Shapes, Value, Wire }
+import segments {
+  DigitMap, Glass, IconMap, LegendFault, Number, NumberMap, Reading, Refusal, Shapes, Value, Wire,
+}
 import ./helpers { gauge, listed, number_of, straight, straight_digits, two_and_a_half }
 import ./model
 
@@ -93,8 +95,19 @@ test "whichever disguise a visit fails at, it's the last, and its failure is pas
   expect visited == lines[..last + 1]
 }
 
-fn word_for(reading: Reading) -> Text {
-  if reading is :number(n) { "{n}" } else { "overflow" }
+fn word_for(map: NumberMap, reading: Reading) -> Text {
+  match reading {
+    :number(n) => "{n}"
+    :legend(index) => "\"{map.legends[index]}\""
+    else => "overflow"
+  }
+}
+
+// A segment's cases with a legend come after its others, and before them any with the overflow
+// mark.
+fn group_of(shown: Reading, seen: Reading) -> Int {
+  if shown is :legend(_) or seen is :legend(_) { return 2 }
+  if shown is :overflow or seen is :overflow { 1 } else { 0 }
 }
 
 // Kills each segment under each value of the plain version.
@@ -114,11 +127,8 @@ fn plain_disguises(map: NumberMap) -> List<Text> {
       if look[i] and passing.get(damaged) is some(seen) { found.push((shown, seen)) }
     }
 
-    // A case with the overflow mark comes after the segment's others.
-    for (shown, seen) in found.sorted_by(
-      ((shown, seen)) => shown is :overflow or seen is :overflow
-    ) {
-      lines.push("with {name} dead, {word_for(shown)} reads as {word_for(seen)}")
+    for (shown, seen) in found.sorted_by(((shown, seen)) => group_of(shown, seen)) {
+      lines.push("with {name} dead, {word_for(map, shown)} reads as {word_for(map, seen)}")
     }
   }
 
@@ -234,4 +244,69 @@ test "with odd zeros and marks, the list is still what the plain version finds" 
     expect listed(number) == plain_disguises(map)
     accepted += 1
   }
+}
+
+fn plan_of(map: NumberMap) -> Number {
+  segments.plan(Glass { word_count: 4, word_bits: 32, numbers: [map] }).numbers[0]
+}
+
+fn refusal_of(map: NumberMap) -> Refusal? {
+  _ = plan_of(map) catch refusal { return refusal }
+  none
+}
+
+// Gives each digit a character from A to P for each of the 16 looks of its segments a to d.
+fn add_every_character(edit map: NumberMap) {
+  for edit digit in map.digits {
+    for bits in 0..16 {
+      shape = List.filled_by(4, i => if (bits >> i) & 1 == 1 { "abcd"[i..i + 1] } else { "" })
+      digit.shapes.characters[Char(u8('A' + bits))] = shape.join("")
+    }
+  }
+}
+
+// Half of them are a segment away from a look that passes for a value, or no distance at all.
+fn careless_legend(edit rng: random.Rng, map: NumberMap, looks: [List<Bool>]) -> Text {
+  look = looks[rng.below(looks.size)]
+  is_near = rng.below(2) == 0
+  spoiled = rng.below(map.digits.size + 1)
+  var text = "", at = 0
+  for i, digit in map.digits {
+    var bits = 0
+    for bit in 0..4 { bits |= Int(look[at + bit]) << bit }
+    if i == spoiled { bits ^= 1 << rng.below(4) }
+    text.push(u8('A' + if is_near { bits } else { rng.below(16) }))
+    at += digit.wires.size
+  }
+
+  if rng.below(2) == 0 { text.trim_prefix("A") } else { text }
+}
+
+test "careless legends are refused as lookalikes, or else have the right disguises" (seed: u64) {
+  var rng = random.new(seed), map = map_with_odd_zeros(edit rng)
+  while refusal_of(map) is not none { map = map_with_odd_zeros(edit rng) }
+  add_every_character(edit map)
+
+  var image = [u32(0); 4]
+  for _ in 0..16 {
+    passing = model.passing_looks(map)
+    text = careless_legend(edit rng, map, passing.keys())
+    var longer = copy map
+    longer.legends.push(text)
+    model.show_legend(longer, text, edit image)
+    twin = passing.get(model.look(map, image)) else {
+      map = longer
+      continue
+    }
+
+    fault: LegendFault = match twin {
+      :number(n) => :looks_like_number(n)
+      :legend(index) => :looks_like_legend(map.legends[index])
+      else => :looks_like_overflow
+    }
+
+    expect refusal_of(longer) == Refusal.bad_legend("n", text, fault)
+  }
+
+  expect listed(plan_of(map)) == plain_disguises(map)
 }

@@ -19,8 +19,30 @@ pub fn shapes_for(map: NumberMap, value: Int) -> List<Text> {
   })
 }
 
+// The same for a legend, which has to be one that the digits have shapes for.
+pub fn legend_shapes(map: NumberMap, text: Str) -> List<Text> {
+  characters = text.pad_start(map.digits.size).char_list()
+  List.filled_by(map.digits.size, i => {
+    shapes = map.digits[i].shapes
+    match characters[i] {
+      ' ' => ""
+      '0'..='9' => shapes.numerals[Int(characters[i]) - '0']
+      else => shapes.characters.get(characters[i]) else panic("it has the shape")
+    }
+  })
+}
+
 pub fn show(map: NumberMap, value: Int, edit image: [u32]) {
-  for i, shape in shapes_for(map, value) {
+  draw(map, shapes_for(map, value), edit image)
+}
+
+pub fn show_legend(map: NumberMap, text: Str, edit image: [u32]) {
+  shapes = if map.legends.has(text) { legend_shapes(map, text) } else { shapes_for(map, -1) }
+  draw(map, shapes, edit image)
+}
+
+fn draw(map: NumberMap, shapes: [Text], edit image: [u32]) {
+  for i, shape in shapes {
     for wire in map.digits[i].wires {
       set_bit(edit image, wire.word, wire.bit, shape.chars.has(wire.letter))
     }
@@ -32,12 +54,17 @@ pub fn look(map: NumberMap, image: [u32]) -> List<Bool> {
   map.digits.flat_map(digit => digit.wires.map(wire => (image[wire.word] >> wire.bit) & 1 == 1))
 }
 
-// Every valid look of a field, found by showing each value, and one too many.
+// Every valid look of a field, found by showing each number, one too many, and each legend.
 pub fn valid_looks(map: NumberMap) -> Map<List<Bool>, Reading> {
   var looks = Map<List<Bool>, Reading>(), image = [u32(0); 64]
   for value in 0..=map.max + 1 {
     show(map, value, edit image)
     looks[look(map, image)] = if value <= map.max { :number(value) } else { :overflow }
+  }
+
+  for index, text in map.legends {
+    show_legend(map, text, edit image)
+    looks[look(map, image)] = :legend(index)
   }
 
   looks
@@ -127,13 +154,23 @@ fn random_number(
   limit = first_levels * 10.pow(digit_count - 1)
   max = [limit - 1, rng.below(limit), rng.below(limit) / 10, limit / first_levels][rng.below(4)]
   min_digits = if rng.below(2) == 0 { 1 } else { 1 + rng.below(digit_count) }
-  NumberMap { name, max, digits, min_digits }
+
+  // Each ends in a character that looks like nothing else of its digit's, so none is refused.
+  var legends = List<Text>()
+  for last in "EF".chars {
+    if rng.below(2) == 0 {
+      before = List.filled_by(rng.below(digit_count), _ => ["E", "F", " ", "1", "8"][rng.below(5)])
+      legends.push("{before.join("")}{last}")
+    }
+  }
+
+  NumberMap { name, max, digits, min_digits, legends }
 }
 
-// Twelve numerals and an overflow mark, which all differ and are all lit.
+// Twelve numerals, two characters and an overflow mark, which all differ and are all lit.
 fn random_shapes(edit rng: random.Rng, letters: Str) -> Shapes {
   var shapes = List<Text>()
-  while shapes.size < 13 {
+  while shapes.size < 15 {
     var shape = ""
     for letter in letters.chars {
       if rng.below(2) == 0 { shape.push_char(letter) }
@@ -142,5 +179,6 @@ fn random_shapes(edit rng: random.Rng, letters: Str) -> Shapes {
     if not shape.is_empty() { shapes.push_unique(shape) }
   }
 
-  Shapes { numerals: copy shapes[1..], overflow: shapes[0] }
+  characters = Map<Char, Text>.of_pairs([('E', shapes[13]), ('F', shapes[14])])
+  Shapes { numerals: copy shapes[1..13], overflow: shapes[0], characters }
 }

@@ -17,6 +17,9 @@ type Fault =
   | lookalikes
   | dark_overflow
   | overflow_looks_like
+  | long_legend
+  | missing_character
+  | unwired_character
 
 fn refusal(glass: Glass) -> Text {
   _ = segments.plan(glass) catch e { return "{e}" }
@@ -103,6 +106,22 @@ fn spoil(edit rng: random.Rng, fault: Fault, edit number: NumberMap, glass: Glas
       value = rng.below(number.max + 1)
       for i, shape in model.shapes_for(number, value) { number.digits[i].shapes.overflow = shape }
       "the overflow mark of {name} looks like {value}"
+    }
+    :long_legend => {
+      text = "E".repeat(number.digits.size + 1)
+      number.legends.push(text)
+      "the legend \"{text}\" of {name} has more characters than the field has digits"
+    }
+    :missing_character => {
+      text = "°".pad_end(number.digits.size - index)
+      number.legends.push(text)
+      "the legend \"{text}\" of {name} needs digit {index} to have a shape for °"
+    }
+    :unwired_character => {
+      text = "°".pad_end(number.digits.size - index)
+      number.legends.push(text)
+      number.digits[index].shapes.characters['°'] = "az"
+      "the legend \"{text}\" of {name} needs digit {index} to have a wire for segment z of °"
     }
   }
 }
