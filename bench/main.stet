@@ -1,4 +1,5 @@
-// Times updates against setting one segment at a time, and then a six-digit odometer's disguises.
+// Times updates against setting one segment at a time, and then a six-digit odometer's disguises,
+// with and without legends.
 import random
 import segments { DigitMap, Glass, Number, NumberMap, Wire }
 import ../demo/glasses { mark_1 }
@@ -6,7 +7,7 @@ import ../demo/glasses { mark_1 }
 const calls = 20_000_000
 
 // Six digits, scattered at random over four words.
-fn odometer_glass() -> Glass {
+fn odometer_glass(legends: List<Text>) -> Glass {
   var rng = random.new(1), pins = List.filled_by(4 * 16, pin => pin)
   rng.shuffle(edit pins)
   digits = List.filled_by(6, digit => DigitMap {
@@ -19,7 +20,7 @@ fn odometer_glass() -> Glass {
   Glass {
     word_count: 4,
     word_bits: 16,
-    numbers: [NumberMap { name: "odometer", max: 999_999, digits }],
+    numbers: [NumberMap { name: "odometer", max: 999_999, digits, legends }],
   }
 }
 
@@ -65,15 +66,28 @@ fn time_updates(map: NumberMap, number: Number) {
   })
 }
 
+fn time_disguises(number: Number) {
+  var count = 0
+  start = Clock.monotonic()
+  number.each_disguise(_ => { count += 1 })
+  time_taken = Clock.monotonic() - start
+  Console.print("{number.name}, {number.legends.size} legends: {count} disguises in {time_taken}")
+}
+
 fn main() {
   time_updates(mark_1.numbers[0], segments.plan(mark_1).numbers[0])
 
-  glass = odometer_glass()
+  glass = odometer_glass([])
   odometer = segments.plan(glass).numbers[0]
   time_updates(glass.numbers[0], odometer)
+  time_disguises(odometer)
 
-  var count = 0
-  start = Clock.monotonic()
-  odometer.each_disguise(_ => { count += 1 })
-  Console.print("odometer: {count} disguises in {Clock.monotonic() - start}")
+  codes = List.filled_by(12, code => "E{code}")
+  coded = segments.plan(odometer_glass(codes)).numbers[0]
+  time(
+    "odometer, one of 12 legends",
+    11,
+    (at, edit image) => coded.show_legend(codes[at], edit image).bits,
+  )
+  time_disguises(coded)
 }

@@ -21,6 +21,7 @@ pub const mark_1 = Glass {
     NumberMap {
       name: "speed",
       max: 199,
+      legends: ["E1"],
       digits: [
         one((1, 0), (2, 0)),
         digit([(0, 2), (1, 2), (2, 2), (3, 1), (2, 1), (0, 1), (1, 1)]),
@@ -30,6 +31,7 @@ pub const mark_1 = Glass {
     NumberMap {
       name: "charge",
       max: 100,
+      legends: ["Lo", ""],
       digits: [
         one((2, 15), (1, 15)),
         digit([(3, 13), (2, 13), (1, 13), (0, 14), (1, 14), (3, 14), (2, 14)]),
@@ -52,6 +54,7 @@ pub const mark_2 = Glass {
     NumberMap {
       name: "speed",
       max: 199,
+      legends: ["E1"],
       digits: [
         one((0, 7), (0, 2)),
         digit([(0, 4), (1, 6), (0, 0), (0, 5), (1, 1), (0, 3), (0, 6)]),
@@ -61,6 +64,7 @@ pub const mark_2 = Glass {
     NumberMap {
       name: "charge",
       max: 100,
+      legends: ["Lo", ""],
       digits: [
         one((2, 6), (4, 1)),
         digit([(3, 2), (2, 7), (3, 5), (3, 0), (2, 4), (3, 7), (3, 3)]),

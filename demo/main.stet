@@ -1,14 +1,18 @@
 // Takes the same short ride behind two versions of the glass, and then kills a segment.
-import segments { DigitMap, Glass, Plan }
+import segments { Changed, DigitMap, Disguise, Glass, Number, Plan }
 import ./glasses { mark_1, mark_2 }
 
-data Frame { kmh: Int, percent: Int, is_turning_left: Bool = false }
+const low_percent = 10
+
+data Frame { kmh: Int, percent: Int, is_turning_left: Bool = false, is_blinking_off: Bool = false }
 
 const ride = [
   Frame { kmh: 0, percent: 100 },
   Frame { kmh: 47, percent: 99, is_turning_left: true },
   Frame { kmh: 48, percent: 99, is_turning_left: true },
   Frame { kmh: 250, percent: 98 },
+  Frame { kmh: 25, percent: 9 },
+  Frame { kmh: 25, percent: 9, is_blinking_off: true },
 ]
 
 fn take_ride(glass: Glass, plan: Plan) {
@@ -19,13 +23,19 @@ fn take_ride(glass: Glass, plan: Plan) {
   var image = plan.blank_image()
   for frame in ride {
     changed = speed.show(frame.kmh, edit image)
-      .union(charge.show(frame.percent, edit image))
+      .union(show_charge(charge, frame, edit image))
       .union(left.show(frame.is_turning_left, edit image))
 
     // Firmware would send these words to the controller.
     writes = changed.map(word => "{word}={image[word].hex(glass.word_bits / 4)}")
     print_glass(glass, image, "{frame.kmh} km/h, {frame.percent}%: write {writes.join(" ")}")
   }
+}
+
+// A low battery blinks "Lo".
+fn show_charge(charge: Number, frame: Frame, edit image: [u32]) -> Changed {
+  if frame.percent >= low_percent { return charge.show(frame.percent, edit image) }
+  charge.show_legend(if frame.is_blinking_off { "" } else { "Lo" }, edit image)
 }
 
 fn kill_a_segment(glass: Glass, plan: Plan) {
@@ -37,12 +47,19 @@ fn kill_a_segment(glass: Glass, plan: Plan) {
     if each.shown is :number(shown) and each.seen is :number(seen) { shown - seen } else { 0 }
   }) else return
 
-  :number(kmh) = worst.shown else return
+  print_disguise(glass, speed, worst)
 
-  var image = plan.blank_image()
+  Console.print("\nIt can raise a false alarm too:")
+  print_disguise(glass, speed, disguises.first_where(each => each.seen is :legend(_)) else return)
+}
+
+fn print_disguise(glass: Glass, speed: Number, disguise: Disguise) {
+  :number(kmh) = disguise.shown else return
+
+  var image = List.filled(glass.word_count, u32(0))
   _ = speed.show(kmh, edit image)
-  image[worst.dead.word] &= ~(u32(1) << worst.dead.bit)
-  print_glass(glass, image, "{worst}")
+  image[disguise.dead.word] &= ~(u32(1) << disguise.dead.bit)
+  print_glass(glass, image, "{disguise}")
 }
 
 // Draws what the rider would see, from the wiring and the image alone.

@@ -23,8 +23,10 @@ fn draw_frame(kmh: Int, is_turning: Bool, edit image: [u32], edit sent: [u32]) {
   claim terminates
 
   speed = built_in.number("speed") else panic("it's in the map")
+  charge = built_in.number("charge") else panic("it's in the map")
   left = built_in.icon("left") else panic("it's in the map")
   changed = speed.show(kmh, edit image).union(left.show(is_turning, edit image))
+    .union(charge.show_legend("Lo", edit image))
   if changed.is_empty() { return }
   for word in changed { sent[word] = image[word] }
 }
@@ -35,6 +37,8 @@ fn main() {
   var image = built_in.blank_image(), sent = built_in.blank_image()
   draw_frame(47, true, edit image, edit sent)
   Console.print("{built_in.numbers[0].read(sent)} {built_in.icons[0].read(sent)}")
+  charge = built_in.numbers[1]
+  if charge.read(sent) is :legend(index) { Console.print(charge.legends[index]) }
 
   plan = segments.plan(mark_2)
   Console.print("{plan.disguises().size} {plan.numbers[0].disguises().size}")
@@ -48,6 +52,7 @@ stet release -o out/every_call
 out/every_call > printed
 diff - printed <<'END'
 number(47) true
-423 280
+Lo
+424 281
 with speed[1].a dead, 70 reads as 10
 END
