@@ -26,21 +26,35 @@ Disguise is Shown {
   fn text(self) -> Text { "with {@dead} dead, {@shown} reads as {@seen}" }
 }
 
-// A number's value as NumberMap.is_disguised takes it, or -2 if it's no value of a number.
-pub spec fn Value.as_int(self) -> Int {
+// It's the value that the claims of this field write as this Int.
+pub spec fn Value.stands_for(self, map: NumberMap, value: Int) -> Bool {
   match self {
-    :number(value) if value >= 0 => value
-    :overflow => -1
-    else => -2
+    :number(number) => number == value and value >= 0
+    :overflow => value == -1
+    :legend(text) => map.is_legend(value) and text == map.legends[-2 - value]
+    :on | :off => false
   }
 }
 
 // It names a segment of the field, and the field really has this disguise.
 pub spec fn Disguise.is_real(self, map: NumberMap) -> Bool {
-  map.has_segment(@dead)
-    and map.is_disguised(@dead.word, @dead.bit, @shown.as_int(), @seen.as_int())
+  map.has_segment(@dead) and any shown in map.lowest()..=map.max {
+    @shown.stands_for(map, shown) and any seen in map.lowest()..=map.max {
+      @seen.stands_for(map, seen) and map.is_disguised(@dead.word, @dead.bit, shown, seen)
+    }
+  }
 }
 
-pub spec fn Disguise.is_about(self, word: Int, bit: Int, shown: Int, seen: Int) -> Bool {
-  @dead.word == word and @dead.bit == bit and @shown.as_int() == shown and @seen.as_int() == seen
+pub spec fn Disguise.is_about(
+  self,
+  map: NumberMap,
+  word: Int,
+  bit: Int,
+  shown: Int,
+  seen: Int,
+) -> Bool {
+  @dead.word == word
+    and @dead.bit == bit
+    and @shown.stands_for(map, shown)
+    and @seen.stands_for(map, seen)
 }

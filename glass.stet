@@ -92,6 +92,8 @@ Segment is Shown {
 
 // Returns the letters that a digit lights for a character of a legend.
 internal fn Shapes.of_character(self, character: Char) -> Str? {
+  claim result == @character_shape(character)
+
   if character == ' ' { return "" }
   if character.to_digit(10) is some(numeral) { return try @numerals.get(numeral) }
   try @characters.get(character)

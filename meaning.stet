@@ -17,6 +17,19 @@ pub spec fn DigitMap.shows(self, shape: Str, image: [u32]) -> Bool {
 
 pub spec fn NumberMap.fits(self, value: Int) -> Bool { 0 <= value <= @max }
 
+// A field's value is an Int here. A number is itself, the overflow mark is -1, and the legends are
+// -2, -3 and so on, down to this.
+pub spec fn NumberMap.lowest(self) -> Int { -1 - @legends.size }
+
+pub spec fn legend_at(index: Int) -> Int { -2 - index }
+
+pub spec fn NumberMap.is_legend(self, value: Int) -> Bool { @lowest() <= value < -1 }
+
+// The value that's shown when firmware asks for this number.
+pub spec fn NumberMap.for_number(self, number: Int) -> Int {
+  if @fits(number) { number } else { -1 }
+}
+
 // The value without the digits that are to the right of this one.
 pub spec fn NumberMap.prefix(self, index: Int, value: Int) -> Int {
   decreases @digits.size - index
@@ -29,7 +42,27 @@ pub spec fn NumberMap.prefix(self, index: Int, value: Int) -> Int {
 // The letters that a digit lights for a value.
 pub spec fn NumberMap.shape(self, index: Int, value: Int) -> Str {
   digit = @digits.get(index) else return ""
-  if @fits(value) { @prefix_shape(index, @prefix(index, value)) } else { digit.shapes.overflow }
+  if @fits(value) { return @prefix_shape(index, @prefix(index, value)) }
+  if @is_legend(value) { @legend_shape(index, @legends[-2 - value]) } else { digit.shapes.overflow }
+}
+
+pub spec fn NumberMap.legend_shape(self, index: Int, text: Str) -> Str {
+  opaque
+
+  digit = @digits.get(index) else return ""
+  digit.shapes.character_shape(@character(index, text)) else ""
+}
+
+// A legend stands at the right, with spaces before it.
+pub spec fn NumberMap.character(self, index: Int, text: Str) -> Char {
+  characters = text.chars.remaining()
+  characters.get(index - (@digits.size - characters.size)) else ' '
+}
+
+pub spec fn Shapes.character_shape(self, character: Char) -> Str? {
+  if character == ' ' { return "" }
+  if character is '0'..='9' { return try @numerals.get(Int(character) - '0') }
+  try @characters.get(character)
 }
 
 // A leading zero is dark, and the leftmost digit shows all that's left of the value.
@@ -40,8 +73,7 @@ pub spec fn NumberMap.prefix_shape(self, index: Int, prefix: Int) -> Str {
   if 0 <= numeral < digit.shapes.numerals.size { digit.shapes.numerals[numeral] } else { "" }
 }
 
-// Each segment of the field is as it should be for the value, or for the overflow mark if the value
-// doesn't fit.
+// Each segment of the field is as it should be for the value.
 pub spec fn NumberMap.shows(self, value: Int, image: [u32]) -> Bool {
   every index, digit in @digits { digit.shows(@shape(index, value), image) }
 }
@@ -86,7 +118,8 @@ pub spec fn NumberMap.is_largest_padded(self, value: Int, image: [u32]) -> Bool 
 }
 
 // A rider takes the field for this value: it looks just like it, or else it looks like no value,
-// and this is the largest number that it looks like with stray zeros.
+// and this is the largest number that it looks like with stray zeros. Legends needn't be ruled out
+// for that, as a valid map has none that looks so.
 pub spec fn NumberMap.passes_for(self, value: Int, image: [u32]) -> Bool {
   @shows(value, image)
     or ((every other in -1..=@max { not @shows(other, image) })
@@ -125,6 +158,8 @@ pub spec fn NumberMap.is_valid(self) -> Bool {
     and 1 <= @min_digits <= @digits.size
     and (every index, digit in @digits { digit.wires.size <= 64 and @is_valid_digit(index) })
     and @has_clear_mark()
+    and (every text in @legends { @can_spell(text) })
+    and @has_clear_legends()
 }
 
 // The digit can draw its part of the overflow mark and of each number, and two prefixes that differ
@@ -163,6 +198,34 @@ pub spec fn NumberMap.has_clear_mark(self) -> Bool {
     and every value in 0..=@max { not @look_alike(value, -1) }
 }
 
+// There's a digit for each character, which has its shape and the wires for that.
+pub spec fn NumberMap.can_spell(self, text: Str) -> Bool {
+  text.chars.remaining().size <= @digits.size and every index, digit in @digits {
+    digit.shapes.character_shape(@character(index, text)) is some(shape) and digit.can_draw(shape)
+  }
+}
+
+pub spec fn NumberMap.has_clear_legends(self) -> Bool {
+  every legend in @lowest()..-1 { @is_clear(legend) }
+}
+
+// The legend looks like no earlier one, nor the overflow mark, nor any number, even with stray
+// zeros.
+pub spec fn NumberMap.is_clear(self, legend: Int) -> Bool {
+  (every other in legend + 1..=@max { not @look_alike(other, legend) })
+    and every number in 0..=@max { not @looks_padded(legend, number) }
+}
+
+pub spec fn NumberMap.looks_padded(self, legend: Int, number: Int) -> Bool {
+  any width in @min_digits..=@digits.size { @looks_padded_to(width, legend, number) }
+}
+
+pub spec fn NumberMap.looks_padded_to(self, width: Int, legend: Int, number: Int) -> Bool {
+  @can_pad(width, number) and every index, digit in @digits {
+    digit.look_alike(@padded_shape(width, index, number), @shape(index, legend))
+  }
+}
+
 // It's the segment that this wire of a field's digit lights.
 pub spec fn Segment.is_wire(self, field: Str, index: Int, wire: Wire) -> Bool {
   @field == field
@@ -173,11 +236,10 @@ pub spec fn Segment.is_wire(self, field: Str, index: Int, wire: Wire) -> Bool {
     and bar.letter == wire.letter
 }
 
-// With the segment on this bit dead, the field passes for `seen` when it should show `shown`. Here
-// -1 stands for the overflow mark.
+// With the segment on this bit dead, the field passes for `seen` when it should show `shown`.
 pub spec fn NumberMap.is_disguised(self, word: Int, bit: Int, shown: Int, seen: Int) -> Bool {
-  -1 <= shown <= @max
-    and -1 <= seen <= @max
+  @lowest() <= shown <= @max
+    and @lowest() <= seen <= @max
     and @lights(shown, word, bit)
     and (@fades_to(word, bit, shown, seen) or @fades_to_stray_zeros(word, bit, shown, seen))
 }

@@ -4,6 +4,7 @@ part legends
 part search
 part stray_zeros
 part proofs/disguises
+part proofs/legends
 part proofs/number
 part proofs/stray_zeros
 
@@ -14,8 +15,8 @@ import ./digit {
 }
 import ./disguise { Disguise, Value }
 import ./glass {
-  DigitMap, NumberMap, Segment, Wire, are_wired_apart, has_letter, is_lit, is_wired, max_words,
-  prefixes_keep_order,
+  DigitMap, NumberMap, Segment, Wire, are_wired_apart, has_letter, is_lit, is_wired, legend_at,
+  max_words, prefixes_keep_order,
 }
 import ./refusal { LegendFault, Refusal }
 import ./shifts {
@@ -52,6 +53,7 @@ pub type Number {
   claim 1 <= @map.min_digits <= @map.digits.size
   claim are_in_a_row(@banks, @map, 0) and @banks.size > 0
   claim every index in 0..@map.digits.size { @map.is_valid_digit(index) }
+  claim @legends == @map.legends and are_legend_pictures(@legend_pictures, @banks, @map)
   claim @min_image_size <= max_words and every bank in @banks {
     every move in bank.moves { move.word < @min_image_size }
   }
@@ -66,7 +68,10 @@ internal fn plan_number(map: NumberMap, word_count: Int) -> Number fails Refusal
   claim never panics
   claim succeeds == map.is_valid()
   claim never (fails :shared_bit(_, _))
-  claim if succeeds { result.map == map and result.min_image_size <= word_count }
+  claim if succeeds {
+    identical(result.map, map) and result.min_image_size <= word_count
+  }
+
   claim if succeeds {
     every word: Int {
       every bit: Int {
@@ -271,7 +276,7 @@ pub fn Number.show(self, value: Int, edit image: [u32]) -> Changed {
   claim never allocates
   claim never panics
   claim terminates
-  claim @map.shows(value, image)
+  claim @map.shows(@map.for_number(value), image)
   claim every word in 0..image.size {
     every bit in 0..32 {
       @owns(word, bit) or has_bit32(image[word], bit) == has_bit32((old image)[word], bit)
@@ -302,7 +307,8 @@ pub fn Number.show(self, value: Int, edit image: [u32]) -> Changed {
 
     spec before = image
     written = deposit(bank.moves, picture, edit image)
-    proof @drawing_a_bank(at, value, picture, old image, before, image)
+    proof bank.picture_is_seen(picture, value, image)
+    proof @drawing_a_bank(at, value, old image, before, image)
     changed = changed.union(written)
   }
 
@@ -330,7 +336,8 @@ fn Number.show_overflow(self, edit image: [u32]) -> Changed {
     picture = bank.overflow_picture()
     spec before = image
     written = deposit(bank.moves, picture, edit image)
-    proof @drawing_a_bank(at, -1, picture, old image, before, image)
+    proof bank.picture_is_seen(picture, -1, image)
+    proof @drawing_a_bank(at, -1, old image, before, image)
     changed = changed.union(written)
   }
 
@@ -349,6 +356,13 @@ pub fn Number.read(self, image: [u32]) -> Reading {
   }
 
   claim (result is :overflow) == (result is not :number(_) and @map.shows(-1, image))
+  claim if result is :legend(index) {
+    0 <= index < @legends.size and @map.shows(legend_at(index), image)
+  }
+
+  claim if result is :unreadable {
+    every value in @map.lowest()..=@max { not @map.shows(value, image) }
+  }
 
   if @read_number(image) is some(value) { return :number(value) }
   if @shows_overflow(image) { return :overflow }

@@ -1,11 +1,11 @@
 // Laws about planning a map and then using the plan. This file is only here for its proofs, and the
 // package's users can't import it.
 import ./glass {
-  Glass, NumberMap, are_distinct, halves_are_apart, is_lit, is_wired, number_pins,
+  Glass, NumberMap, are_distinct, halves_are_apart, is_lit, is_wired, legend_at, number_pins,
   numbers_are_wired_apart,
 }
 import ./changed { WordIndex }
-import ./number { darkening, values_look_different }
+import ./number { darkening, one_value_is_seen, values_look_different }
 import ./segments { Disguise, Number, Plan, Reading }
 
 // Updating a number changes no segment of another number, and no icon.
@@ -97,7 +97,7 @@ pub fn number_reads_back(
 
   spec field = map.numbers[index]
   claim succeeds == map.is_valid()
-  claim if succeeds { field.shows(value, image) }
+  claim if succeeds { field.shows(field.for_number(value), image) }
   claim if succeeds {
     if 0 <= value <= field.max {
       result == Reading.number(value)
@@ -111,11 +111,11 @@ pub fn number_reads_back(
   proof fields_are_apart(map)
   prove plan.numbers[index].name == field.name
   number = try plan.number(map.numbers[index].name)
-  prove number.map == field
+  prove identical(number.map, field)
   _ = number.show(value, edit image)
   for update in later {
     // No other field's update writes a bit of this one.
-    invariant field.shows(value, image)
+    invariant field.shows(field.for_number(value), image)
 
     apply(plan, update, edit image)
     prove every digit in field.digits {
@@ -123,7 +123,7 @@ pub fn number_reads_back(
     }
   }
 
-  proof mark_is_no_number(field, value, image)
+  proof mark_is_no_number(field, field.for_number(value), image)
   number.read(image)
 }
 
@@ -179,25 +179,32 @@ pub fn read_with_a_dead_segment(
   require index < map.numbers.size, word < image.size, bit < 32
 
   spec field = map.numbers[index]
-  claim if succeeds and -1 <= shown <= field.max {
-    every seen in -1..=field.max {
+  claim if succeeds and field.lowest() <= shown <= field.max {
+    every seen in field.lowest()..=field.max {
       field.is_disguised(word, bit, shown, seen)
         == (seen != shown and match result {
           :number(n) => n == seen
           :overflow => seen == -1
-          :legend(_) => false
+          :legend(at) => seen == legend_at(at)
           :unreadable => field.is_largest_padded(seen, image)
         })
     }
   }
 
   plan = segments.plan(map)
-  _ = plan.numbers[index].show(shown, edit image)
+  number = plan.numbers[index]
+  _ = if -1 - number.legends.size <= shown < -1 {
+    number.show_legend(number.legends[-2 - shown], edit image)
+  } else {
+    number.show(shown, edit image)
+  }
+
   spec healthy = image
   image[word] &= ~(u32(1) << bit)
-  proof darkening(field, word, bit, shown, healthy, image)
-  proof only_lit_segments_disguise(field, word, bit, shown, image)
-  reading = plan.numbers[index].read(image)
+  spec drawn = if field.is_legend(shown) { shown } else { field.for_number(shown) }
+  proof darkening(field, word, bit, drawn, healthy, image)
+  proof only_lit_segments_disguise(field, word, bit, drawn, image)
+  reading = number.read(image)
   proof readings_pass(field, reading, image)
   reading
 }
@@ -214,6 +221,21 @@ pub proof fn stray_zeros_are_a_wider_field(
   require wider.is_valid(), map.fits(value)
 
   claim map.shows_padded_to(wider.min_digits, value, image) == wider.shows(value, image)
+
+  prove every index, digit in map.digits {
+    other = wider.digits[index]
+    other.wires == digit.wires and other.shapes.numerals == digit.shapes.numerals
+  }
+
+  prove every index in 0..map.digits.size {
+    wider.prefix(index, value) == map.prefix(index, value)
+  } by {
+    prefixes_agree(map, wider, index, value)
+  }
+
+  prove every index in 0..map.digits.size {
+    wider.shape(index, value) == map.padded_shape(wider.min_digits, index, value)
+  }
 }
 
 // A dead segment turns a value into one other at most, and never into itself.
@@ -234,6 +256,9 @@ pub proof fn a_value_has_one_disguise(
   prove if map.fades_to(word, bit, shown, a) and map.fades_to(word, bit, shown, b) {
     map.look_alike(a, b)
   }
+
+  legends_hide_no_stray_zeros(map, word, bit, shown, a, b)
+  legends_hide_no_stray_zeros(map, word, bit, shown, b, a)
 }
 
 pub data Stop {}
@@ -247,8 +272,39 @@ pub fn search_until(number: Number, should_stop: pure fn(Disguise) -> Bool) fail
   })
 }
 
+proof fn prefixes_agree(a: NumberMap, b: NumberMap, index: Int, value: Int) {
+  require a.digits.size == b.digits.size
+  decreases a.digits.size - index
+
+  claim a.prefix(index, value) == b.prefix(index, value)
+
+  if index < a.digits.size - 1 { prefixes_agree(a, b, index + 1, value) }
+}
+
+proof fn legends_hide_no_stray_zeros(
+  map: NumberMap,
+  word: Int,
+  bit: Int,
+  shown: Int,
+  legend: Int,
+  number: Int,
+) {
+  require map.has_clear_legends()
+
+  claim not (map.is_legend(legend)
+    and map.fades_to(word, bit, shown, legend)
+    and map.fades_to_padded(word, bit, shown, number))
+
+  prove every width in map.min_digits..=map.digits.size {
+    if map.fades_to(word, bit, shown, legend)
+        and map.fades_to_width(word, bit, shown, number, width) {
+      map.looks_padded_to(width, legend, number)
+    }
+  }
+}
+
 proof fn mark_is_no_number(map: NumberMap, value: Int, image: [u32]) {
-  require map.has_clear_mark(), map.shows(value, image)
+  require map.has_clear_mark(), value >= -1, map.shows(value, image)
 
   claim if not map.fits(value) {
     map.shows(-1, image) and every other in 0..=map.max { not map.shows(other, image) }
@@ -260,43 +316,50 @@ proof fn mark_is_no_number(map: NumberMap, value: Int, image: [u32]) {
 // A damaged field passes for the value that was shown just when the dead segment was dark anyway.
 proof fn only_lit_segments_disguise(map: NumberMap, word: Int, bit: Int, shown: Int, image: [u32]) {
   require map.is_valid()
-  require every seen in -1..=map.max {
+  require every seen in map.lowest()..=map.max {
     map.shows(seen, image) == map.fades_to(word, bit, shown, seen)
       and map.shows_padded(seen, image) == map.fades_to_padded(word, bit, shown, seen)
   }
 
-  claim every seen in -1..=map.max {
-    if -1 <= shown <= map.max and map.passes_for(seen, image) {
+  claim every seen in map.lowest()..=map.max {
+    if map.lowest() <= shown <= map.max and map.passes_for(seen, image) {
       map.lights(shown, word, bit) == (seen != shown)
     }
   }
 
   values_look_different(map)
   if not map.lights(shown, word, bit) {
-    prove map.fades_to(word, bit, shown, shown) and every seen in -1..=map.max {
+    prove map.fades_to(word, bit, shown, shown) and every seen in map.lowest()..=map.max {
       if map.fades_to(word, bit, shown, seen) { map.look_alike(shown, seen) }
     }
   }
 }
 
 proof fn readings_pass(map: NumberMap, reading: Reading, image: [u32]) {
-  require map.has_clear_mark()
+  require map.is_valid()
   require every value: Int {
     (reading == :number(value)) == (map.fits(value) and map.shows(value, image))
   }
 
   require (reading is :overflow) == (reading is not :number(_) and map.shows(-1, image))
+  require if reading is :legend(at) {
+    0 <= at < map.legends.size and map.shows(legend_at(at), image)
+  }
 
-  claim every seen in -1..=map.max {
+  require if reading is :unreadable {
+    every value in map.lowest()..=map.max { not map.shows(value, image) }
+  }
+
+  claim every seen in map.lowest()..=map.max {
     map.passes_for(seen, image) == match reading {
       :number(n) => n == seen
       :overflow => seen == -1
-      :legend(_) => false
+      :legend(at) => seen == legend_at(at)
       :unreadable => map.is_largest_padded(seen, image)
     }
   }
 
-  if map.shows(-1, image) { mark_is_no_number(map, -1, image) }
+  one_value_is_seen(map, image)
   prove every value in 0..=map.max {
     map.shows(value, image) == (reading is :number(n) and n == value)
   }

@@ -134,18 +134,17 @@ fn Number.each_overflow_disguise<E>(
   claim before report(disguise, _) { disguise.is_real(@map) }
   claim if succeeds { is_mark_reported(@map, dead.word, dead.bit) }
 
-  dead_bit = u32(1) << dead.bit
   _ = @show_overflow(edit image)
   spec healthy = image
-  is_in_mark = image[dead.word] & dead_bit != 0
-  image[dead.word] ^= dead_bit
-  proof flipping_the_mark(@map, dead, healthy, image)
+  is_in_mark = flip(dead, edit image)
+  proof flipping_a_segment(@map, dead, -1, healthy, image)
   if is_in_mark {
     seen = @passes_for(image) else return
     report(Disguise { dead, shown: :overflow, seen: :number(seen) }, visit)
   } else {
     // This is the image before the damage, so an update has to have drawn it.
     shown = @read_number(image) else return
+    prove @map.fits(shown) and @map.is_disguised(dead.word, dead.bit, shown, -1)
     report(Disguise { dead, shown: :number(shown), seen: :overflow }, visit)
   }
 }
@@ -153,17 +152,27 @@ fn Number.each_overflow_disguise<E>(
 // Claims can't name the calls of `visit`, so they name these. Don't call `visit` any other way.
 inline fn report<E>(disguise: Disguise, visit: fn(Disguise) fails E) fails E { visit(disguise) }
 
-spec fn was_reported(word: Int, bit: Int, shown: Int, seen: Int) -> Bool {
-  any report(disguise, _) returned _ { disguise.is_about(word, bit, shown, seen) }
+spec fn was_reported(map: NumberMap, word: Int, bit: Int, shown: Int, seen: Int) -> Bool {
+  any report(disguise, _) returned _ { disguise.is_about(map, word, bit, shown, seen) }
 }
 
-// Every disguise by the segment on this bit has been reported.
+// Every disguise by the segment on this bit has been reported. Those with a legend need a valid
+// map, as each that was planned is. Number can't claim that, since it's what checks the looks.
 spec fn are_reported(map: NumberMap, word: Int, bit: Int) -> Bool {
-  every shown in -1..=map.max {
-    every seen in -1..=map.max {
-      if map.is_disguised(word, bit, shown, seen) { was_reported(word, bit, shown, seen) }
+  every shown in map.lowest()..=map.max {
+    every seen in map.lowest()..=map.max {
+      if map.is_disguised(word, bit, shown, seen)
+          and ((shown >= -1 and seen >= -1) or is_checked(map)) {
+        was_reported(map, word, bit, shown, seen)
+      }
     }
   }
+}
+
+spec fn is_checked(map: NumberMap) -> Bool {
+  opaque
+
+  map.is_valid()
 }
 
 // The same goes for each segment of the first `count` digits.

@@ -102,7 +102,7 @@ pub spec fn Plan.is_plan_of(self, map: Glass) -> Bool {
     and @numbers.size == map.numbers.size
     and @icons.size == map.icons.size
     and (every i, each in @numbers {
-      each.map == map.numbers[i] and each.min_image_size <= @word_count
+      identical(each.map, map.numbers[i]) and each.min_image_size <= @word_count
     })
     and every i, each in @icons {
       each.is_plan_of(map.icons[i]) and each.segment.word < @word_count

@@ -11,6 +11,8 @@ fn Number.passes_for(self, image: [u32]) -> Int? {
     if @map.passes_for(value, image) { result == value }
   }
 
+  claim if result is none and not @map.shows(-1, image) { is_never_padded(@map, image) }
+
   // No legend looks like a number with stray zeros, so the search needn't spend time on them here.
   if @read_number(image) is some(value) { return value }
   if @shows_overflow(image) { none } else { @read_padded(image) }

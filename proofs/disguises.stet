@@ -4,14 +4,14 @@ part of number
 // Any number that this one passes for has been reported.
 spec fn is_reported(map: NumberMap, word: Int, bit: Int, shown: Int) -> Bool {
   every seen in 0..=map.max {
-    if map.is_disguised(word, bit, shown, seen) { was_reported(word, bit, shown, seen) }
+    if map.is_disguised(word, bit, shown, seen) { was_reported(map, word, bit, shown, seen) }
   }
 }
 
 spec fn is_mark_reported(map: NumberMap, word: Int, bit: Int) -> Bool {
   every value in -1..=map.max {
-    (if map.is_disguised(word, bit, -1, value) { was_reported(word, bit, -1, value) })
-      and if map.is_disguised(word, bit, value, -1) { was_reported(word, bit, value, -1) }
+    (if map.is_disguised(word, bit, -1, value) { was_reported(map, word, bit, -1, value) })
+      and if map.is_disguised(word, bit, value, -1) { was_reported(map, word, bit, value, -1) }
   }
 }
 
@@ -60,17 +60,19 @@ pub proof fn darkening(
   require are_wired_apart(map.digits, max_words), map.shows(shown, healthy)
   require differs_only_at(healthy, damaged, word, bit), not is_lit(damaged, word, bit)
 
-  claim every seen in -1..=map.max {
+  claim every seen in map.lowest()..=map.max {
     map.shows(seen, damaged) == map.fades_to(word, bit, shown, seen)
       and map.shows_padded(seen, damaged) == map.fades_to_padded(word, bit, shown, seen)
   }
 
-  claim every seen in -1..=map.max {
+  claim every seen in map.lowest()..=map.max {
     map.is_disguised(word, bit, shown, seen)
-      == (-1 <= shown <= map.max and map.lights(shown, word, bit) and map.passes_for(seen, damaged))
+      == (map.lowest() <= shown <= map.max
+        and map.lights(shown, word, bit)
+        and map.passes_for(seen, damaged))
   }
 
-  prove every seen in -1..=map.max {
+  prove every seen in map.lowest()..=map.max {
     map.shows_padded(seen, damaged) == map.fades_to_padded(word, bit, shown, seen)
   } by {
     prove every width in map.min_digits..=map.digits.size {
@@ -88,33 +90,42 @@ pub proof fn darkening(
   }
 }
 
-proof fn flipping_the_mark(map: NumberMap, dead: Segment, mark: [u32], flipped: [u32]) {
-  require are_wired_apart(map.digits, max_words), map.shows(-1, mark), map.has_segment(dead)
-  require differs_only_at(mark, flipped, dead.word, dead.bit)
-  require is_lit(flipped, dead.word, dead.bit) != is_lit(mark, dead.word, dead.bit)
+// Flipping a segment of the mark or of a legend finds its disguises by that segment, either way.
+proof fn flipping_a_segment(
+  map: NumberMap,
+  dead: Segment,
+  own: Int,
+  healthy: [u32],
+  flipped: [u32],
+) {
+  require are_wired_apart(map.digits, max_words), map.has_segment(dead)
+  require map.lowest() <= own <= -1, map.max >= 0, map.shows(own, healthy)
+  require differs_only_at(healthy, flipped, dead.word, dead.bit)
+  require is_lit(flipped, dead.word, dead.bit) != is_lit(healthy, dead.word, dead.bit)
 
-  spec is_in_mark = is_lit(mark, dead.word, dead.bit)
-  claim every value in -1..=map.max {
-    map.is_disguised(dead.word, dead.bit, -1, value)
-      == (is_in_mark and value >= 0 and map.passes_for(value, flipped))
+  spec was_lit = is_lit(healthy, dead.word, dead.bit)
+  claim not map.shows(own, flipped)
+  claim every value in map.lowest()..=map.max {
+    map.is_disguised(dead.word, dead.bit, own, value)
+      == (was_lit and map.passes_for(value, flipped))
   }
 
-  claim every value in -1..=map.max {
-    map.is_disguised(dead.word, dead.bit, value, -1)
-      == (not is_in_mark and value >= 0 and map.shows(value, flipped))
+  claim every value in map.lowest()..=map.max {
+    map.is_disguised(dead.word, dead.bit, value, own) == (not was_lit and map.shows(value, flipped))
   }
 
-  if is_in_mark { darkening(map, dead.word, dead.bit, -1, mark, flipped) }
+  prove map.lights(own, dead.word, dead.bit) == was_lit
+  if was_lit { darkening(map, dead.word, dead.bit, own, healthy, flipped) }
 
-  // Stray zeros never make the mark.
-  prove every value in -1..=map.max {
-    map.is_disguised(dead.word, dead.bit, value, -1)
-      == (map.lights(value, dead.word, dead.bit) and map.fades_to(dead.word, dead.bit, value, -1))
+  // Stray zeros only make numbers.
+  prove every value in map.lowest()..=map.max {
+    map.is_disguised(dead.word, dead.bit, value, own)
+      == (map.lights(value, dead.word, dead.bit) and map.fades_to(dead.word, dead.bit, value, own))
   }
 
-  prove every value in -1..=map.max {
-    (map.lights(value, dead.word, dead.bit) and map.fades_to(dead.word, dead.bit, value, -1))
-      == (not is_in_mark and value >= 0 and map.shows(value, flipped))
+  prove every value in map.lowest()..=map.max {
+    (map.lights(value, dead.word, dead.bit) and map.fades_to(dead.word, dead.bit, value, own))
+      == (not was_lit and map.shows(value, flipped))
   }
 }
 
@@ -140,8 +151,8 @@ proof fn alike_digits_share_a_prefix(map: NumberMap, count: Int, a: Int, b: Int)
 pub proof fn values_look_different(map: NumberMap) {
   require map.is_valid()
 
-  claim every a in -1..=map.max {
-    every b in -1..=map.max { a == b or not map.look_alike(a, b) }
+  claim every a in map.lowest()..=map.max {
+    every b in map.lowest()..=map.max { a == b or not map.look_alike(a, b) }
   }
 
   prove every a in 0..=map.max {

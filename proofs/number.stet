@@ -36,7 +36,9 @@ spec fn edge(banks: [Bank], count: Int, map: NumberMap) -> Int {
 // The banks have each digit from `start` on, once.
 spec fn are_in_a_row(banks: [Bank], map: NumberMap, start: Int) -> Bool {
   edge(banks, banks.size, map) == start
-    and (every at, bank in banks { bank.map == map and bank.end == edge(banks, at, map) })
+    and (every at, bank in banks {
+      identical(bank.map, map) and bank.end == edge(banks, at, map)
+    })
     and every j, left in banks {
       every i in 0..j { left.end <= banks[i].start }
     }
@@ -87,7 +89,7 @@ proof fn masking_one_glyph(picture: u64, glyph: u64, own: u64, other: u64) {
 }
 
 proof fn Bank.digit_is_seen(self, at: Int, picture: u64, value: Int, image: [u32]) {
-  require 0 <= at < @digits.size, matches(@moves, picture, image)
+  require 0 <= at < @digits.size, value >= -1, matches(@moves, picture, image)
 
   spec index = @end - 1 - at
   claim (picture & @digits[at].mask == @glyph_for(at, value))
@@ -105,7 +107,7 @@ proof fn Bank.digit_is_seen(self, at: Int, picture: u64, value: Int, image: [u32
 }
 
 proof fn Bank.picture_is_seen(self, picture: u64, value: Int, image: [u32]) {
-  require matches(@moves, picture, image)
+  require value >= -1, matches(@moves, picture, image)
 
   claim @pictures(picture, value) == @shows(value, image)
 
@@ -135,7 +137,6 @@ proof fn Number.drawing_a_bank(
   self,
   at: Int,
   value: Int,
-  picture: u64,
   first: [u32],
   before: [u32],
   after: [u32],
@@ -143,7 +144,7 @@ proof fn Number.drawing_a_bank(
   require 0 <= at < @banks.size,
     @is_drawn_up_to(at, value, first, before),
     after.size == before.size
-  require @banks[at].pictures(picture, value), matches(@banks[at].moves, picture, after)
+  require @banks[at].shows(value, after)
   require every word in 0..after.size {
     every bit in 0..32 {
       covers(@banks[at].moves, word, bit)
@@ -159,7 +160,6 @@ proof fn Number.drawing_a_bank(
   }
 
   bank = @banks[at]
-  bank.picture_is_seen(picture, value, after)
   prove every index, digit in @map.digits {
     if index >= bank.end {
       every wire in digit.wires { not covers(bank.moves, wire.word, wire.bit) }

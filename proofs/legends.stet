@@ -1,0 +1,118 @@
+// How a legend's pictures stand for its text.
+part of number
+
+// The picture has the value's shapes for the bank's digits, and nothing else.
+spec fn Bank.holds(self, picture: u64, value: Int) -> Bool {
+  opaque
+
+  picture & ~span(@moves) == 0 and every index, digit in @map.digits {
+    if @start <= index < @end {
+      every wire in digit.wires {
+        has_bit(picture, slot(@moves, wire.word, wire.bit))
+          == has_letter(@map.shape(index, value), wire.letter)
+      }
+    }
+  }
+}
+
+spec fn are_pictures_of(pictures: [u64], banks: [Bank], value: Int) -> Bool {
+  pictures.size == banks.size and every at, bank in banks { bank.holds(pictures[at], value) }
+}
+
+spec fn are_legend_pictures(pictures: [List<u64>], banks: [Bank], map: NumberMap) -> Bool {
+  pictures.size == map.legends.size
+    and every legend, own in pictures { are_pictures_of(own, banks, legend_at(legend)) }
+}
+
+// The first `count` digits show the text, and the others are dark.
+spec fn is_spelled_up_to(map: NumberMap, text: Str, count: Int, image: [u32]) -> Bool {
+  every index, digit in map.digits {
+    if index < count {
+      digit.shapes.character_shape(map.character(index, text)) is some(shape)
+        and digit.can_draw(shape)
+        and digit.shows(map.legend_shape(index, text), image)
+    } else {
+      digit.shows("", image)
+    }
+  }
+}
+
+proof fn Bank.holding_is_showing(self, picture: u64, value: Int, image: [u32]) {
+  require matches(@moves, picture, image)
+
+  claim @holds(picture, value) == (@shows(value, image) and picture & ~span(@moves) == 0)
+}
+
+proof fn Bank.comparing_pictures(self, held: u64, seen: u64, value: Int, image: [u32]) {
+  require @holds(held, value), matches(@moves, seen, image), seen & ~span(@moves) == 0
+
+  claim (seen == held) == @shows(value, image)
+
+  @holding_is_showing(seen, value, image)
+  if @shows(value, image) {
+    prove every k in 0..64 { has_bit(seen, k) == has_bit(held, k) } by {
+      if has_bit(span(@moves), k) { span_has_only_slots(@moves, k) }
+    }
+  }
+}
+
+// An image of a legend shows just what that legend looks like.
+proof fn seeing_a_legend(map: NumberMap, legend: Int, image: [u32]) {
+  require map.shows(legend, image)
+
+  claim every other in map.lowest()..=map.max {
+    map.shows(other, image) == map.look_alike(other, legend)
+  }
+
+  claim every number in 0..=map.max {
+    map.shows_padded(number, image) == map.looks_padded(legend, number)
+  }
+
+  prove every number in 0..=map.max {
+    map.shows_padded(number, image) == map.looks_padded(legend, number)
+  } by {
+    prove every width in map.min_digits..=map.digits.size {
+      map.shows_padded_to(width, number, image) == map.looks_padded_to(width, legend, number)
+    }
+  }
+}
+
+// If the image shows a value, then it passes for no other.
+pub spec fn shows_one_value(map: NumberMap, image: [u32]) -> Bool {
+  every a in map.lowest()..=map.max {
+    every b in map.lowest()..=map.max {
+      if map.shows(a, image) and map.passes_for(b, image) { a == b }
+    }
+  }
+}
+
+pub proof fn one_value_is_seen(map: NumberMap, image: [u32]) {
+  require map.is_valid()
+
+  claim shows_one_value(map, image)
+
+  values_look_different(map)
+  prove every a in map.lowest()..=map.max {
+    if map.shows(a, image) {
+      every b in map.lowest()..=map.max {
+        if map.passes_for(b, image) { a == b }
+      }
+    }
+  } by {
+    if map.shows(a, image) { seeing_a_legend(map, a, image) }
+  }
+}
+
+spec fn are_numbers_as_legends_reported(map: NumberMap, word: Int, bit: Int) -> Bool {
+  every shown in 0..=map.max {
+    every seen in map.lowest()..-1 {
+      if map.is_disguised(word, bit, shown, seen) { was_reported(map, word, bit, shown, seen) }
+    }
+  }
+}
+
+spec fn is_wholly_reported(map: NumberMap, word: Int, bit: Int, shown: Int) -> Bool {
+  every seen in map.lowest()..=map.max {
+    if map.is_disguised(word, bit, shown, seen) { was_reported(map, word, bit, shown, seen) }
+  }
+}
