@@ -5,7 +5,9 @@ import ./glass {
   numbers_are_wired_apart,
 }
 import ./changed { WordIndex }
-import ./number { darkening, one_value_is_seen, values_look_different }
+import ./number {
+  darkening, one_value_is_seen, seeing_a_legend, values_look_different, was_reported,
+}
 import ./segments { Disguise, Number, Plan, Reading }
 
 // Updating a number changes no segment of another number, and no icon.
@@ -15,11 +17,7 @@ pub fn show_number(map: Glass, index: Size, value: Int, edit image: [u32]) {
   claim every word in 0..image.size {
     every bit in 0..32 {
       if has_bit32(image[word], bit) != has_bit32((old image)[word], bit) {
-        is_wired(map.numbers[index].digits, word, bit)
-          and (every i, other in map.numbers {
-            i == index or not is_wired(other.digits, word, bit)
-          })
-          and every icon in map.icons { icon.word != word or icon.bit != bit }
+        is_only_of(map, index, word, bit)
       }
     }
   }
@@ -27,6 +25,29 @@ pub fn show_number(map: Glass, index: Size, value: Int, edit image: [u32]) {
   plan = segments.plan(map)
   proof fields_are_apart(map)
   _ = plan.numbers[index].show(value, edit image)
+}
+
+// Nor does showing a legend, or a text that isn't one.
+pub fn show_legend(map: Glass, index: Size, text: Str, edit image: [u32]) {
+  require index < map.numbers.size
+
+  claim every word in 0..image.size {
+    every bit in 0..32 {
+      if has_bit32(image[word], bit) != has_bit32((old image)[word], bit) {
+        is_only_of(map, index, word, bit)
+      }
+    }
+  }
+
+  plan = segments.plan(map)
+  proof fields_are_apart(map)
+  _ = plan.numbers[index].show_legend(text, edit image)
+}
+
+// The bit is wired to this number, and to no other field.
+pub spec fn is_only_of(map: Glass, index: Int, word: Int, bit: Int) -> Bool {
+  (every i, number in map.numbers { (i == index) == is_wired(number.digits, word, bit) })
+    and every icon in map.icons { icon.word != word or icon.bit != bit }
 }
 
 // Updating an icon changes no segment of a number, and no other icon.
@@ -47,7 +68,7 @@ pub fn show_icon(map: Glass, index: Size, is_on: Bool, edit image: [u32]) {
   _ = plan.icons[index].show(is_on, edit image)
 }
 
-pub type Update = number(Text, Int) | icon(Text, Bool)
+pub type Update = number(Text, Int) | legend(Text, Text) | icon(Text, Bool)
 
 // Makes an update as a caller would, by the field's name.
 fn apply(plan: Plan, update: Update, edit image: [u32]) {
@@ -62,13 +83,16 @@ fn apply(plan: Plan, update: Update, edit image: [u32]) {
     :number(name, value) => if plan.number(name) is some(number) {
       _ = number.show(value, edit image)
     }
+    :legend(name, text) => if plan.number(name) is some(number) {
+      _ = number.show_legend(text, edit image)
+    }
     :icon(name, is_on) => if plan.icon(name) is some(icon) { _ = icon.show(is_on, edit image) }
   }
 }
 
 spec fn name_in(update: Update) -> Str {
   match update {
-    :number(name, _) | :icon(name, _) => name
+    :number(name, _) | :legend(name, _) | :icon(name, _) => name
   }
 }
 
@@ -127,7 +151,80 @@ pub fn number_reads_back(
   number.read(image)
 }
 
-// The same goes for an icon.
+// The same goes for a legend. Any other text reads as overflow, whatever the field showed before.
+pub fn legend_reads_back(
+  map: Glass,
+  index: Size,
+  text: Str,
+  later: [Update],
+  edit image: [u32],
+) -> Reading? {
+  require index < map.numbers.size
+  proved require every update in later { name_in(update) != map.numbers[index].name }
+
+  spec field = map.numbers[index]
+  claim succeeds == map.is_valid()
+  claim if succeeds {
+    if field.legends.has(text) {
+      result is some(:legend(at)) and field.legends.get(at) == text
+    } else {
+      result == Reading.overflow
+    }
+  }
+
+  plan = segments.plan(map)
+  proof names_are_apart(map)
+  proof fields_are_apart(map)
+  prove plan.numbers[index].name == field.name
+  number = try plan.number(map.numbers[index].name)
+  prove identical(number.map, field)
+  _ = number.show_legend(text, edit image)
+  spec shown = if field.legends.find_where(each => each == text) is some(at) {
+    legend_at(at)
+  } else {
+    -1
+  }
+
+  for update in later {
+    // No other field's update writes a bit of this one.
+    invariant field.shows(shown, image)
+
+    apply(plan, update, edit image)
+    prove every digit in field.digits {
+      every wire in digit.wires { not writes(plan, update, wire.word, wire.bit) }
+    }
+  }
+
+  reading = number.read(image)
+  proof one_value_is_seen(field, image)
+  proof readings_pass(field, reading, image)
+  prove field.passes_for(shown, image)
+  reading
+}
+
+// A rider can't take a healthy legend for another of its field's values, or for a number behind
+// stray zeros.
+pub fn legend_is_unmistakable(map: Glass, index: Size, legend: Size, edit image: [u32]) {
+  require index < map.numbers.size, legend < map.numbers[index].legends.size
+
+  spec field = map.numbers[index]
+  claim if succeeds {
+    every value in field.lowest()..=field.max {
+      field.shows(value, image) == (value == legend_at(legend))
+    }
+  }
+
+  claim if succeeds {
+    every value in 0..=field.max { not field.shows_padded(value, image) }
+  }
+
+  plan = segments.plan(map)
+  _ = plan.numbers[index].show_legend(map.numbers[index].legends[legend], edit image)
+  proof one_value_is_seen(field, image)
+  proof seeing_a_legend(field, legend_at(legend), image)
+}
+
+// An icon reads back too.
 pub fn icon_reads_back(
   map: Glass,
   index: Size,
@@ -259,6 +356,31 @@ pub proof fn a_value_has_one_disguise(
 
   legends_hide_no_stray_zeros(map, word, bit, shown, a, b)
   legends_hide_no_stray_zeros(map, word, bit, shown, b, a)
+}
+
+// On any map that's accepted, the search finds every disguise, legends included.
+pub fn search_a_plan(map: Glass, index: Size, should_stop: pure fn(Disguise) -> Bool) {
+  require index < map.numbers.size
+
+  spec field = map.numbers[index]
+  claim if succeeds {
+    every digit in field.digits {
+      every wire in digit.wires {
+        every shown in field.lowest()..=field.max {
+          every seen in field.lowest()..=field.max {
+            if field.is_disguised(wire.word, wire.bit, shown, seen) {
+              was_reported(field, wire.word, wire.bit, shown, seen)
+            }
+          }
+        }
+      }
+    }
+  }
+
+  plan = segments.plan(map)
+  plan.numbers[index].each_disguise(disguise => {
+    if should_stop(disguise) { fail Stop {} }
+  })
 }
 
 pub data Stop {}

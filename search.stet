@@ -152,7 +152,7 @@ fn Number.each_overflow_disguise<E>(
 // Claims can't name the calls of `visit`, so they name these. Don't call `visit` any other way.
 inline fn report<E>(disguise: Disguise, visit: fn(Disguise) fails E) fails E { visit(disguise) }
 
-spec fn was_reported(map: NumberMap, word: Int, bit: Int, shown: Int, seen: Int) -> Bool {
+pub spec fn was_reported(map: NumberMap, word: Int, bit: Int, shown: Int, seen: Int) -> Bool {
   any report(disguise, _) returned _ { disguise.is_about(map, word, bit, shown, seen) }
 }
 

@@ -57,7 +57,7 @@ proof fn Bank.comparing_pictures(self, held: u64, seen: u64, value: Int, image: 
 }
 
 // An image of a legend shows just what that legend looks like.
-proof fn seeing_a_legend(map: NumberMap, legend: Int, image: [u32]) {
+pub proof fn seeing_a_legend(map: NumberMap, legend: Int, image: [u32]) {
   require map.shows(legend, image)
 
   claim every other in map.lowest()..=map.max {
