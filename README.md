@@ -1,6 +1,6 @@
 # segments
 
-A Stet package for segment displays whose wiring keeps changing. Give it a map of which memory bit lights each segment, and it plans the masked shifts that put speed, charge and icons into the display's words. It also reads images back, and lists the values that a dead segment would make pass for other valid values.
+A Stet package for segment displays whose wiring keeps changing. Give it a map of which memory bit lights each segment, and it plans the masked shifts that put speed, charge, legends such as "Err" and icons into the display's words. It also reads images back, and lists the values that a dead segment would make pass for other valid values.
 
 Add it to a program with `stet add PATH/TO/THIS/FOLDER dash/segments`. Your first `stet prove` or release then proves the package again, which takes most of a minute.
 
@@ -26,7 +26,7 @@ const ones = DigitMap {
 const plan: Plan = segments.plan(Glass {
   word_count: 3,
   word_bits: 8,
-  numbers: [NumberMap { name: "speed", max: 99, digits: [tens, ones] }],
+  numbers: [NumberMap { name: "speed", max: 99, digits: [tens, ones], legends: ["E1", ""] }],
   icons: [IconMap { name: "left", word: 2, bit: 7 }],
 })
 
@@ -43,6 +43,9 @@ fn main() {
   Console.print("48 changes words {speed.show(48, edit image).list()}")
   Console.print("it reads as {speed.read(image)}")
   Console.print("{plan.disguises()[0]}")
+
+  Console.print("E1 changes words {speed.show_legend("E1", edit image).list()}")
+  if speed.read(image) is :legend(index) { Console.print("it reads as {speed.legends[index]}") }
 }
 ```
 ```text
@@ -52,6 +55,8 @@ write 81 to word 2
 48 changes words [1, 2]
 it reads as number(48)
 with speed[0].a dead, 70 reads as 10
+E1 changes words [0, 1, 2]
+it reads as E1
 ```
 
 demo/main.stet draws a short ride on two versions of the glass, whose maps are in demo/glasses.stet. Build it with `stet build demo/main.stet -o tmp/demo`.
@@ -62,24 +67,42 @@ demo/main.stet draws a short ride on two versions of the glass, whose maps are i
 |-|-|
 | `segments.plan(glass)` | Checks a map and plans it, or fails with a `Refusal` that says what's wrong and where. |
 | `plan.number(name)`, `plan.icon(name)` | Finds a field. |
-| `plan.blank_image()` | Makes an image. Any array or list with a u32 for each word will do. If it lacks one of a field's words, that field's `show` and `read` panic before they touch it. |
+| `plan.blank_image()` | Makes an image. Any array or list with a u32 for each word will do. If it lacks one of a field's words, that field's `show`, `show_legend` and `read` panic before they touch it. |
 | `number.show(value, edit image)` | Draws 0 to `max`, or the overflow mark for any other value. Returns the changed words. |
-| `icon.show(is_on, edit image)` | Does the same for an icon. |
+| `number.show_legend(text, edit image)` | Draws the legend that has just this text, or the overflow mark for any other text. Returns the changed words. |
+| `icon.show(is_on, edit image)` | Turns an icon on or off, and returns its word if that changed. |
 | `changed.union(other)` | Combines the changed words of a frame. If you update one field twice in it, a word may have changed back. |
-| `number.read(image)` | Returns `:number(n)`, `:overflow` or `:unreadable`. An icon's `read` returns a Bool. |
+| `number.read(image)` | Returns `:number(n)`, `:overflow`, `:legend(index)` or `:unreadable`. A legend's text is `number.legends[index]`. An icon's `read` returns a Bool. |
 | `plan.disguises()`, `number.disguises()` | Lists each `dead` segment, value `shown` and value `seen` instead. A dead icon always passes for one that's off. |
-| `number.each_disguise(visit)` | Visits them without storing them. A six-digit odometer has four million, which take 130 MB as a list, and each further digit has about twelve times as many. |
+| `number.each_disguise(visit)` | Visits them without storing them. A six-digit odometer has four million, which take 160 MB as a list, and each further digit has about twelve times as many. |
+
+## Legends
+
+A legend is a text that a number's digits can show instead, such as "Err", "Lo" or nothing at all. List a field's in its map, as in `legends: ["Err", "Lo", "P  ", ""]`, and show one by exactly that text. It's an update like any other. A text that isn't listed shows the overflow mark, so an old speed is never left standing.
+
+A legend has one character for each digit. A shorter one stands at the right, so "" makes the field dark. A space is a dark digit, and 0 to 9 are the digit's own numerals. Any other character needs a shape in that digit's `shapes.characters`, and case matters. The usual shapes have these:
+
+    A b C c d E F H h I L n O o P r S t U u -
+
+Other shapes, `half_digit` among them, have none. Give them your own, as in `characters: Map.of_pairs([('°', "abfg")])`, or borrow the usual ones with `characters: segments.seven_segment.characters`.
+
+A map is refused if a legend:
+- has more characters than the field has digits;
+- needs a shape or a wire that its digit lacks;
+- looks like a number from 0 to `max`, with or without stray zeros, or like the overflow mark, or like another of the field's legends. So "SO" is refused with a `max` of 99, as it looks like 50, and accepted with a `max` of 45.
 
 ## Readings and disguises
 
 A reading is strict, so that firmware can check its own image: a field reads as a value only if an update could have drawn it. A disguise is about what a rider would make of the glass. With a lit segment dead, a field passes for a value in either of two ways:
 
-1. It looks exactly like that value, which may be the overflow mark.
+1. It looks exactly like that value, which may be the overflow mark or a legend.
 2. It looks like no value, but looks as the field would draw a number from 0 to `max` if its `min_digits` were larger. If odd shapes leave a choice of numbers, it passes for the largest.
 
 So with the middle bar of the tens dead, 85 shows as "05". That's listed as "with speed[0].g dead, 85 reads as 5", though `read` calls the image `:unreadable`. If "05" were the field's overflow mark, it would be listed as overflow instead.
 
-A digit that lacks the shape or a wire for its zero never looks like a zero. A gap between lit digits, or a number above the `max`, passes for nothing.
+A legend can be the value shown, the one seen or both, as in `with speed[0].c dead, 61 reads as "E1"`. In an entry it's `:legend(text)`. Each segment's entries with a legend follow its others, in order of the value shown: numbers rising, then the overflow mark, then legends in the map's order.
+
+A digit that lacks the shape or a wire for its zero never looks like a zero. A gap between lit digits, or a number above the `max`, passes for nothing unless it's just how the overflow mark or a legend looks.
 
 ## Describing a glass
 
@@ -103,6 +126,8 @@ The planner arranges each field's glyphs to match its wiring, so an update is on
 
 Visiting the odometer's 4,200,000 disguises takes about a quarter of a second. One with a stray zero takes about half as long again as the others. With unusual shapes the search may try most values for each segment, even if it finds few.
 
+A dozen legends make no difference to those times, and showing one of them on the odometer takes 24 ns. A field's legends are searched in order, so planning them and finding their disguises take time by the square of their count, whatever the `max` is. Ten thousand take about a second in all (test/fault_codes.stet).
+
 ## What's proved, and what's tested
 
 The claims are stated in terms of the map alone. meaning.stet says which maps are valid, what a value looks like and what a disguise is, and proved.stet has the rules that span several calls.
@@ -110,20 +135,21 @@ The claims are stated in terms of the map alone. meaning.stet says which maps ar
 Proved, for every map, value and image:
 - **Planning.** Every valid map is accepted, and no other, without a panic. A map that gives two segments one bit is refused, and no other map is refused for that reason.
 - **Names.** A name finds the field that the map gives it, and any other name finds none.
-- **Showing.** A number's update lights the segments of the map's shapes for that value, or of the overflow mark if it doesn't fit, and darkens the field's others. An icon's sets its own bit.
+- **Showing.** A number's update lights the segments of the map's shapes for that value, or of the overflow mark if it doesn't fit, and darkens the field's others. A legend's does the same for its characters, and any other text shows the overflow mark. An icon's sets its own bit.
 - **Other fields.** An update changes only bits that the map wires to that field, and never a segment of another field.
 - **Changed words.** An update names every word that it changed, and no other. A union and a `for` loop lose none of them.
-- **Reading.** A field reads back as it was shown, or as overflow if that didn't fit, after any updates of other fields. Any image reads as a number or as overflow only if the field's segments look exactly like that.
-- **Disguises.** `number.each_disguise` finds every disguise, and nothing else, unless your `visit` stops it. A disguise is just what you'd get by showing a value, darkening one segment, and finding that the field passes for another value in one of the two ways above. A segment and a value shown pass for one value at most.
-- **No panics.** `show` and `read` never panic on an image that has the plan's `word_count` words, and nor does `disguises` on any plan. Running out of memory isn't covered, and a long field can have more disguises than fit.
-- **No allocation.** `show` and `read` allocate nothing, and nor does finding a field by name, a union, or a `for` loop over the changed words.
+- **Reading.** A field reads back as it was shown, or as overflow if that didn't fit or wasn't one of its legends, after any updates of other fields. Any image reads as a number, as overflow or as a legend only if the field's segments look exactly like that.
+- **Legends.** On a healthy glass, a legend looks like no number of its field, with or without stray zeros, nor like its overflow mark or another of its legends.
+- **Disguises.** `number.each_disguise` finds every disguise, legends included, and nothing else, unless your `visit` stops it. A disguise is just what you'd get by showing a value, darkening one segment, and finding that the field passes for another value in one of the two ways above. A segment and a value shown pass for one value at most.
+- **No panics.** `show`, `show_legend` and `read` never panic on an image that has the plan's `word_count` words, and nor does `disguises` on any plan. Running out of memory isn't covered, and a long field can have more disguises than fit.
+- **No allocation.** `show`, `show_legend` and `read` allocate nothing, and nor does finding a field by name, a union, or a `for` loop over the changed words.
 
-Checked at run time: `show` and `read` first test that the image has the field's words, and panic if it doesn't, with nothing written. A number needs `min_image_size` words.
+Checked at run time: `show`, `show_legend` and `read` first test that the image has the field's words, and panic if it doesn't, with nothing written. A number needs `min_image_size` words.
 
 Only tested, with examples and against a plain version:
 - What's found is handed over. The disguise proof stops at the one line that calls `visit`, so that line is only tested, and so are the few by which `number.disguises` and `plan.disguises` collect the list.
-- Disguises come in order, and each comes once. Whole lists are compared on random fields of up to four digits, some with odd zeros and overflow marks, and on a six-digit odometer (test/odometer.stet).
+- Disguises come in order, and each comes once. Whole lists are compared on random fields of up to four digits, some with odd zeros, overflow marks and legends, and on a six-digit odometer (test/odometer.stet).
 - A refusal gives the right reason and place, apart from what's said above of a shared bit. The texts of refusals and disguises are right.
-- `seven_segment` and `half_digit` are the usual shapes.
+- `seven_segment` and `half_digit` are the usual shapes, and only the first has the characters above.
 - An update takes few shifts.
 - A program that adds the package can be released, and the example above prints what it says (test/readme.sh, test/every_call.sh).
