@@ -183,6 +183,7 @@ fn Number.read_legend(self, image: [u32]) -> Int? {
   // Most legends differ in the first bank, so that's gathered once for them all.
   first = gather(@banks[0].moves, image)
   for legend, pictures in @legend_pictures {
+    // The field looks like none of the earlier legends.
     invariant every done in legend_at(legend) + 1..-1 { not @map.shows(done, image) }
 
     proof @banks[0].comparing_pictures(pictures[0], first, legend_at(legend), image)
@@ -200,8 +201,6 @@ fn Number.shows_legend(self, legend: Int, image: [u32]) -> Bool {
 
   proof @banks_show(legend_at(legend), image)
   for at, bank in @banks {
-    invariant every done in 0..at { @banks[done].shows(legend_at(legend), image) }
-
     picture = gather(bank.moves, image)
     proof bank.comparing_pictures(@legend_pictures[legend][at], picture, legend_at(legend), image)
     if picture != @legend_pictures[legend][at] { return false }

@@ -196,9 +196,7 @@ pub fn legend_reads_back(
   }
 
   reading = number.read(image)
-  proof one_value_is_seen(field, image)
   proof readings_pass(field, reading, image)
-  prove field.passes_for(shown, image)
   reading
 }
 
@@ -329,10 +327,6 @@ pub proof fn stray_zeros_are_a_wider_field(
   } by {
     prefixes_agree(map, wider, index, value)
   }
-
-  prove every index in 0..map.digits.size {
-    wider.shape(index, value) == map.padded_shape(wider.min_digits, index, value)
-  }
 }
 
 // A dead segment turns a value into one other at most, and never into itself.
@@ -431,8 +425,6 @@ proof fn mark_is_no_number(map: NumberMap, value: Int, image: [u32]) {
   claim if not map.fits(value) {
     map.shows(-1, image) and every other in 0..=map.max { not map.shows(other, image) }
   }
-
-  if not map.fits(value) { prove map.shows(-1, image) }
 }
 
 // A damaged field passes for the value that was shown just when the dead segment was dark anyway.
@@ -482,9 +474,6 @@ proof fn readings_pass(map: NumberMap, reading: Reading, image: [u32]) {
   }
 
   one_value_is_seen(map, image)
-  prove every value in 0..=map.max {
-    map.shows(value, image) == (reading is :number(n) and n == value)
-  }
 }
 
 proof fn names_are_apart(map: Glass) {
@@ -541,6 +530,8 @@ proof fn numbers_are_apart(numbers: [NumberMap], j: Int) {
   spec before = number_pins(numbers[..j])
   spec after = number_pins(numbers[j..])
   prove number_pins(numbers) == before + after
+
+  // The pins are distinct, so none is in both halves.
   halves_are_apart(before, after)
   prove every i in 0..j {
     every digit in numbers[i].digits {

@@ -300,7 +300,6 @@ pub proof fn glyph_fades(
     digit.glyph_at(numeral) == glyph & ~dead
   }
 
-  prove is_zero_of(digit.zero, digit.mask, map, moves)
   losing_a_bit(glyph, shape, digit.glyph_at(numeral), other, digit.mask, map, moves, wire_at, dead)
   if digit.zero is some(zero) {
     losing_a_bit(glyph, shape, zero, map.zero(), digit.mask, map, moves, wire_at, dead)

@@ -77,15 +77,6 @@ pub proof fn darkening(
   } by {
     prove every width in map.min_digits..=map.digits.size {
       map.shows_padded_to(width, seen, damaged) == map.fades_to_width(word, bit, shown, seen, width)
-    } by {
-      prove every index, digit in map.digits {
-        digit.shows(map.padded_shape(width, index, seen), damaged) == digit.fades_to(
-          word,
-          bit,
-          map.shape(index, shown),
-          map.padded_shape(width, index, seen),
-        )
-      }
     }
   }
 }
@@ -114,7 +105,6 @@ proof fn flipping_a_segment(
     map.is_disguised(dead.word, dead.bit, value, own) == (not was_lit and map.shows(value, flipped))
   }
 
-  prove map.lights(own, dead.word, dead.bit) == was_lit
   if was_lit { darkening(map, dead.word, dead.bit, own, healthy, flipped) }
 
   // Stray zeros only make numbers.
@@ -249,17 +239,13 @@ proof fn Bank.disguises_are_mistakes(
   glyph = digit.glyph_at(prefix)
   @glyph_has_shape(at, shown)
   prove has_letter(@map.shape(index, shown), wire.letter)
-  prove has_bit(glyph & dead, slot(@moves, wire.word, wire.bit))
 
   what_is_left(@map, index, wire_at, shown, seen, width)
   wires_have_own_slots(own, @moves, max_words)
   glyph_fades(digit, own, @moves, wire_at, dead, prefix, numeral)
   prove digit.place.shape(own.shapes.numerals, prefix) == @map.shape(index, shown)
   prove digit.place.shape(own.shapes.numerals, numeral) == @map.prefix_shape(index, numeral)
-  if digit.zero != glyph & ~dead {
-    prove digit.glyph_at(numeral) == glyph & ~dead
-    prove digit.reads_as(glyph & ~dead, 0, numeral)
-  }
+  if digit.zero != glyph & ~dead { prove digit.reads_as(glyph & ~dead, 0, numeral) }
 }
 
 proof fn Bank.proposes_enough(self, at: Int, wire_at: Int, dead: u64) {

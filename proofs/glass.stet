@@ -34,8 +34,9 @@ proof fn piece_is_distinct<T: Exact>(items: [T], pins_of: fn(T) -> List<(Int, In
     every pin in pins_of(items[j]) { not pins_of(items[i]).has(pin) }
   }
 
-  // The piece stands in the whole list, right after those before it.
   spec before = items[..i].flat_map(pins_of)
+
+  // The piece stands in the whole list, right after those before it.
   prove items.flat_map(pins_of) == before + (pins_of(items[i]) + items[i + 1..].flat_map(pins_of))
   prove every j in 0..i {
     every pin in pins_of(items[j]) { before.has(pin) }

@@ -48,7 +48,6 @@ proof fn Bank.comparing_pictures(self, held: u64, seen: u64, value: Int, image: 
 
   claim (seen == held) == @shows(value, image)
 
-  @holding_is_showing(seen, value, image)
   if @shows(value, image) {
     prove every k in 0..64 { has_bit(seen, k) == has_bit(held, k) } by {
       if has_bit(span(@moves), k) { span_has_only_slots(@moves, k) }
@@ -66,14 +65,6 @@ pub proof fn seeing_a_legend(map: NumberMap, legend: Int, image: [u32]) {
 
   claim every number in 0..=map.max {
     map.shows_padded(number, image) == map.looks_padded(legend, number)
-  }
-
-  prove every number in 0..=map.max {
-    map.shows_padded(number, image) == map.looks_padded(legend, number)
-  } by {
-    prove every width in map.min_digits..=map.digits.size {
-      map.shows_padded_to(width, number, image) == map.looks_padded_to(width, legend, number)
-    }
   }
 }
 

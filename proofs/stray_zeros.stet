@@ -103,6 +103,7 @@ proof fn padding(map: NumberMap, width: Int, first: Int, value: Int, image: [u32
 
   prove every index in 0..first { map.prefix(index, value) == 0 }
 
+  // Prefixes grow to the right, so no stray zero comes after the first digit.
   prove every index in first..map.digits.size { not map.is_stray_zero(width, index, value) } by {
     prefixes_grow(map, first, index, value)
   }
