@@ -64,7 +64,7 @@ test "each of the usual characters has the code that a data sheet gives" {
     0x6d, 0x78, 0x3e, 0x1c, 0x40,
   ]
 
-  expect seven_segment.characters.size == codes.size
+  expect seven_segment.characters.size == codes.size and segments.half_digit.characters.is_empty()
   for at, character in "AbCcdEFHhILnOoPrStUu-".char_list() {
     text = "{character} "
     expect image_of(with_legends("n", 99, straight_digits(2), [text]), text) == [codes[at], 0]
