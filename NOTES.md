@@ -16,11 +16,16 @@ None.
 10. An image reads as a value only if an update could have drawn it.
 11. On a healthy glass, a legend never looks like a number of its field, with or without stray zeros, its overflow mark or another of its legends.
 12. A text that a field doesn't list as a legend shows the overflow mark, so an old value is never left standing.
+13. After an icon's update, its parts are all lit or all dark, as was asked.
+14. Firmware switches an icon in the same way, however many parts a glass gives it.
 
 ## Other rules
 - A field's `max` decides what's too large, and not its count of digits. A charge of 101 overflows on a "188".
 - A negative number shows the overflow mark.
 - A dead segment is stuck dark, and one is dead at a time.
+- Each part of an icon is a segment, so two parts of one icon can't share a bit either.
+- An icon with some parts lit and some dark reads as neither on nor off, since no update draws that (rule 10).
+- One dead part doesn't make an icon of several look off, so such an icon has no disguises (rule 7).
 - The overflow mark is a valid value, so a dead segment that makes it pass for a number, or a number for it, is listed.
 - The memory has up to 64 words of up to 32 bits.
 - The search for disguises may be slow on long fields with contrived shapes.
@@ -30,7 +35,7 @@ None.
 - The overflow mark has to light something, and mustn't look like any number of its field.
 - A digit needs shapes and wires only for the numerals that it can be asked for, and for its part of the overflow mark and of each legend. A wire that no shape uses is kept dark.
 - A digit whose leading zero is dark has to light something for each other numeral, even if the values could still be told apart. So a map that would show 100 as "00" is refused.
-- Every wire and icon has to be on a bit that the memory has. A `max` can't be negative, and `min_digits` is from 1 to the count of digits.
+- Every wire, and every part of an icon, has to be on a bit that the memory has. A `max` can't be negative, and `min_digits` is from 1 to the count of digits.
 - Every field has its own name, and a digit has one wire for each letter.
 - An image may be shorter than the memory, so long as it has each word that the field is wired to.
 - A legend's characters are Unicode code points, so "°C" takes two digits. Its spaces count, even at the left.
@@ -38,4 +43,4 @@ None.
 - A legend that's refused is said to look like what a rider would take it for. So if it's both the overflow mark and a number behind stray zeros, the refusal names the mark.
 - Of two legends that look alike, the later is refused, and is said to look like the earlier.
 - An entry's text puts a legend in double quotes just as the map gives it, and escapes nothing.
-- Messages count digits from 0 on the left, so `speed[1].g` is the middle bar of the second digit.
+- Messages count digits from 0 on the left, so `speed[1].g` is the middle bar of the second digit. They count an icon's parts from 0 too, as in `left[1]`, and write an icon of one part by its name alone.
