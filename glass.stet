@@ -34,7 +34,13 @@ pub data Wire { letter: Char, word: Int, bit: Int }
 
 pub fn Wire.new(letter: Char, word: Int, bit: Int) -> Wire { Wire { letter, word, bit } }
 
-pub data IconMap { name: Text, word: Int, bit: Int }
+// A field that's on or off. Its part 0 is on `word` and `bit`, and any `further_parts` are switched
+// with that.
+pub data IconMap { name: Text, word: Int, bit: Int, further_parts: List<Part> = [] }
+
+pub data Part { word: Int, bit: Int }
+
+pub fn Part.new(word: Int, bit: Int) -> Part { Part { word, bit } }
 
 // The letters of the segments that a digit lights for 0, 1, 2 and so on, for its part of the
 // overflow mark, and for the characters that a legend may use besides a space and 0 to 9.
@@ -78,15 +84,16 @@ pub const seven_segment = Shapes {
 // The "1" of a "188" field, which has only the segments b and c.
 pub const half_digit = Shapes { numerals: ["", "bc"], overflow: "" }
 
-// Any one segment of the glass. An icon has no `bar`.
-pub data Segment { field: Text, bar: Bar?, word: Int, bit: Int }
+// Any one segment of the glass. An icon's has no `bar`, and has a `part` if the icon has several.
+pub data Segment { field: Text, bar: Bar?, word: Int, bit: Int, part: Int? = none }
 
 // `digit` is an index into the field's digits, so 0 is the leftmost.
 pub data Bar { digit: Int, letter: Char }
 
 Segment is Shown {
   fn text(self) -> Text {
-    if @bar is some(bar) { "{@field}[{bar.digit}].{bar.letter}" } else { @field }
+    if @bar is some(bar) { return "{@field}[{bar.digit}].{bar.letter}" }
+    if @part is some(index) { "{@field}[{index}]" } else { @field }
   }
 }
 
@@ -103,8 +110,18 @@ internal fn Wire.segment(self, field: Str, digit: Int) -> Segment {
   Segment { field, bar: Bar { digit, letter: @letter }, word: @word, bit: @bit }
 }
 
-internal fn IconMap.segment(self) -> Segment {
-  Segment { field: @name, bar: none, word: @word, bit: @bit }
+// Returns a segment for each part, in order.
+internal fn IconMap.segments(self) -> List<Segment> {
+  claim result.map(segment => (segment.word, segment.bit)) == @pins()
+
+  parts = [Part(@word, @bit)] + @further_parts
+  List.filled_by(parts.size, index => Segment {
+    field: @name,
+    bar: none,
+    word: parts[index].word,
+    bit: parts[index].bit,
+    part: if parts.size > 1 { index } else { none },
+  })
 }
 
 fn Glass.segments(self) -> List<Segment> {
@@ -117,7 +134,7 @@ fn Glass.segments(self) -> List<Segment> {
     }
   }
 
-  for icon in @icons { segments.push(icon.segment()) }
+  for icon in @icons { segments.append(icon.segments()) }
   segments
 }
 
@@ -162,9 +179,13 @@ internal fn Glass.check_wiring(self) fails Refusal {
   }
 }
 
-// The (word, bit) of every wire and every icon in the map.
-pub spec fn Glass.pins(self) -> [(Int, Int)] {
-  number_pins(@numbers) + @icons.map(icon => (icon.word, icon.bit))
+// The (word, bit) of every wire and every part of an icon in the map.
+pub spec fn Glass.pins(self) -> [(Int, Int)] { number_pins(@numbers) + icon_pins(@icons) }
+
+pub spec fn icon_pins(icons: [IconMap]) -> [(Int, Int)] { icons.flat_map(icon => icon.pins()) }
+
+pub spec fn IconMap.pins(self) -> [(Int, Int)] {
+  [(@word, @bit)] + @further_parts.map(each => (each.word, each.bit))
 }
 
 pub spec fn number_pins(numbers: [NumberMap]) -> [(Int, Int)] {

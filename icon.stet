@@ -17,7 +17,7 @@ internal fn plan_icon(map: IconMap) -> Icon {
     }
   }
 
-  Icon { segment: map.segment(), word: map.word, mask: u32(1) << map.bit }
+  Icon { segment: map.segments()[0], word: map.word, mask: u32(1) << map.bit }
 }
 
 // Turns the icon on or off, and returns its word if that changed.

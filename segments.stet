@@ -14,6 +14,7 @@ pub type NumberMap = glass.NumberMap
 pub type DigitMap = glass.DigitMap
 pub type Wire = glass.Wire
 pub type IconMap = glass.IconMap
+pub type Part = glass.Part
 pub type Shapes = glass.Shapes
 pub type Segment = glass.Segment
 pub type Bar = glass.Bar
