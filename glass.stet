@@ -221,6 +221,13 @@ spec fn Glass.has_pin(self, pin: (Int, Int)) -> Bool {
   0 <= pin.0 < @word_count and 0 <= pin.1 < @word_bits
 }
 
+// Each part of the icon is in a memory of this many words.
+pub spec fn IconMap.fits(self, word_count: Int) -> Bool {
+  0 <= @word < word_count
+    and 0 <= @bit < 32
+    and every each in @further_parts { 0 <= each.word < word_count and 0 <= each.bit < 32 }
+}
+
 // Each wire of these digits has its own bit, in a memory of this many words.
 pub spec fn are_wired_apart(digits: [DigitMap], word_count: Int) -> Bool {
   word_count <= max_words

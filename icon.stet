@@ -1,56 +1,99 @@
-// A field of one segment, which is on or off.
+// A field of one or more segments, its parts, which are on or off together.
 import ./changed { Changed, WordIndex }
 import ./disguise { Disguise }
 import ./glass { IconMap, Segment, is_lit, max_words }
 
-pub type Icon { pub readonly segment: Segment, word: WordIndex, mask: u32 }
-  claim @mask != 0
-  claim @word == @segment.word and 0 <= @segment.bit < 32 and @mask == u32(1) << @segment.bit
+// Parts that are in one word.
+type Group { word: WordIndex, mask: u32 }
+
+// Most icons have one part, so part 0 is kept out of the list, where it would be slower to reach.
+pub type Icon {
+  pub readonly segment: Segment,         // Its part 0.
+  pub readonly min_image_size: Size,     // One more than the last word that it's wired to.
+  pub readonly map: ProofOnly<IconMap>,  // The map that it was planned from.
+  first: Group,
+  further: List<Group>,
+}
+  claim @segment.is_part(@map, 0)
+  claim @first.word == @map.word and 0 <= @map.bit < 32 and @first.mask == u32(1) << @map.bit
+  claim @first.word < @min_image_size and every group in @further { group.word < @min_image_size }
 
 internal fn plan_icon(map: IconMap) -> Icon {
-  proved require 0 <= map.word < max_words and 0 <= map.bit < 32
+  proved require map.fits(max_words)
 
-  claim result.is_plan_of(map)
-  claim every word: Int {
-    every bit in 0..32 {
-      result.owns(word, bit) == (word == map.word and bit == map.bit)
-    }
+  claim identical(result.map, map)
+
+  var masks = [u32(0); max_words], last_word = map.word
+  for each in map.further_parts {
+    masks[each.word] |= u32(1) << each.bit
+    last_word = max(last_word, each.word)
   }
 
-  Icon { segment: map.segments()[0], word: map.word, mask: u32(1) << map.bit }
+  var further = List<Group>()
+  for word, mask in masks {
+    if mask != 0 { further.push(Group { word, mask }) }
+  }
+
+  Icon {
+    segment: map.segments()[0],
+    min_image_size: last_word + 1,
+    map: proof_only(map),
+    first: Group { word: map.word, mask: u32(1) << map.bit },
+    further,
+  }
 }
 
-// Turns the icon on or off, and returns its word if that changed.
+// Lights or darkens all of the icon's parts. Returns the words that changed.
 pub fn Icon.show(self, is_on: Bool, edit image: [u32]) -> Changed {
-  require image.size > @segment.word, "the image is too short for this icon"
+  require image.size >= @min_image_size, "the image is too short for this icon"
 
   claim never allocates
   claim never panics
-  claim @read(image) == is_on
+  claim terminates
+  claim @map.shows(is_on, image) and @read(image) == is_on
   claim every word in 0..image.size {
     every bit in 0..32 {
       @owns(word, bit) or has_bit32(image[word], bit) == has_bit32((old image)[word], bit)
     }
   }
 
-  claim every word: Int {
-    result.has(word) == (0 <= word < image.size and image[word] != (old image)[word])
-  }
+  claim result.names_changes(old image, image)
 
-  flips = (image[@word] ^ if is_on { @mask } else { 0 }) & @mask
-  image[@word] ^= flips
-  Changed { bits: u64(Int(flips != 0)) << @word }
+  fill = fill_for(is_on)
+  var changed = @first.show(fill, edit image)
+  for group in @further { changed = changed.union(group.show(fill, edit image)) }
+  changed
 }
 
-// Returns whether the icon is on.
-pub fn Icon.read(self, image: [u32]) -> Bool {
-  require image.size > @segment.word, "the image is too short for this icon"
+// Returns whether the icon is on, or none if only some of its parts are lit, as no update would
+// leave it that way.
+pub fn Icon.read(self, image: [u32]) -> Bool? {
+  require image.size >= @min_image_size, "the image is too short for this icon"
 
   claim never allocates
   claim never panics
-  claim result == is_lit(image, @segment.word, @segment.bit)
+  claim terminates
+  claim (result == true) == @map.shows(true, image)
+  claim (result == false) == @map.shows(false, image)
 
-  image[@word] & @mask != 0
+  is_on = image[@first.word] & @first.mask != 0
+  if @further.is_empty() { return is_on }
+  fill = fill_for(is_on)
+  if @further.all(group => group.flips(fill, image) == 0) { is_on } else { none }
+}
+
+// A word that's all lit or all dark. The loops take this and not a Bool, which they'd branch on.
+fn fill_for(is_on: Bool) -> u32 {
+  if is_on { u32.max_value() } else { 0 }
+}
+
+// Returns the group's bits that differ from the fill.
+fn Group.flips(self, fill: u32, image: [u32]) -> u32 { (image[@word] ^ fill) & @mask }
+
+fn Group.show(self, fill: u32, edit image: [u32]) -> Changed {
+  flips = @flips(fill, image)
+  image[@word] ^= flips
+  Changed { bits: u64(Int(flips != 0)) << @word }
 }
 
 // A dead icon looks like one that's off.
@@ -61,13 +104,6 @@ internal fn Icon.disguise(self) -> Disguise {
 }
 
 // Whether an update may write this bit.
-pub spec fn Icon.owns(self, word: Int, bit: Int) -> Bool {
-  word == @word and 0 <= bit < 32 and has_bit32(@mask, bit)
-}
+pub spec fn Icon.owns(self, word: Int, bit: Int) -> Bool { @map.is_wired(word, bit) }
 
-pub spec fn Icon.is_plan_of(self, map: IconMap) -> Bool {
-  @segment.field == map.name
-    and @segment.bar is none
-    and @segment.word == map.word
-    and @segment.bit == map.bit
-}
+pub spec fn Icon.is_plan_of(self, map: IconMap) -> Bool { identical(@map, map) }

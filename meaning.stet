@@ -135,6 +135,18 @@ pub spec fn DigitMap.look_alike(self, a: Str, b: Str) -> Bool {
   every wire in @wires { has_letter(a, wire.letter) == has_letter(b, wire.letter) }
 }
 
+// One of the icon's parts is on this bit.
+pub spec fn IconMap.is_wired(self, word: Int, bit: Int) -> Bool {
+  (@word == word and @bit == bit)
+    or any each in @further_parts { each.word == word and each.bit == bit }
+}
+
+// The icon's parts are all lit, or all dark.
+pub spec fn IconMap.shows(self, is_on: Bool, image: [u32]) -> Bool {
+  is_lit(image, @word, @bit) == is_on
+    and every each in @further_parts { is_lit(image, each.word, each.bit) == is_on }
+}
+
 // The maps that can be planned.
 pub spec fn Glass.is_valid(self) -> Bool {
   @fits_memory()
@@ -234,6 +246,14 @@ pub spec fn Segment.is_wire(self, field: Str, index: Int, wire: Wire) -> Bool {
     and @bar is some(bar)
     and bar.digit == index
     and bar.letter == wire.letter
+}
+
+// It's the segment of this part of an icon.
+pub spec fn Segment.is_part(self, icon: IconMap, index: Int) -> Bool {
+  @field == icon.name
+    and @bar is none
+    and icon.pins().get(index) == (@word, @bit)
+    and if icon.further_parts.size == 0 { @part is none } else { @part == index }
 }
 
 // With the segment on this bit dead, the field passes for `seen` when it should show `shown`.

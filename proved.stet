@@ -1,7 +1,7 @@
 // Laws about planning a map and then using the plan. This file is only here for its proofs, and the
 // package's users can't import it.
 import ./glass {
-  Glass, NumberMap, are_distinct, halves_are_apart, is_lit, is_wired, legend_at, number_pins,
+  Glass, NumberMap, are_distinct, halves_are_apart, is_wired, legend_at, number_pins,
   numbers_are_wired_apart,
 }
 import ./changed { WordIndex }
@@ -47,7 +47,7 @@ pub fn show_legend(map: Glass, index: Size, text: Str, edit image: [u32]) {
 // The bit is wired to this number, and to no other field.
 pub spec fn is_only_of(map: Glass, index: Int, word: Int, bit: Int) -> Bool {
   (every i, number in map.numbers { (i == index) == is_wired(number.digits, word, bit) })
-    and every icon in map.icons { icon.word != word or icon.bit != bit }
+    and every icon in map.icons { not icon.is_wired(word, bit) }
 }
 
 // Updating an icon changes no segment of a number, and no other icon.
@@ -57,7 +57,7 @@ pub fn show_icon(map: Glass, index: Size, is_on: Bool, edit image: [u32]) {
   claim every word in 0..image.size {
     every bit in 0..32 {
       if has_bit32(image[word], bit) != has_bit32((old image)[word], bit) {
-        (every i, icon in map.icons { (i == index) == (icon.word == word and icon.bit == bit) })
+        (every i, icon in map.icons { (i == index) == icon.is_wired(word, bit) })
           and every number in map.numbers { not is_wired(number.digits, word, bit) }
       }
     }
@@ -101,9 +101,7 @@ spec fn writes(plan: Plan, update: Update, word: Int, bit: Int) -> Bool {
     number.name == name_in(update) and is_wired(number.map.digits, word, bit)
   })
     or any icon in plan.icons {
-      icon.segment.field == name_in(update)
-        and icon.segment.word == word
-        and icon.segment.bit == bit
+      icon.segment.field == name_in(update) and icon.map.is_wired(word, bit)
     }
 }
 
@@ -222,7 +220,7 @@ pub fn legend_is_unmistakable(map: Glass, index: Size, legend: Size, edit image:
   proof seeing_a_legend(field, legend_at(legend), image)
 }
 
-// An icon reads back too.
+// An icon reads back too. The same calls light or darken all of its parts, however many it has.
 pub fn icon_reads_back(
   map: Glass,
   index: Size,
@@ -235,9 +233,7 @@ pub fn icon_reads_back(
 
   spec field = map.icons[index]
   claim succeeds == map.is_valid()
-  claim if succeeds {
-    is_lit(image, field.word, field.bit) == is_on and result == is_on
-  }
+  claim if succeeds { field.shows(is_on, image) and result == is_on }
 
   plan = segments.plan(map)
   proof fields_are_apart(map)

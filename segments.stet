@@ -106,6 +106,6 @@ pub spec fn Plan.is_plan_of(self, map: Glass) -> Bool {
       identical(each.map, map.numbers[i]) and each.min_image_size <= @word_count
     })
     and every i, each in @icons {
-      each.is_plan_of(map.icons[i]) and each.segment.word < @word_count
+      each.is_plan_of(map.icons[i]) and each.min_image_size <= @word_count
     }
 }

@@ -36,7 +36,8 @@ data Found { text: Text }
 fn main() {
   var image = built_in.blank_image(), sent = built_in.blank_image()
   draw_frame(47, true, edit image, edit sent)
-  Console.print("{built_in.numbers[0].read(sent)} {built_in.icons[0].read(sent)}")
+  is_on = built_in.icons[0].read(sent) else panic("it was just shown")
+  Console.print("{built_in.numbers[0].read(sent)} {is_on}")
   charge = built_in.numbers[1]
   if charge.read(sent) is :legend(index) { Console.print(charge.legends[index]) }
 

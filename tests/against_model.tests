@@ -23,9 +23,10 @@ test "updates match the plain version, and leave every other field reading the s
     before = copy image
     i = rng.below(3)
     changed = if rng.below(4) == 0 {
-      lamps[i] = rng.below(2) == 0
-      model.set_bit(edit expected, glass.icons[i].word, glass.icons[i].bit, lamps[i])
-      plan.icons[i].show(lamps[i], edit image)
+      is_on = rng.below(2) == 0
+      lamps[i] = is_on
+      model.set_bit(edit expected, glass.icons[i].word, glass.icons[i].bit, is_on)
+      plan.icons[i].show(is_on, edit image)
     } else if rng.below(3) == 0 {
       legends = glass.numbers[i].legends
       index = rng.below(legends.size + 1)

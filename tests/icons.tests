@@ -14,10 +14,10 @@ test "an icon changes its own bit, and names its word only if that changed" {
 
   expect right.show(false, edit image).is_empty()
   expect right.show(true, edit image).list() == [63]
-  expect image == List.filled(63, others) + [others | 0x8000_0000] and right.read(image)
+  expect image == List.filled(63, others) + [others | 0x8000_0000] and right.read(image) == true
   expect right.show(true, edit image).is_empty()
   expect right.show(false, edit image).list() == [63]
-  expect image == List.filled(64, others) and not right.read(image)
+  expect image == List.filled(64, others) and right.read(image) == false
 }
 
 test "icons are found by name, and start dark" {

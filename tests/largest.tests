@@ -27,5 +27,5 @@ test "every bit of the largest memory can be wired" {
     expect number.read(image) == :number(value)
   }
 
-  expect plan.icons.all(icon => icon.read(image))
+  expect plan.icons.all(icon => icon.read(image) == true)
 }

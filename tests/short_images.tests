@@ -1,5 +1,5 @@
 import runtime
-import segments { Glass, IconMap }
+import segments { Glass, IconMap, Part }
 import sim
 import tasks
 import ./helpers { number_of, straight, with_legends }
@@ -45,5 +45,20 @@ test "an icon refuses an image that lacks its word" {
   expect panic_of(() => {
     var image = List.filled(size, u32(0))
     _ = plan.icons[0].show(true, edit image)
+  }) == expected
+}
+
+test "an icon refuses an image that lacks any part's word, before it writes any" {
+  (first, second, third) = each((2, 0, 1), (0, 2, 1), (0, 1, 2))
+  further_parts: List<Part> = [Part(second, 0), Part(third, 0)]
+  lamp = IconMap { name: "lamp", word: first, bit: 0, further_parts }
+  icon = segments.plan(Glass { word_count: 4, word_bits: 8, icons: [lamp] }).icons[0]
+  size = each(0, 1, 2, 3)
+  expected: Text? = if size == 3 { none } else { "Requires" }
+  expect icon.min_image_size == 3
+  expect panic_of(() => { _ = icon.read(List.filled(size, u32(0))) }) == expected
+  expect panic_of(() => {
+    var image = List.filled(size, u32(0))
+    _ = icon.show(true, edit image)
   }) == expected
 }
