@@ -96,10 +96,14 @@ fn Group.show(self, fill: u32, edit image: [u32]) -> Changed {
   Changed { bits: u64(Int(flips != 0)) << @word }
 }
 
-// A dead icon looks like one that's off.
-internal fn Icon.disguise(self) -> Disguise {
-  claim result.dead == @segment and result.shown is :on and result.seen is :off
+// A dead icon of one part looks like one that's off. With more parts, the others still light.
+internal fn Icon.disguise(self) -> Disguise? {
+  claim (result is none) == (@map.further_parts.size > 0)
+  claim if result is some(found) {
+    found.dead == @segment and found.shown is :on and found.seen is :off
+  }
 
+  if @segment.part is not none { return none }
   Disguise { dead: Frozen.of(@segment), shown: :on, seen: :off }
 }
 

@@ -92,7 +92,10 @@ pub fn Plan.disguises(self) -> List<Disguise> {
   // Joining a list from each number would hold an odometer's millions twice.
   var found = List<Disguise>()
   for each in @numbers { each.add_disguises(edit found) }
-  for each in @icons { found.push(each.disguise()) }
+  for each in @icons {
+    if each.disguise() is some(disguise) { found.push(disguise) }
+  }
+
   found
 }
 

@@ -110,3 +110,11 @@ test "a partly lit icon is neither on nor off, and an update changes just the wo
   expect image == (if is_on { [0x0c, 1, 0] } else { [0, 0, 0] }) and right.read(image) == is_on
   expect changed.has(0) == (image[0] != low) and changed.has(1) == (image[1] != high)
 }
+
+test "only an icon of one part passes for off when a segment is dead" {
+  expect segments.plan(arrows()).disguises().map(disguise => "{disguise}")
+    == ["with stand dead, on reads as off"]
+  expect segments.plan(arrows(left: each([(0, 1), (0, 0)], [(0, 1), (1, 1)]))).disguises().size == 1
+  expect segments.plan(arrows(left: [(0, 1)])).disguises().map(disguise => "{disguise.dead}")
+    == ["left", "stand"]
+}
