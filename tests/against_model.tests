@@ -17,7 +17,7 @@ test "updates match the plain version, and leave every other field reading the s
   plan = segments.plan(glass)
   var image = model.noise(edit rng, glass.word_count), expected = copy image
   var readings = plan.numbers.map(number => number.read(image))
-  var lamps = plan.icons.map(icon => icon.read(image))
+  var lamps = glass.icons.map(icon => model.read_icon(icon, image))
 
   for _ in 0..40 {
     before = copy image
@@ -25,7 +25,7 @@ test "updates match the plain version, and leave every other field reading the s
     changed = if rng.below(4) == 0 {
       is_on = rng.below(2) == 0
       lamps[i] = is_on
-      model.set_bit(edit expected, glass.icons[i].word, glass.icons[i].bit, is_on)
+      model.show_icon(glass.icons[i], is_on, edit expected)
       plan.icons[i].show(is_on, edit image)
     } else if rng.below(3) == 0 {
       legends = glass.numbers[i].legends
@@ -77,7 +77,8 @@ test "a damaged image reads as the value that it looks like, or else as unreadab
 test "moving any segment onto the bit of an icon gets the map refused" (seed: u64) {
   var rng = random.new(seed)
   var glass = model.random_glass(edit rng, 4)
-  other = glass.icons[rng.below(3)]
+  parts = model.parts(glass.icons[rng.below(3)])
+  other = parts[rng.below(parts.size)]
   edit digits = glass.numbers[rng.below(3)].digits
   edit wires = digits[rng.below(digits.size)].wires
   edit wire = wires[rng.below(wires.size)]

@@ -135,6 +135,21 @@ fn plain_disguises(map: NumberMap) -> List<Text> {
   lines
 }
 
+// Kills each part of an icon that's on. A dead part changes nothing in one that's off.
+fn plain_icon_disguises(map: IconMap) -> List<Text> {
+  var lines = List<Text>()
+  for index, dead in model.parts(map) {
+    var image = [u32(0); 64]
+    model.show_icon(map, true, edit image)
+    model.set_bit(edit image, dead.word, dead.bit, false)
+    if model.read_icon(map, image) == false {
+      lines.push("with {model.part_name(map, index)} dead, on reads as off")
+    }
+  }
+
+  lines
+}
+
 test "the list is what killing each segment under each value finds" (seed: u64) {
   var rng = random.new(seed)
   glass = model.random_glass(edit rng, 3)
@@ -145,8 +160,7 @@ test "a plan's list has every field's disguises, in the map's order" (seed: u64)
   var rng = random.new(seed)
   glass = model.random_glass(edit rng, 2)
   expect segments.plan(glass).disguises().map(disguise => "{disguise}")
-    == glass.numbers.flat_map(plain_disguises)
-      + glass.icons.map(icon => "with {icon.name} dead, on reads as off")
+    == glass.numbers.flat_map(plain_disguises) + glass.icons.flat_map(plain_icon_disguises)
 }
 
 // With four digits, two of them have whole runs of ten to skip. The maxes end a run early, late or

@@ -1,7 +1,7 @@
 // A plain version of the package, which sets one segment at a time straight from the map, and
 // random glasses to compare the two on.
 import random
-import segments { DigitMap, Glass, IconMap, NumberMap, Reading, Shapes, Wire }
+import segments { DigitMap, Glass, IconMap, NumberMap, Part, Reading, Shapes, Wire }
 
 pub fn set_bit(edit image: [u32], word: Int, bit: Int, is_on: Bool) {
   if is_on { image[word] |= u32(1) << bit } else { image[word] &= ~(u32(1) << bit) }
@@ -47,6 +47,27 @@ fn draw(map: NumberMap, shapes: [Text], edit image: [u32]) {
       set_bit(edit image, wire.word, wire.bit, shape.chars.has(wire.letter))
     }
   }
+}
+
+pub fn parts(map: IconMap) -> List<Part> { [Part(map.word, map.bit)] + map.further_parts }
+
+pub fn part_name(map: IconMap, index: Int) -> Text {
+  if parts(map).size == 1 { map.name } else { "{map.name}[{index}]" }
+}
+
+pub fn show_icon(map: IconMap, is_on: Bool, edit image: [u32]) {
+  for each in parts(map) { set_bit(edit image, each.word, each.bit, is_on) }
+}
+
+// An icon reads as the value whose update would change nothing.
+pub fn read_icon(map: IconMap, image: [u32]) -> Bool? {
+  for is_on in [true, false] {
+    var shown = copy image
+    show_icon(map, is_on, edit shown)
+    if shown == image { return is_on }
+  }
+
+  none
 }
 
 // The field's segments in an image, and nothing else.
@@ -108,7 +129,7 @@ pub fn noise(edit rng: random.Rng, word_count: Int) -> List<u32> {
   List.filled_by(word_count, _ => u32(rng.below(1 << 32)))
 }
 
-// Three numbers and three icons, on bits that are dealt out at random.
+// Three numbers and three icons of up to six parts, on bits that are dealt out at random.
 pub fn random_glass(edit rng: random.Rng, max_digits: Int) -> Glass {
   (word_count, word_bits) = [(64, 32), (64, 16), (28, 32), (40, 23)][rng.below(4)]
   var pins = List.filled_by(word_count * word_bits, i => (i / word_bits, i % word_bits))
@@ -123,7 +144,12 @@ pub fn random_glass(edit rng: random.Rng, max_digits: Int) -> Glass {
 
   for name in ["left", "right", "beam"] {
     (word, bit) = pins.pop() else panic("there are pins to spare")
-    glass.icons.push(IconMap { name, word, bit })
+    further_parts = List.filled_by([0, 0, 1, 2, 5][rng.below(5)], _ => {
+      pin = pins.pop() else panic("there are pins to spare")
+      Part(pin.0, pin.1)
+    })
+
+    glass.icons.push(IconMap { name, word, bit, further_parts })
   }
 
   glass

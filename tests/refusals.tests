@@ -28,9 +28,9 @@ fn refusal(glass: Glass) -> Text {
 
 fn unwired_pins(glass: Glass) -> List<(Int, Int)> {
   wires = glass.numbers.flat_map(number => number.digits.flat_map(digit => digit.wires))
-  wired = Set.of(
-    wires.map(wire => (wire.word, wire.bit)) + glass.icons.map(icon => (icon.word, icon.bit))
-  )
+  parts = glass.icons.flat_map(model.parts)
+  wired =
+    Set.of(wires.map(wire => (wire.word, wire.bit)) + parts.map(each => (each.word, each.bit)))
   List.filled_by(64 * 32, pin => (pin / 32, pin % 32)).filter(pin => not wired.has(pin))
 }
 
@@ -52,8 +52,11 @@ fn spoil(edit rng: random.Rng, fault: Fault, edit number: NumberMap, glass: Glas
       "{name}[{index}].{wire.letter} is wired to word {wire.word} bit 32, which the memory doesn't have"
     }
     :shared_bit => {
-      number.digits[index].wires[at] = Wire(wire.letter, icon.word, icon.bit)
-      "{name}[{index}].{wire.letter} and {icon.name} are both wired to word {icon.word} bit {icon.bit}"
+      parts = model.parts(icon)
+      count = rng.below(parts.size)
+      (word, bit) = (parts[count].word, parts[count].bit)
+      number.digits[index].wires[at] = Wire(wire.letter, word, bit)
+      "{name}[{index}].{wire.letter} and {model.part_name(icon, count)} are both wired to word {word} bit {bit}"
     }
     :negative_max => {
       number.max = -1
