@@ -1,5 +1,5 @@
 // Two versions of a scooter's glass. They have the same fields, and nothing else in common.
-import segments { DigitMap, Glass, IconMap, NumberMap, Shapes, Wire, half_digit }
+import segments { DigitMap, Glass, IconMap, NumberMap, Part, Shapes, Wire, half_digit }
 
 // Takes the (word, bit) of the segments a, b, c and so on.
 fn digit(pins: [(Int, Int)], shapes: Shapes = segments.seven_segment) -> DigitMap {
@@ -46,7 +46,8 @@ pub const mark_1 = Glass {
   ],
 }
 
-// A cheaper controller with five bytes, wired however the traces fell.
+// A cheaper controller with five bytes, wired however the traces fell. Its left arrow is cut into a
+// head and a tail.
 pub const mark_2 = Glass {
   word_count: 5,
   word_bits: 8,
@@ -73,7 +74,7 @@ pub const mark_2 = Glass {
     },
   ],
   icons: [
-    IconMap { name: "left", word: 0, bit: 1 },
+    IconMap { name: "left", word: 0, bit: 1, further_parts: [Part(3, 4)] },
     IconMap { name: "right", word: 4, bit: 5 },
     IconMap { name: "stand", word: 2, bit: 2 },
   ],

@@ -1,5 +1,5 @@
 // Takes the same short ride behind two versions of the glass, and then kills a segment.
-import segments { Changed, DigitMap, Disguise, Glass, Number, Plan }
+import segments { Changed, DigitMap, Disguise, Glass, IconMap, Number, Plan }
 import ./glasses { mark_1, mark_2 }
 
 const low_percent = 10
@@ -79,15 +79,22 @@ fn print_glass(glass: Glass, image: [u32], caption: Str) {
     for edit row in rows { row.add("   ") }
   }
 
-  lamps = glass.icons.filter(icon => (image[icon.word] >> icon.bit) & 1 == 1)
+  lamps = glass.icons.filter(icon => is_all_lit(icon, image))
   rows[1].add(lamps.map(icon => "[{icon.name}]").join(" "))
   rows[2].add(caption)
   for row in rows { Console.print(row.trim_end()) }
 }
 
 fn is_lit(digit: DigitMap, letter: Char, image: [u32]) -> Bool {
-  digit.wires.any(wire => wire.letter == letter and (image[wire.word] >> wire.bit) & 1 == 1)
+  digit.wires.any(wire => wire.letter == letter and is_set(image, wire.word, wire.bit))
 }
+
+fn is_all_lit(icon: IconMap, image: [u32]) -> Bool {
+  is_set(image, icon.word, icon.bit)
+    and icon.further_parts.all(each => is_set(image, each.word, each.bit))
+}
+
+fn is_set(image: [u32], word: Int, bit: Int) -> Bool { (image[word] >> bit) & 1 == 1 }
 
 fn main() {
   Console.print("Mark 1")

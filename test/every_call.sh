@@ -54,6 +54,6 @@ out/every_call > printed
 diff - printed <<'END'
 number(47) true
 Lo
-424 281
+423 281
 with speed[1].a dead, 70 reads as 10
 END
