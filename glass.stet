@@ -113,6 +113,7 @@ internal fn Wire.segment(self, field: Str, digit: Int) -> Segment {
 // Returns a segment for each part, in order.
 internal fn IconMap.segments(self) -> List<Segment> {
   claim result.map(segment => (segment.word, segment.bit)) == @pins()
+  claim every index, segment in result { segment.is_part(self, index) }
 
   parts = [Part(@word, @bit)] + @further_parts
   List.filled_by(parts.size, index => Segment {

@@ -1,7 +1,7 @@
 // A field of one or more segments, its parts, which are on or off together.
 import ./changed { Changed, WordIndex }
 import ./disguise { Disguise }
-import ./glass { IconMap, Segment, is_lit, max_words }
+import ./glass { IconMap, Part, Segment, has_part, max_words }
 
 // Parts that are in one word.
 type Group { word: WordIndex, mask: u32 }
@@ -15,32 +15,63 @@ pub type Icon {
   further: List<Group>,
 }
   claim @segment.is_part(@map, 0)
+  claim @map.fits(@min_image_size) and every group in @further { group.word < @min_image_size }
   claim @first.word == @map.word and 0 <= @map.bit < 32 and @first.mask == u32(1) << @map.bit
-  claim @first.word < @min_image_size and every group in @further { group.word < @min_image_size }
+  claim are_grouped(@map.further_parts, @further)
 
 internal fn plan_icon(map: IconMap) -> Icon {
   proved require map.fits(max_words)
 
-  claim identical(result.map, map)
+  claim never panics
+  claim result.is_plan_of(map)
+  claim any bit in 0..32 { map.is_wired(result.min_image_size - 1, bit) }
 
-  var masks = [u32(0); max_words], last_word = map.word
-  for each in map.further_parts {
-    masks[each.word] |= u32(1) << each.bit
-    last_word = max(last_word, each.word)
-  }
-
-  var further = List<Group>()
-  for word, mask in masks {
-    if mask != 0 { further.push(Group { word, mask }) }
-  }
+  var last_word = map.word
+  for each in map.further_parts { last_word = max(last_word, each.word) }
 
   Icon {
     segment: map.segments()[0],
     min_image_size: last_word + 1,
     map: proof_only(map),
     first: Group { word: map.word, mask: u32(1) << map.bit },
-    further,
+    further: group_by_word(map.further_parts),
   }
+}
+
+fn group_by_word(parts: [Part]) -> List<Group> {
+  proved require every each in parts { 0 <= each.word < max_words and 0 <= each.bit < 32 }
+
+  claim never panics
+  claim are_grouped(parts, result)
+  claim every group in result {
+    any each in parts { each.word == group.word }
+  }
+
+  var masks = [u32(0); max_words]
+  for at, each in parts {
+    invariant every done in parts[..at] { has_bit32(masks[done.word], done.bit) }
+    invariant every word in 0..max_words {
+      every bit in 0..32 {
+        if has_bit32(masks[word], bit) { has_part(parts, word, bit) }
+      }
+    }
+
+    invariant every word in 0..max_words {
+      masks[word] == 0 or any other in parts { other.word == word }
+    }
+
+    masks[each.word] |= u32(1) << each.bit
+  }
+
+  var groups = List<Group>()
+  for word, mask in masks {
+    invariant every group in groups { group.mask == masks[group.word] and group.mask != 0 }
+    invariant every each in parts { each.word >= word or covers(groups, each.word, each.bit) }
+
+    if mask != 0 { groups.push(Group { word, mask }) }
+  }
+
+  groups
 }
 
 // Lights or darkens all of the icon's parts. Returns the words that changed.
@@ -61,7 +92,28 @@ pub fn Icon.show(self, is_on: Bool, edit image: [u32]) -> Changed {
 
   fill = fill_for(is_on)
   var changed = @first.show(fill, edit image)
-  for group in @further { changed = changed.union(group.show(fill, edit image)) }
+  for at, group in @further {
+    invariant every word in 0..image.size {
+      every bit in 0..32 {
+        has_bit32(image[word], bit)
+          == if (word == @map.word and bit == @map.bit) or covers(@further[..at], word, bit) {
+            is_on
+          } else {
+            has_bit32((old image)[word], bit)
+          }
+      }
+    }
+
+    // Bits only change toward the fill, so a word that has changed can't change back.
+    invariant every word in 0..image.size {
+      (image[word] ^ (old image)[word]) & (image[word] ^ fill) == 0
+    }
+
+    invariant changed.names_changes(old image, image)
+
+    changed = changed.union(group.show(fill, edit image))
+  }
+
   changed
 }
 
@@ -105,6 +157,19 @@ internal fn Icon.disguise(self) -> Disguise? {
 
   if @segment.part is not none { return none }
   Disguise { dead: Frozen.of(@segment), shown: :on, seen: :off }
+}
+
+spec fn covers(groups: [Group], word: Int, bit: Int) -> Bool {
+  any group in groups { group.word == word and has_bit32(group.mask, bit) }
+}
+
+// The groups have the bits of these parts, and no others.
+spec fn are_grouped(parts: [Part], groups: [Group]) -> Bool {
+  (every each in parts { covers(groups, each.word, each.bit) }) and every group in groups {
+    every bit in 0..32 {
+      if has_bit32(group.mask, bit) { has_part(parts, group.word, bit) }
+    }
+  }
 }
 
 // Whether an update may write this bit.

@@ -137,8 +137,11 @@ pub spec fn DigitMap.look_alike(self, a: Str, b: Str) -> Bool {
 
 // One of the icon's parts is on this bit.
 pub spec fn IconMap.is_wired(self, word: Int, bit: Int) -> Bool {
-  (@word == word and @bit == bit)
-    or any each in @further_parts { each.word == word and each.bit == bit }
+  (@word == word and @bit == bit) or has_part(@further_parts, word, bit)
+}
+
+pub spec fn has_part(parts: [Part], word: Int, bit: Int) -> Bool {
+  any each in parts { each.word == word and each.bit == bit }
 }
 
 // The icon's parts are all lit, or all dark.

@@ -1,8 +1,8 @@
 // Laws about planning a map and then using the plan. This file is only here for its proofs, and the
 // package's users can't import it.
 import ./glass {
-  Glass, NumberMap, are_distinct, halves_are_apart, is_wired, legend_at, number_pins,
-  numbers_are_wired_apart,
+  Glass, NumberMap, are_distinct, halves_are_apart, icon_pins, icons_are_apart, parts_are_pins,
+  is_wired, legend_at, number_pins, numbers_are_wired_apart,
 }
 import ./changed { WordIndex }
 import ./number {
@@ -241,11 +241,47 @@ pub fn icon_reads_back(
   prove icon.is_plan_of(field)
   _ = icon.show(is_on, edit image)
   for update in later {
+    // No other field's update writes a part of this one.
+    invariant field.shows(is_on, image)
+
     prove not writes(plan, update, field.word, field.bit)
+    prove every each in field.further_parts { not writes(plan, update, each.word, each.bit) }
     apply(plan, update, edit image)
   }
 
   icon.read(image)
+}
+
+// Turn an icon on and kill any one of its parts. It never reads as on, and it reads as off just
+// when that's listed as a disguise.
+pub fn read_with_a_dead_part(
+  map: Glass,
+  index: Size,
+  word: WordIndex,
+  bit: Size,
+  edit image: [u32],
+) -> (Bool?, Disguise?) {
+  require index < map.icons.size, word < image.size, bit < 32
+  proved require map.icons[index].is_wired(word, bit)
+
+  claim succeeds == map.is_valid()
+  claim if succeeds {
+    if result.1 is some(disguise) {
+      result.0 == false and disguise.dead.word == word and disguise.dead.bit == bit
+    } else {
+      result.0 is none
+    }
+  }
+
+  plan = segments.plan(map)
+  spec field = map.icons[index]
+  proof halves_are_apart(number_pins(map.numbers), icon_pins(map.icons))
+  proof icons_are_apart(map.icons)
+  icon = plan.icons[index]
+  _ = icon.show(true, edit image)
+  image[word] &= ~(u32(1) << bit)
+  prove if field.further_parts.size > 0 { field.pins()[0] != field.pins()[1] }
+  (icon.read(image), icon.disguise())
 }
 
 // A name that the map doesn't give a number finds none, and the same goes for icons.
@@ -488,11 +524,23 @@ proof fn fields_are_apart(map: Glass) {
   require are_distinct(map.pins())
 
   claim every i, a in map.icons {
-    every j, b in map.icons { i == j or a.word != b.word or a.bit != b.bit }
+    every j, b in map.icons {
+      every word: Int {
+        every bit: Int {
+          i == j or not a.is_wired(word, bit) or not b.is_wired(word, bit)
+        }
+      }
+    }
   }
 
   claim every icon in map.icons {
-    every number in map.numbers { not is_wired(number.digits, icon.word, icon.bit) }
+    every number in map.numbers {
+      every word: Int {
+        every bit: Int {
+          not icon.is_wired(word, bit) or not is_wired(number.digits, word, bit)
+        }
+      }
+    }
   }
 
   claim every i, a in map.numbers {
@@ -503,6 +551,18 @@ proof fn fields_are_apart(map: Glass) {
         }
       }
     }
+  }
+
+  halves_are_apart(number_pins(map.numbers), icon_pins(map.icons))
+  icons_are_apart(map.icons)
+  prove every icon in map.icons {
+    every word: Int {
+      every bit: Int {
+        if icon.is_wired(word, bit) { icon.pins().has((word, bit)) }
+      }
+    }
+  } by {
+    parts_are_pins(icon)
   }
 
   prove every j in 0..map.numbers.size {

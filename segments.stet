@@ -50,6 +50,7 @@ pub fn plan(map: Glass) -> Plan fails Refusal {
 
   map.check_wiring()
   proof glass.numbers_are_wired_apart(map)
+  proof glass.icons_fit(map)
   numbers = map.numbers.map(each => plan_number(each, map.word_count))
   Plan { word_count: map.word_count, numbers, icons: map.icons.map(plan_icon) }
 }

@@ -1,4 +1,4 @@
-// What a check of the whole glass's wiring says about each of its numbers.
+// What a check of the whole glass's wiring says about each of its fields.
 part of glass
 
 pub proof fn numbers_are_wired_apart(map: Glass) {
@@ -9,6 +9,47 @@ pub proof fn numbers_are_wired_apart(map: Glass) {
   prove every i, number in map.numbers { are_wired_apart(number.digits, map.word_count) } by {
     piece_is_distinct(map.numbers, each => digit_pins(each.digits), i)
     digits_are_wired_apart(number.digits, map.word_count)
+  }
+}
+
+pub proof fn icons_fit(map: Glass) {
+  require are_distinct(map.pins()), map.fits_memory()
+
+  claim every icon in map.icons { icon.fits(map.word_count) }
+
+  prove every icon in map.icons { icon.fits(map.word_count) } by {
+    parts_are_pins(icon)
+    prove every pin in icon.pins() { icon_pins(map.icons).has(pin) }
+    prove every pin in icon.pins() { map.has_pin(pin) }
+  }
+}
+
+pub proof fn parts_are_pins(icon: IconMap) {
+  claim icon.pins().has((icon.word, icon.bit))
+  claim every each in icon.further_parts { icon.pins().has((each.word, each.bit)) }
+}
+
+pub proof fn icons_are_apart(icons: [IconMap]) {
+  require are_distinct(icon_pins(icons))
+
+  claim every icon in icons {
+    are_distinct(icon.pins()) and every pin in icon.pins() { icon_pins(icons).has(pin) }
+  }
+
+  claim every i, icon in icons {
+    every j in 0..i {
+      every pin in icons[j].pins() { not icon.pins().has(pin) }
+    }
+  }
+
+  prove every i, icon in icons {
+    are_distinct(icon.pins())
+      and (every pin in icon.pins() { icon_pins(icons).has(pin) })
+      and every j in 0..i {
+        every pin in icons[j].pins() { not icon.pins().has(pin) }
+      }
+  } by {
+    piece_is_distinct(icons, each => each.pins(), i)
   }
 }
 
