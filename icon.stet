@@ -49,6 +49,7 @@ fn group_by_word(parts: [Part]) -> List<Group> {
 
   var masks = [u32(0); max_words]
   for at, each in parts {
+    // The masks have the bits of the parts so far, and no bit that isn't a part's.
     invariant every done in parts[..at] { has_bit32(masks[done.word], done.bit) }
     invariant every word in 0..max_words {
       every bit in 0..32 {
@@ -56,16 +57,12 @@ fn group_by_word(parts: [Part]) -> List<Group> {
       }
     }
 
-    invariant every word in 0..max_words {
-      masks[word] == 0 or any other in parts { other.word == word }
-    }
-
     masks[each.word] |= u32(1) << each.bit
   }
 
   var groups = List<Group>()
   for word, mask in masks {
-    invariant every group in groups { group.mask == masks[group.word] and group.mask != 0 }
+    // The parts in the words before this one have their groups.
     invariant every each in parts { each.word >= word or covers(groups, each.word, each.bit) }
 
     if mask != 0 { groups.push(Group { word, mask }) }
@@ -93,6 +90,7 @@ pub fn Icon.show(self, is_on: Bool, edit image: [u32]) -> Changed {
   fill = fill_for(is_on)
   var changed = @first.show(fill, edit image)
   for at, group in @further {
+    // The parts so far are as was asked, and every other bit is as it was.
     invariant every word in 0..image.size {
       every bit in 0..32 {
         has_bit32(image[word], bit)

@@ -275,7 +275,6 @@ pub fn read_with_a_dead_part(
 
   plan = segments.plan(map)
   spec field = map.icons[index]
-  proof halves_are_apart(number_pins(map.numbers), icon_pins(map.icons))
   proof icons_are_apart(map.icons)
   icon = plan.icons[index]
   _ = icon.show(true, edit image)
@@ -561,8 +560,6 @@ proof fn fields_are_apart(map: Glass) {
         if icon.is_wired(word, bit) { icon.pins().has((word, bit)) }
       }
     }
-  } by {
-    parts_are_pins(icon)
   }
 
   prove every j in 0..map.numbers.size {

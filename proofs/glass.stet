@@ -17,11 +17,7 @@ pub proof fn icons_fit(map: Glass) {
 
   claim every icon in map.icons { icon.fits(map.word_count) }
 
-  prove every icon in map.icons { icon.fits(map.word_count) } by {
-    parts_are_pins(icon)
-    prove every pin in icon.pins() { icon_pins(map.icons).has(pin) }
-    prove every pin in icon.pins() { map.has_pin(pin) }
-  }
+  prove every icon in map.icons { icon.fits(map.word_count) } by { parts_are_pins(icon) }
 }
 
 pub proof fn parts_are_pins(icon: IconMap) {
