@@ -70,10 +70,11 @@ demo/main.stet draws a short ride on two versions of the glass, whose maps are i
 | `plan.blank_image()` | Makes an image. Any array or list with a u32 for each word will do. If it lacks one of a field's words, that field's `show`, `show_legend` and `read` panic before they touch it. |
 | `number.show(value, edit image)` | Draws 0 to `max`, or the overflow mark for any other value. Returns the changed words. |
 | `number.show_legend(text, edit image)` | Draws the legend that has just this text, or the overflow mark for any other text. Returns the changed words. |
-| `icon.show(is_on, edit image)` | Turns an icon on or off, and returns its word if that changed. |
+| `icon.show(is_on, edit image)` | Turns an icon on or off, with all of its parts. Returns the changed words. |
 | `changed.union(other)` | Combines the changed words of a frame. If you update one field twice in it, a word may have changed back. |
-| `number.read(image)` | Returns `:number(n)`, `:overflow`, `:legend(index)` or `:unreadable`. A legend's text is `number.legends[index]`. An icon's `read` returns a Bool. |
-| `plan.disguises()`, `number.disguises()` | Lists each `dead` segment, value `shown` and value `seen` instead. A dead icon always passes for one that's off. |
+| `number.read(image)` | Returns `:number(n)`, `:overflow`, `:legend(index)` or `:unreadable`. A legend's text is `number.legends[index]`. |
+| `icon.read(image)` | Returns a `Bool?`: true if it's on, false if it's off, and none if only some of its parts are lit. |
+| `plan.disguises()`, `number.disguises()` | Lists each `dead` segment, value `shown` and value `seen` instead. A dead icon of one part always passes for one that's off, and an icon of several has no disguises. |
 | `number.each_disguise(visit)` | Visits them without storing them. A six-digit odometer has four million, which take 160 MB as a list, and each further digit has about twelve times as many. |
 
 ## Legends
@@ -90,6 +91,18 @@ A map is refused if a legend:
 - has more characters than the field has digits;
 - needs a shape or a wire that its digit lacks;
 - looks like a number from 0 to `max`, with or without stray zeros, or like the overflow mark, or like another of the field's legends. So "SO" is refused with a `max` of 99, as it looks like 50, and accepted with a `max` of 45.
+
+## Icons in several parts
+
+A large icon may be cut into parts, such as an arrow's head and tail. Its `word` and `bit` are part 0, and it can list any count of further parts, in any words and in any order. A `Part` is a word and a bit:
+
+    IconMap { name: "left", word: 0, bit: 1, further_parts: [Part(2, 7)] }
+
+It's still one field with one name. `icon.show` lights or darkens all of its parts in one update, so firmware switches it in the same way on every glass. The demo's second glass has a left arrow in two parts.
+
+Each part needs a bit of its own. A message counts them from 0, as in `left[1] is wired to word 3 bit 0, which the memory doesn't have`, and a `Segment` has that count as its `part`. An icon of one part is written by its name alone, and its `part` is none. `icon.segment` is always part 0.
+
+No update leaves an icon partly lit, so `read` returns none for that, and the next update mends it. To ask whether an icon is on, write `icon.read(image) == true`. A rider doesn't take half an arrow for one that's off either, so one dead part of several is no disguise.
 
 ## Readings and disguises
 
@@ -124,6 +137,8 @@ The planner arranges each field's glyphs to match its wiring, so an update is on
 | Speed, 2½ digits | 11 ns | 34 ns |
 | Odometer, 6 digits | 15 ns | 80 ns |
 
+An icon's update is one masked write for part 0, which takes about 3 ns, and one for each word that has further parts.
+
 Visiting the odometer's 4,200,000 disguises takes about a quarter of a second. One with a stray zero takes about half as long again as the others. With unusual shapes the search may try most values for each segment, even if it finds few.
 
 A dozen legends make no difference to those times, and showing one of them on the odometer takes 24 ns. A field's legends are searched in order, so planning them and finding their disguises take time by the square of their count, whatever the `max` is. Ten thousand take about a second in all (test/fault_codes.stet).
@@ -133,18 +148,18 @@ A dozen legends make no difference to those times, and showing one of them on th
 The claims are stated in terms of the map alone. meaning.stet says which maps are valid, what a value looks like and what a disguise is, and proved.stet has the rules that span several calls.
 
 Proved, for every map, value and image:
-- **Planning.** Every valid map is accepted, and no other, without a panic. A map that gives two segments one bit is refused, and no other map is refused for that reason.
+- **Planning.** Every valid map is accepted, and no other, without a panic. A map that gives two segments one bit is refused, even if they're parts of one icon, and no other map is refused for that reason.
 - **Names.** A name finds the field that the map gives it, and any other name finds none.
-- **Showing.** A number's update lights the segments of the map's shapes for that value, or of the overflow mark if it doesn't fit, and darkens the field's others. A legend's does the same for its characters, and any other text shows the overflow mark. An icon's sets its own bit.
+- **Showing.** A number's update lights the segments of the map's shapes for that value, or of the overflow mark if it doesn't fit, and darkens the field's others. A legend's does the same for its characters, and any other text shows the overflow mark. An icon's leaves its parts all lit or all dark, as was asked, however many it has.
 - **Other fields.** An update changes only bits that the map wires to that field, and never a segment of another field.
 - **Changed words.** An update names every word that it changed, and no other. A union and a `for` loop lose none of them.
-- **Reading.** A field reads back as it was shown, or as overflow if that didn't fit or wasn't one of its legends, after any updates of other fields. Any image reads as a number, as overflow or as a legend only if the field's segments look exactly like that.
+- **Reading.** A field reads back as it was shown, or as overflow if that didn't fit or wasn't one of its legends, after any updates of other fields. Any image reads as a number, as overflow or as a legend only if the field's segments look exactly like that. An icon reads as on just when all of its parts are lit, and as off just when all are dark.
 - **Legends.** On a healthy glass, a legend looks like no number of its field, with or without stray zeros, nor like its overflow mark or another of its legends.
-- **Disguises.** `number.each_disguise` finds every disguise, legends included, and nothing else, unless your `visit` stops it. A disguise is just what you'd get by showing a value, darkening one segment, and finding that the field passes for another value in one of the two ways above. A segment and a value shown pass for one value at most.
+- **Disguises.** `number.each_disguise` finds every disguise, legends included, and nothing else, unless your `visit` stops it. A disguise is just what you'd get by showing a value, darkening one segment, and finding that the field passes for another value in one of the two ways above. A segment and a value shown pass for one value at most. An icon has a disguise just when a dead part makes it read as off, which is when it has no other part.
 - **No panics.** `show`, `show_legend` and `read` never panic on an image that has the plan's `word_count` words, and nor does `disguises` on any plan. Running out of memory isn't covered, and a long field can have more disguises than fit.
 - **No allocation.** `show`, `show_legend` and `read` allocate nothing, and nor does finding a field by name, a union, or a `for` loop over the changed words.
 
-Checked at run time: `show`, `show_legend` and `read` first test that the image has the field's words, and panic if it doesn't, with nothing written. A number needs `min_image_size` words.
+Checked at run time: `show`, `show_legend` and `read` first test that the image has the field's words, and panic if it doesn't, with nothing written. A number or an icon needs its `min_image_size` words.
 
 Only tested, with examples and against a plain version:
 - What's found is handed over. The disguise proof stops at the one line that calls `visit`, so that line is only tested, and so are the few by which `number.disguises` and `plan.disguises` collect the list.
@@ -153,3 +168,4 @@ Only tested, with examples and against a plain version:
 - `seven_segment` and `half_digit` are the usual shapes, and only the first has the characters above.
 - An update takes few shifts.
 - A program that adds the package can be released, and the example above prints what it says (test/readme.sh, test/every_call.sh).
+- An icon with all 2,048 bits of the largest memory can be planned as a constant (test/one_big_icon.stet).
