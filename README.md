@@ -2,7 +2,7 @@
 
 A Stet package for segment displays whose wiring keeps changing. Give it a map of which memory bit lights each segment, and it plans the masked shifts that put speed, charge, legends such as "Err" and icons into the display's words. It also reads images back, and lists the values that a dead segment would make pass for other valid values.
 
-Add it to a program with `stet add PATH/TO/THIS/FOLDER dash/segments`. Your first `stet prove` or release then proves the package again, which takes most of a minute.
+Add it to a program with `stet add PATH/TO/THIS/FOLDER dash/segments`. Your first `stet prove` or release then proves again just the claims that your program relies on, and `stet prove deps` proves them all. Either can take most of a minute.
 
 ```stet
 import dash/segments { DigitMap, Glass, IconMap, NumberMap, Plan, Wire }
@@ -148,24 +148,28 @@ A dozen legends make no difference to those times, and showing one of them on th
 The claims are stated in terms of the map alone. meaning.stet says which maps are valid, what a value looks like and what a disguise is, and proved.stet has the rules that span several calls.
 
 Proved, for every map, value and image:
-- **Planning.** Every valid map is accepted, and no other, without a panic. A map that gives two segments one bit is refused, even if they're parts of one icon, and no other map is refused for that reason.
+- **Planning.** Every valid map is accepted, and no other, without a panic. A map that gives two segments one bit is refused, even if they're parts of one icon. A refusal blames a shared bit only if there is one.
 - **Names.** A name finds the field that the map gives it, and any other name finds none.
 - **Showing.** A number's update lights the segments of the map's shapes for that value, or of the overflow mark if it doesn't fit, and darkens the field's others. A legend's does the same for its characters, and any other text shows the overflow mark. An icon's leaves its parts all lit or all dark, as was asked, however many it has.
 - **Other fields.** An update changes only bits that the map wires to that field, and never a segment of another field.
-- **Changed words.** An update names every word that it changed, and no other. A union and a `for` loop lose none of them.
-- **Reading.** A field reads back as it was shown, or as overflow if that didn't fit or wasn't one of its legends, after any updates of other fields. Any image reads as a number, as overflow or as a legend only if the field's segments look exactly like that. An icon reads as on just when all of its parts are lit, and as off just when all are dark.
-- **Legends.** On a healthy glass, a legend looks like no number of its field, with or without stray zeros, nor like its overflow mark or another of its legends.
-- **Disguises.** `number.each_disguise` finds every disguise, legends included, and nothing else, unless your `visit` stops it. A disguise is just what you'd get by showing a value, darkening one segment, and finding that the field passes for another value in one of the two ways above. A segment and a value shown pass for one value at most. An icon has a disguise just when a dead part makes it read as off, which is when it has no other part.
+- **Changed words.** An update names every word that it changed, and no other. `changed.union` and a `for` loop lose none of those words.
+- **Reading.** A field reads back as it was shown, even after updates of other fields. A number that didn't fit, or a text that isn't one of its legends, reads as overflow. An image reads as a number, as overflow or as a legend only if the field's segments look exactly like that. An icon reads as on just when all of its parts are lit, and as off just when all are dark.
+- **Legends.** On a healthy glass, a legend never looks like its field's overflow mark, another of its legends, or a number as the field draws it, with or without stray zeros.
+- **Disguises.** `number.each_disguise` finds every disguise, legends included, unless your `visit` stops it, and finds nothing else. A disguise is a value that, with one segment dark, passes for another in one of the two ways under "Readings and disguises". One dead segment never makes a value pass for two others. A dead part makes an icon read as off only if it's the icon's one part, and that's an icon's only disguise.
 - **No panics.** `show`, `show_legend` and `read` never panic on an image that has the plan's `word_count` words, and nor does `disguises` on any plan. Running out of memory isn't covered, and a long field can have more disguises than fit.
-- **No allocation.** `show`, `show_legend` and `read` allocate nothing, and nor does finding a field by name, a union, or a `for` loop over the changed words.
+- **No allocation.** `show`, `show_legend` and `read` allocate nothing, and nor does finding a field by name, `changed.union`, or a `for` loop over the changed words.
+
+The rules for legends and disguises leave out some looks that a rider could still take for a number:
+- **A number with too few zeros, or with dark digits after it.** With a `min_digits` of 2, the field draws 5 as "05". So the legend "S" is accepted though it looks like " 5", and a dead segment that leaves " 5" isn't listed. The legend "S " is accepted too, whatever the `min_digits`.
+- **A number that has lost its decimal point.** The point is listed as an icon that reads as off, but 12.5 isn't listed as reading 125.
 
 Checked at run time: `show`, `show_legend` and `read` first test that the image has the field's words, and panic if it doesn't, with nothing written. A number or an icon needs its `min_image_size` words.
 
 Only tested, with examples and against a plain version:
-- What's found is handed over. The disguise proof stops at the one line that calls `visit`, so that line is only tested, and so are the few by which `number.disguises` and `plan.disguises` collect the list.
+- Each disguise that's found reaches your `visit`, or the list that `number.disguises` or `plan.disguises` returns. That goes for an icon's too.
 - Disguises come in order, and each comes once. Whole lists are compared on random fields of up to four digits, some with odd zeros, overflow marks and legends, and on a six-digit odometer (test/odometer.stet).
-- A refusal gives the right reason and place, apart from what's said above of a shared bit. The texts of refusals and disguises are right.
-- `seven_segment` and `half_digit` are the usual shapes, and only the first has the characters above.
+- A refusal gives the right reason and place. The texts of refusals and disguises are right.
+- `seven_segment` and `half_digit` are the usual shapes, and only the first has the characters listed under "Legends".
 - An update takes few shifts.
 - A program that adds the package can be released, and the example above prints what it says (test/readme.sh, test/every_call.sh).
 - An icon with all 2,048 bits of the largest memory can be planned as a constant (test/one_big_icon.stet).
