@@ -14,8 +14,14 @@ pub fn number_of(max: Int, digits: List<DigitMap>, min_digits: Int = 1) -> Numbe
 }
 
 // Plans a glass with one field, which has these legends.
-pub fn with_legends(name: Str, max: Int, digits: List<DigitMap>, legends: List<Text>) -> Number {
-  map = NumberMap { name, max, digits, legends }
+pub fn with_legends(
+  name: Str,
+  max: Int,
+  digits: List<DigitMap>,
+  legends: List<Text>,
+  min_digits: Int = 1,
+) -> Number {
+  map = NumberMap { name, max, digits, min_digits, legends }
   segments.plan(Glass { word_count: 64, word_bits: 32, numbers: [map] }).numbers[0]
 }
 
