@@ -29,6 +29,19 @@ pub fn straight_digits(count: Int) -> List<DigitMap> {
   List.filled_by(count, word => straight(word))
 }
 
+// Digits whose overflow mark looks like this text of numerals, dashes and spaces.
+pub fn marked_digits(mark: Str) -> List<DigitMap> {
+  List.filled_by(mark.size, word => {
+    overflow: Text = match mark[word] {
+      ' ' => ""
+      '-' => "g"
+      else => seven_segment.numerals[mark[word] - '0']
+    }
+
+    straight(word, shapes: Shapes { ..seven_segment, overflow })
+  })
+}
+
 pub fn listed(number: Number) -> List<Text> { number.disguises().map(disguise => "{disguise}") }
 
 // The disguises by one segment, each as "85 as 5".

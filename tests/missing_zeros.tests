@@ -1,6 +1,6 @@
 // A field that draws 5 as "05" can be left with too few zeros, and a rider takes " 5" for 5 too.
 import segments { Number }
-import ./helpers { listed, straight_digits, with_legends }
+import ./helpers { listed, marked_digits, straight_digits, with_legends }
 
 fn trip(legends: List<Text>, max: Int = 999) -> Number {
   with_legends("trip", max, straight_digits(3), legends, min_digits: 3)
@@ -20,4 +20,33 @@ test "a legend that looks like a number with too few zeros is refused" {
 test "a legend may be dark, end in dark digits, or look like a number above the max" {
   expect listed(trip(["Lo", "", "S  "])).size == 2100
   expect refusal(["SO"], max: 45) == "accepted"
+}
+
+// The disguises of the overflow mark and the legends.
+fn of_other_values(number: Number) -> List<Text> {
+  number.disguises().filter(each => each.shown is not :number(_)).map(each => "{each}")
+}
+
+test "a legend that loses its dash passes for a number with too few zeros, but is unreadable" {
+  temp = with_legends("temp", 99, straight_digits(2), ["-5"], min_digits: 2)
+  expect listed(temp).size == 141
+  expect of_other_values(temp) == [`with temp[0].g dead, "-5" reads as 5`]
+  expect temp.read([0x00, 0x6d]) == :unreadable
+}
+
+test "so does an overflow mark that loses its dash" {
+  temp = with_legends("temp", 99, marked_digits("-0"), [], min_digits: 2)
+  expect listed(temp).size == 141
+  expect of_other_values(temp) == ["with temp[0].g dead, overflow reads as 0"]
+}
+
+test "any count of zeros may be missing, but a dark digit can't follow the number" {
+  signed = trip(["-5", "-05", "- 5", "-5 "])
+  expect listed(signed).size == 2103
+  expect listed(signed).filter(line => not line.has('"')) == listed(trip([]))
+  expect of_other_values(signed) == [
+    `with trip[0].g dead, "-05" reads as 5`,
+    `with trip[0].g dead, "- 5" reads as 5`,
+    `with trip[1].g dead, "-5" reads as 5`,
+  ]
 }
