@@ -89,6 +89,11 @@ pub spec fn NumberMap.is_stray_zero(self, width: Int, index: Int, value: Int) ->
   @digits.size - width <= index < @digits.size - @min_digits and @prefix(index, value) == 0
 }
 
+// The digit shows a leading zero for this number, but would be dark if `min_digits` were `width`.
+pub spec fn NumberMap.is_missing_zero(self, width: Int, index: Int, value: Int) -> Bool {
+  @digits.size - @min_digits <= index < @digits.size - width and @prefix(index, value) == 0
+}
+
 // The field has the zeros to draw this number with `width` for its `min_digits`.
 pub spec fn NumberMap.can_pad(self, width: Int, value: Int) -> Bool {
   @fits(value) and every index, digit in @digits {
@@ -99,12 +104,13 @@ pub spec fn NumberMap.can_pad(self, width: Int, value: Int) -> Bool {
 // The letters that a digit would light for it then.
 pub spec fn NumberMap.padded_shape(self, width: Int, index: Int, value: Int) -> Str {
   digit = @digits.get(index) else return ""
+  if @is_missing_zero(width, index, value) { return "" }
   if @is_stray_zero(width, index, value) { digit.zero() } else { @shape(index, value) }
 }
 
-// The field looks like the number, with any count of stray zeros before it.
+// The field looks like the number, with any count of leading zeros.
 pub spec fn NumberMap.shows_padded(self, value: Int, image: [u32]) -> Bool {
-  any width in @min_digits..=@digits.size { @shows_padded_to(width, value, image) }
+  any width in 1..=@digits.size { @shows_padded_to(width, value, image) }
 }
 
 pub spec fn NumberMap.shows_padded_to(self, width: Int, value: Int, image: [u32]) -> Bool {
@@ -118,8 +124,8 @@ pub spec fn NumberMap.is_largest_padded(self, value: Int, image: [u32]) -> Bool 
 }
 
 // A rider takes the field for this value: it looks just like it, or else it looks like no value,
-// and this is the largest number that it looks like with stray zeros. Legends needn't be ruled out
-// for that, as a valid map has none that looks so.
+// and this is the largest number that it looks like with another `min_digits`. Legends needn't be
+// ruled out for that, as a valid map has none that looks so.
 pub spec fn NumberMap.passes_for(self, value: Int, image: [u32]) -> Bool {
   @shows(value, image)
     or ((every other in -1..=@max { not @shows(other, image) })
@@ -224,15 +230,15 @@ pub spec fn NumberMap.has_clear_legends(self) -> Bool {
   every legend in @lowest()..-1 { @is_clear(legend) }
 }
 
-// The legend looks like no earlier one, nor the overflow mark, nor any number, even with stray
-// zeros.
+// The legend looks like no earlier one, nor the overflow mark, nor a number with any count of
+// leading zeros.
 pub spec fn NumberMap.is_clear(self, legend: Int) -> Bool {
   (every other in legend + 1..=@max { not @look_alike(other, legend) })
     and every number in 0..=@max { not @looks_padded(legend, number) }
 }
 
 pub spec fn NumberMap.looks_padded(self, legend: Int, number: Int) -> Bool {
-  any width in @min_digits..=@digits.size { @looks_padded_to(width, legend, number) }
+  any width in 1..=@digits.size { @looks_padded_to(width, legend, number) }
 }
 
 pub spec fn NumberMap.looks_padded_to(self, width: Int, legend: Int, number: Int) -> Bool {
@@ -264,12 +270,12 @@ pub spec fn NumberMap.is_disguised(self, word: Int, bit: Int, shown: Int, seen: 
   @lowest() <= shown <= @max
     and @lowest() <= seen <= @max
     and @lights(shown, word, bit)
-    and (@fades_to(word, bit, shown, seen) or @fades_to_stray_zeros(word, bit, shown, seen))
+    and (@fades_to(word, bit, shown, seen) or @fades_to_wrong_zeros(word, bit, shown, seen))
 }
 
 // What's left of `shown` looks like no value, and `seen` is the largest number that it would look
-// like with a larger `min_digits`.
-pub spec fn NumberMap.fades_to_stray_zeros(
+// like with another `min_digits`.
+pub spec fn NumberMap.fades_to_wrong_zeros(
   self,
   word: Int,
   bit: Int,
@@ -296,9 +302,9 @@ pub spec fn NumberMap.fades_to(self, word: Int, bit: Int, shown: Int, seen: Int)
   }
 }
 
-// It would do so with any count of stray zeros before it.
+// It would do so with any count of leading zeros.
 pub spec fn NumberMap.fades_to_padded(self, word: Int, bit: Int, shown: Int, seen: Int) -> Bool {
-  any width in @min_digits..=@digits.size { @fades_to_width(word, bit, shown, seen, width) }
+  any width in 1..=@digits.size { @fades_to_width(word, bit, shown, seen, width) }
 }
 
 pub spec fn NumberMap.fades_to_width(

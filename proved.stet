@@ -198,8 +198,8 @@ pub fn legend_reads_back(
   reading
 }
 
-// A rider can't take a healthy legend for another of its field's values, or for a number behind
-// stray zeros.
+// A rider can't take a healthy legend for another of its field's values, or for a number with any
+// count of leading zeros.
 pub fn legend_is_unmistakable(map: Glass, index: Size, legend: Size, edit image: [u32]) {
   require index < map.numbers.size, legend < map.numbers[index].legends.size
 
@@ -293,7 +293,7 @@ pub proof fn only_mapped_names_are_found(map: Glass, name: Str) {
 
 // What the search calls a disguise is what a rider would meet. Show a value and kill a segment, and
 // another valid value is one of its disguises just when the field reads as that, or else is
-// unreadable, and has that number behind stray zeros.
+// unreadable, and has that number with too many leading zeros or too few.
 pub fn read_with_a_dead_segment(
   map: Glass,
   index: Size,
@@ -335,28 +335,31 @@ pub fn read_with_a_dead_segment(
   reading
 }
 
-// A number with stray zeros is just what an update would draw if `min_digits` were that large, on
-// any map that could be planned so.
-pub proof fn stray_zeros_are_a_wider_field(
+// A padded number is just what an update would draw with that `min_digits`. That goes for every
+// smaller one, and for a larger one on any map that could be planned so.
+pub proof fn padding_is_another_min_digits(
   map: NumberMap,
-  wider: NumberMap,
+  other: NumberMap,
   value: Int,
   image: [u32],
 ) {
-  require wider.digits == map.digits, wider.max == map.max, wider.min_digits >= map.min_digits
-  require wider.is_valid(), map.fits(value)
+  require other.digits == map.digits, other.max == map.max, map.fits(value)
+  require other.min_digits <= map.min_digits or other.is_valid()
 
-  claim map.shows_padded_to(wider.min_digits, value, image) == wider.shows(value, image)
+  claim map.shows_padded_to(other.min_digits, value, image) == other.shows(value, image)
+  claim if 1 <= other.min_digits <= map.digits.size and other.shows(value, image) {
+    map.shows_padded(value, image)
+  }
 
   prove every index, digit in map.digits {
-    other = wider.digits[index]
-    other.wires == digit.wires and other.shapes.numerals == digit.shapes.numerals
+    twin = other.digits[index]
+    twin.wires == digit.wires and twin.shapes.numerals == digit.shapes.numerals
   }
 
   prove every index in 0..map.digits.size {
-    wider.prefix(index, value) == map.prefix(index, value)
+    other.prefix(index, value) == map.prefix(index, value)
   } by {
-    prefixes_agree(map, wider, index, value)
+    prefixes_agree(map, other, index, value)
   }
 }
 
@@ -379,8 +382,8 @@ pub proof fn a_value_has_one_disguise(
     map.look_alike(a, b)
   }
 
-  legends_hide_no_stray_zeros(map, word, bit, shown, a, b)
-  legends_hide_no_stray_zeros(map, word, bit, shown, b, a)
+  legends_hide_no_number(map, word, bit, shown, a, b)
+  legends_hide_no_number(map, word, bit, shown, b, a)
 }
 
 // On any map that's accepted, the search finds every disguise, legends included.
@@ -428,7 +431,7 @@ proof fn prefixes_agree(a: NumberMap, b: NumberMap, index: Int, value: Int) {
   if index < a.digits.size - 1 { prefixes_agree(a, b, index + 1, value) }
 }
 
-proof fn legends_hide_no_stray_zeros(
+proof fn legends_hide_no_number(
   map: NumberMap,
   word: Int,
   bit: Int,
@@ -442,7 +445,7 @@ proof fn legends_hide_no_stray_zeros(
     and map.fades_to(word, bit, shown, legend)
     and map.fades_to_padded(word, bit, shown, number))
 
-  prove every width in map.min_digits..=map.digits.size {
+  prove every width in 1..=map.digits.size {
     if map.fades_to(word, bit, shown, legend)
         and map.fades_to_width(word, bit, shown, number, width) {
       map.looks_padded_to(width, legend, number)

@@ -75,7 +75,7 @@ pub proof fn darkening(
   prove every seen in map.lowest()..=map.max {
     map.shows_padded(seen, damaged) == map.fades_to_padded(word, bit, shown, seen)
   } by {
-    prove every width in map.min_digits..=map.digits.size {
+    prove every width in 1..=map.digits.size {
       map.shows_padded_to(width, seen, damaged) == map.fades_to_width(word, bit, shown, seen, width)
     }
   }
@@ -278,7 +278,7 @@ proof fn Bank.proposes_enough(self, at: Int, wire_at: Int, dead: u64) {
     }
   } by {
     disguises_are_padded(@map, wire.word, wire.bit, shown, seen)
-    prove every width in @map.min_digits..=@map.digits.size {
+    prove every width in 1..=@map.digits.size {
       if @map.fades_to_width(wire.word, wire.bit, shown, seen, width) {
         digit.is_mistaken(dead, @map.prefix(index, shown))
       }

@@ -22,7 +22,7 @@ fn plain_disguises(max: Int, min_digits: Int) -> List<(Int, Int, Int)> {
   var values = Map<u64, Int>(), passing = Map<u64, Int>(), found = List<(Int, Int, Int)>()
   for value in 0..=max {
     values[look_of(value, min_digits)] = value
-    for width in min_digits..=digit_count { passing[look_of(value, width)] = value }
+    for width in 1..=digit_count { passing[look_of(value, width)] = value }
   }
 
   for segment in 0..digit_count * 7 {

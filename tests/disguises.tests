@@ -260,6 +260,23 @@ test "with odd zeros and marks, the list is still what the plain version finds" 
   }
 }
 
+// A digit that lights its leading zero may use the dark for a numeral. So the dark digits at the
+// left of a damaged field may have been part of the number, and now pass for missing zeros.
+test "with dark numerals, the list is still what the plain version finds" (seed: u64) {
+  var rng = random.new(seed)
+  count = 2 + rng.below(3)
+  min_digits = 2 + rng.below(count - 1)
+  digits = List.filled_by(count, word => {
+    var numerals: List<Text> = ["a", "b", "c", "d", "ab", "ac", "ad", "bc", "abc", "abd"]
+    rng.shuffle(edit numerals)
+    if word >= count - min_digits and rng.below(4) > 0 { numerals[rng.below(4)] = "" }
+    straight(word, "abcd", Shapes { numerals, overflow: "abcd" })
+  })
+
+  map = NumberMap { name: "n", max: rng.below(min(10.pow(count), 1500)), digits, min_digits }
+  expect listed(plan_of(map)) == plain_disguises(map)
+}
+
 fn plan_of(map: NumberMap) -> Number {
   segments.plan(Glass { word_count: 4, word_bits: 32, numbers: [map] }).numbers[0]
 }

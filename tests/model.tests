@@ -91,18 +91,15 @@ pub fn valid_looks(map: NumberMap) -> Map<List<Bool>, Reading> {
   looks
 }
 
-// Every look that a rider takes for a value. Those with stray zeros are found by showing each
-// number with each larger `min_digits`.
+// Every look that a rider takes for a value. Those with too many zeros or too few are found by
+// showing each number with each `min_digits`.
 pub fn passing_looks(map: NumberMap) -> Map<List<Bool>, Reading> {
   var looks = Map<List<Bool>, Reading>(), image = [u32(0); 64]
-  wider = List.filled_by(map.digits.size - map.min_digits, more => NumberMap {
-    ..map,
-    min_digits: map.min_digits + 1 + more,
-  })
+  paddings = List.filled_by(map.digits.size, more => NumberMap { ..map, min_digits: 1 + more })
 
   // A larger number replaces a smaller one, and a valid look replaces them all.
   for value in 0..=map.max {
-    for padded in wider {
+    for padded in paddings {
       if not has_zeros_for(padded, value) { continue }
       show(padded, value, edit image)
       looks[look(map, image)] = :number(value)
