@@ -14,7 +14,7 @@ None.
 8. A map is refused only for a fault that README.md or these notes give.
 9. An update is never left half made.
 10. An image reads as a value only if an update could have drawn it.
-11. On a healthy glass, a legend never looks like a number of its field, with or without stray zeros, its overflow mark or another of its legends.
+11. On a healthy glass, a legend never looks like a number of its field, with any count of leading zeros, its overflow mark or another of its legends.
 12. A text that a field doesn't list as a legend shows the overflow mark, so an old value is never left standing.
 13. After an icon's update, its parts are all lit or all dark, as was asked.
 14. Firmware switches an icon in the same way, however many parts a glass gives it.
@@ -29,7 +29,8 @@ None.
 - The overflow mark is a valid value, so a dead segment that makes it pass for a number, or a number for it, is listed.
 - The memory has up to 64 words of up to 32 bits.
 - The search for disguises may be slow on long fields with contrived shapes.
-- A stray leading zero, a gap or a number above the `max` is unreadable. Of those, only a stray zero is a disguise.
+- A stray or missing leading zero, a gap or a number above the `max` is unreadable. Of those, only a wrong count of zeros is a disguise.
+- A number that still passes for itself has no entry, even if a dark numeral lets a smaller number fit the look too.
 - A stray zero has the digit's own shape for 0, whatever that is. If that shape is dark, the digit counts as a zero and not as a gap.
 - A field that's all dark is unreadable, unless that's the shape of one of its numbers, as with an empty gauge, or it lists a dark legend.
 - The overflow mark has to light something, and mustn't look like any number of its field.

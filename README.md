@@ -90,7 +90,7 @@ Other shapes, `half_digit` among them, have none. Give them your own, as in `cha
 A map is refused if a legend:
 - has more characters than the field has digits;
 - needs a shape or a wire that its digit lacks;
-- looks like a number from 0 to `max`, with or without stray zeros, or like the overflow mark, or like another of the field's legends. So "SO" is refused with a `max` of 99, as it looks like 50, and accepted with a `max` of 45.
+- looks like a number from 0 to `max`, with any count of leading zeros, or like the overflow mark, or like another of the field's legends. So "SO" is refused with a `max` of 99, as it looks like 50, and accepted with a `max` of 45.
 
 ## Icons in several parts
 
@@ -109,9 +109,9 @@ No update leaves an icon partly lit, so `read` returns none for that, and the ne
 A reading is strict, so that firmware can check its own image: a field reads as a value only if an update could have drawn it. A disguise is about what a rider would make of the glass. With a lit segment dead, a field passes for a value in either of two ways:
 
 1. It looks exactly like that value, which may be the overflow mark or a legend.
-2. It looks like no value, but looks as the field would draw a number from 0 to `max` if its `min_digits` were larger. If odd shapes leave a choice of numbers, it passes for the largest.
+2. It looks like no value, but looks as the field would draw a number from 0 to `max` with another `min_digits`, from 1 to its count of digits. If odd shapes leave a choice of numbers, it passes for the largest.
 
-So with the middle bar of the tens dead, 85 shows as "05". That's listed as "with speed[0].g dead, 85 reads as 5", though `read` calls the image `:unreadable`. If "05" were the field's overflow mark, it would be listed as overflow instead.
+So with the middle bar of the tens dead, 85 shows as "05". That's listed as "with speed[0].g dead, 85 reads as 5", though `read` calls the image `:unreadable`. If "05" were the field's overflow mark, it would be listed as overflow instead. In the same way, a field that draws 5 as "05" passes for 5 when the legend "-5" loses its dash. A number that has only lost a leading zero passes for itself, and that isn't listed.
 
 A legend can be the value shown, the one seen or both, as in `with speed[0].c dead, 61 reads as "E1"`. In an entry it's `:legend(text)`. Each segment's entries with a legend follow its others, in order of the value shown: numbers rising, then the overflow mark, then legends in the map's order.
 
@@ -154,13 +154,13 @@ Proved, for every map, value and image:
 - **Other fields.** An update changes only bits that the map wires to that field, and never a segment of another field.
 - **Changed words.** An update names every word that it changed, and no other. `changed.union` and a `for` loop lose none of those words.
 - **Reading.** A field reads back as it was shown, even after updates of other fields. A number that didn't fit, or a text that isn't one of its legends, reads as overflow. An image reads as a number, as overflow or as a legend only if the field's segments look exactly like that. An icon reads as on just when all of its parts are lit, and as off just when all are dark.
-- **Legends.** On a healthy glass, a legend never looks like its field's overflow mark, another of its legends, or a number as the field draws it, with or without stray zeros.
+- **Legends.** On a healthy glass, a legend never looks like its field's overflow mark, another of its legends, or a number as the field would draw it with any `min_digits`.
 - **Disguises.** `number.each_disguise` finds every disguise, legends included, unless your `visit` stops it, and finds nothing else. A disguise is a value that, with one segment dark, passes for another in one of the two ways under "Readings and disguises". One dead segment never makes a value pass for two others. A dead part makes an icon read as off only if it's the icon's one part, and that's an icon's only disguise.
 - **No panics.** `show`, `show_legend` and `read` never panic on an image that has the plan's `word_count` words, and nor does `disguises` on any plan. Running out of memory isn't covered, and a long field can have more disguises than fit.
 - **No allocation.** `show`, `show_legend` and `read` allocate nothing, and nor does finding a field by name, `changed.union`, or a `for` loop over the changed words.
 
 The rules for legends and disguises leave out some looks that a rider could still take for a number:
-- **A number with too few zeros, or with dark digits after it.** With a `min_digits` of 2, the field draws 5 as "05". So the legend "S" is accepted though it looks like " 5", and a dead segment that leaves " 5" isn't listed. The legend "S " is accepted too, whatever the `min_digits`.
+- **A number with dark digits after it.** The legend "S " is accepted, though it looks like "5 ".
 - **A number that has lost its decimal point.** The point is listed as an icon that reads as off, but 12.5 isn't listed as reading 125.
 
 Checked at run time: `show`, `show_legend` and `read` first test that the image has the field's words, and panic if it doesn't, with nothing written. A number or an icon needs its `min_image_size` words.

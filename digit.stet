@@ -198,55 +198,57 @@ pub fn Digit.read(self, picture: u64, left_prefix: Int) -> Int? {
   left_prefix * 10 + try @numerals(left_prefix).find(picture & @mask)
 }
 
-// Returns the lowest prefix above `after` whose glyph could pass for another if the bit `dead` of
-// its picture stayed dark.
-pub fn Digit.next_mistaken_prefix(self, dead: u64, after: Int) -> Int? {
+// Returns the lowest prefix above `after` that could pass for another if the bit `dead` of its
+// picture stayed dark. Either its glyph is left as a numeral, or it's the `vanishing` one.
+pub fn Digit.next_suspect_prefix(self, dead: u64, vanishing: Int?, after: Int) -> Int? {
   proved require after >= -1
+  proved require if vanishing is some(prefix) { prefix <= @place.max_prefix }
 
   claim never panics
   claim if result is some(next) {
-    after < next <= @place.max_prefix and @is_mistaken(dead, next)
+    after < next <= @place.max_prefix and @is_suspect(dead, vanishing, next)
   }
 
   claim every prefix in after + 1..=@place.max_prefix {
-    if @is_mistaken(dead, prefix) { result is some(next) and next <= prefix }
+    if @is_suspect(dead, vanishing, prefix) { result is some(next) and next <= prefix }
   }
 
   if after >= @place.max_prefix { return none }
   for prefix in after + 1..=@place.max_prefix {
-    invariant every tried in after + 1..prefix { not @is_mistaken(dead, tried) }
+    invariant every tried in after + 1..prefix { not @is_suspect(dead, vanishing, tried) }
 
     glyph = @glyph(u64(prefix))
-    if glyph & dead != 0 and @could_pass(glyph & ~dead, prefix) { return prefix }
+    if vanishing == prefix or (glyph & dead != 0 and @could_pass(glyph & ~dead)) { return prefix }
 
     // Past the leading zeros, every run of ten has the same glyphs.
     if not @place.is_leftmost and prefix - max(after, 9) >= 10 {
       proof @mistakes_repeat(dead, prefix)
-      return none
+      return if vanishing is some(later) and later > prefix { later } else { none }
     }
   }
 
   none
 }
 
-// Whether the glyph is a numeral, or a blank where this prefix has nothing to its left. A numeral
-// counts even if it goes above the max, since the digits to the left may pass for stray zeros.
-fn Digit.could_pass(self, glyph: u64, prefix: Int) -> Bool {
-  claim result == @is_passable(glyph, prefix)
+// Whether the glyph is a numeral. It counts even if it goes above the max, since the digits to the
+// left may pass for leading zeros.
+fn Digit.could_pass(self, glyph: u64) -> Bool {
+  claim result == @is_passable(glyph)
 
-  is_leading = @place.is_leftmost or prefix < 10
-  @zero == glyph or (@read(glyph, 0) is some(numeral) and (numeral > 0 or is_leading))
+  @zero == glyph or (@read(glyph, 0) is some(numeral) and numeral > 0)
 }
 
-// Without the bit `dead`, the prefix's glyph could pass for another.
+pub spec fn Digit.is_suspect(self, dead: u64, vanishing: Int?, prefix: Int) -> Bool {
+  vanishing == prefix or @is_mistaken(dead, prefix)
+}
+
+// Without the bit `dead`, the prefix's glyph is left as a numeral.
 pub spec fn Digit.is_mistaken(self, dead: u64, prefix: Int) -> Bool {
-  @glyph_at(prefix) & dead != 0 and @is_passable(@glyph_at(prefix) & ~dead, prefix)
+  @glyph_at(prefix) & dead != 0 and @is_passable(@glyph_at(prefix) & ~dead)
 }
 
-pub spec fn Digit.is_passable(self, glyph: u64, prefix: Int) -> Bool {
-  @zero == glyph or any numeral in 0..=@place.max_prefix {
-    @reads_as(glyph, 0, numeral) and (numeral > 0 or @place.is_leftmost or prefix < 10)
-  }
+pub spec fn Digit.is_passable(self, glyph: u64) -> Bool {
+  @zero == glyph or any numeral in 1..=@place.max_prefix { @reads_as(glyph, 0, numeral) }
 }
 
 pub spec fn Place.is_of(self, map: NumberMap, index: Int) -> Bool {

@@ -6,7 +6,7 @@ import ./glass { NumberMap, Segment }
 pub type Value = number(Int) | overflow | legend(Frozen<Text>) | on | off
 
 // If the segment `dead` stays dark, then a field that was told to show `shown` looks like a healthy
-// one that shows `seen`, apart from any stray leading zeros. The disguises of one segment share
+// one that shows `seen`, apart from its count of leading zeros. The disguises of one segment share
 // their `dead`.
 pub data Disguise { dead: Frozen<Segment>, shown: Value, seen: Value }
 

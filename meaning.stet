@@ -269,6 +269,7 @@ pub spec fn Segment.is_part(self, icon: IconMap, index: Int) -> Bool {
 pub spec fn NumberMap.is_disguised(self, word: Int, bit: Int, shown: Int, seen: Int) -> Bool {
   @lowest() <= shown <= @max
     and @lowest() <= seen <= @max
+    and seen != shown
     and @lights(shown, word, bit)
     and (@fades_to(word, bit, shown, seen) or @fades_to_wrong_zeros(word, bit, shown, seen))
 }

@@ -1,12 +1,12 @@
 // A field of digits, which shows a number, the overflow mark or a legend.
 part legend_search
 part legends
+part padding
 part search
-part stray_zeros
 part proofs/disguises
 part proofs/legends
 part proofs/number
-part proofs/stray_zeros
+part proofs/padding
 
 import ./changed { Changed }
 import ./digit {
@@ -46,11 +46,12 @@ pub type Number {
   pub readonly legends: List<Text>,
   pub readonly min_image_size: Size,       // One more than the last word that it's wired to.
   pub readonly map: ProofOnly<NumberMap>,  // The map that it was planned from.
+  digit_count: Size,
   banks: List<Bank>,
   legend_pictures: List<List<u64>>,  // Each legend has a picture for each bank.
 }
   claim @name == @map.name and @max == @map.max and @max >= 0
-  claim 1 <= @map.min_digits <= @map.digits.size
+  claim 1 <= @map.min_digits <= @map.digits.size and @digit_count == @map.digits.size
   claim are_in_a_row(@banks, @map, 0) and @banks.size > 0
   claim every index in 0..@map.digits.size { @map.is_valid_digit(index) }
   claim @legends == @map.legends and are_legend_pictures(@legend_pictures, @banks, @map)
@@ -146,6 +147,7 @@ internal fn plan_number(map: NumberMap, word_count: Int) -> Number fails Refusal
     legends: map.legends,
     min_image_size,
     map: proof_only(map),
+    digit_count: map.digits.size,
     banks,
     legend_pictures,
   }
@@ -399,14 +401,30 @@ inline fn Number.read_from(self, first: Int, image: [u32]) -> Int? {
     (result == value) == (@map.fits(value) and shows_from(@map, first, value, image))
   }
 
+  @read_prefix(first, @digit_count, image)
+}
+
+// Reads just the digits first..end in that way, and returns the prefix of the last of them.
+inline fn Number.read_prefix(self, first: Int, end: Int, image: [u32]) -> Int? {
+  proved require image.size >= @min_image_size and 0 <= first < end <= @digit_count
+
+  claim never panics
+  claim if result is some(prefix) { 0 <= prefix <= @map.prefix(end - 1, @max) }
+  claim every value in 0..=@max {
+    (result == @map.prefix(end - 1, value)) == shows_up_to(@map, first, end, value, image)
+  }
+
   var prefix = 0, index = 0
   for at, bank in reverse @banks {
-    invariant index == edge(@banks, at, @map) and is_read_up_to(@map, first, index, prefix, image)
+    invariant index == edge(@banks, at, @map) and index <= end
+    invariant is_read_up_to(@map, first, index, prefix, image)
 
     picture = gather(bank.moves, image)
     for left, digit in reverse bank.digits {
-      invariant index == bank.end - left and is_read_up_to(@map, first, index, prefix, image)
+      invariant index == bank.end - left and index <= end
+      invariant is_read_up_to(@map, first, index, prefix, image)
 
+      if index == end { return prefix }
       if index >= first {
         next = digit.read(picture, prefix)
         proof bank.reading_a_digit(first, left, picture, prefix, next, image)

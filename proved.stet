@@ -461,7 +461,7 @@ proof fn mark_is_no_number(map: NumberMap, value: Int, image: [u32]) {
   }
 }
 
-// A damaged field passes for the value that was shown just when the dead segment was dark anyway.
+// A damaged field passes only for the value that was shown if the dead segment was dark anyway.
 proof fn only_lit_segments_disguise(map: NumberMap, word: Int, bit: Int, shown: Int, image: [u32]) {
   require map.is_valid()
   require every seen in map.lowest()..=map.max {
@@ -471,7 +471,7 @@ proof fn only_lit_segments_disguise(map: NumberMap, word: Int, bit: Int, shown: 
 
   claim every seen in map.lowest()..=map.max {
     if map.lowest() <= shown <= map.max and map.passes_for(seen, image) {
-      map.lights(shown, word, bit) == (seen != shown)
+      map.lights(shown, word, bit) or seen == shown
     }
   }
 

@@ -27,27 +27,44 @@ pub fn Number.each_disguise<E>(self, visit: fn(Disguise) fails E) fails E {
   claim before report(disguise, _) { disguise.is_real(@map) }
   claim if succeeds { are_reported_up_to(@map, @map.digits.size) }
 
+  var index = 0
   for at, bank in reverse @banks {
     // The digits to the left of this bank are done.
-    invariant are_reported_up_to(@map, edge(@banks, at, @map))
+    invariant index == edge(@banks, at, @map) and are_reported_up_to(@map, index)
 
     for left, digit in reverse bank.digits {
-      invariant are_reported_up_to(@map, bank.end - left)
+      invariant index == bank.end - left and are_reported_up_to(@map, index)
 
-      spec index = bank.end - 1 - left
       for done, dead in digit.segments {
         invariant every i, wire in @map.digits[index].wires {
           if i < done { are_reported(@map, wire.word, wire.bit) }
         }
 
         dead_in_picture = picture_bit(bank.moves, dead.word, dead.bit)
-        proof bank.proposes_enough(left, done, dead_in_picture)
+        vanishing = @vanishing_prefix(index, dead)
+        proof bank.proposes_enough(left, done, dead_in_picture, vanishing)
         spec own = @map.digits[index].wires[done]
         prove dead.word == own.word and dead.bit == own.bit
-        @each_disguise_by(Frozen.of(dead), digit, dead_in_picture, visit)
+        @each_disguise_by(Frozen.of(dead), digit, dead_in_picture, vanishing, visit)
       }
+
+      index += 1
     }
   }
+}
+
+// Returns the prefix of this digit for which nothing so far is lit but the dead segment. What's
+// left of that passes for dark leading zeros. It can be above 9, as a numeral may be dark.
+fn Number.vanishing_prefix(self, index: Int, dead: Segment) -> Int? {
+  proved require 0 <= index < @digit_count and 0 <= dead.word < max_words and 0 <= dead.bit < 32
+
+  claim never panics
+  claim is_vanishing_prefix(result, @map, index, dead.word, dead.bit)
+
+  var image = [u32(0); max_words]
+  image[dead.word] = u32(1) << dead.bit
+  proof seeing_one_segment(@map, index + 1, dead.word, dead.bit, image)
+  @read_prefix(0, index + 1, image)
 }
 
 // The digit only proposes values, which saves trying them all. Each is then drawn and damaged, to
@@ -57,10 +74,11 @@ fn Number.each_disguise_by<E>(
   dead: Frozen<Segment>,
   digit: Digit,
   dead_in_picture: u64,
+  vanishing: Int?,
   visit: fn(Disguise) fails E,
 ) fails E {
   proved require @map.has_segment(dead) and 0 <= dead.word < max_words and 0 <= dead.bit < 32
-  proved require proposes(digit, dead_in_picture, @map, dead.word, dead.bit)
+  proved require proposes(digit, dead_in_picture, vanishing, @map, dead.word, dead.bit)
 
   claim before report(disguise, _) { disguise.is_real(@map) }
   claim if succeeds { are_reported(@map, dead.word, dead.bit) }
@@ -69,7 +87,7 @@ fn Number.each_disguise_by<E>(
 
   weight = digit.place.weight
   var prefix = -1
-  while digit.next_mistaken_prefix(dead_in_picture, prefix) is some(next) {
+  while digit.next_suspect_prefix(dead_in_picture, vanishing, prefix) is some(next) {
     invariant every value in 0..=@max {
       if value / weight <= prefix { is_reported(@map, dead.word, dead.bit, value) }
     }
@@ -115,7 +133,9 @@ fn Number.each_disguise_among<E>(
     spec healthy = image
     image[dead.word] &= ~(u32(1) << dead.bit)
     proof darkening(@map, dead.word, dead.bit, value, healthy, image)
-    if @passes_for(image) is some(seen) {
+
+    // A number that has only lost a leading zero passes for itself.
+    if @passes_for(image) is some(seen) and seen != value {
       report(Disguise { dead, shown: :number(value), seen: :number(seen) }, visit)
     }
   }

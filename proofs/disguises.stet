@@ -15,18 +15,59 @@ spec fn is_mark_reported(map: NumberMap, word: Int, bit: Int) -> Bool {
   }
 }
 
-// The digit's mistaken prefixes take in each number that passes for another, and only numbers that
+// The digit's suspect prefixes take in each number that passes for another, and only numbers that
 // light the dead segment.
-spec fn proposes(digit: Digit, dead: u64, map: NumberMap, word: Int, bit: Int) -> Bool {
+spec fn proposes(
+  digit: Digit,
+  dead: u64,
+  vanishing: Int?,
+  map: NumberMap,
+  word: Int,
+  bit: Int,
+) -> Bool {
   digit.place.weight > 0
     and map.max / digit.place.weight == digit.place.max_prefix
+    and (if vanishing is some(prefix) { prefix <= digit.place.max_prefix })
     and every shown in 0..=map.max {
-      if digit.is_mistaken(dead, shown / digit.place.weight) {
+      if digit.is_suspect(dead, vanishing, shown / digit.place.weight) {
         map.lights(shown, word, bit)
       } else {
         every seen in 0..=map.max { not map.is_disguised(word, bit, shown, seen) }
       }
     }
+}
+
+// In the first `count` digits, the number lights the segment on this bit and no other.
+spec fn lights_only(map: NumberMap, count: Int, value: Int, word: Int, bit: Int) -> Bool {
+  every index, digit in map.digits {
+    if index < count {
+      every wire in digit.wires {
+        has_letter(map.shape(index, value), wire.letter) == (wire.word == word and wire.bit == bit)
+      }
+    }
+  }
+}
+
+spec fn is_vanishing_prefix(found: Int?, map: NumberMap, index: Int, word: Int, bit: Int) -> Bool {
+  opaque
+
+  (if found is some(prefix) { prefix <= map.prefix(index, map.max) })
+    and every value in 0..=map.max {
+      (found == map.prefix(index, value)) == lights_only(map, index + 1, value, word, bit)
+    }
+}
+
+proof fn seeing_one_segment(map: NumberMap, count: Int, word: Int, bit: Int, image: [u32]) {
+  require are_wired_apart(map.digits, max_words)
+  require every other_word in 0..max_words {
+    every other_bit in 0..32 {
+      is_lit(image, other_word, other_bit) == (other_word == word and other_bit == bit)
+    }
+  }
+
+  claim every value in 0..=map.max {
+    shows_up_to(map, 0, count, value, image) == lights_only(map, count, value, word, bit)
+  }
 }
 
 proof fn values_with_prefix(prefix: Int, weight: u64, max: Int) {
@@ -68,6 +109,7 @@ pub proof fn darkening(
   claim every seen in map.lowest()..=map.max {
     map.is_disguised(word, bit, shown, seen)
       == (map.lowest() <= shown <= map.max
+        and seen != shown
         and map.lights(shown, word, bit)
         and map.passes_for(seen, damaged))
   }
@@ -181,21 +223,26 @@ proof fn what_is_left(map: NumberMap, index: Int, wire_at: Int, shown: Int, seen
   spec digit = map.digits[index]
   spec wire = digit.wires[wire_at]
 
-  require are_wired_apart(map.digits, max_words), every i in 0..=index { map.is_valid_digit(i) }
+  require are_wired_apart(map.digits, max_words), map.is_valid_digit(index)
+  require has_letter(map.shape(index, shown), wire.letter)
   require map.fits(shown), map.fades_to_width(wire.word, wire.bit, shown, seen, width)
 
   spec left = map.padded_shape(width, index, seen)
   spec numeral = numeral_of(map, index, seen)
   claim 0 <= numeral <= map.prefix(index, map.max)
   claim (digit.has_zero() and left == digit.zero())
-    or (left == map.prefix_shape(index, numeral)
-      and (numeral > 0 or index == 0 or map.prefix(index, shown) < 10))
+    or (numeral > 0 and left == map.prefix_shape(index, numeral))
+    or lights_only(map, index + 1, shown, wire.word, wire.bit)
 
   prefixes_keep_order(map, index, seen, map.max)
 
-  // Before a blank there are no stray zeros, so the two numbers look alike there.
-  if map.prefix(index, seen) == 0 and index < map.digits.size - max(width, map.min_digits) {
-    alike_digits_share_a_prefix(map, index, shown, seen)
+  // Before a blank there are only blanks.
+  if map.prefix(index, seen) == 0 and index < map.digits.size - width {
+    prove every i in 0..=index { map.padded_shape(width, i, seen) == "" } by {
+      prefixes_grow(map, i, index, seen)
+    }
+
+    prove lights_only(map, index + 1, shown, wire.word, wire.bit)
   }
 }
 
@@ -203,11 +250,17 @@ spec fn numeral_of(map: NumberMap, index: Int, value: Int) -> Int {
   if index == 0 { map.prefix(index, value) } else { map.prefix(index, value) % 10 }
 }
 
-// An exact likeness is one with no more zeros than usual.
+// An exact likeness is one with the usual count of zeros.
 proof fn disguises_are_padded(map: NumberMap, word: Int, bit: Int, shown: Int, seen: Int) {
-  require map.min_digits <= map.digits.size, seen >= 0, map.is_disguised(word, bit, shown, seen)
+  require 1 <= map.min_digits <= map.digits.size,
+    seen >= 0,
+    map.is_disguised(word, bit, shown, seen)
 
   claim map.fades_to_padded(word, bit, shown, seen)
+
+  if map.fades_to(word, bit, shown, seen) {
+    prove map.fades_to_width(word, bit, shown, seen, map.min_digits)
+  }
 }
 
 proof fn Bank.disguises_are_mistakes(
@@ -229,6 +282,7 @@ proof fn Bank.disguises_are_mistakes(
   require every k in 0..64 { has_bit(dead, k) == (k == slot(@moves, wire.word, wire.bit)) }
   require @map.fits(shown), @map.lights(shown, wire.word, wire.bit)
   require @map.fades_to_width(wire.word, wire.bit, shown, seen, width)
+  require not lights_only(@map, index + 1, shown, wire.word, wire.bit)
 
   claim @digits[at].is_mistaken(dead, @map.prefix(index, shown))
 
@@ -248,22 +302,23 @@ proof fn Bank.disguises_are_mistakes(
   if digit.zero != glyph & ~dead { prove digit.reads_as(glyph & ~dead, 0, numeral) }
 }
 
-proof fn Bank.proposes_enough(self, at: Int, wire_at: Int, dead: u64) {
+proof fn Bank.proposes_enough(self, at: Int, wire_at: Int, dead: u64, vanishing: Int?) {
   spec index = @end - 1 - at
 
   require 0 <= at < @digits.size, 0 <= wire_at < @map.digits[index].wires.size
 
   spec wire = @map.digits[index].wires[wire_at]
 
-  require @map.max >= 0, @map.min_digits <= @map.digits.size
+  require @map.max >= 0, 1 <= @map.min_digits <= @map.digits.size
   require every i in 0..@map.digits.size { @map.is_valid_digit(i) }
   require every k in 0..64 { has_bit(dead, k) == (k == slot(@moves, wire.word, wire.bit)) }
+  require is_vanishing_prefix(vanishing, @map, index, wire.word, wire.bit)
 
-  claim proposes(@digits[at], dead, @map, wire.word, wire.bit)
+  claim proposes(@digits[at], dead, vanishing, @map, wire.word, wire.bit)
 
   digit = @digits[at]
   prove every shown in 0..=@map.max {
-    if digit.is_mistaken(dead, @map.prefix(index, shown)) {
+    if digit.is_suspect(dead, vanishing, @map.prefix(index, shown)) {
       @map.lights(shown, wire.word, wire.bit)
     }
   } by {
@@ -273,14 +328,14 @@ proof fn Bank.proposes_enough(self, at: Int, wire_at: Int, dead: u64) {
   prove every shown in 0..=@map.max {
     every seen in 0..=@map.max {
       if @map.is_disguised(wire.word, wire.bit, shown, seen) {
-        digit.is_mistaken(dead, @map.prefix(index, shown))
+        digit.is_suspect(dead, vanishing, @map.prefix(index, shown))
       }
     }
   } by {
     disguises_are_padded(@map, wire.word, wire.bit, shown, seen)
     prove every width in 1..=@map.digits.size {
       if @map.fades_to_width(wire.word, wire.bit, shown, seen, width) {
-        digit.is_mistaken(dead, @map.prefix(index, shown))
+        digit.is_suspect(dead, vanishing, @map.prefix(index, shown))
       }
     } by {
       @disguises_are_mistakes(at, wire_at, dead, shown, seen, width)

@@ -272,7 +272,7 @@ proof fn Bank.reading_a_digit(
 
   claim if next is some(longer) { is_read_up_to(@map, first, index + 1, longer, image) }
   claim if next is none {
-    every value in 0..=@map.max { not shows_from(@map, first, value, image) }
+    every value in 0..=@map.max { not shows_up_to(@map, first, index + 1, value, image) }
   }
 
   prove every value in 0..=@map.max {

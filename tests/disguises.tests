@@ -124,7 +124,9 @@ fn plain_disguises(map: NumberMap) -> List<Text> {
     for look, shown in looks {
       var damaged = copy look
       damaged[i] = false
-      if look[i] and passing.get(damaged) is some(seen) { found.push((shown, seen)) }
+      if look[i] and passing.get(damaged) is some(seen) and seen != shown {
+        found.push((shown, seen))
+      }
     }
 
     for (shown, seen) in found.sorted_by(((shown, seen)) => group_of(shown, seen)) {

@@ -1,6 +1,8 @@
 // A field that draws 5 as "05" can be left with too few zeros, and a rider takes " 5" for 5 too.
-import segments { Number }
-import ./helpers { listed, marked_digits, straight_digits, with_legends }
+import segments { Number, Shapes }
+import ./helpers {
+  by_segment, listed, marked_digits, number_of, straight, straight_digits, with_legends,
+}
 
 fn trip(legends: List<Text>, max: Int = 999) -> Number {
   with_legends("trip", max, straight_digits(3), legends, min_digits: 3)
@@ -49,4 +51,23 @@ test "any count of zeros may be missing, but a dark digit can't follow the numbe
     `with trip[0].g dead, "- 5" reads as 5`,
     `with trip[1].g dead, "-5" reads as 5`,
   ]
+}
+
+test "a digit can vanish behind dark numerals, and that's found without trying each value" {
+  // A numeral of two segments is no numeral once it has lost one.
+  digits = List.filled_by(18, word => {
+    var numerals: List<Text> = ["ab", "ac", "ad", "ae", "bc", "bd", "be", "cd", "ce", "de"]
+    if word < 16 { numerals[3] = "" } else { numerals[1] = "k" }
+    straight(word, "abcdek", Shapes { numerals, overflow: "a" })
+  })
+
+  expect listed(number_of(10.pow(18) - 1, digits, 18))
+    == List.filled_by(10, n => "with n[16].k dead, {"3".repeat(16)}1{n} reads as {n}")
+}
+
+test "a number that only loses a leading zero still passes for itself, which is no disguise" {
+  tens = straight(0, shapes: Shapes { numerals: ["d", "b"], overflow: "g" })
+  expect by_segment(number_of(19, [tens, straight(1)], 2), "n[0].d").is_empty()
+  expect by_segment(number_of(19, [tens, straight(1)], 2), "n[0].b")
+    == List.filled_by(10, n => "{10 + n} as {n}")
 }

@@ -1,4 +1,5 @@
-// What a rider takes a damaged field for. It's laxer than `read`, as "05" passes for 5.
+// What a rider takes a damaged field for. It's laxer than `read`, as "05" and " 5" both pass
+// for 5.
 part of number
 
 // Returns the number that the field passes for, or none if it passes for no number.
@@ -13,12 +14,12 @@ fn Number.passes_for(self, image: [u32]) -> Int? {
 
   claim if result is none and not @map.shows(-1, image) { is_never_padded(@map, image) }
 
-  // No legend looks like a number with stray zeros, so the search needn't spend time on them here.
+  // No legend looks like a padded number, so the search needn't spend time on them here.
   if @read_number(image) is some(value) { return value }
   if @shows_overflow(image) { none } else { @read_padded(image) }
 }
 
-// Returns the largest number that the field looks like, with any count of stray zeros before it.
+// Returns the largest number that the field looks like, with any count of leading zeros.
 fn Number.read_padded(self, image: [u32]) -> Int? {
   proved require image.size >= @min_image_size
 
@@ -26,11 +27,13 @@ fn Number.read_padded(self, image: [u32]) -> Int? {
   claim if result is some(value) { @map.fits(value) and @map.is_largest_padded(value, image) }
   claim if result is none { is_never_padded(@map, image) }
 
+  prove has_own_zeros(@map)
+
   // The digits before `index` are `blanks` dark ones, and then zeros.
   var index = 0, blanks = 0
   for at, bank in reverse @banks {
     invariant index == edge(@banks, at, @map) and is_scanned_up_to(@map, index, blanks, image)
-    invariant 0 <= blanks <= index <= @map.digits.size - @map.min_digits
+    invariant 0 <= blanks <= index < @digit_count
 
     picture = gather(bank.moves, image)
     for left, digit in reverse bank.digits {
@@ -38,11 +41,12 @@ fn Number.read_padded(self, image: [u32]) -> Int? {
 
       // An odd zero can look like a numeral too, and the number that starts here is the larger.
       glyph = picture & digit.mask
-      could_start = digit.place.is_padded or (glyph != 0 and digit.read(picture, 0) is not none)
+      is_last = index == @digit_count - 1
+      could_start = is_last or (digit.read(picture, 0) is some(numeral) and numeral > 0)
       found = if could_start { @read_from(index, image) } else { none }
       proof bank.seeing_a_leading_digit(left, picture, image)
       proof starting_a_number(@map, index, blanks, found, image)
-      if found is not none or digit.place.is_padded { return found }
+      if found is not none or is_last { return found }
 
       proof passing_a_leading_digit(@map, index, blanks, image)
       if glyph == 0 and blanks == index { blanks += 1 } else if digit.zero != glyph { return none }

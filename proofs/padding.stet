@@ -5,6 +5,13 @@ spec fn is_never_padded(map: NumberMap, image: [u32]) -> Bool {
   every value in 0..=map.max { not map.shows_padded(value, image) }
 }
 
+// Each digit that lights a leading zero has one, and the last is among them.
+spec fn has_own_zeros(map: NumberMap) -> Bool {
+  map.min_digits >= 1 and every index, digit in map.digits {
+    if index >= map.digits.size - map.min_digits { digit.has_zero() }
+  }
+}
+
 spec fn looks_dark(map: NumberMap, index: Int, image: [u32]) -> Bool {
   digit = map.digits.get(index) else return false
   digit.shows("", image)
@@ -37,29 +44,21 @@ spec fn is_scanned_up_to(map: NumberMap, count: Int, blanks: Int, image: [u32]) 
     and none_starts_before(map, count, image)
 }
 
-// An update of the value lights the field from this digit on, and the image agrees with it there.
+// The value's first numeral is in this digit, and the image agrees with it from there on.
 spec fn starts_at(map: NumberMap, index: Int, value: Int, image: [u32]) -> Bool {
   map.fits(value)
     and shows_from(map, index, value, image)
-    and (index == map.digits.size - map.min_digits or map.prefix(index, value) > 0)
+    and (index == map.digits.size - 1 or map.prefix(index, value) > 0)
 }
 
 proof fn Bank.seeing_a_leading_digit(self, at: Int, picture: u64, image: [u32]) {
   require 0 <= at < @digits.size, matches(@moves, picture, image)
 
   spec index = @end - 1 - at
-
-  require index <= @map.digits.size - @map.min_digits, @map.max >= 0, @map.is_valid_digit(index)
-
   spec digit = @digits[at]
   spec glyph = picture & digit.mask
   claim (glyph == 0) == looks_dark(@map, index, image)
   claim (digit.zero == glyph) == looks_zero(@map, index, image)
-  claim every value in 0..=@map.max {
-    starts_at(@map, index, value, image)
-      == (shows_from(@map, index, value, image) and (digit.place.is_padded or glyph != 0))
-  }
-
   claim every value in 0..=@map.max {
     if shows_from(@map, index, value, image) {
       digit.reads_as(picture, 0, @map.prefix(index, value))
@@ -70,15 +69,11 @@ proof fn Bank.seeing_a_leading_digit(self, at: Int, picture: u64, image: [u32]) 
   prove every value in 0..=@map.max {
     if shows_from(@map, index, value, image) {
       digit.reads_as(picture, 0, @map.prefix(index, value))
-        and (digit.place.is_padded or (glyph != 0) == (@map.prefix(index, value) > 0))
     }
   } by {
     prefixes_keep_order(@map, index, value, @map.max)
     @digit_is_seen(at, picture, value, image)
     prove left_prefix(@map, index, value) == 0
-    if not digit.place.is_padded and @map.prefix(index, value) > 0 {
-      prove not @map.digits[index].look_alike(@map.prefix_shape(index, 0), @map.shape(index, value))
-    }
   }
 }
 
@@ -93,9 +88,9 @@ proof fn prefixes_grow(map: NumberMap, left: Int, right: Int, value: Int) {
 
 // A padded number is drawn as usual from its first digit on, and has blanks and zeros before that.
 proof fn padding(map: NumberMap, width: Int, first: Int, value: Int, image: [u32]) {
-  require 1 <= map.min_digits <= width <= map.digits.size, map.fits(value)
-  require 0 <= first <= map.digits.size - map.min_digits, left_prefix(map, first, value) == 0
-  require first == map.digits.size - map.min_digits or map.prefix(first, value) > 0
+  require has_own_zeros(map), 1 <= width <= map.digits.size, map.fits(value)
+  require 0 <= first <= map.digits.size - 1, left_prefix(map, first, value) == 0
+  require first == map.digits.size - 1 or map.prefix(first, value) > 0
 
   spec blanks = map.digits.size - width
   claim map.shows_padded_to(width, value, image)
@@ -103,21 +98,23 @@ proof fn padding(map: NumberMap, width: Int, first: Int, value: Int, image: [u32
 
   prove every index in 0..first { map.prefix(index, value) == 0 }
 
-  // Prefixes grow to the right, so no stray zero comes after the first digit.
-  prove every index in first..map.digits.size { not map.is_stray_zero(width, index, value) } by {
+  // Prefixes grow to the right, so no zero is stray or missing after the first digit.
+  prove every index in first..map.digits.size {
+    not map.is_stray_zero(width, index, value) and not map.is_missing_zero(width, index, value)
+  } by {
     prefixes_grow(map, first, index, value)
   }
 }
 
 proof fn starting_a_number(map: NumberMap, index: Int, blanks: Int, found: Int?, image: [u32]) {
-  require 1 <= map.min_digits, 0 <= blanks <= index <= map.digits.size - map.min_digits
+  require has_own_zeros(map), 0 <= blanks <= index <= map.digits.size - 1
   require is_scanned_up_to(map, index, blanks, image)
   require if found is some(value) { starts_at(map, index, value, image) }
   require every value in 0..=map.max {
     if starts_at(map, index, value, image) { found == value }
   }
 
-  spec is_last = index == map.digits.size - map.min_digits
+  spec is_last = index == map.digits.size - 1
   claim if found is some(value) { map.is_largest_padded(value, image) }
   claim if found is none {
     if is_last { is_never_padded(map, image) } else { none_starts_before(map, index + 1, image) }
@@ -131,7 +128,7 @@ proof fn starting_a_number(map: NumberMap, index: Int, blanks: Int, found: Int?,
   } by {
     // One that starts here is drawn as usual from here on, so it's the one that was found.
     if is_last or map.prefix(index, other) > 0 {
-      prove every width in map.min_digits..=map.digits.size {
+      prove every width in 1..=map.digits.size {
         if map.shows_padded_to(width, other, image) { starts_at(map, index, other, image) }
       } by {
         padding(map, width, index, other, image)
@@ -148,7 +145,7 @@ proof fn starting_a_number(map: NumberMap, index: Int, blanks: Int, found: Int?,
 }
 
 proof fn passing_a_leading_digit(map: NumberMap, index: Int, blanks: Int, image: [u32]) {
-  require 1 <= map.min_digits, 0 <= blanks <= index < map.digits.size - map.min_digits
+  require has_own_zeros(map), 0 <= blanks <= index < map.digits.size - 1
   require is_scanned_up_to(map, index, blanks, image), none_starts_before(map, index + 1, image)
 
   claim if looks_dark(map, index, image) and blanks == index {
@@ -163,9 +160,7 @@ proof fn passing_a_leading_digit(map: NumberMap, index: Int, blanks: Int, image:
     // A padded number has a zero here, or else only blanks so far.
     prove not looks_dark(map, blanks, image)
     prove every value in 0..=map.max { not map.shows_padded(value, image) } by {
-      prove every width in map.min_digits..=map.digits.size {
-        not map.shows_padded_to(width, value, image)
-      } by {
+      prove every width in 1..=map.digits.size { not map.shows_padded_to(width, value, image) } by {
         if map.shows_padded_to(width, value, image) { prefixes_grow(map, blanks, index, value) }
       }
     }
