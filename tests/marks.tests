@@ -1,0 +1,33 @@
+// An overflow mark that looked like a number would show the rider a wrong one.
+import segments { Number }
+import ./helpers { listed, marked_digits, with_legends }
+
+fn speed(mark: Str, min_digits: Int, max: Int = 99) -> Number {
+  with_legends("speed", max, marked_digits(mark), [], min_digits)
+}
+
+fn refusal(mark: Str, min_digits: Int) -> Text {
+  _ = speed(mark, min_digits) catch e { return "{e}" }
+  "accepted"
+}
+
+test "a mark that looks like a number is refused, with any count of leading zeros" {
+  (mark, number) = each((" 0", 0), ("00", 0), ("08", 8))
+  expect refusal(mark, each(1, 2)) == "the overflow mark of speed looks like {number}"
+}
+
+test "a mark may end in a dark digit" {
+  number = speed("1 ", each(1, 2))
+  var image = [u32(0); 2]
+  _ = number.show(100, edit image)
+  expect image == [0x06, 0x00] and number.read(image) == :overflow
+}
+
+test "a mark may look like a number above the max, and be left as one with a stray zero" {
+  expect listed(speed("08", 1, max: 7)) == [
+    "with speed[1].a dead, 7 reads as 1",
+    "with speed[1].b dead, overflow reads as 6",
+    "with speed[1].e dead, 6 reads as 5",
+    "with speed[1].g dead, overflow reads as 0",
+  ]
+}
