@@ -102,7 +102,7 @@ fn Number.lookalike(self, legend: Int, image: [u32]) -> LegendFault? {
   claim never panics
   claim (result is none) == @map.is_clear(legend_at(legend))
 
-  proof seeing_a_legend(@map, legend_at(legend), image)
+  proof seeing_a_value(@map, legend_at(legend), image)
   if @passes_for(image) is some(value) { return :looks_like_number(value) }
   if @shows_overflow(image) { return :looks_like_overflow }
   if @read_legend(image) is some(first) and first != legend {

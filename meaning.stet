@@ -213,10 +213,9 @@ pub spec fn DigitMap.can_draw(self, shape: Str) -> Bool {
   }
 }
 
-// The overflow mark lights something, and looks like no number.
+// The overflow mark lights something, and looks like no number, with any count of leading zeros.
 pub spec fn NumberMap.has_clear_mark(self) -> Bool {
-  (any digit in @digits { not digit.look_alike(digit.shapes.overflow, "") })
-    and every value in 0..=@max { not @look_alike(value, -1) }
+  (any digit in @digits { not digit.look_alike(digit.shapes.overflow, "") }) and @is_clear(-1)
 }
 
 // There's a digit for each character, which has its shape and the wires for that.
@@ -230,20 +229,20 @@ pub spec fn NumberMap.has_clear_legends(self) -> Bool {
   every legend in @lowest()..-1 { @is_clear(legend) }
 }
 
-// The legend looks like no earlier one, nor the overflow mark, nor a number with any count of
-// leading zeros.
-pub spec fn NumberMap.is_clear(self, legend: Int) -> Bool {
-  (every other in legend + 1..=@max { not @look_alike(other, legend) })
-    and every number in 0..=@max { not @looks_padded(legend, number) }
+// The overflow mark or a legend looks like no number, with any count of leading zeros. Nor does a
+// legend look like the mark, or an earlier legend.
+pub spec fn NumberMap.is_clear(self, value: Int) -> Bool {
+  (every other in value + 1..=@max { not @look_alike(other, value) })
+    and every number in 0..=@max { not @looks_padded(value, number) }
 }
 
-pub spec fn NumberMap.looks_padded(self, legend: Int, number: Int) -> Bool {
-  any width in 1..=@digits.size { @looks_padded_to(width, legend, number) }
+pub spec fn NumberMap.looks_padded(self, value: Int, number: Int) -> Bool {
+  any width in 1..=@digits.size { @looks_padded_to(width, value, number) }
 }
 
-pub spec fn NumberMap.looks_padded_to(self, width: Int, legend: Int, number: Int) -> Bool {
+pub spec fn NumberMap.looks_padded_to(self, width: Int, value: Int, number: Int) -> Bool {
   @can_pad(width, number) and every index, digit in @digits {
-    digit.look_alike(@padded_shape(width, index, number), @shape(index, legend))
+    digit.look_alike(@padded_shape(width, index, number), @shape(index, value))
   }
 }
 

@@ -6,7 +6,7 @@ import ./glass {
 }
 import ./changed { WordIndex }
 import ./number {
-  darkening, one_value_is_seen, seeing_a_legend, values_look_different, was_reported,
+  darkening, one_value_is_seen, seeing_a_value, values_look_different, was_reported,
 }
 import ./segments { Disguise, Number, Plan, Reading }
 
@@ -217,7 +217,23 @@ pub fn legend_is_unmistakable(map: Glass, index: Size, legend: Size, edit image:
   plan = segments.plan(map)
   _ = plan.numbers[index].show_legend(map.numbers[index].legends[legend], edit image)
   proof one_value_is_seen(field, image)
-  proof seeing_a_legend(field, legend_at(legend), image)
+  proof seeing_a_value(field, legend_at(legend), image)
+}
+
+// Nor can a rider take what's shown for a number that doesn't fit for one that does.
+pub fn overflow_is_unmistakable(map: Glass, index: Size, value: Int, edit image: [u32]) {
+  require index < map.numbers.size
+
+  spec field = map.numbers[index]
+  claim if succeeds and not field.fits(value) {
+    every number in 0..=field.max {
+      not field.shows(number, image) and not field.shows_padded(number, image)
+    }
+  }
+
+  plan = segments.plan(map)
+  _ = plan.numbers[index].show(value, edit image)
+  proof seeing_a_value(field, field.for_number(value), image)
 }
 
 // An icon reads back too. The same calls light or darken all of its parts, however many it has.

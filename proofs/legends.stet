@@ -55,16 +55,16 @@ proof fn Bank.comparing_pictures(self, held: u64, seen: u64, value: Int, image: 
   }
 }
 
-// An image of a legend shows just what that legend looks like.
-pub proof fn seeing_a_legend(map: NumberMap, legend: Int, image: [u32]) {
-  require map.shows(legend, image)
+// An image of a value shows just what that value looks like.
+pub proof fn seeing_a_value(map: NumberMap, value: Int, image: [u32]) {
+  require map.shows(value, image)
 
   claim every other in map.lowest()..=map.max {
-    map.shows(other, image) == map.look_alike(other, legend)
+    map.shows(other, image) == map.look_alike(other, value)
   }
 
   claim every number in 0..=map.max {
-    map.shows_padded(number, image) == map.looks_padded(legend, number)
+    map.shows_padded(number, image) == map.looks_padded(value, number)
   }
 }
 
@@ -90,7 +90,7 @@ pub proof fn one_value_is_seen(map: NumberMap, image: [u32]) {
       }
     }
   } by {
-    if map.shows(a, image) { seeing_a_legend(map, a, image) }
+    if map.shows(a, image) { seeing_a_value(map, a, image) }
   }
 }
 

@@ -288,6 +288,25 @@ fn refusal_of(map: NumberMap) -> Refusal? {
   none
 }
 
+test "an odd mark is refused just when it's dark, or a rider takes it for a number" (seed: u64) {
+  var rng = random.new(seed), image = [u32(0); 4]
+  for _ in 0..20 {
+    map = map_with_odd_zeros(edit rng)
+    refusal = refusal_of(map)
+    if refusal is some(:bad_digit(_, _, _)) { continue }
+
+    model.show(map, map.max + 1, edit image)
+    mark = model.look(map, image)
+    if not mark.has(true) {
+      expect refusal == Refusal.dark_overflow("n")
+    } else if model.number_looks(map).get(mark) is some(:number(n)) {
+      expect refusal == Refusal.overflow_looks_like("n", n)
+    } else {
+      expect refusal is none
+    }
+  }
+}
+
 // Gives each digit a character from A to P for each of the 16 looks of its segments a to d.
 fn add_every_character(edit map: NumberMap) {
   for edit digit in map.digits {

@@ -91,13 +91,13 @@ pub fn valid_looks(map: NumberMap) -> Map<List<Bool>, Reading> {
   looks
 }
 
-// Every look that a rider takes for a value. Those with too many zeros or too few are found by
+// Every look that a rider takes for a number. Those with too many zeros or too few are found by
 // showing each number with each `min_digits`.
-pub fn passing_looks(map: NumberMap) -> Map<List<Bool>, Reading> {
+pub fn number_looks(map: NumberMap) -> Map<List<Bool>, Reading> {
   var looks = Map<List<Bool>, Reading>(), image = [u32(0); 64]
   paddings = List.filled_by(map.digits.size, more => NumberMap { ..map, min_digits: 1 + more })
 
-  // A larger number replaces a smaller one, and a valid look replaces them all.
+  // A larger number replaces a smaller one, and one that the field draws so replaces them all.
   for value in 0..=map.max {
     for padded in paddings {
       if not has_zeros_for(padded, value) { continue }
@@ -106,6 +106,17 @@ pub fn passing_looks(map: NumberMap) -> Map<List<Bool>, Reading> {
     }
   }
 
+  for value in 0..=map.max {
+    show(map, value, edit image)
+    looks[look(map, image)] = :number(value)
+  }
+
+  looks
+}
+
+// Every look that a rider takes for a value.
+pub fn passing_looks(map: NumberMap) -> Map<List<Bool>, Reading> {
+  var looks = number_looks(map)
   for valid, reading in valid_looks(map) { looks[valid] = reading }
   looks
 }
