@@ -14,7 +14,7 @@ None.
 8. A map is refused only for a fault that README.md or these notes give.
 9. An update is never left half made.
 10. An image reads as a value only if an update could have drawn it.
-11. On a healthy glass, a legend never looks like a number of its field, with any count of leading zeros, its overflow mark or another of its legends.
+11. On a healthy glass, neither the overflow mark nor a legend looks like a number of its field, with any count of leading zeros. Nor does a legend look like the mark, or another of the field's legends.
 12. A text that a field doesn't list as a legend shows the overflow mark, so an old value is never left standing.
 13. After an icon's update, its parts are all lit or all dark, as was asked.
 14. Firmware switches an icon in the same way, however many parts a glass gives it.
@@ -33,7 +33,7 @@ None.
 - A number that still passes for itself has no entry, even if a dark numeral lets a smaller number fit the look too.
 - A stray zero has the digit's own shape for 0, whatever that is. If that shape is dark, the digit counts as a zero and not as a gap.
 - A field that's all dark is unreadable, unless that's the shape of one of its numbers, as with an empty gauge, or it lists a dark legend.
-- The overflow mark has to light something, and mustn't look like any number of its field.
+- The overflow mark has to light something.
 - A digit needs shapes and wires only for the numerals that it can be asked for, and for its part of the overflow mark and of each legend. A wire that no shape uses is kept dark.
 - A digit whose leading zero is dark has to light something for each other numeral, even if the values could still be told apart. So a map that would show 100 as "00" is refused.
 - Every wire, and every part of an icon, has to be on a bit that the memory has. A `max` can't be negative, and `min_digits` is from 1 to the count of digits.
@@ -41,7 +41,7 @@ None.
 - An image may be shorter than the memory, so long as it has each word that the field is wired to.
 - A legend's characters are Unicode code points, so "°C" takes two digits. Its spaces count, even at the left.
 - A shape that a digit gives to a space, or to one of 0 to 9, among its other characters is never used.
-- A legend that's refused is said to look like what a rider would take it for. So if it's both the overflow mark and a number behind stray zeros, the refusal names the mark.
+- A mark or a legend that's refused as a number is said to look like the one that the field draws just so, or else the largest that fits the look. The mark's look is checked before the legends'.
 - Of two legends that look alike, the later is refused, and is said to look like the earlier.
 - An entry's text puts a legend in double quotes just as the map gives it, and escapes nothing.
 - Messages count digits from 0 on the left, so `speed[1].g` is the middle bar of the second digit. They count an icon's parts from 0 too, as in `left[1]`, and write an icon of one part by its name alone.

@@ -111,7 +111,7 @@ A reading is strict, so that firmware can check its own image: a field reads as 
 1. It looks exactly like that value, which may be the overflow mark or a legend.
 2. It looks like no value, but looks as the field would draw a number from 0 to `max` with another `min_digits`, from 1 to its count of digits. If odd shapes leave a choice of numbers, it passes for the largest.
 
-So with the middle bar of the tens dead, 85 shows as "05". That's listed as "with speed[0].g dead, 85 reads as 5", though `read` calls the image `:unreadable`. If "05" were the field's overflow mark, it would be listed as overflow instead. In the same way, a field that draws 5 as "05" passes for 5 when the legend "-5" loses its dash. A number that has only lost a leading zero passes for itself, and that isn't listed.
+So with the middle bar of the tens dead, 85 shows as "05". That's listed as "with speed[0].g dead, 85 reads as 5", though `read` calls the image `:unreadable`. In the same way, a field that draws 5 as "05" passes for 5 when the legend "-5" loses its dash. A number that has only lost a leading zero passes for itself, and that isn't listed.
 
 A legend can be the value shown, the one seen or both, as in `with speed[0].c dead, 61 reads as "E1"`. In an entry it's `:legend(text)`. Each segment's entries with a legend follow its others, in order of the value shown: numbers rising, then the overflow mark, then legends in the map's order.
 
@@ -126,7 +126,7 @@ The memory has up to 64 words of up to 32 bits, and a digit has up to 64 segment
 - **A bar gauge:** make it one digit, with a numeral for each level, as in `Shapes { numerals: ["", "a", "ab", "abc"], overflow: "ac" }`.
 - **Leading zeros** are dark, except in the last `min_digits` digits. A decimal point is an icon.
 
-A map is also refused if a field couldn't show every number up to its `max`, or if two of its values would look the same. NOTES.md has the other reasons.
+A map is also refused if a field couldn't show every number up to its `max`, or if two of its values would look the same. The overflow mark can't look like a number from 0 to `max` with any count of leading zeros, so " 0" and "00" are both refused, whatever the `min_digits`. NOTES.md has the other reasons.
 
 ## Speed
 
@@ -154,6 +154,7 @@ Proved, for every map, value and image:
 - **Other fields.** An update changes only bits that the map wires to that field, and never a segment of another field.
 - **Changed words.** An update names every word that it changed, and no other. `changed.union` and a `for` loop lose none of those words.
 - **Reading.** A field reads back as it was shown, even after updates of other fields. A number that didn't fit, or a text that isn't one of its legends, reads as overflow. An image reads as a number, as overflow or as a legend only if the field's segments look exactly like that. An icon reads as on just when all of its parts are lit, and as off just when all are dark.
+- **The overflow mark.** On a healthy glass, it never looks like a number from 0 to `max`, as the field would draw it with any `min_digits`.
 - **Legends.** On a healthy glass, a legend never looks like its field's overflow mark, another of its legends, or a number as the field would draw it with any `min_digits`.
 - **Disguises.** `number.each_disguise` finds every disguise, legends included, unless your `visit` stops it, and finds nothing else. A disguise is a value that, with one segment dark, passes for another in one of the two ways under "Readings and disguises". One dead segment never makes a value pass for two others. A dead part makes an icon read as off only if it's the icon's one part, and that's an icon's only disguise.
 - **No panics.** `show`, `show_legend` and `read` never panic on an image that has the plan's `word_count` words, and nor does `disguises` on any plan. Running out of memory isn't covered, and a long field can have more disguises than fit.

@@ -123,13 +123,12 @@ pub spec fn NumberMap.is_largest_padded(self, value: Int, image: [u32]) -> Bool 
     and every larger in value + 1..=@max { not @shows_padded(larger, image) }
 }
 
-// A rider takes the field for this value: it looks just like it, or else it looks like no value,
-// and this is the largest number that it looks like with another `min_digits`. Legends needn't be
-// ruled out for that, as a valid map has none that looks so.
+// A rider takes the field for this value: it looks just like it, or else it looks like no number,
+// and this is the largest that it looks like with another `min_digits`. The overflow mark and the
+// legends needn't be ruled out for that, as a valid map has none that looks so.
 pub spec fn NumberMap.passes_for(self, value: Int, image: [u32]) -> Bool {
   @shows(value, image)
-    or ((every other in -1..=@max { not @shows(other, image) })
-      and @is_largest_padded(value, image))
+    or ((every other in 0..=@max { not @shows(other, image) }) and @is_largest_padded(value, image))
 }
 
 // No segment of the field tells the two values apart.
@@ -273,7 +272,7 @@ pub spec fn NumberMap.is_disguised(self, word: Int, bit: Int, shown: Int, seen: 
     and (@fades_to(word, bit, shown, seen) or @fades_to_wrong_zeros(word, bit, shown, seen))
 }
 
-// What's left of `shown` looks like no value, and `seen` is the largest number that it would look
+// What's left of `shown` looks like no number, and `seen` is the largest number that it would look
 // like with another `min_digits`.
 pub spec fn NumberMap.fades_to_wrong_zeros(
   self,
@@ -282,7 +281,7 @@ pub spec fn NumberMap.fades_to_wrong_zeros(
   shown: Int,
   seen: Int,
 ) -> Bool {
-  (every value in -1..=@max { not @fades_to(word, bit, shown, value) })
+  (every value in 0..=@max { not @fades_to(word, bit, shown, value) })
     and @fades_to_padded(word, bit, shown, seen)
     and every larger in seen + 1..=@max { not @fades_to_padded(word, bit, shown, larger) }
 }

@@ -216,10 +216,9 @@ fn Number.check_overflow_mark(self) fails Refusal {
   changed = @show_overflow(edit image)
   proof @drawing_the_mark(blank, image, changed)
   if changed.is_empty() { fail :dark_overflow(@name) }
-  if @read_number(image) is some(value) {
-    prove @map.fits(value) and @map.shows(value, image)
-    fail :overflow_looks_like(@name, value)
-  }
+
+  proof seeing_a_value(@map, -1, image)
+  if @passes_for(image) is some(value) { fail :overflow_looks_like(@name, value) }
 }
 
 // Returns where the longest run of digits starts that ends at `end` and fits in a picture.

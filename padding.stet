@@ -12,11 +12,9 @@ fn Number.passes_for(self, image: [u32]) -> Int? {
     if @map.passes_for(value, image) { result == value }
   }
 
-  claim if result is none and not @map.shows(-1, image) { is_never_padded(@map, image) }
+  claim if result is none { is_never_padded(@map, image) }
 
-  // No legend looks like a padded number, so the search needn't spend time on them here.
-  if @read_number(image) is some(value) { return value }
-  if @shows_overflow(image) { none } else { @read_padded(image) }
+  @read_number(image) else @read_padded(image)
 }
 
 // Returns the largest number that the field looks like, with any count of leading zeros.

@@ -398,8 +398,8 @@ pub proof fn a_value_has_one_disguise(
     map.look_alike(a, b)
   }
 
-  legends_hide_no_number(map, word, bit, shown, a, b)
-  legends_hide_no_number(map, word, bit, shown, b, a)
+  other_values_hide_no_number(map, word, bit, shown, a, b)
+  other_values_hide_no_number(map, word, bit, shown, b, a)
 }
 
 // On any map that's accepted, the search finds every disguise, legends included.
@@ -447,24 +447,24 @@ proof fn prefixes_agree(a: NumberMap, b: NumberMap, index: Int, value: Int) {
   if index < a.digits.size - 1 { prefixes_agree(a, b, index + 1, value) }
 }
 
-proof fn legends_hide_no_number(
+proof fn other_values_hide_no_number(
   map: NumberMap,
   word: Int,
   bit: Int,
   shown: Int,
-  legend: Int,
+  value: Int,
   number: Int,
 ) {
-  require map.has_clear_legends()
+  require map.has_clear_mark(), map.has_clear_legends()
 
-  claim not (map.is_legend(legend)
-    and map.fades_to(word, bit, shown, legend)
+  claim not (map.lowest() <= value < 0
+    and map.fades_to(word, bit, shown, value)
     and map.fades_to_padded(word, bit, shown, number))
 
   prove every width in 1..=map.digits.size {
-    if map.fades_to(word, bit, shown, legend)
+    if map.fades_to(word, bit, shown, value)
         and map.fades_to_width(word, bit, shown, number, width) {
-      map.looks_padded_to(width, legend, number)
+      map.looks_padded_to(width, value, number)
     }
   }
 }
@@ -491,12 +491,8 @@ proof fn only_lit_segments_disguise(map: NumberMap, word: Int, bit: Int, shown: 
     }
   }
 
-  values_look_different(map)
-  if not map.lights(shown, word, bit) {
-    prove map.fades_to(word, bit, shown, shown) and every seen in map.lowest()..=map.max {
-      if map.fades_to(word, bit, shown, seen) { map.look_alike(shown, seen) }
-    }
-  }
+  one_value_is_seen(map, image)
+  if not map.lights(shown, word, bit) { prove map.fades_to(word, bit, shown, shown) }
 }
 
 proof fn readings_pass(map: NumberMap, reading: Reading, image: [u32]) {

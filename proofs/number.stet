@@ -298,7 +298,6 @@ proof fn Number.drawing_the_mark(self, blank: [u32], image: [u32], changed: Chan
 
   claim changed.is_empty()
     == every digit in @map.digits { digit.look_alike(digit.shapes.overflow, "") }
-  claim every value in 0..=@max { @map.shows(value, image) == @map.look_alike(value, -1) }
 
   if changed.is_empty() {
     prove every word in 0..max_words { not changed.has(word) and image[word] == 0 }

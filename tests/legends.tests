@@ -1,5 +1,5 @@
 import segments { DigitMap, Number, Shapes, seven_segment }
-import ./helpers { straight, straight_digits, two_and_a_half, with_legends }
+import ./helpers { marked_digits, straight, straight_digits, two_and_a_half, with_legends }
 
 // As a constant, it needs no heap.
 const trip: Number = with_legends("trip", 999, straight_digits(3), ["Err", "Lo", "P  ", ""])
@@ -135,10 +135,8 @@ test "a legend may have a gap, or look like a number above the max" {
   expect refusal(45, straight_digits(2), ["46", "5 ", "0 "]) == "accepted"
 }
 
-test "a legend that's both the mark and a number behind a stray zero is said to be the mark" {
-  zero = Shapes { ..seven_segment, overflow: "abcdef" }
-  expect refusal(99, [straight(0, shapes: zero), straight(1, shapes: zero)], ["OO"])
-    == `the legend "OO" of speed looks like the overflow mark`
+test "if the mark and a legend both look like a number, the mark is refused" {
+  expect refusal(99, marked_digits("00"), ["OO"]) == "the overflow mark of speed looks like 0"
 }
 
 test "legends are checked without trying each number" {

@@ -1,6 +1,6 @@
 // A dead segment can leave a stray leading zero, as in "05", which a rider takes for 5.
 import segments { DigitMap, Glass, Number, NumberMap, Shapes, seven_segment }
-import ./helpers { by_segment, listed, straight, straight_digits }
+import ./helpers { by_segment, listed, marked_digits, straight, straight_digits }
 
 fn field(name: Str, max: Int, digits: List<DigitMap>, min_digits: Int = 1) -> Number {
   map = NumberMap { name, max, digits, min_digits }
@@ -16,12 +16,6 @@ fn with_shown(number: Number, shown: Str) -> List<Text> {
   number.disguises()
     .filter(each => "{each.shown}" == shown)
     .map(each => "{each.dead} as {each.seen}")
-}
-
-// A two-digit speed whose overflow mark is these two numerals.
-fn marked_speed(tens: Int, ones: Int) -> Number {
-  marks = [tens, ones].map(n => Shapes { ..seven_segment, overflow: seven_segment.numerals[n] })
-  field("speed", 99, [straight(0, shapes: marks[0]), straight(1, shapes: marks[1])])
 }
 
 test "with the middle bar of the tens dead, 80 to 89 pass for 0 to 9" {
@@ -63,18 +57,9 @@ test "a number above the max passes for nothing" {
   expect with_shown(speed, "85") == ["speed[0].b as 65", "speed[0].g as 5"]
 }
 
-test "an overflow mark of 00 is the mark, and not a zero" {
-  speed = marked_speed(0, 0)
-  expect speed.disguises().size == 140
-  expect by_segment(speed, "speed[0].g") == run(9, 81, 1) + ["80 as overflow"]
-  expect with_shown(speed, "overflow").is_empty()
-}
-
-test "an overflow mark of 08 can be left as a number with a stray zero" {
-  speed = marked_speed(0, 8)
-  expect speed.disguises().size == 143
-  expect with_shown(speed, "overflow") == ["speed[1].b as 6", "speed[1].e as 9", "speed[1].g as 0"]
-  expect by_segment(speed, "speed[0].g") == run(8, 80, 0) + ["89 as 9", "88 as overflow"]
+test "an overflow mark can be left as a number with a stray zero" {
+  speed = field("speed", 79, marked_digits("85"))
+  expect with_shown(speed, "overflow") == ["speed[0].b as 65", "speed[0].g as 5"]
 }
 
 test "a six-digit odometer has 4,200,000 disguises" {
@@ -98,15 +83,11 @@ test "a zero that looks like a 7 passes for the largest number that fits" {
   expect with_shown(speed, "78")
     == ["speed[0].a as 18", "speed[1].b as 76", "speed[1].e as 9", "speed[1].g as 70"]
 
-  // The mark "078" is left as "076", which is 76 or 6, or as "079", which can only be 9.
-  marked = field("n", 78, [
-    straight(0, shapes: with_zero("abcdef", "abcdef")),
-    straight(1, shapes: with_zero("abc", "abc")),
-    straight(2, shapes: with_zero("abcdef", "abcdefg")),
-  ])
-
-  expect with_shown(marked, "overflow")
-    == ["n[1].a as 18", "n[2].b as 76", "n[2].e as 9", "n[2].g as 70"]
+  // The mark "876" is left as "076", which is 76 or 6, and "879" as "079", which can only be 9.
+  (mark, seen) = each(("876", 76), ("879", 9))
+  var digits = marked_digits(mark)
+  digits[1].shapes.numerals[0] = "abc"
+  expect with_shown(field("n", 78, digits), "overflow") == ["n[0].g as {seen}"]
 }
 
 test "a digit that lacks a wire for its zero never looks like one" {
