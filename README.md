@@ -75,7 +75,7 @@ demo/main.stet draws a short ride on two versions of the glass, whose maps are i
 | `number.read(image)` | Returns `:number(n)`, `:overflow`, `:legend(index)` or `:unreadable`. A legend's text is `number.legends[index]`. |
 | `icon.read(image)` | Returns a `Bool?`: true if it's on, false if it's off, and none if only some of its parts are lit. |
 | `plan.disguises()`, `number.disguises()` | Lists each `dead` segment, value `shown` and value `seen` instead. A dead icon of one part always passes for one that's off, and an icon of several has no disguises. |
-| `number.each_disguise(visit)` | Visits them without storing them. A six-digit odometer has four million, which take 160 MB as a list, and each further digit has about twelve times as many. |
+| `plan.each_disguise(visit)`, `number.each_disguise(visit)` | Visits them in the same order, without storing them. To stop early, have `visit` fail, and the call fails with that. A six-digit odometer has four million, which take 160 MB as a list, and each further digit has about twelve times as many. |
 
 ## Legends
 

@@ -10,15 +10,8 @@ pub fn Number.disguises(self) -> List<Disguise> {
   claim terminates
 
   var found = List<Disguise>()
-  @add_disguises(edit found)
-  found
-}
-
-internal fn Number.add_disguises(self, edit found: List<Disguise>) {
-  claim never panics
-  claim terminates
-
   @each_disguise(disguise => found.push(disguise))
+  found
 }
 
 // Visits what `disguises` lists without storing it, as an odometer has millions. It stops if

@@ -90,14 +90,17 @@ pub fn Plan.blank_image(self) -> List<u32> {
 pub fn Plan.disguises(self) -> List<Disguise> {
   claim never panics
 
-  // Joining a list from each number would hold an odometer's millions twice.
   var found = List<Disguise>()
-  for each in @numbers { each.add_disguises(edit found) }
-  for each in @icons {
-    if each.disguise() is some(disguise) { found.push(disguise) }
-  }
-
+  @each_disguise(each => found.push(each))
   found
+}
+
+// Visits what `disguises` lists without storing it. It stops if `visit` fails.
+pub fn Plan.each_disguise<E>(self, visit: fn(Disguise) fails E) fails E {
+  for each in @numbers { each.each_disguise(visit) }
+  for each in @icons {
+    if each.disguise() is some(found) { visit(found) }
+  }
 }
 
 // It has a field for each of the map's, in the same order, and `word_count` words are enough for

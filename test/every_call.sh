@@ -46,6 +46,12 @@ fn main() {
   plan.numbers[0].each_disguise(each => { fail Found { text: "{each}" } }) catch found {
     Console.print(found.text)
   }
+
+  plan.each_disguise(each => {
+    if each.shown is :on { fail Found { text: "{each}" } }
+  }) catch found {
+    Console.print(found.text)
+  }
 }
 END
 stet release -o out/every_call
@@ -56,4 +62,5 @@ number(47) true
 Lo
 423 281
 with speed[1].a dead, 70 reads as 10
+with right dead, on reads as off
 END

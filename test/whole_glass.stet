@@ -25,7 +25,8 @@ fn peak_bytes() -> Int {
 fn main() {
   start = peak_bytes()
   for (digit_count, expected) in [(2, 141), (6, 4_200_001), (7, 49_000_001)] {
-    count = plan_with(digit_count).disguises().size
+    var count = 0
+    plan_with(digit_count).each_disguise(_ => { count += 1 })
     if count != expected { panic("{digit_count} digits have {count} disguises") }
 
     growth = peak_bytes() - start

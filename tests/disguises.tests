@@ -158,11 +158,16 @@ test "the list is what killing each segment under each value finds" (seed: u64) 
   expect listed(segments.plan(glass).numbers[0]) == plain_disguises(glass.numbers[0])
 }
 
-test "a plan's list has every field's disguises, in the map's order" (seed: u64) {
+test "a plan lists and visits every field's disguises, in the map's order" (seed: u64) {
   var rng = random.new(seed)
   glass = model.random_glass(edit rng, 2)
-  expect segments.plan(glass).disguises().map(disguise => "{disguise}")
+  plan = segments.plan(glass)
+  expect plan.disguises().map(disguise => "{disguise}")
     == glass.numbers.flat_map(plain_disguises) + glass.icons.flat_map(plain_icon_disguises)
+
+  var visited = List<segments.Disguise>()
+  plan.each_disguise(disguise => visited.push(disguise))
+  expect visited == plan.disguises()
 }
 
 // With four digits, two of them have whole runs of ten to skip. The maxes end a run early, late or
