@@ -156,7 +156,7 @@ Proved, for every map, value and image:
 - **Reading.** A field reads back as it was shown, even after updates of other fields. A number that didn't fit, or a text that isn't one of its legends, reads as overflow. An image reads as a number, as overflow or as a legend only if the field's segments look exactly like that. An icon reads as on just when all of its parts are lit, and as off just when all are dark.
 - **The overflow mark.** On a healthy glass, it never looks like a number from 0 to `max`, as the field would draw it with any `min_digits`.
 - **Legends.** On a healthy glass, a legend never looks like its field's overflow mark, another of its legends, or a number as the field would draw it with any `min_digits`.
-- **Disguises.** `number.each_disguise` finds every disguise, legends included, unless your `visit` stops it, and finds nothing else. A disguise is a value that, with one segment dark, passes for another in one of the two ways under "Readings and disguises". One dead segment never makes a value pass for two others. A dead part makes an icon read as off only if it's the icon's one part, and that's an icon's only disguise.
+- **Disguises.** `number.each_disguise` finds every disguise, legends included, unless your `visit` stops it, and finds nothing else. `plan.each_disguise` does so for every number and icon. A disguise is a value that, with one segment dark, passes for another in one of the two ways under "Readings and disguises". One dead segment never makes a value pass for two others. A dead part makes an icon read as off only if it's the icon's one part, and that's an icon's only disguise.
 - **No panics.** `show`, `show_legend` and `read` never panic on an image that has the plan's `word_count` words, and nor does `disguises` on any plan. Running out of memory isn't covered, and a long field can have more disguises than fit.
 - **No allocation.** `show`, `show_legend` and `read` allocate nothing, and nor does finding a field by name, `changed.union`, or a `for` loop over the changed words.
 

@@ -1,5 +1,5 @@
 // What a dead segment can hide.
-import ./glass { NumberMap, Segment }
+import ./glass { IconMap, NumberMap, Segment }
 
 // A valid value of a number or of an icon. A legend's text is Frozen to keep a Value small, as an
 // odometer's list has millions.
@@ -26,6 +26,11 @@ Disguise is Shown {
   fn text(self) -> Text { "with {@dead} dead, {@shown} reads as {@seen}" }
 }
 
+// Claims can't name the calls of `visit`, so they name these. Don't call `visit` any other way.
+internal inline fn report<E>(disguise: Disguise, visit: fn(Disguise) fails E) fails E {
+  visit(disguise)
+}
+
 // It's the value that the claims of this field write as this Int.
 pub spec fn Value.stands_for(self, map: NumberMap, value: Int) -> Bool {
   match self {
@@ -43,6 +48,11 @@ pub spec fn Disguise.is_real(self, map: NumberMap) -> Bool {
       @seen.stands_for(map, seen) and map.is_disguised(@dead.word, @dead.bit, shown, seen)
     }
   }
+}
+
+// The icon has one part, and passes for off when that's dead.
+pub spec fn Disguise.is_of_icon(self, map: IconMap) -> Bool {
+  map.further_parts.size == 0 and @dead.is_part(map, 0) and @shown is :on and @seen is :off
 }
 
 pub spec fn Disguise.is_about(

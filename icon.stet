@@ -1,6 +1,6 @@
 // A field of one or more segments, its parts, which are on or off together.
 import ./changed { Changed, WordIndex }
-import ./disguise { Disguise }
+import ./disguise { Disguise, report }
 import ./glass { IconMap, Part, Segment, has_part, max_words }
 
 // Parts that are in one word.
@@ -155,6 +155,11 @@ internal fn Icon.disguise(self) -> Disguise? {
 
   if @segment.part is not none { return none }
   Disguise { dead: Frozen.of(@segment), shown: :on, seen: :off }
+}
+
+// The icon's disguise has been reported, if it has one.
+pub spec fn is_icon_reported(map: IconMap) -> Bool {
+  map.further_parts.size > 0 or any report(disguise, _) returned _ { disguise.is_of_icon(map) }
 }
 
 spec fn covers(groups: [Group], word: Int, bit: Int) -> Bool {

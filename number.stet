@@ -13,7 +13,7 @@ import ./digit {
   Digit, Place, glyph_fades, glyph_has_shape, glyphs_are_seen, masks_are_apart, plan_digit,
   suiting_is_valid, wires_have_own_slots, zero_is_seen,
 }
-import ./disguise { Disguise, Value }
+import ./disguise { Disguise, Value, report }
 import ./glass {
   DigitMap, NumberMap, Segment, Wire, are_wired_apart, has_letter, is_lit, is_wired, legend_at,
   max_words, prefixes_keep_order,

@@ -5,6 +5,7 @@ import ./glass {
   is_wired, legend_at, number_pins, numbers_are_wired_apart,
 }
 import ./changed { WordIndex }
+import ./icon { is_icon_reported }
 import ./number {
   darkening, one_value_is_seen, seeing_a_value, values_look_different, was_reported,
 }
@@ -406,25 +407,39 @@ pub proof fn a_value_has_one_disguise(
 pub fn search_a_plan(map: Glass, index: Size, should_stop: pure fn(Disguise) -> Bool) {
   require index < map.numbers.size
 
-  spec field = map.numbers[index]
-  claim if succeeds {
-    every digit in field.digits {
-      every wire in digit.wires {
-        every shown in field.lowest()..=field.max {
-          every seen in field.lowest()..=field.max {
-            if field.is_disguised(wire.word, wire.bit, shown, seen) {
-              was_reported(field, wire.word, wire.bit, shown, seen)
-            }
-          }
-        }
-      }
-    }
-  }
+  claim if succeeds { is_number_reported(map.numbers[index]) }
 
   plan = segments.plan(map)
   plan.numbers[index].each_disguise(disguise => {
     if should_stop(disguise) { fail Stop {} }
   })
+}
+
+// A search of the whole glass does so for each of its fields.
+pub fn search_a_glass(map: Glass, should_stop: pure fn(Disguise) -> Bool) {
+  claim if succeeds {
+    (every field in map.numbers { is_number_reported(field) })
+      and every field in map.icons { is_icon_reported(field) }
+  }
+
+  plan = segments.plan(map)
+  plan.each_disguise(disguise => {
+    if should_stop(disguise) { fail Stop {} }
+  })
+}
+
+spec fn is_number_reported(field: NumberMap) -> Bool {
+  every digit in field.digits {
+    every wire in digit.wires {
+      every shown in field.lowest()..=field.max {
+        every seen in field.lowest()..=field.max {
+          if field.is_disguised(wire.word, wire.bit, shown, seen) {
+            was_reported(field, wire.word, wire.bit, shown, seen)
+          }
+        }
+      }
+    }
+  }
 }
 
 pub data Stop {}

@@ -162,9 +162,6 @@ fn Number.each_overflow_disguise<E>(
   }
 }
 
-// Claims can't name the calls of `visit`, so they name these. Don't call `visit` any other way.
-inline fn report<E>(disguise: Disguise, visit: fn(Disguise) fails E) fails E { visit(disguise) }
-
 pub spec fn was_reported(map: NumberMap, word: Int, bit: Int, shown: Int, seen: Int) -> Bool {
   any report(disguise, _) returned _ { disguise.is_about(map, word, bit, shown, seen) }
 }
@@ -189,7 +186,7 @@ spec fn is_checked(map: NumberMap) -> Bool {
 }
 
 // The same goes for each segment of the first `count` digits.
-spec fn are_reported_up_to(map: NumberMap, count: Int) -> Bool {
+pub spec fn are_reported_up_to(map: NumberMap, count: Int) -> Bool {
   every index, digit in map.digits {
     if index < count {
       every wire in digit.wires { are_reported(map, wire.word, wire.bit) }

@@ -3,10 +3,10 @@
 pub module
 
 import ./changed
-import ./disguise
+import ./disguise { report }
 import ./glass
-import ./icon { plan_icon }
-import ./number { plan_number }
+import ./icon { is_icon_reported, plan_icon }
+import ./number { are_reported_up_to, plan_number }
 import ./refusal
 
 pub type Glass = glass.Glass
@@ -97,9 +97,26 @@ pub fn Plan.disguises(self) -> List<Disguise> {
 
 // Visits what `disguises` lists without storing it. It stops if `visit` fails.
 pub fn Plan.each_disguise<E>(self, visit: fn(Disguise) fails E) fails E {
-  for each in @numbers { each.each_disguise(visit) }
-  for each in @icons {
-    if each.disguise() is some(found) { visit(found) }
+  claim before report(found, _) {
+    (any each in @numbers { found.is_real(each.map) })
+      or any each in @icons { found.is_of_icon(each.map) }
+  }
+
+  claim if succeeds {
+    (every each in @numbers { are_reported_up_to(each.map, each.map.digits.size) })
+      and every each in @icons { is_icon_reported(each.map) }
+  }
+
+  for at, each in @numbers {
+    invariant every done in @numbers[..at] { are_reported_up_to(done.map, done.map.digits.size) }
+
+    each.each_disguise(visit)
+  }
+
+  for at, each in @icons {
+    invariant every done in @icons[..at] { is_icon_reported(done.map) }
+
+    if each.disguise() is some(found) { report(found, visit) }
   }
 }
 
