@@ -44,5 +44,9 @@ fn micros_for(pattern: Str) -> Int {
 
 fn main() {
   limit = slowest_ratio * micros_for("Err ####")
-  if micros_for("#### Err") > limit { panic("that's too slow") }
+
+  // The code is in the leftmost picture, in a middle one, across two, and then in each of four.
+  patterns: List<Text> = ["#### Err", "E   ####  rr", "E ####rr", "#E  #r  #r  #   "]
+  times = patterns.map(pattern => micros_for(pattern))
+  if times.any(micros => micros > limit) { panic("some of those are too slow") }
 }
