@@ -141,7 +141,7 @@ An icon's update is one masked write for part 0, which takes about 3 ns, and one
 
 Visiting the odometer's 4,200,000 disguises takes about a quarter of a second. One with a stray zero takes about half as long again as the others. With unusual shapes the search may try most values for each segment, even if it finds few.
 
-A dozen legends make no difference to those times, and showing one of them on the odometer takes 24 ns. A field's legends are searched in order, so planning them and finding their disguises take time by the square of their count, whatever the `max` is. Ten thousand take about a second in all (test/fault_codes.stet).
+A dozen legends make no difference to those times, and showing one of them on the odometer takes 24 ns. A field's legends are searched in order, so planning them and finding their disguises take time by the square of their count, whatever the `max` is. Ten thousand take about a second in all, whichever of their characters differ (test/fault_codes.stet, test/alike_legends.stet).
 
 ## What's proved, and what's tested
 

@@ -180,18 +180,60 @@ fn Number.read_legend(self, image: [u32]) -> Int? {
     if @map.shows(value, image) { result is some(found) and legend_at(found) >= value }
   }
 
-  // Most legends differ in the first bank, so that's gathered once for them all.
-  first = gather(@banks[0].moves, image)
-  for legend, pictures in @legend_pictures {
+  // Thousands of legends may share any one picture, so it takes a hash of all to skip them.
+  hash = @hash_image(image)
+  for legend, own in @legend_hashes {
     // The field looks like none of the earlier legends.
     invariant every done in legend_at(legend) + 1..-1 { not @map.shows(done, image) }
 
-    proof @banks[0].comparing_pictures(pictures[0], first, legend_at(legend), image)
-    if pictures[0] == first and @shows_legend(legend, image) { return legend }
+    if own == hash and @shows_legend(legend, image) { return legend }
   }
 
   none
 }
+
+// Returns the hash of the field's pictures in an image, without a list of them.
+fn Number.hash_image(self, image: [u32]) -> u64 {
+  proved require image.size >= @min_image_size
+
+  claim never panics
+  claim every legend, own in @legend_hashes {
+    if @map.shows(legend_at(legend), image) { result == own }
+  }
+
+  var hash = u64(0)
+  for at, bank in @banks {
+    invariant every legend, pictures in @legend_pictures {
+      if @map.shows(legend_at(legend), image) { hash == hash_up_to(pictures, at) }
+    }
+
+    picture = gather(bank.moves, image)
+    prove every legend, pictures in @legend_pictures {
+      if @map.shows(legend_at(legend), image) { picture == pictures[at] }
+    } by {
+      bank.comparing_pictures(pictures[at], picture, legend_at(legend), image)
+    }
+
+    hash = next_hash(hash, picture)
+  }
+
+  hash
+}
+
+fn hash_pictures(pictures: [u64]) -> u64 {
+  claim result == hash_up_to(pictures, pictures.size)
+
+  var hash = u64(0)
+  for at, picture in pictures {
+    invariant hash == hash_up_to(pictures, at)
+
+    hash = next_hash(hash, picture)
+  }
+
+  hash
+}
+
+fn next_hash(hash: u64, picture: u64) -> u64 { splitmix.mix(hash) ^ picture }
 
 fn Number.shows_legend(self, legend: Int, image: [u32]) -> Bool {
   proved require image.size >= @min_image_size and 0 <= legend < @legends.size

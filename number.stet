@@ -8,6 +8,7 @@ part proofs/legends
 part proofs/number
 part proofs/padding
 
+import splitmix
 import ./changed { Changed }
 import ./digit {
   Digit, Place, glyph_fades, glyph_has_shape, glyphs_are_seen, masks_are_apart, plan_digit,
@@ -49,12 +50,14 @@ pub type Number {
   digit_count: Size,
   banks: List<Bank>,
   legend_pictures: List<List<u64>>,  // Each legend has a picture for each bank.
+  legend_hashes: List<u64>,          // And a hash of them all.
 }
   claim @name == @map.name and @max == @map.max and @max >= 0
   claim 1 <= @map.min_digits <= @map.digits.size and @digit_count == @map.digits.size
   claim are_in_a_row(@banks, @map, 0) and @banks.size > 0
   claim every index in 0..@map.digits.size { @map.is_valid_digit(index) }
   claim @legends == @map.legends and are_legend_pictures(@legend_pictures, @banks, @map)
+  claim are_hashes_of(@legend_hashes, @legend_pictures)
   claim @min_image_size <= max_words and every bank in @banks {
     every move in bank.moves { move.word < @min_image_size }
   }
@@ -141,6 +144,7 @@ internal fn plan_number(map: NumberMap, word_count: Int) -> Number fails Refusal
   }
 
   legend_pictures = plan_legends(map, banks)
+  legend_hashes = legend_pictures.map(pictures => hash_pictures(pictures))
   number = Number {
     name: map.name,
     max: map.max,
@@ -150,6 +154,7 @@ internal fn plan_number(map: NumberMap, word_count: Int) -> Number fails Refusal
     digit_count: map.digits.size,
     banks,
     legend_pictures,
+    legend_hashes,
   }
 
   number.check_overflow_mark()

@@ -24,6 +24,20 @@ spec fn are_legend_pictures(pictures: [List<u64>], banks: [Bank], map: NumberMap
     and every legend, own in pictures { are_pictures_of(own, banks, legend_at(legend)) }
 }
 
+spec fn hash_up_to(pictures: [u64], count: Int) -> u64 {
+  decreases count
+
+  last = pictures.get(count - 1) else return 0
+  next_hash(hash_up_to(pictures, count - 1), last)
+}
+
+spec fn are_hashes_of(hashes: [u64], pictures: [List<u64>]) -> Bool {
+  opaque
+
+  hashes.size == pictures.size
+    and every legend, own in pictures { hashes[legend] == hash_up_to(own, own.size) }
+}
+
 // The first `count` digits show the text, and the others are dark.
 spec fn is_spelled_up_to(map: NumberMap, text: Str, count: Int, image: [u32]) -> Bool {
   every index, digit in map.digits {
