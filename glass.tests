@@ -30,6 +30,13 @@ test "two segments on one bit are refused, wherever they are" {
     == "lamp and beam are both wired to word 0 bit 5"
 }
 
+test "segments that are written alike get their fields' names only if those differ" {
+  expect refusal(glass_with([[Wire('a', 0, 0)]], [IconMap { name: "speed[0].a", word: 0, bit: 0 }]))
+    == `speed[0].a of the field "speed" and speed[0].a of the field "speed[0].a" are both wired to word 0 bit 0`
+  expect refusal(glass_with([[Wire('a', 0, 0), Wire('a', 0, 0)]], []))
+    == "speed[0].a and speed[0].a are both wired to word 0 bit 0"
+}
+
 test "a bit that the memory doesn't have is refused" {
   (word, bit) = each((2, 0), (-1, 0), (0, 8), (0, -1), (Int.max_value(), Int.min_value()))
   expect refusal(glass_with([], [lamp(word, bit)]))

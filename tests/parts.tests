@@ -43,6 +43,19 @@ test "a part can't share a bit, even with another part of its own icon" {
   expect refusal(arrows(stand: (1, 0))) == "right[0] and stand are both wired to word 1 bit 0"
 }
 
+test "segments of two fields that would be written alike are each given their field's name" {
+  var glass = Glass { word_count: 2, word_bits: 8 }
+  glass.icons = [icon_on("left", [(0, 7), (1, 0)]), icon_on("left[1]", [(1, 0)])]
+  expect refusal(glass)
+    == `left[1] of the field "left" and left[1] of the field "left[1]" are both wired to word 1 bit 0`
+
+  glass.icons[1] = icon_on("stand", [(1, 0)])
+  expect refusal(glass) == "left[1] and stand are both wired to word 1 bit 0"
+
+  glass.icons[1] = icon_on("left[1]", [(1, 1)])
+  expect refusal(glass) == "accepted"
+}
+
 test "one update switches all of an icon's parts, and names the words that changed" {
   plan = segments.plan(arrows())
   var image = plan.blank_image()
