@@ -1,5 +1,5 @@
 import random
-import segments { Glass, NumberMap, Wire }
+import segments { Glass, IconMap, NumberMap, Wire }
 import ./model
 
 type Fault =
@@ -141,5 +141,41 @@ test "a map with one fault is refused for that fault, at its place" (seed: u64) 
     var spoiled = copy glass
     expected = spoil(edit rng, fault, edit spoiled.numbers[rng.below(3)], glass)
     expect refusal(spoiled) == expected
+  }
+}
+
+// Each segment as a message writes it, with its word and its bit.
+fn written_segments(glass: Glass) -> List<(Text, Int, Int)> {
+  var written = List<(Text, Int, Int)>()
+  for number in glass.numbers {
+    for index, digit in number.digits {
+      for wire in digit.wires {
+        written.push(("{number.name}[{index}].{wire.letter}", wire.word, wire.bit))
+      }
+    }
+  }
+
+  for icon in glass.icons {
+    for index, each in model.parts(icon) {
+      written.push((model.part_name(icon, index), each.word, each.bit))
+    }
+  }
+
+  written
+}
+
+test "two fields that share a bit are never written alike, whatever their names" (seed: u64) {
+  var rng = random.new(seed)
+  glass = model.random_glass(edit rng, 2)
+  for (name, word, bit) in written_segments(glass) {
+    // That would be refused as a repeated name.
+    if glass.icons.any(icon => icon.name == name) { continue }
+
+    var spoiled = copy glass
+    spoiled.icons.insert(rng.below(4), IconMap { name, word, bit })
+    (both, place) = refusal(spoiled).cut_text(" are both wired to ")
+    (first, second) = both.cut_text(" and ")
+    expect place == "word {word} bit {bit}"
+    expect second is some(other) and other != first
   }
 }
