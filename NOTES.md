@@ -45,3 +45,4 @@ None.
 - Of two legends that look alike, the later is refused, and is said to look like the earlier.
 - An entry's text puts a legend in double quotes just as the map gives it, and escapes nothing.
 - Messages count digits from 0 on the left, so `speed[1].g` is the middle bar of the second digit. They count an icon's parts from 0 too, as in `left[1]`, and write an icon of one part by its name alone.
+- A field may be named like a segment of another. If two segments of different fields share a bit and would be written alike, the refusal follows each with its field's name, as in `left[1] of the field "left"`.

@@ -38,7 +38,7 @@ Refusal is Shown {
       :outside_memory(segment) =>
         "{segment} is wired to word {segment.word} bit {segment.bit}, which the memory doesn't have"
       :shared_bit(first, second) =>
-        "{first} and {second} are both wired to word {first.word} bit {first.bit}"
+        "{tell_apart(first, second)} are both wired to word {first.word} bit {first.bit}"
       :negative_max(field) => "{field} has a negative max"
       :bad_min_digits(field) => "{field} needs a min_digits from 1 to its count of digits"
       :bad_digit(field, index, fault) => "{field}[{index}] {fault}"
@@ -47,6 +47,12 @@ Refusal is Shown {
       :bad_legend(field, legend, fault) => "the legend \"{legend}\" of {field} {fault}"
     }
   }
+}
+
+// Writes two segments. A field may be named like a segment of another, as "left[1]" is.
+fn tell_apart(first: Segment, second: Segment) -> Text {
+  if first.field == second.field or "{first}" != "{second}" { return "{first} and {second}" }
+  "{first} of the field \"{first.field}\" and {second} of the field \"{second.field}\""
 }
 
 DigitFault is Shown {
