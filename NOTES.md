@@ -10,7 +10,7 @@ None.
 4. A map that gives two segments one bit is refused.
 5. An update names every word that it changed, and no other.
 6. An update allocates nothing.
-7. Every value that one dead segment would make pass for another valid value is listed, legends included, and nothing else is.
+7. Every value that one dead segment would make pass for another valid value is both listed and visited, legends included, and nothing else is.
 8. A map is refused only for a fault that README.md or these notes give.
 9. An update is never left half made.
 10. An image reads as a value only if an update could have drawn it.

@@ -117,6 +117,13 @@ A legend can be the value shown, the one seen or both, as in `with speed[0].c de
 
 A digit that lacks the shape or a wire for its zero never looks like a zero. A gap between lit digits, or a number above the `max`, passes for nothing unless it's just how the overflow mark or a legend looks.
 
+## Limits
+
+A rider could still be misled in these ways, which are neither refused nor listed:
+- **Digits with a gap between them or dark digits after them,** such as "5 ", aren't a number, unless dark is a numeral's own shape there. So the legend "S " and the overflow mark "1 " are accepted.
+- **A decimal point is an icon,** and the map doesn't tie it to a number. A dead one is listed only as reading off, so 12.5 isn't listed as reading 125.
+- **An icon of several parts has no disguises,** whatever is left of it.
+
 ## Describing a glass
 
 The memory has up to 64 words of up to 32 bits, and a digit has up to 64 segments. Digits are listed from left to right, and have the usual seven-segment shapes, with a dash for overflow, unless you give them others.
@@ -160,9 +167,7 @@ Proved, for every map, value and image:
 - **No panics.** `show`, `show_legend` and `read` never panic on an image that has the plan's `word_count` words, and nor does `disguises` on any plan. Running out of memory isn't covered, and a long field can have more disguises than fit.
 - **No allocation.** `show`, `show_legend` and `read` allocate nothing, and nor does finding a field by name, `changed.union`, or a `for` loop over the changed words.
 
-The rules for legends and disguises leave out some looks that a rider could still take for a number:
-- **A number with dark digits after it.** The legend "S " is accepted, though it looks like "5 ".
-- **A number that has lost its decimal point.** The point is listed as an icon that reads as off, but 12.5 isn't listed as reading 125.
+The rules for the overflow mark, legends and disguises leave out the looks under "Limits".
 
 Checked at run time: `show`, `show_legend` and `read` first test that the image has the field's words, and panic if it doesn't, with nothing written. A number or an icon needs its `min_image_size` words.
 
@@ -172,5 +177,6 @@ Only tested, with examples and against a plain version:
 - A refusal gives the right reason and place. The texts of refusals and disguises are right.
 - `seven_segment` and `half_digit` are the usual shapes, and only the first has the characters listed under "Legends".
 - An update takes few shifts.
+- Visiting a plan's disguises takes no more memory for a longer odometer (test/whole_glass.stet).
 - A program that adds the package can be released, and the example above prints what it says (test/readme.sh, test/every_call.sh).
 - An icon with all 2,048 bits of the largest memory can be planned as a constant (test/one_big_icon.stet).
