@@ -224,12 +224,7 @@ fn hash_pictures(pictures: [u64]) -> u64 {
   claim result == hash_up_to(pictures, pictures.size)
 
   var hash = u64(0)
-  for at, picture in pictures {
-    invariant hash == hash_up_to(pictures, at)
-
-    hash = next_hash(hash, picture)
-  }
-
+  for picture in pictures { hash = next_hash(hash, picture) }
   hash
 }
 

@@ -421,6 +421,8 @@ inline fn Number.read_prefix(self, first: Int, end: Int, image: [u32]) -> Int? {
   var prefix = 0, index = 0
   for at, bank in reverse @banks {
     invariant index == edge(@banks, at, @map) and index <= end
+
+    // The digits so far look like just the values that have this prefix.
     invariant is_read_up_to(@map, first, index, prefix, image)
 
     picture = gather(bank.moves, image)

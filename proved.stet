@@ -507,6 +507,8 @@ proof fn only_lit_segments_disguise(map: NumberMap, word: Int, bit: Int, shown: 
   }
 
   one_value_is_seen(map, image)
+
+  // Losing a dark segment leaves the value as it was.
   if not map.lights(shown, word, bit) { prove map.fades_to(word, bit, shown, shown) }
 }
 

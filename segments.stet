@@ -108,14 +108,13 @@ pub fn Plan.each_disguise<E>(self, visit: fn(Disguise) fails E) fails E {
   }
 
   for at, each in @numbers {
+    // The numbers before this one are done.
     invariant every done in @numbers[..at] { are_reported_up_to(done.map, done.map.digits.size) }
 
     each.each_disguise(visit)
   }
 
-  for at, each in @icons {
-    invariant every done in @icons[..at] { is_icon_reported(done.map) }
-
+  for each in @icons {
     if each.disguise() is some(found) { report(found, visit) }
   }
 }

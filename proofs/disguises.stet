@@ -113,14 +113,6 @@ pub proof fn darkening(
         and map.lights(shown, word, bit)
         and map.passes_for(seen, damaged))
   }
-
-  prove every seen in map.lowest()..=map.max {
-    map.shows_padded(seen, damaged) == map.fades_to_padded(word, bit, shown, seen)
-  } by {
-    prove every width in 1..=map.digits.size {
-      map.shows_padded_to(width, seen, damaged) == map.fades_to_width(word, bit, shown, seen, width)
-    }
-  }
 }
 
 // Flipping a segment of the mark or of a legend finds its disguises by that segment, either way.

@@ -101,8 +101,6 @@ proof fn padding(map: NumberMap, width: Int, first: Int, value: Int, image: [u32
   // Prefixes grow to the right, so no zero is stray or missing after the first digit.
   prove every index in first..map.digits.size {
     not map.is_stray_zero(width, index, value) and not map.is_missing_zero(width, index, value)
-  } by {
-    prefixes_grow(map, first, index, value)
   }
 }
 
