@@ -111,11 +111,11 @@ A reading is strict, so that firmware can check its own image: a field reads as 
 1. It looks exactly like that value, which may be the overflow mark or a legend.
 2. It looks like no value, but looks as the field would draw a number from 0 to `max` with another `min_digits`, from 1 to its count of digits. If odd shapes leave a choice of numbers, it passes for the largest.
 
-So with the middle bar of the tens dead, 85 shows as "05". That's listed as "with speed[0].g dead, 85 reads as 5", though `read` calls the image `:unreadable`. In the same way, a field that draws 5 as "05" passes for 5 when the legend "-5" loses its dash. A number that has only lost a leading zero passes for itself, and that isn't listed.
+So with the middle bar of the tens dead, 85 shows as "05". That's listed as "with speed[0].g dead, 85 reads as 5", though `read` calls the image `:unreadable`. In the same way, a field that draws 5 as "05" passes for 5 when the legend "-5" loses its dash. A number that loses a leading zero and still passes for itself isn't listed.
 
 A legend can be the value shown, the one seen or both, as in `with speed[0].c dead, 61 reads as "E1"`. In an entry it's `:legend(text)`. Each segment's entries with a legend follow its others, in order of the value shown: numbers rising, then the overflow mark, then legends in the map's order.
 
-A digit that lacks the shape or a wire for its zero never looks like a zero. A gap between lit digits, or a number above the `max`, passes for nothing unless it's just how the overflow mark or a legend looks.
+A digit that lacks the shape or a wire for its zero never looks like a zero. A gap between lit digits, or a number above the `max`, passes for nothing unless it's just how the overflow mark or a legend looks. A digit that's dark as the shape of a numeral is no gap.
 
 ## Limits
 
@@ -173,7 +173,7 @@ Checked at run time: `show`, `show_legend` and `read` first test that the image 
 
 Only tested, with examples and against a plain version:
 - Each disguise that's found reaches your `visit`, or the list that `number.disguises` or `plan.disguises` returns. That goes for an icon's too.
-- Disguises come in order, and each comes once. Whole lists are compared on random fields of up to four digits, some with odd zeros, overflow marks and legends, and on a six-digit odometer (test/odometer.stet).
+- Disguises come in order, and each comes once. Whole lists are compared on random fields of up to four digits, some with odd zeros, dark numerals, overflow marks and legends, and on a six-digit odometer (test/odometer.stet).
 - A refusal gives the right reason and place. The texts of refusals and disguises are right.
 - `seven_segment` and `half_digit` are the usual shapes, and only the first has the characters listed under "Legends".
 - An update takes few shifts.
