@@ -2,11 +2,11 @@ import random
 import segments {
   DigitMap, Glass, IconMap, LegendFault, Number, NumberMap, Reading, Refusal, Shapes, Value, Wire,
 }
-import ./helpers { gauge, listed, number_of, straight, straight_digits, two_and_a_half }
+import ./helpers { field, gauge, listed, number_of, straight, straight_digits, two_and_a_half }
 import ./model
 
 test "the disguises of one digit, worked by hand" {
-  expect listed(number_of(9, straight_digits(1))) == [
+  expect listed(number_of(field("n", 9, straight_digits(1)))) == [
     "with n[0].a dead, 7 reads as 1",
     "with n[0].b dead, 8 reads as 6",
     "with n[0].b dead, 9 reads as 5",
@@ -18,24 +18,26 @@ test "the disguises of one digit, worked by hand" {
 }
 
 test "a value above the max is no disguise, but one with a leading zero is" {
-  expect listed(number_of(8, straight_digits(1))).all(line => not line.ends_with("as 9"))
-  lines = listed(number_of(199, two_and_a_half()))
+  expect listed(number_of(field("n", 8, straight_digits(1))))
+    .all(line => not line.ends_with("as 9"))
+  lines = listed(number_of(field("n", 199, two_and_a_half())))
   expect lines.has("with n[1].g dead, 185 reads as 105")
   expect lines.has("with n[1].g dead, 85 reads as 5")
-  expect listed(number_of(199, two_and_a_half(), 2)).has("with n[1].g dead, 85 reads as 5")
+  expect listed(number_of(field("n", 199, two_and_a_half(), 2)))
+    .has("with n[1].g dead, 85 reads as 5")
 }
 
 test "a hundreds digit on one wire can vanish" {
   hundreds = straight(0, "k", Shapes { numerals: ["", "k"], overflow: "" })
-  disguises = number_of(199, [hundreds, straight(1), straight(2)]).disguises()
+  disguises = number_of(field("n", 199, [hundreds, straight(1), straight(2)])).disguises()
   expect disguises.filter(each => each.dead.word == 0).map(each => (each.shown, each.seen))
     == List.filled_by(100, i => (Value.number(100 + i), Value.number(i)))
 }
 
 test "the overflow mark can pass for a number, and a number for the mark" {
-  expect listed(number_of(12, [gauge()])).has("with n[0].l dead, overflow reads as 1")
+  expect listed(number_of(field("n", 12, [gauge()]))).has("with n[0].l dead, overflow reads as 1")
   letter_e = Shapes { ..segments.seven_segment, overflow: "adefg" }
-  expect listed(number_of(9, [straight(0, shapes: letter_e)]))
+  expect listed(number_of(field("n", 9, [straight(0, shapes: letter_e)])))
     .has("with n[0].c dead, 6 reads as overflow")
 }
 
@@ -58,18 +60,18 @@ test "a huge field with safe shapes is cleared without trying each value" {
   }
 
   digits = List.filled_by(21, word => straight(word, "abcde", pairs))
-  expect number_of(Int.max_value(), digits, each(1, 21)).disguises().is_empty()
+  expect number_of(field("n", Int.max_value(), digits, each(1, 21))).disguises().is_empty()
 }
 
 // Each digit has seven disguises for each setting of the others.
 test "a four-digit trip meter has the count of disguises that arithmetic gives" {
-  expect number_of(9999, straight_digits(4)).disguises().size == 4 * 7 * 1000
+  expect number_of(field("n", 9999, straight_digits(4))).disguises().size == 4 * 7 * 1000
 }
 
 data Stopped { at: Text }
 
 test "a visit stops at its first failure" {
-  expect number_of(Int.max_value(), straight_digits(19))
+  expect number_of(field("n", Int.max_value(), straight_digits(19)))
     .each_disguise(disguise => { fail Stopped { at: "{disguise}" } }) fails Stopped {
       at: "with n[0].a dead, 7000000000000000000 reads as 1000000000000000000",
     }
@@ -77,7 +79,7 @@ test "a visit stops at its first failure" {
 
 test "whichever disguise a visit fails at, it's the last, and its failure is passed on" {
   shapes = Shapes { numerals: ["a", "ac", "abc"], overflow: "ab" }
-  number = number_of(2, [straight(0, "abc", shapes)])
+  number = number_of(field("n", 2, [straight(0, "abc", shapes)]))
   lines: List<Text> = [
     "with n[0].b dead, 2 reads as 1",
     "with n[0].b dead, overflow reads as 0",
@@ -175,7 +177,7 @@ test "a plan lists and visits every field's disguises, in the map's order" (seed
 test "a four-digit field's list is what the plain version finds" {
   max = each(999, 1000, 1087, 1888, 9999)
   map = NumberMap { name: "n", max, digits: straight_digits(4), min_digits: each(1, 3) }
-  expect listed(number_of(max, map.digits, map.min_digits)) == plain_disguises(map)
+  expect listed(number_of(map)) == plain_disguises(map)
 }
 
 // Four segments, whose shapes may be dark or repeated, and whose overflow mark may be a numeral.
@@ -196,7 +198,7 @@ test "careless shapes are refused, or else read back and have the right disguise
     digits = List.filled_by(count, word => careless_digit(edit rng, word))
     max = rng.below(min(10.pow(count), 250))
     map = NumberMap { name: "n", max, digits, min_digits: 1 + rng.below(count) }
-    number = number_of(max, digits, map.min_digits) catch refusal {
+    number = number_of(map) catch refusal {
       expect refusal is :bad_digit(_, _, :lookalikes(_, _) | :dark_numeral(_))
         | :dark_overflow(_)
         | :overflow_looks_like(_, _)
@@ -261,7 +263,7 @@ test "with odd zeros and marks, the list is still what the plain version finds" 
   var rng = random.new(seed), accepted = 0
   while accepted < 5 {
     map = map_with_odd_zeros(edit rng)
-    number = number_of(map.max, map.digits, map.min_digits) catch _ { continue }
+    number = number_of(map) catch _ { continue }
     expect listed(number) == plain_disguises(map)
     accepted += 1
   }
@@ -281,15 +283,11 @@ test "with dark numerals, the list is still what the plain version finds" (seed:
   })
 
   map = NumberMap { name: "n", max: rng.below(min(10.pow(count), 1500)), digits, min_digits }
-  expect listed(plan_of(map)) == plain_disguises(map)
-}
-
-fn plan_of(map: NumberMap) -> Number {
-  segments.plan(Glass { word_count: 4, word_bits: 32, numbers: [map] }).numbers[0]
+  expect listed(number_of(map)) == plain_disguises(map)
 }
 
 fn refusal_of(map: NumberMap) -> Refusal? {
-  _ = plan_of(map) catch refusal { return refusal }
+  _ = number_of(map) catch refusal { return refusal }
   none
 }
 
@@ -365,5 +363,5 @@ test "careless legends are refused as lookalikes, or else have the right disguis
     expect refusal_of(longer) == Refusal.bad_legend("n", text, fault)
   }
 
-  expect listed(plan_of(map)) == plain_disguises(map)
+  expect listed(number_of(map)) == plain_disguises(map)
 }

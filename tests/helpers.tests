@@ -7,23 +7,20 @@ pub fn straight(word: Int, letters: Str = "abcdefg", shapes: Shapes = seven_segm
   DigitMap { wires, shapes }
 }
 
-// Plans a glass whose only field is "n", with a word for each digit.
-pub fn number_of(max: Int, digits: List<DigitMap>, min_digits: Int = 1) -> Number {
-  map = NumberMap { name: "n", max, digits, min_digits }
-  segments.plan(Glass { word_count: 64, word_bits: 32, numbers: [map] }).numbers[0]
-}
-
-// Plans a glass with one field, which has these legends.
-pub fn with_legends(
+pub fn field(
   name: Str,
   max: Int,
   digits: List<DigitMap>,
-  legends: List<Text>,
   min_digits: Int = 1,
-) -> Number {
-  map = NumberMap { name, max, digits, min_digits, legends }
-  segments.plan(Glass { word_count: 64, word_bits: 32, numbers: [map] }).numbers[0]
+  legends: List<Text> = [],
+) -> NumberMap {
+  NumberMap { name, max, digits, min_digits, legends }
 }
+
+// The largest memory, with just this field.
+pub fn glass_of(map: NumberMap) -> Glass { Glass { word_count: 64, word_bits: 32, numbers: [map] } }
+
+pub fn number_of(map: NumberMap) -> Number { segments.plan(glass_of(map)).numbers[0] }
 
 pub fn straight_digits(count: Int) -> List<DigitMap> {
   List.filled_by(count, word => straight(word))

@@ -1,10 +1,10 @@
 import segments { Number, Shapes, seven_segment }
-import ./helpers { by_segment, listed, number_of, straight, straight_digits, with_legends }
+import ./helpers { by_segment, field, listed, number_of, straight, straight_digits }
 
 fn with_a_legend(number: Number) -> List<Text> { listed(number).filter(line => line.has('"')) }
 
 test "one dead bar turns a speed into a fault code, or one code into another" {
-  speed = with_legends("speed", 99, straight_digits(2), ["E1", "E2", "F1"])
+  speed = number_of(field("speed", 99, straight_digits(2), legends: ["E1", "E2", "F1"]))
   expect speed.disguises().size == 143
   expect with_a_legend(speed) == [
     `with speed[0].c dead, 61 reads as "E1"`,
@@ -12,15 +12,15 @@ test "one dead bar turns a speed into a fault code, or one code into another" {
     `with speed[0].d dead, "E1" reads as "F1"`,
   ]
 
-  without = listed(with_legends("speed", 99, straight_digits(2), []))
+  without = listed(number_of(field("speed", 99, straight_digits(2))))
   expect without.size == 140 and listed(speed).filter(line => not line.has('"')) == without
 
   codes = List.filled_by(10, n => "E{n}")
-  expect with_legends("speed", 99, straight_digits(2), codes).disguises().size == 157
+  expect number_of(field("speed", 99, straight_digits(2), legends: codes)).disguises().size == 157
 }
 
 test "a temperature's minus sign can vanish" {
-  temp = with_legends("temp", 99, straight_digits(2), ["-3", "-", ""])
+  temp = number_of(field("temp", 99, straight_digits(2), legends: ["-3", "-", ""]))
   expect temp.disguises().size == 143
   expect by_segment(temp, "temp[0].g")
     == List.filled_by(10, n => "{80 + n} as {n}") + [`overflow as "-"`, `"-3" as 3`]
@@ -32,22 +32,22 @@ test "a temperature's minus sign can vanish" {
 }
 
 test "a damaged legend passes for a number behind a stray zero" {
-  trip = with_legends("trip", 999, straight_digits(3), ["-05"])
+  trip = number_of(field("trip", 999, straight_digits(3), legends: ["-05"]))
   expect trip.disguises().size == 2101
   expect with_a_legend(trip) == [`with trip[0].g dead, "-05" reads as 5`]
 }
 
 test "nothing passes for a legend behind a stray zero" {
   // With its first g dead, "8E" is left as "0E".
-  expect with_a_legend(with_legends("n", 99, straight_digits(2), ["8E", "E"]))
+  expect with_a_legend(number_of(field("n", 99, straight_digits(2), legends: ["8E", "E"])))
     == [`with n[1].c dead, 6 reads as "E"`, `with n[1].c dead, 86 reads as "8E"`]
 }
 
 test "a gauge's own character can be what's left of the mark, and can pass for empty" {
   var shapes = Shapes { numerals: ["", "a", "ab", "abc"], overflow: "ac" }
   shapes.characters['!'] = "c"
-  gauge = with_legends("gauge", 3, [straight(0, shapes: shapes)], ["!"])
-  expect number_of(3, [straight(0, shapes: shapes)]).disguises().size == 5
+  gauge = number_of(field("gauge", 3, [straight(0, shapes: shapes)], legends: ["!"]))
+  expect number_of(field("n", 3, [straight(0, shapes: shapes)])).disguises().size == 5
   expect gauge.disguises().size == 7
   expect with_a_legend(gauge)
     == [`with gauge[0].a dead, overflow reads as "!"`, `with gauge[0].c dead, "!" reads as 0`]
@@ -57,11 +57,12 @@ test "a segment's entries with a legend come last, in order of the value shown" 
   // The mark is "6L".
   tens = straight(0, shapes: Shapes { ..seven_segment, overflow: "acdefg" })
   ones = straight(1, shapes: Shapes { ..seven_segment, overflow: "def" })
-  number = with_legends("n", 99, [tens, ones], ["6P", "EP", "EL", "E7", "6F", "EF", "E2"])
+  number =
+    number_of(field("n", 99, [tens, ones], legends: ["6P", "EP", "EL", "E7", "6F", "EF", "E2"]))
   expect by_segment(number, "n[0].c")
     == [`62 as "E2"`, `67 as "E7"`, `overflow as "EL"`, `"6P" as "EP"`, `"6F" as "EF"`]
 
-  sixes = with_legends("n", 99, [tens, ones], ["6t", "6E", "6C"])
+  sixes = number_of(field("n", 99, [tens, ones], legends: ["6t", "6E", "6C"]))
   expect by_segment(sixes, "n[1].a").last_items(4)
     == ["87 as 81", "97 as 91", `"6E" as "6t"`, `"6C" as overflow`]
 }
@@ -69,7 +70,7 @@ test "a segment's entries with a legend come last, in order of the value shown" 
 data Stopped {}
 
 test "whichever of them a visit fails at, it's the last" {
-  temp = with_legends("temp", 9, straight_digits(1), ["E", "F", ""])
+  temp = number_of(field("temp", 9, straight_digits(1), legends: ["E", "F", ""]))
   lines = listed(temp)
   expect with_a_legend(temp).size == 3
 

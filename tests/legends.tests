@@ -1,8 +1,9 @@
 import segments { DigitMap, Number, Shapes, seven_segment }
-import ./helpers { marked_digits, straight, straight_digits, two_and_a_half, with_legends }
+import ./helpers { field, marked_digits, number_of, straight, straight_digits, two_and_a_half }
 
 // As a constant, it needs no heap.
-const trip: Number = with_legends("trip", 999, straight_digits(3), ["Err", "Lo", "P  ", ""])
+const trip: Number =
+  number_of(field("trip", 999, straight_digits(3), legends: ["Err", "Lo", "P  ", ""]))
 
 fn image_of(number: Number, text: Str) -> List<u32> {
   var image = List.filled(number.min_image_size, u32(0))
@@ -15,7 +16,7 @@ fn legend_in(number: Number, image: [u32]) -> Text? {
 }
 
 fn refusal(max: Int, digits: List<DigitMap>, legends: List<Text>) -> Text {
-  _ = with_legends("speed", max, digits, legends) catch e { return "{e}" }
+  _ = number_of(field("speed", max, digits, legends: legends)) catch e { return "{e}" }
   "accepted"
 }
 
@@ -52,7 +53,8 @@ test "a text that the field doesn't list shows the overflow mark" {
 test "a field reads as a legend only if it looks just like one that it lists" {
   expect trip.read([0x79, 0x50, 0x40]) == :unreadable
   expect trip.read([0x79, 0x50, 0x51]) == :unreadable
-  expect with_legends("trip", 999, straight_digits(3), ["Err"]).read([0, 0, 0]) == :unreadable
+  expect number_of(field("trip", 999, straight_digits(3), legends: ["Err"])).read([0, 0, 0])
+    == :unreadable
 
   // These bits aren't the field's.
   expect trip.read([0xf9, 0x150, 0x50, 0xff]) == :legend(0)
@@ -67,19 +69,21 @@ test "each of the usual characters has the code that a data sheet gives" {
   expect seven_segment.characters.size == codes.size and segments.half_digit.characters.is_empty()
   for at, character in "AbCcdEFHhILnOoPrStUu-".char_list() {
     text = "{character} "
-    expect image_of(with_legends("n", 99, straight_digits(2), [text]), text) == [codes[at], 0]
+    expect image_of(number_of(field("n", 99, straight_digits(2), legends: [text])), text)
+      == [codes[at], 0]
   }
 }
 
 test "a digit can be given characters, but not another shape for a space or a numeral" {
   characters = Map<Char, Text>.of_pairs([('°', "abfg"), (' ', "d"), ('7', "d"), ('٣', "a")])
   digits = List.filled_by(4, word => straight(word, shapes: Shapes { ..seven_segment, characters }))
-  expect image_of(with_legends("n", 9, digits, ["7 °٣"]), "7 °٣") == [0x07, 0x00, 0x63, 0x01]
+  expect image_of(number_of(field("n", 9, digits, legends: ["7 °٣"])), "7 °٣")
+    == [0x07, 0x00, 0x63, 0x01]
 }
 
 test "a legend may span several pictures" {
   text = "E" + " ".repeat(17) + "Lo"
-  long = with_legends("n", 9, straight_digits(20), ["Lo", text])
+  long = number_of(field("n", 9, straight_digits(20), legends: ["Lo", text]))
   var image = image_of(long, text)
   expect image == [u32(0x79)] + List.filled(17, u32(0)) + [u32(0x38), 0x5c]
   expect long.read(image) == :legend(1)

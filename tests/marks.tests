@@ -1,9 +1,9 @@
 // An overflow mark that looked like a number would show the rider a wrong one.
 import segments { Number }
-import ./helpers { listed, marked_digits, with_legends }
+import ./helpers { field, listed, marked_digits, number_of }
 
 fn speed(mark: Str, min_digits: Int, max: Int = 99) -> Number {
-  with_legends("speed", max, marked_digits(mark), [], min_digits)
+  number_of(field("speed", max, marked_digits(mark), min_digits))
 }
 
 fn refusal(mark: Str, min_digits: Int) -> Text {

@@ -1,11 +1,9 @@
 // A field that draws 5 as "05" can be left with too few zeros, and a rider takes " 5" for 5 too.
 import segments { Number, Shapes }
-import ./helpers {
-  by_segment, listed, marked_digits, number_of, straight, straight_digits, with_legends,
-}
+import ./helpers { by_segment, field, listed, marked_digits, number_of, straight, straight_digits }
 
 fn trip(legends: List<Text>, max: Int = 999) -> Number {
-  with_legends("trip", max, straight_digits(3), legends, min_digits: 3)
+  number_of(field("trip", max, straight_digits(3), min_digits: 3, legends: legends))
 }
 
 fn refusal(legends: List<Text>, max: Int = 999) -> Text {
@@ -30,14 +28,14 @@ fn of_other_values(number: Number) -> List<Text> {
 }
 
 test "a legend that loses its dash passes for a number with too few zeros, but is unreadable" {
-  temp = with_legends("temp", 99, straight_digits(2), ["-5"], min_digits: 2)
+  temp = number_of(field("temp", 99, straight_digits(2), min_digits: 2, legends: ["-5"]))
   expect listed(temp).size == 141
   expect of_other_values(temp) == [`with temp[0].g dead, "-5" reads as 5`]
   expect temp.read([0x00, 0x6d]) == :unreadable
 }
 
 test "so does an overflow mark that loses its dash" {
-  temp = with_legends("temp", 99, marked_digits("-0"), [], min_digits: 2)
+  temp = number_of(field("temp", 99, marked_digits("-0"), min_digits: 2))
   expect listed(temp).size == 141
   expect of_other_values(temp) == ["with temp[0].g dead, overflow reads as 0"]
 }
@@ -61,13 +59,13 @@ test "a digit can vanish behind dark numerals, and that's found without trying e
     straight(word, "abcdek", Shapes { numerals, overflow: "a" })
   })
 
-  expect listed(number_of(10.pow(18) - 1, digits, 18))
+  expect listed(number_of(field("n", 10.pow(18) - 1, digits, 18)))
     == List.filled_by(10, n => "with n[16].k dead, {"3".repeat(16)}1{n} reads as {n}")
 }
 
 test "a number that only loses a leading zero still passes for itself, which is no disguise" {
   tens = straight(0, shapes: Shapes { numerals: ["d", "b"], overflow: "g" })
-  expect by_segment(number_of(19, [tens, straight(1)], 2), "n[0].d").is_empty()
-  expect by_segment(number_of(19, [tens, straight(1)], 2), "n[0].b")
+  expect by_segment(number_of(field("n", 19, [tens, straight(1)], 2)), "n[0].d").is_empty()
+  expect by_segment(number_of(field("n", 19, [tens, straight(1)], 2)), "n[0].b")
     == List.filled_by(10, n => "{10 + n} as {n}")
 }

@@ -1,5 +1,5 @@
 import segments { DigitMap, Glass, Number, NumberMap, Shapes, Wire }
-import ./helpers { gauge, number_of, straight, straight_digits, two_and_a_half }
+import ./helpers { field, gauge, number_of, straight, straight_digits, two_and_a_half }
 
 // The seven-segment codes that any data sheet gives, with a as bit 0.
 const codes: List<u32> = [0x3f, 0x06, 0x5b, 0x4f, 0x66, 0x6d, 0x7d, 0x07, 0x7f, 0x6f]
@@ -13,36 +13,39 @@ fn image_of(number: Number, value: Int, word_count: Int) -> List<u32> {
 
 test "each numeral has its usual shape" {
   value = each(0..10)
-  expect image_of(number_of(9, straight_digits(1)), value, 1) == [codes[value]]
+  expect image_of(number_of(field("n", 9, straight_digits(1))), value, 1) == [codes[value]]
 }
 
 test "leading zeros are dark, apart from the last min_digits" {
-  expect image_of(number_of(999, straight_digits(3)), 0, 3) == [0, 0, codes[0]]
-  expect image_of(number_of(999, straight_digits(3)), 40, 3) == [0, codes[4], codes[0]]
-  expect image_of(number_of(999, straight_digits(3)), 205, 3) == [codes[2], codes[0], codes[5]]
-  expect image_of(number_of(999, straight_digits(3), 2), 5, 3) == [0, codes[0], codes[5]]
+  expect image_of(number_of(field("n", 999, straight_digits(3))), 0, 3) == [0, 0, codes[0]]
+  expect image_of(number_of(field("n", 999, straight_digits(3))), 40, 3) == [0, codes[4], codes[0]]
+  expect image_of(number_of(field("n", 999, straight_digits(3))), 205, 3)
+    == [codes[2], codes[0], codes[5]]
+  expect image_of(number_of(field("n", 999, straight_digits(3), 2)), 5, 3)
+    == [0, codes[0], codes[5]]
 }
 
 test "a number that doesn't fit shows the overflow mark" {
   value = each(101, 199, 1000, 1100, Int.max_value(), -1, Int.min_value())
-  expect image_of(number_of(100, straight_digits(3)), value, 3) == [dash, dash, dash]
-  expect image_of(number_of(100, two_and_a_half()), value, 3) == [0, dash, dash]
-  expect image_of(number_of(100, two_and_a_half()), 100, 3) == [0b11, codes[0], codes[0]]
+  expect image_of(number_of(field("n", 100, straight_digits(3))), value, 3) == [dash, dash, dash]
+  expect image_of(number_of(field("n", 100, two_and_a_half())), value, 3) == [0, dash, dash]
+  expect image_of(number_of(field("n", 100, two_and_a_half())), 100, 3)
+    == [0b11, codes[0], codes[0]]
 }
 
 test "a gauge is one digit with a shape for each level" {
   level = each(0..=12)
-  expect image_of(number_of(12, [gauge()]), level, 1) == [u32((1 << level) - 1)]
-  expect image_of(number_of(12, [gauge()]), 13, 1) == [0x801]
+  expect image_of(number_of(field("n", 12, [gauge()])), level, 1) == [u32((1 << level) - 1)]
+  expect image_of(number_of(field("n", 12, [gauge()])), 13, 1) == [0x801]
 }
 
 test "a number may have more segments than one picture holds" {
-  expect image_of(number_of(Int.max_value(), straight_digits(20)), Int.max_value(), 20)
+  expect image_of(number_of(field("n", Int.max_value(), straight_digits(20))), Int.max_value(), 20)
     == [u32(0)] + "9223372036854775807".bytes.map(byte => codes[byte - '0'])
 }
 
 test "an update names only the words that changed" {
-  speed = number_of(199, two_and_a_half())
+  speed = number_of(field("n", 199, two_and_a_half()))
   var image = [u32(0); 3]
   expect speed.show(47, edit image).list() == [1, 2]
   expect speed.show(47, edit image).is_empty()
@@ -53,7 +56,7 @@ test "an update names only the words that changed" {
 }
 
 test "every value reads back, and any other reads as overflow" {
-  speed = number_of(199, two_and_a_half(), each(1, 2))
+  speed = number_of(field("n", 199, two_and_a_half(), each(1, 2)))
   for value in 0..=199 {
     expect speed.read(image_of(speed, value, 3)) == :number(value)
   }
@@ -62,7 +65,7 @@ test "every value reads back, and any other reads as overflow" {
 }
 
 test "an image that no update makes is unreadable" {
-  charge = number_of(100, straight_digits(3))
+  charge = number_of(field("n", 100, straight_digits(3)))
   expect charge.read([0, 0, 0]) == :unreadable
   expect charge.read([0, codes[0], codes[7]]) == :unreadable  // A leading zero.
   expect charge.read([codes[1], 0, codes[0]]) == :unreadable  // A gap.
@@ -73,7 +76,7 @@ test "an image that no update makes is unreadable" {
 }
 
 test "digits beyond the largest Int are unreadable" {
-  long = number_of(Int.max_value(), straight_digits(19))
+  long = number_of(field("n", Int.max_value(), straight_digits(19)))
   var image = image_of(long, Int.max_value(), 19)
   expect long.read(image) == :number(Int.max_value())
   image[18] = codes[8]
@@ -82,7 +85,7 @@ test "digits beyond the largest Int are unreadable" {
 }
 
 fn refusal(max: Int, digits: List<DigitMap>, min_digits: Int = 1) -> Text {
-  _ = number_of(max, digits, min_digits) catch e { return "{e}" }
+  _ = number_of(field("n", max, digits, min_digits)) catch e { return "{e}" }
   "accepted"
 }
 
@@ -135,7 +138,7 @@ test "a digit has at most 64 segments" {
   }
 }
 
-const built_in: Number = number_of(199, two_and_a_half())
+const built_in: Number = number_of(field("n", 199, two_and_a_half()))
 
 test "a plan can be a constant, so that firmware needs no heap for it" {
   expect image_of(built_in, 147, 3) == [0b11, codes[4], codes[7]]

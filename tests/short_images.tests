@@ -2,7 +2,7 @@ import runtime
 import segments { Glass, IconMap, Part }
 import sim
 import tasks
-import ./helpers { number_of, straight, with_legends }
+import ./helpers { field, number_of, straight }
 
 // Returns the kind of panic that a call ends in. One of the kind "Requires" comes on the way in,
 // before anything has been written.
@@ -13,7 +13,7 @@ fn panic_of(call: concurrent fn()) -> Text? {
 }
 
 test "a number refuses an image that lacks one of its words, before it writes any" {
-  number = number_of(99, [straight(0), straight(4)])
+  number = number_of(field("n", 99, [straight(0), straight(4)]))
   size = each(0, 1, 4, 5)
   value = each(47, 100)
   expected: Text? = if size == 5 { none } else { "Requires" }
@@ -26,7 +26,7 @@ test "a number refuses an image that lacks one of its words, before it writes an
 }
 
 test "a legend's update does the same, whether or not the field lists it" {
-  number = with_legends("n", 99, [straight(0), straight(4)], ["Lo", ""])
+  number = number_of(field("n", 99, [straight(0), straight(4)], legends: ["Lo", ""]))
   size = each(0, 1, 4, 5)
   text = each("Lo", "", "Hi")
   expected: Text? = if size == 5 { none } else { "Requires" }
