@@ -1,5 +1,6 @@
 import random
-import segments { Changed, Reading }
+import segments { Reading }
+import ./generators { noise, random_glass }
 import ./model
 
 fn differing_words(before: [u32], after: [u32]) -> List<Int> {
@@ -13,9 +14,9 @@ fn random_value(edit rng: random.Rng, max: Int) -> Int {
 // The image starts as noise, so that a stray write shows whether it sets a bit or clears one.
 test "updates match the plain version, and leave every other field reading the same" (seed: u64) {
   var rng = random.new(seed)
-  glass = model.random_glass(edit rng, 12)
+  glass = random_glass(edit rng, 12)
   plan = segments.plan(glass)
-  var image = model.noise(edit rng, glass.word_count), expected = copy image
+  var image = noise(edit rng, glass.word_count), expected = copy image
   var readings = plan.numbers.map(number => number.read(image))
   var lamps = glass.icons.map(icon => model.read_icon(icon, image))
 
@@ -50,12 +51,12 @@ test "updates match the plain version, and leave every other field reading the s
 
 test "a damaged image reads as the value that it looks like, or else as unreadable" (seed: u64) {
   var rng = random.new(seed)
-  glass = model.random_glass(edit rng, 3)
+  glass = random_glass(edit rng, 3)
   map = glass.numbers[0]
   number = segments.plan(glass).numbers[0]
   looks = model.valid_looks(map)
 
-  var image = model.noise(edit rng, glass.word_count)
+  var image = noise(edit rng, glass.word_count)
   for _ in 0..200 {
     model.show(map, random_value(edit rng, map.max), edit image)
     if rng.below(3) == 0 and rng.choice(map.legends) is some(text) {
@@ -76,7 +77,7 @@ test "a damaged image reads as the value that it looks like, or else as unreadab
 
 test "moving any segment onto the bit of an icon gets the map refused" (seed: u64) {
   var rng = random.new(seed)
-  var glass = model.random_glass(edit rng, 4)
+  var glass = random_glass(edit rng, 4)
   parts = model.parts(glass.icons[rng.below(3)])
   other = parts[rng.below(parts.size)]
   edit digits = glass.numbers[rng.below(3)].digits

@@ -1,6 +1,7 @@
 import random
-import segments {
-  DigitMap, Glass, IconMap, LegendFault, Number, NumberMap, Reading, Refusal, Shapes, Value, Wire,
+import segments { Glass, IconMap, LegendFault, NumberMap, Refusal, Shapes, Value }
+import ./generators {
+  add_every_character, careless_digit, careless_legend, map_with_odd_zeros, random_glass,
 }
 import ./helpers { field, gauge, listed, number_of, straight, straight_digits, two_and_a_half }
 import ./model
@@ -97,75 +98,18 @@ test "whichever disguise a visit fails at, it's the last, and its failure is pas
   expect visited == lines[..last + 1]
 }
 
-fn word_for(map: NumberMap, reading: Reading) -> Text {
-  match reading {
-    :number(n) => "{n}"
-    :legend(index) => "\"{map.legends[index]}\""
-    else => "overflow"
-  }
-}
-
-// A segment's cases with a legend come after its others, and before them any with the overflow
-// mark.
-fn group_of(shown: Reading, seen: Reading) -> Int {
-  if shown is :legend(_) or seen is :legend(_) { return 2 }
-  if shown is :overflow or seen is :overflow { 1 } else { 0 }
-}
-
-// Kills each segment under each value of the plain version.
-fn plain_disguises(map: NumberMap) -> List<Text> {
-  looks = model.valid_looks(map)
-  passing = model.passing_looks(map)
-  names = List.filled_by(map.digits.size, i => i).flat_map(i => {
-    map.digits[i].wires.map(wire => "{map.name}[{i}].{wire.letter}")
-  })
-
-  var lines = List<Text>()
-  for i, name in names {
-    var found = List<(Reading, Reading)>()
-    for look, shown in looks {
-      var damaged = copy look
-      damaged[i] = false
-      if look[i] and passing.get(damaged) is some(seen) and seen != shown {
-        found.push((shown, seen))
-      }
-    }
-
-    for (shown, seen) in found.sorted_by(((shown, seen)) => group_of(shown, seen)) {
-      lines.push("with {name} dead, {word_for(map, shown)} reads as {word_for(map, seen)}")
-    }
-  }
-
-  lines
-}
-
-// Kills each part of an icon that's on. A dead part changes nothing in one that's off.
-fn plain_icon_disguises(map: IconMap) -> List<Text> {
-  var lines = List<Text>()
-  for index, dead in model.parts(map) {
-    var image = [u32(0); 64]
-    model.show_icon(map, true, edit image)
-    model.set_bit(edit image, dead.word, dead.bit, false)
-    if model.read_icon(map, image) == false {
-      lines.push("with {model.part_name(map, index)} dead, on reads as off")
-    }
-  }
-
-  lines
-}
-
 test "the list is what killing each segment under each value finds" (seed: u64) {
   var rng = random.new(seed)
-  glass = model.random_glass(edit rng, 3)
-  expect listed(segments.plan(glass).numbers[0]) == plain_disguises(glass.numbers[0])
+  glass = random_glass(edit rng, 3)
+  expect listed(segments.plan(glass).numbers[0]) == model.disguises(glass.numbers[0])
 }
 
 test "a plan lists and visits every field's disguises, in the map's order" (seed: u64) {
   var rng = random.new(seed)
-  glass = model.random_glass(edit rng, 2)
+  glass = random_glass(edit rng, 2)
   plan = segments.plan(glass)
   expect plan.disguises().map(disguise => "{disguise}")
-    == glass.numbers.flat_map(plain_disguises) + glass.icons.flat_map(plain_icon_disguises)
+    == glass.numbers.flat_map(model.disguises) + glass.icons.flat_map(model.icon_disguises)
 
   var visited = List<segments.Disguise>()
   plan.each_disguise(disguise => visited.push(disguise))
@@ -177,18 +121,7 @@ test "a plan lists and visits every field's disguises, in the map's order" (seed
 test "a four-digit field's list is what the plain version finds" {
   max = each(999, 1000, 1087, 1888, 9999)
   map = NumberMap { name: "n", max, digits: straight_digits(4), min_digits: each(1, 3) }
-  expect listed(number_of(map)) == plain_disguises(map)
-}
-
-// Four segments, whose shapes may be dark or repeated, and whose overflow mark may be a numeral.
-fn careless_digit(edit rng: random.Rng, word: Int) -> DigitMap {
-  var shapes = List.filled_by(16, bits => {
-    List.filled_by(4, i => if (bits >> i) & 1 == 1 { "abcd"[i..i + 1] } else { "" }).join("")
-  })
-
-  rng.shuffle(edit shapes)
-  if rng.below(4) == 0 { shapes[rng.below(10)] = shapes[rng.below(10)] }
-  straight(word, "abcd", Shapes { numerals: copy shapes[..10], overflow: shapes[rng.below(16)] })
+  expect listed(number_of(map)) == model.disguises(map)
 }
 
 test "careless shapes are refused, or else read back and have the right disguises" (seed: u64) {
@@ -211,52 +144,8 @@ test "careless shapes are refused, or else read back and have the right disguise
       expect number.read(image) == if value <= max { :number(value) } else { :overflow }
     }
 
-    expect listed(number) == plain_disguises(map)
+    expect listed(number) == model.disguises(map)
   }
-}
-
-// A careless digit whose zero may be dark, unwired, missing or the twin of another numeral. With
-// spare wires, it may have a picture to itself.
-fn digit_with_odd_zero(edit rng: random.Rng, word: Int, top: Int) -> DigitMap {
-  var digit = careless_digit(edit rng, word)
-  edit numerals = digit.shapes.numerals
-  match rng.below(8) {
-    0 => numerals[0] = ""
-    1 => numerals[0] += "z"
-    2 => if top == 0 { numerals.clear() }
-    3 | 4 => if top < 10 { numerals[0] = numerals[top] }
-    5 => if top < 10 { numerals[0] = numerals[rng.below(10)] }
-    else => {}
-  }
-
-  if rng.below(2) == 0 {
-    for letter in "ABCDEFGHIJKLMNOPQRSTUVWXYZ".chars {
-      digit.wires.push(Wire(letter, word, digit.wires.size))
-    }
-  }
-
-  digit
-}
-
-// Its leftmost digits are often ones that no number needs. Its overflow mark is often made of
-// zeros, numerals and gaps, give or take a segment.
-fn map_with_odd_zeros(edit rng: random.Rng) -> NumberMap {
-  count = 2 + rng.below(3)
-  max = rng.below([10, 100, 100, 300][rng.below(4)]) % 10.pow(count)
-  var digits = List.filled_by(count, word => {
-    digit_with_odd_zero(edit rng, word, max / 10.pow(count - 1 - word))
-  })
-
-  if rng.below(4) > 0 {
-    for edit digit in digits {
-      numeral = if rng.below(2) == 0 { 0 } else { rng.below(12) }
-      digit.shapes.overflow = (digit.shapes.numerals.get(numeral) else "").replace("z", "")
-    }
-
-    if rng.below(2) == 0 { digits[rng.below(count)].shapes.overflow += "a" }
-  }
-
-  NumberMap { name: "n", max, digits, min_digits: 1 + rng.below(2) * rng.below(count) }
 }
 
 test "with odd zeros and marks, the list is still what the plain version finds" (seed: u64) {
@@ -264,7 +153,7 @@ test "with odd zeros and marks, the list is still what the plain version finds" 
   while accepted < 5 {
     map = map_with_odd_zeros(edit rng)
     number = number_of(map) catch _ { continue }
-    expect listed(number) == plain_disguises(map)
+    expect listed(number) == model.disguises(map)
     accepted += 1
   }
 }
@@ -283,7 +172,7 @@ test "with dark numerals, the list is still what the plain version finds" (seed:
   })
 
   map = NumberMap { name: "n", max: rng.below(min(10.pow(count), 1500)), digits, min_digits }
-  expect listed(number_of(map)) == plain_disguises(map)
+  expect listed(number_of(map)) == model.disguises(map)
 }
 
 fn refusal_of(map: NumberMap) -> Refusal? {
@@ -308,33 +197,6 @@ test "an odd mark is refused just when it's dark, or a rider takes it for a numb
       expect refusal is none
     }
   }
-}
-
-// Gives each digit a character from A to P for each of the 16 looks of its segments a to d.
-fn add_every_character(edit map: NumberMap) {
-  for edit digit in map.digits {
-    for bits in 0..16 {
-      shape = List.filled_by(4, i => if (bits >> i) & 1 == 1 { "abcd"[i..i + 1] } else { "" })
-      digit.shapes.characters[Char(u8('A' + bits))] = shape.join("")
-    }
-  }
-}
-
-// Half of them are a segment away from a look that passes for a value, or no distance at all.
-fn careless_legend(edit rng: random.Rng, map: NumberMap, looks: [List<Bool>]) -> Text {
-  look = looks[rng.below(looks.size)]
-  is_near = rng.below(2) == 0
-  spoiled = rng.below(map.digits.size + 1)
-  var text = "", at = 0
-  for i, digit in map.digits {
-    var bits = 0
-    for bit in 0..4 { bits |= Int(look[at + bit]) << bit }
-    if i == spoiled { bits ^= 1 << rng.below(4) }
-    text.push(u8('A' + if is_near { bits } else { rng.below(16) }))
-    at += digit.wires.size
-  }
-
-  if rng.below(2) == 0 { text.trim_prefix("A") } else { text }
 }
 
 test "careless legends are refused as lookalikes, or else have the right disguises" (seed: u64) {
@@ -363,5 +225,5 @@ test "careless legends are refused as lookalikes, or else have the right disguis
     expect refusal_of(longer) == Refusal.bad_legend("n", text, fault)
   }
 
-  expect listed(number_of(map)) == plain_disguises(map)
+  expect listed(number_of(map)) == model.disguises(map)
 }

@@ -1,7 +1,5 @@
-// A plain version of the package, which sets one segment at a time straight from the map, and
-// random glasses to compare the two on.
-import random
-import segments { DigitMap, Glass, IconMap, NumberMap, Part, Reading, Shapes, Wire }
+// A plain version of the package, which sets one segment at a time straight from the map.
+import segments { IconMap, NumberMap, Part, Reading }
 
 pub fn set_bit(edit image: [u32], word: Int, bit: Int, is_on: Bool) {
   if is_on { image[word] |= u32(1) << bit } else { image[word] &= ~(u32(1) << bit) }
@@ -133,86 +131,59 @@ fn has_zeros_for(map: NumberMap, value: Int) -> Bool {
   true
 }
 
-pub fn noise(edit rng: random.Rng, word_count: Int) -> List<u32> {
-  List.filled_by(word_count, _ => u32(rng.below(1 << 32)))
-}
+// Kills each segment under each value.
+pub fn disguises(map: NumberMap) -> List<Text> {
+  looks = valid_looks(map)
+  passing = passing_looks(map)
+  names = List.filled_by(map.digits.size, i => i).flat_map(i => {
+    map.digits[i].wires.map(wire => "{map.name}[{i}].{wire.letter}")
+  })
 
-// Three numbers and three icons of up to six parts, on bits that are dealt out at random.
-pub fn random_glass(edit rng: random.Rng, max_digits: Int) -> Glass {
-  (word_count, word_bits) = [(64, 32), (64, 16), (28, 32), (40, 23)][rng.below(4)]
-  var pins = List.filled_by(word_count * word_bits, i => (i / word_bits, i % word_bits))
+  var lines = List<Text>()
+  for i, name in names {
+    var found = List<(Reading, Reading)>()
+    for look, shown in looks {
+      var damaged = copy look
+      damaged[i] = false
+      if look[i] and passing.get(damaged) is some(seen) and seen != shown {
+        found.push((shown, seen))
+      }
+    }
 
-  // Half of the glasses keep to a few words, which their fields then share.
-  if rng.below(2) == 0 { rng.shuffle(edit pins) } else { rng.shuffle(edit pins[pins.size - 128..]) }
-
-  var glass = Glass { word_count, word_bits }
-  for name in ["speed", "charge", "trip"] {
-    glass.numbers.push(random_number(edit rng, name, 1 + rng.below(max_digits), edit pins))
-  }
-
-  for name in ["left", "right", "beam"] {
-    (word, bit) = pins.pop() else panic("there are pins to spare")
-    further_parts = List.filled_by([0, 0, 1, 2, 5][rng.below(5)], _ => {
-      pin = pins.pop() else panic("there are pins to spare")
-      Part(pin.0, pin.1)
-    })
-
-    glass.icons.push(IconMap { name, word, bit, further_parts })
-  }
-
-  glass
-}
-
-fn random_number(
-  edit rng: random.Rng,
-  name: Str,
-  digit_count: Int,
-  edit pins: List<(Int, Int)>,
-) -> NumberMap {
-  var digits = List<DigitMap>()
-  for _ in 0..digit_count {
-    // With four segments, most dead ones make another numeral. With 24, three digits take two
-    // banks.
-    count = [4, 4, 7, 7, 14, 24][rng.below(6)]
-    letters = "abcdefghijklmnopqrstuvwx"[..count]
-    wires = letters.char_list().map(letter => {
-      (word, bit) = pins.pop() else panic("there are pins to spare")
-      Wire(letter, word, bit)
-    })
-
-    shapes = if count == 7 { segments.seven_segment } else { random_shapes(edit rng, letters) }
-    digits.push(DigitMap { wires, shapes })
-  }
-
-  first_levels = digits[0].shapes.numerals.size
-  limit = first_levels * 10.pow(digit_count - 1)
-  max = [limit - 1, rng.below(limit), rng.below(limit) / 10, limit / first_levels][rng.below(4)]
-  min_digits = if rng.below(2) == 0 { 1 } else { 1 + rng.below(digit_count) }
-
-  // Each ends in a character that looks like nothing else of its digit's, so none is refused.
-  var legends = List<Text>()
-  for last in "EF".chars {
-    if rng.below(2) == 0 {
-      before = List.filled_by(rng.below(digit_count), _ => ["E", "F", " ", "1", "8"][rng.below(5)])
-      legends.push("{before.join("")}{last}")
+    for (shown, seen) in found.sorted_by(((shown, seen)) => group_of(shown, seen)) {
+      lines.push("with {name} dead, {word_for(map, shown)} reads as {word_for(map, seen)}")
     }
   }
 
-  NumberMap { name, max, digits, min_digits, legends }
+  lines
 }
 
-// Twelve numerals, two characters and an overflow mark, which all differ and are all lit.
-fn random_shapes(edit rng: random.Rng, letters: Str) -> Shapes {
-  var shapes = List<Text>()
-  while shapes.size < 15 {
-    var shape = ""
-    for letter in letters.chars {
-      if rng.below(2) == 0 { shape.push_char(letter) }
-    }
+fn word_for(map: NumberMap, reading: Reading) -> Text {
+  match reading {
+    :number(n) => "{n}"
+    :legend(index) => "\"{map.legends[index]}\""
+    else => "overflow"
+  }
+}
 
-    if not shape.is_empty() { shapes.push_unique(shape) }
+// A segment's cases with a legend come after its others, and before them any with the overflow
+// mark.
+fn group_of(shown: Reading, seen: Reading) -> Int {
+  if shown is :legend(_) or seen is :legend(_) { return 2 }
+  if shown is :overflow or seen is :overflow { 1 } else { 0 }
+}
+
+// Kills each part of an icon that's on. A dead part changes nothing in one that's off.
+pub fn icon_disguises(map: IconMap) -> List<Text> {
+  var lines = List<Text>()
+  for index, dead in parts(map) {
+    var image = [u32(0); 64]
+    show_icon(map, true, edit image)
+    set_bit(edit image, dead.word, dead.bit, false)
+    if read_icon(map, image) == false {
+      lines.push("with {part_name(map, index)} dead, on reads as off")
+    }
   }
 
-  characters = Map<Char, Text>.of_pairs([('E', shapes[13]), ('F', shapes[14])])
-  Shapes { numerals: copy shapes[1..13], overflow: shapes[0], characters }
+  lines
 }

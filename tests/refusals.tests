@@ -1,5 +1,6 @@
 import random
 import segments { Glass, IconMap, NumberMap, Wire }
+import ./generators { random_glass }
 import ./model
 
 type Fault =
@@ -131,7 +132,7 @@ fn spoil(edit rng: random.Rng, fault: Fault, edit number: NumberMap, glass: Glas
 
 test "a map with one fault is refused for that fault, at its place" (seed: u64) {
   var rng = random.new(seed)
-  var glass = Glass { ..model.random_glass(edit rng, 12), word_count: 64, word_bits: 32 }
+  var glass = Glass { ..random_glass(edit rng, 12), word_count: 64, word_bits: 32 }
 
   // With this max, each digit is asked for every numeral.
   for edit number in glass.numbers { number.max = 10.pow(number.digits.size) - 1 }
@@ -166,7 +167,7 @@ fn written_segments(glass: Glass) -> List<(Text, Int, Int)> {
 
 test "two fields that share a bit are never written alike, whatever their names" (seed: u64) {
   var rng = random.new(seed)
-  glass = model.random_glass(edit rng, 2)
+  glass = random_glass(edit rng, 2)
   for (name, word, bit) in written_segments(glass) {
     // That would be refused as a repeated name.
     if glass.icons.any(icon => icon.name == name) { continue }

@@ -1,5 +1,5 @@
 // A dead segment can leave a stray leading zero, as in "05", which a rider takes for 5.
-import segments { DigitMap, Glass, Number, NumberMap, Shapes, seven_segment }
+import segments { Number, Shapes, seven_segment }
 import ./helpers { by_segment, field, listed, marked_digits, number_of, straight, straight_digits }
 
 // `count` disguises in a row, from this one on.
