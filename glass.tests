@@ -1,3 +1,5 @@
+import ./tests/helpers { refusal }
+
 fn glass_with(speed: List<List<Wire>>, icons: List<IconMap>) -> Glass {
   digits = speed.map(wires => DigitMap { wires })
   Glass {
@@ -6,11 +8,6 @@ fn glass_with(speed: List<List<Wire>>, icons: List<IconMap>) -> Glass {
     numbers: [NumberMap { name: "speed", max: 9, digits }],
     icons,
   }
-}
-
-fn refusal(glass: Glass) -> Text {
-  glass.check_wiring() catch e { return "{e}" }
-  "accepted"
 }
 
 fn lamp(word: Int, bit: Int) -> IconMap { IconMap { name: "lamp", word, bit } }

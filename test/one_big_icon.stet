@@ -13,11 +13,6 @@ fn glass_with(part_count: Int) -> Glass {
 
 const plan: Plan = segments.plan(glass_with(bit_count))
 
-fn refusal(glass: Glass) -> Text {
-  _ = segments.plan(glass) catch e { return "{e}" }
-  "accepted"
-}
-
 fn main() {
   icon = plan.icon("backlight") else panic("it's in the map")
   var image = plan.blank_image()
@@ -39,7 +34,8 @@ fn main() {
 
   if not plan.disguises().is_empty() { panic("it has a disguise") }
 
-  reason = refusal(glass_with(1_000_000))
+  var reason = "no refusal"
+  _ = segments.plan(glass_with(1_000_000)) catch e { reason = "{e}" }
   if reason != "backlight[0] and backlight[2048] are both wired to word 0 bit 0" {
     panic("a million parts gave: {reason}")
   }

@@ -3,7 +3,9 @@ import segments { Glass, IconMap, LegendFault, NumberMap, Refusal, Shapes, Value
 import ./generators {
   add_every_character, careless_digit, careless_legend, map_with_odd_zeros, random_glass,
 }
-import ./helpers { field, gauge, listed, number_of, straight, straight_digits, two_and_a_half }
+import ./helpers {
+  field, field_refusal, gauge, listed, number_of, straight, straight_digits, two_and_a_half,
+}
 import ./model
 
 test "the disguises of one digit, worked by hand" {
@@ -175,16 +177,12 @@ test "with dark numerals, the list is still what the plain version finds" (seed:
   expect listed(number_of(map)) == model.disguises(map)
 }
 
-fn refusal_of(map: NumberMap) -> Refusal? {
-  _ = number_of(map) catch refusal { return refusal }
-  none
-}
-
 test "an odd mark is refused just when it's dark, or a rider takes it for a number" (seed: u64) {
   var rng = random.new(seed), image = [u32(0); 4]
   for _ in 0..20 {
     map = map_with_odd_zeros(edit rng)
-    refusal = refusal_of(map)
+    var refusal: Refusal? = none
+    _ = number_of(map) catch e { refusal = e }
     if refusal is some(:bad_digit(_, _, _)) { continue }
 
     model.show(map, map.max + 1, edit image)
@@ -201,7 +199,7 @@ test "an odd mark is refused just when it's dark, or a rider takes it for a numb
 
 test "careless legends are refused as lookalikes, or else have the right disguises" (seed: u64) {
   var rng = random.new(seed), map = map_with_odd_zeros(edit rng)
-  while refusal_of(map) is not none { map = map_with_odd_zeros(edit rng) }
+  while field_refusal(map) != "accepted" { map = map_with_odd_zeros(edit rng) }
   add_every_character(edit map)
 
   var image = [u32(0); 4]
@@ -222,7 +220,7 @@ test "careless legends are refused as lookalikes, or else have the right disguis
       else => :looks_like_overflow
     }
 
-    expect refusal_of(longer) == Refusal.bad_legend("n", text, fault)
+    expect number_of(longer) fails e and e == Refusal.bad_legend("n", text, fault)
   }
 
   expect listed(number_of(map)) == model.disguises(map)

@@ -22,6 +22,14 @@ pub fn glass_of(map: NumberMap) -> Glass { Glass { word_count: 64, word_bits: 32
 
 pub fn number_of(map: NumberMap) -> Number { segments.plan(glass_of(map)).numbers[0] }
 
+// Returns why a map is refused, or "accepted".
+pub fn refusal(glass: Glass) -> Text {
+  _ = segments.plan(glass) catch e { return "{e}" }
+  "accepted"
+}
+
+pub fn field_refusal(map: NumberMap) -> Text { refusal(glass_of(map)) }
+
 pub fn straight_digits(count: Int) -> List<DigitMap> {
   List.filled_by(count, word => straight(word))
 }

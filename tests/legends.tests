@@ -1,5 +1,7 @@
-import segments { DigitMap, Number, Shapes, seven_segment }
-import ./helpers { field, marked_digits, number_of, straight, straight_digits, two_and_a_half }
+import segments { Number, Shapes, seven_segment }
+import ./helpers {
+  field, field_refusal, marked_digits, number_of, straight, straight_digits, two_and_a_half,
+}
 
 // As a constant, it needs no heap.
 const trip: Number =
@@ -13,11 +15,6 @@ fn image_of(number: Number, text: Str) -> List<u32> {
 
 fn legend_in(number: Number, image: [u32]) -> Text? {
   if number.read(image) is :legend(index) { number.legends[index] } else { none }
-}
-
-fn refusal(max: Int, digits: List<DigitMap>, legends: List<Text>) -> Text {
-  _ = number_of(field("speed", max, digits, legends: legends)) catch e { return "{e}" }
-  "accepted"
 }
 
 test "a legend replaces all that the field showed, names just the changed words, and reads back" {
@@ -93,63 +90,74 @@ test "a legend may span several pictures" {
 
 test "a legend that's too long is refused, even if it starts with a space" {
   text = each("Err", " Lo")
-  expect refusal(99, straight_digits(2), ["Lo", text])
+  expect field_refusal(field("speed", 99, straight_digits(2), legends: ["Lo", text]))
     == "the legend \"{text}\" of speed has more characters than the field has digits"
 }
 
 test "a legend is refused if a digit lacks a shape for its character" {
-  expect refusal(99, straight_digits(2), ["Mo"])
+  expect field_refusal(field("speed", 99, straight_digits(2), legends: ["Mo"]))
     == `the legend "Mo" of speed needs digit 0 to have a shape for M`
-  expect refusal(99, straight_digits(2), ["e"])
+  expect field_refusal(field("speed", 99, straight_digits(2), legends: ["e"]))
     == `the legend "e" of speed needs digit 1 to have a shape for e`
-  expect refusal(100, two_and_a_half(), ["Lo", ""]) == "accepted"
-  expect refusal(100, two_and_a_half(), ["Err"])
+  expect field_refusal(field("speed", 100, two_and_a_half(), legends: ["Lo", ""])) == "accepted"
+  expect field_refusal(field("speed", 100, two_and_a_half(), legends: ["Err"]))
     == `the legend "Err" of speed needs digit 0 to have a shape for E`
-  expect refusal(100, two_and_a_half(), ["2Lo"])
+  expect field_refusal(field("speed", 100, two_and_a_half(), legends: ["2Lo"]))
     == `the legend "2Lo" of speed needs digit 0 to have a shape for 2`
 }
 
 test "other shapes have the usual characters only if they borrow them" {
   own = Shapes { numerals: seven_segment.numerals, overflow: "d" }
   borrowed = Shapes { ..own, characters: seven_segment.characters }
-  expect refusal(9, [straight(0, shapes: own)], ["E"])
+  expect field_refusal(field("speed", 9, [straight(0, shapes: own)], legends: ["E"]))
     == `the legend "E" of speed needs digit 0 to have a shape for E`
-  expect refusal(9, [straight(0, shapes: borrowed)], ["E"]) == "accepted"
+  expect field_refusal(field("speed", 9, [straight(0, shapes: borrowed)], legends: ["E"]))
+    == "accepted"
 }
 
 test "a digit needs wires only for the characters that it's asked for" {
   digits = [straight(0, "abcdeg"), straight(1)]
-  expect refusal(39, digits, ["oF", "E"]) == "accepted"
-  expect refusal(39, digits, ["Lo"])
+  expect field_refusal(field("speed", 39, digits, legends: ["oF", "E"])) == "accepted"
+  expect field_refusal(field("speed", 39, digits, legends: ["Lo"]))
     == `the legend "Lo" of speed needs digit 0 to have a wire for segment f of L`
 }
 
 test "a legend that looks like another of the field's values is refused" {
   digits = straight_digits(2)
-  expect refusal(99, digits, ["SO"]) == `the legend "SO" of speed looks like 50`
-  expect refusal(99, digits, ["O5"]) == `the legend "O5" of speed looks like 5`
-  expect refusal(99, digits, ["--"]) == `the legend "--" of speed looks like the overflow mark`
-  expect refusal(99, digits, ["HI", "H1"]) == `the legend "H1" of speed looks like the legend "HI"`
-  expect refusal(99, digits, ["Lo", "Lo"]) == `the legend "Lo" of speed looks like the legend "Lo"`
-  expect refusal(99, digits, ["", "E", " "]) == `the legend " " of speed looks like the legend ""`
+  expect field_refusal(field("speed", 99, digits, legends: ["SO"]))
+    == `the legend "SO" of speed looks like 50`
+  expect field_refusal(field("speed", 99, digits, legends: ["O5"]))
+    == `the legend "O5" of speed looks like 5`
+  expect field_refusal(field("speed", 99, digits, legends: ["--"]))
+    == `the legend "--" of speed looks like the overflow mark`
+  expect field_refusal(field("speed", 99, digits, legends: ["HI", "H1"]))
+    == `the legend "H1" of speed looks like the legend "HI"`
+  expect field_refusal(field("speed", 99, digits, legends: ["Lo", "Lo"]))
+    == `the legend "Lo" of speed looks like the legend "Lo"`
+  expect field_refusal(field("speed", 99, digits, legends: ["", "E", " "]))
+    == `the legend " " of speed looks like the legend ""`
 }
 
 test "a legend may have a gap, or look like a number above the max" {
-  expect refusal(45, straight_digits(2), ["SO"]) == "accepted"
-  expect refusal(45, straight_digits(2), ["46", "5 ", "0 "]) == "accepted"
+  expect field_refusal(field("speed", 45, straight_digits(2), legends: ["SO"])) == "accepted"
+  expect field_refusal(field("speed", 45, straight_digits(2), legends: ["46", "5 ", "0 "]))
+    == "accepted"
 }
 
 test "if the mark and a legend both look like a number, the mark is refused" {
-  expect refusal(99, marked_digits("00"), ["OO"]) == "the overflow mark of speed looks like 0"
+  expect field_refusal(field("speed", 99, marked_digits("00"), legends: ["OO"]))
+    == "the overflow mark of speed looks like 0"
 }
 
 test "legends are checked without trying each number" {
   max = 999_999_999_999_999_999
-  expect refusal(max, straight_digits(18), ["Err"]) == "accepted"
-  expect refusal(max, straight_digits(18), ["SOS"]) == `the legend "SOS" of speed looks like 505`
+  expect field_refusal(field("speed", max, straight_digits(18), legends: ["Err"])) == "accepted"
+  expect field_refusal(field("speed", max, straight_digits(18), legends: ["SOS"]))
+    == `the legend "SOS" of speed looks like 505`
 }
 
 test "a dark legend is refused on a gauge whose 0 is dark" {
   gauge = straight(0, shapes: Shapes { numerals: ["", "a", "ab", "abc"], overflow: "ac" })
-  expect refusal(3, [gauge], [""]) == `the legend "" of speed looks like 0`
+  expect field_refusal(field("speed", 3, [gauge], legends: [""]))
+    == `the legend "" of speed looks like 0`
 }

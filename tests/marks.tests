@@ -1,19 +1,15 @@
 // An overflow mark that looked like a number would show the rider a wrong one.
 import segments { Number }
-import ./helpers { field, listed, marked_digits, number_of }
+import ./helpers { field, field_refusal, listed, marked_digits, number_of }
 
 fn speed(mark: Str, min_digits: Int, max: Int = 99) -> Number {
   number_of(field("speed", max, marked_digits(mark), min_digits))
 }
 
-fn refusal(mark: Str, min_digits: Int) -> Text {
-  _ = speed(mark, min_digits) catch e { return "{e}" }
-  "accepted"
-}
-
 test "a mark that looks like a number is refused, with any count of leading zeros" {
   (mark, number) = each((" 0", 0), ("00", 0), ("08", 8))
-  expect refusal(mark, each(1, 2)) == "the overflow mark of speed looks like {number}"
+  expect field_refusal(field("speed", 99, marked_digits(mark), each(1, 2)))
+    == "the overflow mark of speed looks like {number}"
 }
 
 test "a mark may end in a dark digit" {

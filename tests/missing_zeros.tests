@@ -1,25 +1,22 @@
 // A field that draws 5 as "05" can be left with too few zeros, and a rider takes " 5" for 5 too.
-import segments { Number, Shapes }
-import ./helpers { by_segment, field, listed, marked_digits, number_of, straight, straight_digits }
-
-fn trip(legends: List<Text>, max: Int = 999) -> Number {
-  number_of(field("trip", max, straight_digits(3), min_digits: 3, legends: legends))
+import segments { Number, NumberMap, Shapes }
+import ./helpers {
+  by_segment, field, field_refusal, listed, marked_digits, number_of, straight, straight_digits,
 }
 
-fn refusal(legends: List<Text>, max: Int = 999) -> Text {
-  _ = trip(legends, max) catch e { return "{e}" }
-  "accepted"
+fn trip(legends: List<Text>, max: Int = 999) -> NumberMap {
+  field("trip", max, straight_digits(3), min_digits: 3, legends: legends)
 }
 
 test "a legend that looks like a number with too few zeros is refused" {
-  expect refusal(["SO"]) == `the legend "SO" of trip looks like 50`
-  expect refusal(["S"]) == `the legend "S" of trip looks like 5`
-  expect refusal(["O5"]) == `the legend "O5" of trip looks like 5`
+  expect field_refusal(trip(["SO"])) == `the legend "SO" of trip looks like 50`
+  expect field_refusal(trip(["S"])) == `the legend "S" of trip looks like 5`
+  expect field_refusal(trip(["O5"])) == `the legend "O5" of trip looks like 5`
 }
 
 test "a legend may be dark, end in dark digits, or look like a number above the max" {
-  expect listed(trip(["Lo", "", "S  "])).size == 2100
-  expect refusal(["SO"], max: 45) == "accepted"
+  expect listed(number_of(trip(["Lo", "", "S  "]))).size == 2100
+  expect field_refusal(trip(["SO"], max: 45)) == "accepted"
 }
 
 // The disguises of the overflow mark and the legends.
@@ -41,9 +38,9 @@ test "so does an overflow mark that loses its dash" {
 }
 
 test "any count of zeros may be missing, but a dark digit can't follow the number" {
-  signed = trip(["-5", "-05", "- 5", "-5 "])
+  signed = number_of(trip(["-5", "-05", "- 5", "-5 "]))
   expect listed(signed).size == 2103
-  expect listed(signed).filter(line => not line.has('"')) == listed(trip([]))
+  expect listed(signed).filter(line => not line.has('"')) == listed(number_of(trip([])))
   expect of_other_values(signed) == [
     `with trip[0].g dead, "-05" reads as 5`,
     `with trip[0].g dead, "- 5" reads as 5`,

@@ -1,5 +1,7 @@
 import segments { DigitMap, Glass, Number, NumberMap, Shapes, Wire }
-import ./helpers { field, gauge, number_of, straight, straight_digits, two_and_a_half }
+import ./helpers {
+  field, field_refusal, gauge, number_of, straight, straight_digits, two_and_a_half,
+}
 
 // The seven-segment codes that any data sheet gives, with a as bit 0.
 const codes: List<u32> = [0x3f, 0x06, 0x5b, 0x4f, 0x66, 0x6d, 0x7d, 0x07, 0x7f, 0x6f]
@@ -84,41 +86,42 @@ test "digits beyond the largest Int are unreadable" {
   expect long.read([codes[9]; 19]) == :unreadable
 }
 
-fn refusal(max: Int, digits: List<DigitMap>, min_digits: Int = 1) -> Text {
-  _ = number_of(field("n", max, digits, min_digits)) catch e { return "{e}" }
-  "accepted"
-}
-
 fn shaped(word: Int, numerals: List<Text>, overflow: Text = "g") -> DigitMap {
   straight(word, shapes: Shapes { numerals, overflow })
 }
 
 test "a field that can't show every number up to its max is refused" {
-  expect refusal(-1, straight_digits(1)) == "n has a negative max"
-  expect refusal(100, straight_digits(2))
+  expect field_refusal(field("n", -1, straight_digits(1))) == "n has a negative max"
+  expect field_refusal(field("n", 100, straight_digits(2)))
     == "n[0] has no shape for 10, which it needs to reach the max"
-  expect refusal(200, two_and_a_half())
+  expect field_refusal(field("n", 200, two_and_a_half()))
     == "n[0] has no shape for 2, which it needs to reach the max"
-  expect refusal(9, [straight(0, "abcdeg")])
+  expect field_refusal(field("n", 9, [straight(0, "abcdeg")]))
     == "n[0] has a shape with segment f, and no wire for it"
-  expect refusal(9, [straight(0, "abcdefga")]) == "n[0] has two wires for segment a"
+  expect field_refusal(field("n", 9, [straight(0, "abcdefga")]))
+    == "n[0] has two wires for segment a"
   for (count, min_digits) in [(0, 1), (0, 0), (2, 0), (2, 3)] {
-    expect refusal(0, straight_digits(count), min_digits)
+    expect field_refusal(field("n", 0, straight_digits(count), min_digits))
       == "n needs a min_digits from 1 to its count of digits"
   }
 }
 
 test "a digit needs wires only for the numerals that it shows" {
-  expect refusal(399, [straight(0, "abcdeg"), straight(1), straight(2)]) == "accepted"
-  expect refusal(400, [straight(0, "abcdeg"), straight(1), straight(2)])
+  expect field_refusal(field("n", 399, [straight(0, "abcdeg"), straight(1), straight(2)]))
+    == "accepted"
+  expect field_refusal(field("n", 400, [straight(0, "abcdeg"), straight(1), straight(2)]))
     == "n[0] has a shape with segment f, and no wire for it"
 }
 
 test "shapes that couldn't be told apart are refused" {
-  expect refusal(2, [shaped(0, ["ab", "c", "ba"])]) == "n[0] has the same shape for 0 and 2"
-  expect refusal(19, [shaped(0, ["a", ""]), straight(1)]) == "n[0] lights nothing for 1"
-  expect refusal(1, [shaped(0, ["a", "b"], "")]) == "the overflow mark of n lights nothing"
-  expect refusal(1, [shaped(0, ["a", "b"], "b")]) == "the overflow mark of n looks like 1"
+  expect field_refusal(field("n", 2, [shaped(0, ["ab", "c", "ba"])]))
+    == "n[0] has the same shape for 0 and 2"
+  expect field_refusal(field("n", 19, [shaped(0, ["a", ""]), straight(1)]))
+    == "n[0] lights nothing for 1"
+  expect field_refusal(field("n", 1, [shaped(0, ["a", "b"], "")]))
+    == "the overflow mark of n lights nothing"
+  expect field_refusal(field("n", 1, [shaped(0, ["a", "b"], "b")]))
+    == "the overflow mark of n looks like 1"
 }
 
 test "a digit has at most 64 segments" {

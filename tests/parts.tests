@@ -1,5 +1,5 @@
 import segments { Glass, Icon, IconMap, NumberMap, Part, Plan }
-import ./helpers { straight }
+import ./helpers { refusal, straight }
 
 fn icon_on(name: Str, parts: [(Int, Int)]) -> IconMap {
   further_parts = parts[1..].map(((word, bit)) => Part(word, bit))
@@ -18,11 +18,6 @@ fn arrows(left: [(Int, Int)] = [(0, 1), (2, 7)], stand: (Int, Int) = (2, 0)) -> 
 fn find(plan: Plan, name: Str) -> read Icon { plan.icon(name) else panic("it's in the map") }
 
 fn readings(plan: Plan, image: [u32]) -> List<Bool?> { plan.icons.map(icon => icon.read(image)) }
-
-fn refusal(glass: Glass) -> Text {
-  _ = segments.plan(glass) catch e { return "{e}" }
-  "accepted"
-}
 
 test "a part that the memory doesn't have is named by its count, unless it's the only one" {
   (word, bit) = each((3, 0), (-1, 0), (0, 8), (0, -1), (Int.max_value(), Int.min_value()))

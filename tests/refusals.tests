@@ -1,6 +1,7 @@
 import random
 import segments { Glass, IconMap, NumberMap, Wire }
 import ./generators { random_glass }
+import ./helpers { refusal }
 import ./model
 
 type Fault =
@@ -21,11 +22,6 @@ type Fault =
   | long_legend
   | missing_character
   | unwired_character
-
-fn refusal(glass: Glass) -> Text {
-  _ = segments.plan(glass) catch e { return "{e}" }
-  "accepted"
-}
 
 fn unwired_pins(glass: Glass) -> List<(Int, Int)> {
   wires = glass.numbers.flat_map(number => number.digits.flat_map(digit => digit.wires))
