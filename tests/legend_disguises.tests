@@ -66,20 +66,3 @@ test "a segment's entries with a legend come last, in order of the value shown" 
   expect by_segment(sixes, "n[1].a").last_items(4)
     == ["87 as 81", "97 as 91", `"6E" as "6t"`, `"6C" as overflow`]
 }
-
-data Stopped {}
-
-test "whichever of them a visit fails at, it's the last" {
-  temp = number_of(field("temp", 9, straight_digits(1), legends: ["E", "F", ""]))
-  lines = listed(temp)
-  expect with_a_legend(temp).size == 3
-
-  last = each(0..10)
-  var visited = List<Text>()
-  expect temp.each_disguise(disguise => {
-    visited.push("{disguise}")
-    if visited.size > last { fail Stopped {} }
-  }) fails Stopped {}
-
-  expect visited == lines[..last + 1]
-}

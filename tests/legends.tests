@@ -1,7 +1,5 @@
 import segments { Number, Shapes, seven_segment }
-import ./helpers {
-  field, field_refusal, marked_digits, number_of, straight, straight_digits, two_and_a_half,
-}
+import ./helpers { field, field_refusal, number_of, straight, straight_digits, two_and_a_half }
 
 // As a constant, it needs no heap.
 const trip: Number =
@@ -120,44 +118,4 @@ test "a digit needs wires only for the characters that it's asked for" {
   expect field_refusal(field("speed", 39, digits, legends: ["oF", "E"])) == "accepted"
   expect field_refusal(field("speed", 39, digits, legends: ["Lo"]))
     == `the legend "Lo" of speed needs digit 0 to have a wire for segment f of L`
-}
-
-test "a legend that looks like another of the field's values is refused" {
-  digits = straight_digits(2)
-  expect field_refusal(field("speed", 99, digits, legends: ["SO"]))
-    == `the legend "SO" of speed looks like 50`
-  expect field_refusal(field("speed", 99, digits, legends: ["O5"]))
-    == `the legend "O5" of speed looks like 5`
-  expect field_refusal(field("speed", 99, digits, legends: ["--"]))
-    == `the legend "--" of speed looks like the overflow mark`
-  expect field_refusal(field("speed", 99, digits, legends: ["HI", "H1"]))
-    == `the legend "H1" of speed looks like the legend "HI"`
-  expect field_refusal(field("speed", 99, digits, legends: ["Lo", "Lo"]))
-    == `the legend "Lo" of speed looks like the legend "Lo"`
-  expect field_refusal(field("speed", 99, digits, legends: ["", "E", " "]))
-    == `the legend " " of speed looks like the legend ""`
-}
-
-test "a legend may have a gap, or look like a number above the max" {
-  expect field_refusal(field("speed", 45, straight_digits(2), legends: ["SO"])) == "accepted"
-  expect field_refusal(field("speed", 45, straight_digits(2), legends: ["46", "5 ", "0 "]))
-    == "accepted"
-}
-
-test "if the mark and a legend both look like a number, the mark is refused" {
-  expect field_refusal(field("speed", 99, marked_digits("00"), legends: ["OO"]))
-    == "the overflow mark of speed looks like 0"
-}
-
-test "legends are checked without trying each number" {
-  max = 999_999_999_999_999_999
-  expect field_refusal(field("speed", max, straight_digits(18), legends: ["Err"])) == "accepted"
-  expect field_refusal(field("speed", max, straight_digits(18), legends: ["SOS"]))
-    == `the legend "SOS" of speed looks like 505`
-}
-
-test "a dark legend is refused on a gauge whose 0 is dark" {
-  gauge = straight(0, shapes: Shapes { numerals: ["", "a", "ab", "abc"], overflow: "ac" })
-  expect field_refusal(field("speed", 3, [gauge], legends: [""]))
-    == `the legend "" of speed looks like 0`
 }

@@ -1,6 +1,6 @@
-// A plan's disguises can be visited without being stored.
-import segments { Glass, IconMap, NumberMap, Part, Plan }
-import ./helpers { straight_digits }
+// Disguises can be visited without being stored, and a visit can stop early.
+import segments { Glass, IconMap, NumberMap, Part, Plan, Shapes }
+import ./helpers { field, listed, number_of, straight, straight_digits }
 
 data Stopped { at: Text }
 
@@ -16,6 +16,48 @@ fn visited(plan: Plan) -> List<Text> {
   var lines = List<Text>()
   plan.each_disguise(disguise => lines.push("{disguise}"))
   lines
+}
+
+test "a visit stops at its first failure" {
+  expect number_of(field("n", Int.max_value(), straight_digits(19)))
+    .each_disguise(disguise => { fail Stopped { at: "{disguise}" } }) fails Stopped {
+      at: "with n[0].a dead, 7000000000000000000 reads as 1000000000000000000",
+    }
+}
+
+test "whichever disguise a visit fails at, it's the last, and its failure is passed on" {
+  shapes = Shapes { numerals: ["a", "ac", "abc"], overflow: "ab" }
+  number = number_of(field("n", 2, [straight(0, "abc", shapes)]))
+  lines: List<Text> = [
+    "with n[0].b dead, 2 reads as 1",
+    "with n[0].b dead, overflow reads as 0",
+    "with n[0].c dead, 1 reads as 0",
+    "with n[0].c dead, 2 reads as overflow",
+  ]
+
+  last = each(0..4)
+  var visited = List<Text>()
+  expect number.each_disguise(disguise => {
+    visited.push("{disguise}")
+    if visited.size > last { fail Stopped { at: "{disguise}" } }
+  }) fails Stopped { .. }
+
+  expect visited == lines[..last + 1]
+}
+
+test "the same goes for the disguises with a legend" {
+  temp = number_of(field("temp", 9, straight_digits(1), legends: ["E", "F", ""]))
+  lines = listed(temp)
+  expect lines.count(line => line.has('"')) == 3
+
+  last = each(0..10)
+  var visited = List<Text>()
+  expect temp.each_disguise(disguise => {
+    visited.push("{disguise}")
+    if visited.size > last { fail Stopped { at: "{disguise}" } }
+  }) fails Stopped { .. }
+
+  expect visited == lines[..last + 1]
 }
 
 test "a plan visits just what it lists, icons included" {

@@ -1,5 +1,6 @@
-// A dead segment can leave a stray leading zero, as in "05", which a rider takes for 5.
-import segments { Number, Shapes, seven_segment }
+// A dead segment can leave a number with too many leading zeros, as in "05", or with too few, as in
+// " 5" on a field that draws "05". A rider takes either for 5.
+import segments { Number, NumberMap, Shapes, seven_segment }
 import ./helpers { by_segment, field, listed, marked_digits, number_of, straight, straight_digits }
 
 // `count` disguises in a row, from this one on.
@@ -11,6 +12,11 @@ fn with_shown(number: Number, shown: Str) -> List<Text> {
   number.disguises()
     .filter(each => "{each.shown}" == shown)
     .map(each => "{each.dead} as {each.seen}")
+}
+
+// The disguises of the overflow mark and the legends.
+fn of_other_values(number: Number) -> List<Text> {
+  number.disguises().filter(each => each.shown is not :number(_)).map(each => "{each}")
 }
 
 test "with the middle bar of the tens dead, 80 to 89 pass for 0 to 9" {
@@ -57,11 +63,13 @@ test "an overflow mark can be left as a number with a stray zero" {
   expect with_shown(speed, "overflow") == ["speed[0].b as 65", "speed[0].g as 5"]
 }
 
-test "a six-digit odometer has 4,200,000 disguises" {
-  set_time_limit(120s)
-  var count = 0
-  number_of(field("odometer", 999_999, straight_digits(6))).each_disguise(_ => { count += 1 })
-  expect count == 4_200_000
+test "a mark may look like a number above the max, and be left as one with a stray zero" {
+  expect listed(number_of(field("speed", 7, marked_digits("08")))) == [
+    "with speed[1].a dead, 7 reads as 1",
+    "with speed[1].b dead, overflow reads as 6",
+    "with speed[1].e dead, 6 reads as 5",
+    "with speed[1].g dead, overflow reads as 0",
+  ]
 }
 
 fn with_zero(zero: Str, overflow: Str = "g") -> Shapes {
@@ -100,4 +108,48 @@ test "a gap after a stray zero passes for nothing" {
   ]))
 
   expect by_segment(marked, "n[0].g") == if middle == "" { [] } else { ["overflow as 5"] }
+}
+
+test "a legend that loses its dash passes for a number with too few zeros, but is unreadable" {
+  temp = number_of(field("temp", 99, straight_digits(2), min_digits: 2, legends: ["-5"]))
+  expect listed(temp).size == 141
+  expect of_other_values(temp) == [`with temp[0].g dead, "-5" reads as 5`]
+  expect temp.read([0x00, 0x6d]) == :unreadable
+}
+
+test "so does an overflow mark that loses its dash" {
+  temp = number_of(field("temp", 99, marked_digits("-0"), min_digits: 2))
+  expect listed(temp).size == 141
+  expect of_other_values(temp) == ["with temp[0].g dead, overflow reads as 0"]
+}
+
+test "any count of zeros may be missing, but a dark digit can't follow the number" {
+  trip = field("trip", 999, straight_digits(3), min_digits: 3)
+  signed = number_of(NumberMap { ..trip, legends: ["-5", "-05", "- 5", "-5 "] })
+  expect listed(signed).size == 2103
+  expect listed(signed).filter(line => not line.has('"')) == listed(number_of(trip))
+  expect of_other_values(signed) == [
+    `with trip[0].g dead, "-05" reads as 5`,
+    `with trip[0].g dead, "- 5" reads as 5`,
+    `with trip[1].g dead, "-5" reads as 5`,
+  ]
+}
+
+test "a digit can vanish behind dark numerals, and that's found without trying each value" {
+  // A numeral of two segments is no numeral once it has lost one.
+  digits = List.filled_by(18, word => {
+    var numerals: List<Text> = ["ab", "ac", "ad", "ae", "bc", "bd", "be", "cd", "ce", "de"]
+    if word < 16 { numerals[3] = "" } else { numerals[1] = "k" }
+    straight(word, "abcdek", Shapes { numerals, overflow: "a" })
+  })
+
+  expect listed(number_of(field("n", 10.pow(18) - 1, digits, 18)))
+    == List.filled_by(10, n => "with n[16].k dead, {"3".repeat(16)}1{n} reads as {n}")
+}
+
+test "a number that only loses a leading zero still passes for itself, which is no disguise" {
+  tens = straight(0, shapes: Shapes { numerals: ["d", "b"], overflow: "g" })
+  expect by_segment(number_of(field("n", 19, [tens, straight(1)], 2)), "n[0].d").is_empty()
+  expect by_segment(number_of(field("n", 19, [tens, straight(1)], 2)), "n[0].b")
+    == List.filled_by(10, n => "{10 + n} as {n}")
 }
