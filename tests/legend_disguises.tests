@@ -66,3 +66,28 @@ test "a segment's entries with a legend come last, in order of the value shown" 
   expect by_segment(sixes, "n[1].a").last_items(4)
     == ["87 as 81", "97 as 91", `"6E" as "6t"`, `"6C" as overflow`]
 }
+
+test "a segment's entry with the overflow mark comes before those with a legend" {
+  // The mark is "E5".
+  tens = straight(0, shapes: Shapes { ..seven_segment, overflow: "adefg" })
+  ones = straight(1, shapes: Shapes { ..seven_segment, overflow: "acdfg" })
+  lines = listed(number_of(field("speed", 99, [tens, ones], legends: ["E1", "6F", "EF"])))
+  expect lines.size == 143
+  expect lines.filter(line => line.contains("speed[0].c")) == [
+    "with speed[0].c dead, 65 reads as overflow",
+    `with speed[0].c dead, 61 reads as "E1"`,
+    `with speed[0].c dead, "6F" reads as "EF"`,
+  ]
+}
+
+test "an entry puts a legend in double quotes, and escapes nothing" {
+  characters = Map<Char, Text>.of_pairs([('"', "bf"), ('\'', "f")])
+  digit = straight(0, shapes: Shapes { ..seven_segment, characters })
+  number = number_of(field("n", 9, [digit], legends: ["\"", "'", ""]))
+  expect number.disguises().size == 10
+  expect with_a_legend(number) == [
+    `with n[0].b dead, """ reads as "'"`,
+    `with n[0].f dead, "'" reads as ""`,
+    `with n[0].g dead, overflow reads as ""`,
+  ]
+}

@@ -1,5 +1,7 @@
 import segments { Number, Shapes, seven_segment }
-import ./helpers { field, field_refusal, number_of, straight, straight_digits, two_and_a_half }
+import ./helpers {
+  field, field_refusal, listed, number_of, straight, straight_digits, two_and_a_half,
+}
 
 // As a constant, it needs no heap.
 const trip: Number =
@@ -84,6 +86,27 @@ test "a legend may span several pictures" {
   expect long.read(image) == :legend(1)
   image[each(0, 5, 19)] ^= 1
   expect long.read(image) == :unreadable
+}
+
+test "the overflow mark spans several pictures too, and a legend replaces all of it" {
+  long = number_of(field("n", 9, straight_digits(10), legends: ["E        1", "F        1"]))
+  words = List.filled_by(10, word => word)
+  var image = [u32(0); 10]
+  expect long.show(10, edit image).list() == words
+  expect image == [0x40; 10] and long.read(image) == :overflow
+  for word in [0, 9] {
+    var damaged = copy image
+    damaged[word] = 0
+    expect long.read(damaged) == :unreadable
+  }
+
+  expect long.show_legend("E        1", edit image).list() == words
+  expect image == [0x79, 0, 0, 0, 0, 0, 0, 0, 0, 0x06] and long.read(image) == :legend(0)
+  expect long.show_legend("F        1", edit image).list() == [0] and image[0] == 0x71
+  expect long.show(1, edit image).list() == [0] and image[0] == 0x00
+
+  expect listed(long).size == 8
+  expect listed(long).first() == `with n[0].d dead, "E        1" reads as "F        1"`
 }
 
 test "a legend that's too long is refused, even if it starts with a space" {

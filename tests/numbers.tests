@@ -57,6 +57,18 @@ test "an update names only the words that changed" {
   expect speed.show(300, edit image).is_empty()
 }
 
+test "the union of two updates names a word that has changed back" {
+  speed = number_of(field("speed", 99, straight_digits(2)))
+  var image = [u32(0); 2]
+  _ = speed.show(47, edit image)
+  expect image == [0x66, 0x07]
+
+  there = speed.show(48, edit image)
+  back = speed.show(47, edit image)
+  expect there.list() == [1] and back.list() == [1]
+  expect there.union(back).list() == [1] and image == [0x66, 0x07]
+}
+
 test "every value reads back, and any other reads as overflow" {
   speed = number_of(field("n", 199, two_and_a_half(), each(1, 2)))
   for value in 0..=199 {
@@ -75,6 +87,14 @@ test "an image that no update makes is unreadable" {
   expect charge.read([codes[1], codes[0], codes[1]]) == :unreadable  // Above the max.
   expect charge.read([0, 0, 0b11]) == :unreadable
   expect charge.read([0, dash, dash]) == :unreadable
+}
+
+test "a field whose max is 0 shows just that, and has no disguises" {
+  number = number_of(field("n", 0, straight_digits(1)))
+  expect number.disguises().is_empty()
+  expect image_of(number, 0, 1) == [0x3f] and number.read([0x3f]) == :number(0)
+  expect image_of(number, 1, 1) == [0x40] and number.read([0x40]) == :overflow
+  expect number.read([0x06]) == :unreadable
 }
 
 test "digits beyond the largest Int are unreadable" {

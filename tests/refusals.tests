@@ -1,7 +1,9 @@
 import random
 import segments { Glass, IconMap, NumberMap, Wire }
 import ./generators { random_glass }
-import ./helpers { refusal }
+import ./helpers {
+  field, field_refusal, glass_of, marked_digits, refusal, straight, straight_digits,
+}
 import ./model
 
 type Fault =
@@ -139,6 +141,22 @@ test "a map with one fault is refused for that fault, at its place" (seed: u64) 
     expected = spoil(edit rng, fault, edit spoiled.numbers[rng.below(3)], glass)
     expect refusal(spoiled) == expected
   }
+}
+
+test "of two digits with a fault, the one at the right is refused" {
+  expect field_refusal(field("speed", 99, [straight(0, "abcdeg"), straight(1, "abcdef")]))
+    == "speed[1] has a shape with segment g, and no wire for it"
+}
+
+test "a legend that can't be drawn is refused before any lookalike" {
+  expect field_refusal(field("speed", 99, marked_digits("00"), legends: ["SO", "Mo"]))
+    == `the legend "Mo" of speed needs digit 0 to have a shape for M`
+}
+
+test "a shared bit is refused before a field's own fault" {
+  var glass = glass_of(field("speed", -1, straight_digits(2)))
+  glass.icons.push(IconMap { name: "stand", word: 0, bit: 0 })
+  expect refusal(glass) == "speed[0].a and stand are both wired to word 0 bit 0"
 }
 
 // Each segment as a message writes it, with its word and its bit.

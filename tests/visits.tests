@@ -86,6 +86,25 @@ test "a plan's visit stops where it fails, in a number or at an icon" {
   expect given == lines[..count] and stopped_at == lines[count - 1]
 }
 
+test "a plan's visit can stop in its second number, and is given no more" {
+  speed = field("speed", 99, straight_digits(2))
+  gear = field("gear", 7, [straight(2)])
+  icon = IconMap { name: "stand", word: 0, bit: 7 }
+  plan = segments.plan(Glass { word_count: 3, word_bits: 8, numbers: [speed, gear], icons: [icon] })
+  expect plan.disguises().size == 143
+  expect plan.number("stand") is none and plan.icon("gear") is none
+
+  var given = List<Text>()
+  expect plan.each_disguise(disguise => {
+    given.push("{disguise}")
+    if given.size == 141 { fail Stopped { at: "{disguise}" } }
+  }) fails Stopped { .. }
+
+  expect given.size == 141
+  expect given[139..]
+    == ["with speed[1].g dead, 98 reads as 90", "with gear[0].a dead, 7 reads as 1"]
+}
+
 test "the first of an eight-digit odometer's disguises comes without a search for the others" {
   odo = NumberMap { name: "odo", max: 99_999_999, digits: straight_digits(8) }
   plan = segments.plan(Glass { word_count: 8, word_bits: 8, numbers: [odo], icons: [stand] })
