@@ -15,7 +15,7 @@ pub data Place {
   weight: u64,  // 1, 10, 100 and so on. It stops growing once it's above the number's max.
   max_prefix: Prefix,
   is_leftmost: Bool,
-  is_padded: Bool,  // Whether it lights a leading zero.
+  lights_leading_zero: Bool,
 }
 
 pub type Digit {
@@ -111,7 +111,7 @@ fn plan_glyphs(map: DigitMap, place: Place, bits: Map<Char, u64>) -> List<u64> f
 
     proof spelling_needs_wires(place.shape(shapes, prefix), bits, map)
     numeral = if place.is_leftmost { prefix } else { prefix % 10 }
-    glyph = if prefix == 0 and not place.is_padded {
+    glyph = if prefix == 0 and not place.lights_leading_zero {
       u64(0)
     } else {
       glyph_of(shapes.get(numeral) else fail :missing_numeral(numeral), bits)
@@ -254,12 +254,12 @@ pub spec fn Digit.is_passable(self, glyph: u64) -> Bool {
 pub spec fn Place.is_of(self, map: NumberMap, index: Int) -> Bool {
   @max_prefix == map.prefix(index, map.max)
     and @is_leftmost == (index == 0)
-    and @is_padded == (index >= map.digits.size - map.min_digits)
+    and @lights_leading_zero == (index >= map.digits.size - map.min_digits)
 }
 
 // The letters that a digit in this place lights for a prefix.
 pub spec fn Place.shape(self, numerals: [Text], prefix: Int) -> Str {
-  if prefix == 0 and not @is_padded { return "" }
+  if prefix == 0 and not @lights_leading_zero { return "" }
   numeral = if @is_leftmost { prefix } else { prefix % 10 }
   if 0 <= numeral < numerals.size { numerals[numeral] } else { "" }
 }
@@ -286,7 +286,7 @@ pub spec fn Place.suits(self, map: DigitMap) -> Bool {
 pub spec fn Place.suits_prefix(self, map: DigitMap, prefix: Int) -> Bool {
   shape = @shape(map.shapes.numerals, prefix)
   numeral = if @is_leftmost { prefix } else { prefix % 10 }
-  ((prefix == 0 and not @is_padded) or numeral < map.shapes.numerals.size)
+  ((prefix == 0 and not @lights_leading_zero) or numeral < map.shapes.numerals.size)
     and map.can_draw(shape)
     and every other in prefix - numeral..prefix {
       not map.look_alike(@shape(map.shapes.numerals, other), shape)

@@ -1,5 +1,5 @@
 // What a dead segment can hide.
-import ./glass { IconMap, NumberMap, Segment }
+import ./glass { IconMap, NumberMap, Segment, legend_index, overflow_code }
 
 // A valid value of a number or of an icon. A legend's text is Frozen to keep a Value small, as an
 // odometer's list has millions.
@@ -31,12 +31,12 @@ internal inline fn report<E>(disguise: Disguise, visit: fn(Disguise) fails E) fa
   visit(disguise)
 }
 
-// It's the value that the claims of this field write as this Int.
-pub spec fn Value.stands_for(self, map: NumberMap, value: Int) -> Bool {
+// It's the field's value that has this code.
+pub spec fn Value.stands_for(self, map: NumberMap, code: Int) -> Bool {
   match self {
-    :number(number) => number == value and value >= 0
-    :overflow => value == -1
-    :legend(text) => map.is_legend(value) and text == map.legends[-2 - value]
+    :number(number) => number == code and code >= 0
+    :overflow => code == overflow_code
+    :legend(text) => map.is_legend(code) and text == map.legends[legend_index(code)]
     :on | :off => false
   }
 }

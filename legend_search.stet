@@ -19,19 +19,21 @@ fn Number.each_number_as_legend<E>(
     invariant every pair in found {
       pair.0 >= 0
         and 0 <= pair.1 < @legends.size
-        and @map.is_disguised(dead.word, dead.bit, pair.0, legend_at(pair.1))
+        and @map.is_disguised(dead.word, dead.bit, pair.0, legend_code(pair.1))
     }
 
     invariant every shown in 0..=@max {
-      every seen in legend_at(legend) + 1..-1 {
-        if @map.is_disguised(dead.word, dead.bit, shown, seen) { found.has((shown, -2 - seen)) }
+      every seen in legend_code(legend) + 1..overflow_code {
+        if @map.is_disguised(dead.word, dead.bit, shown, seen) {
+          found.has((shown, legend_index(seen)))
+        }
       }
     }
 
     _ = @draw_legend(legend, edit image)
     spec healthy = image
     was_lit = flip(dead, edit image)
-    proof flipping_a_segment(@map, dead, legend_at(legend), healthy, image)
+    proof flipping_a_segment(@map, dead, legend_code(legend), healthy, image)
     if not was_lit and @read_number(image) is some(shown) {
       prove @map.fits(shown) and @map.shows(shown, image)
       found.push((shown, legend))
@@ -41,7 +43,7 @@ fn Number.each_number_as_legend<E>(
   found.sort()
   for at, (shown, legend) in found {
     invariant every done in 0..at {
-      was_reported(@map, dead.word, dead.bit, found[done].0, legend_at(found[done].1))
+      was_reported(@map, dead.word, dead.bit, found[done].0, legend_code(found[done].1))
     }
 
     report(Disguise { dead, shown: :number(shown), seen: @legend_value(legend) }, visit)
@@ -58,9 +60,9 @@ fn Number.each_overflow_as_legend<E>(
 
   claim before report(disguise, _) { disguise.is_real(@map) }
   claim if succeeds and is_checked(@map) {
-    every seen in @map.lowest()..-1 {
-      if @map.is_disguised(dead.word, dead.bit, -1, seen) {
-        was_reported(@map, dead.word, dead.bit, -1, seen)
+    every seen in @map.lowest()..overflow_code {
+      if @map.is_disguised(dead.word, dead.bit, overflow_code, seen) {
+        was_reported(@map, dead.word, dead.bit, overflow_code, seen)
       }
     }
   }
@@ -68,7 +70,7 @@ fn Number.each_overflow_as_legend<E>(
   _ = @show_overflow(edit image)
   spec healthy = image
   was_lit = flip(dead, edit image)
-  proof flipping_a_segment(@map, dead, -1, healthy, image)
+  proof flipping_a_segment(@map, dead, overflow_code, healthy, image)
   prove if is_checked(@map) { shows_one_value(@map, image) } by { one_value_is_seen(@map, image) }
   if was_lit and @read_legend(image) is some(legend) {
     report(Disguise { dead, shown: :overflow, seen: @legend_value(legend) }, visit)
@@ -85,12 +87,14 @@ fn Number.each_disguised_legend<E>(
 
   claim before report(disguise, _) { disguise.is_real(@map) }
   claim if succeeds and is_checked(@map) {
-    every shown in @map.lowest()..-1 { is_wholly_reported(@map, dead.word, dead.bit, shown) }
+    every shown in @map.lowest()..overflow_code {
+      is_wholly_reported(@map, dead.word, dead.bit, shown)
+    }
   }
 
   for legend in 0..@legends.size {
     invariant if is_checked(@map) {
-      every shown in legend_at(legend) + 1..-1 {
+      every shown in legend_code(legend) + 1..overflow_code {
         is_wholly_reported(@map, dead.word, dead.bit, shown)
       }
     }
@@ -98,15 +102,15 @@ fn Number.each_disguised_legend<E>(
     _ = @draw_legend(legend, edit image)
     spec healthy = image
     was_lit = flip(dead, edit image)
-    proof flipping_a_segment(@map, dead, legend_at(legend), healthy, image)
-    if was_lit and @taken_for(image) is some(seen) {
+    proof flipping_a_segment(@map, dead, legend_code(legend), healthy, image)
+    if was_lit and @passes_for(image) is some(seen) {
       report(Disguise { dead, shown: @legend_value(legend), seen }, visit)
     }
   }
 }
 
 // Returns the value of any kind that the field passes for.
-fn Number.taken_for(self, image: [u32]) -> Value? {
+fn Number.passes_for(self, image: [u32]) -> Value? {
   proved require image.size >= @min_image_size
 
   claim never panics
@@ -123,7 +127,7 @@ fn Number.taken_for(self, image: [u32]) -> Value? {
   }
 
   prove if is_checked(@map) { shows_one_value(@map, image) } by { one_value_is_seen(@map, image) }
-  if @passes_for(image) is some(value) { return :number(value) }
+  if @passes_for_number(image) is some(value) { return :number(value) }
   if @shows_overflow(image) { return :overflow }
   @legend_value(try @read_legend(image))
 }
@@ -131,7 +135,7 @@ fn Number.taken_for(self, image: [u32]) -> Value? {
 fn Number.legend_value(self, legend: Int) -> Value {
   proved require 0 <= legend < @legends.size
 
-  claim result.stands_for(@map, legend_at(legend))
+  claim result.stands_for(@map, legend_code(legend))
 
   :legend(Frozen.of(@legends[legend]))
 }

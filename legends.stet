@@ -15,13 +15,13 @@ fn plan_legends(map: NumberMap, banks: [Bank]) -> List<List<u64>> fails Refusal 
   for legend, text in map.legends {
     invariant pictures.size == legend
       and every done in 0..legend { map.can_spell(map.legends[done]) }
-    invariant every done, own in pictures { are_pictures_of(own, banks, legend_at(done)) }
+    invariant every done, own in pictures { are_pictures_of(own, banks, legend_code(done)) }
 
     image = spell(map, text) catch fault { fail :bad_legend(map.name, text, fault) }
     gathered = banks.map(bank => gather(bank.moves, image))
-    prove map.shows(legend_at(legend), image)
-    prove every at, bank in banks { bank.holds(gathered[at], legend_at(legend)) } by {
-      bank.holding_is_showing(gathered[at], legend_at(legend), image)
+    prove map.shows(legend_code(legend), image)
+    prove every at, bank in banks { bank.holds(gathered[at], legend_code(legend)) } by {
+      bank.holding_is_showing(gathered[at], legend_code(legend), image)
     }
 
     pictures.push(gathered)
@@ -87,7 +87,7 @@ fn Number.check_legends(self) fails Refusal {
 
   var image = [u32(0); max_words]
   for legend, text in @legends {
-    invariant every done in legend_at(legend) + 1..-1 { @map.is_clear(done) }
+    invariant every done in legend_code(legend) + 1..overflow_code { @map.is_clear(done) }
 
     _ = @draw_legend(legend, edit image)
     if @lookalike(legend, image) is some(fault) { fail :bad_legend(@name, text, fault) }
@@ -97,13 +97,13 @@ fn Number.check_legends(self) fails Refusal {
 // Returns what else an image of this legend would be taken for, apart from any later legend.
 fn Number.lookalike(self, legend: Int, image: [u32]) -> LegendFault? {
   proved require image.size >= @min_image_size and 0 <= legend < @legends.size
-  proved require @map.shows(legend_at(legend), image)
+  proved require @map.shows(legend_code(legend), image)
 
   claim never panics
-  claim (result is none) == @map.is_clear(legend_at(legend))
+  claim (result is none) == @map.is_clear(legend_code(legend))
 
-  proof seeing_a_value(@map, legend_at(legend), image)
-  if @passes_for(image) is some(value) { return :looks_like_number(value) }
+  proof seeing_a_value(@map, legend_code(legend), image)
+  if @passes_for_number(image) is some(value) { return :looks_like_number(value) }
   if @shows_overflow(image) { return :looks_like_overflow }
   if @read_legend(image) is some(first) and first != legend {
     return :looks_like_legend(@legends[first])
@@ -121,10 +121,10 @@ pub fn Number.show_legend(self, text: Str, edit image: [u32]) -> Changed {
   claim never panics
   claim terminates
   claim every index, listed in @legends {
-    if listed == text { @map.shows(legend_at(index), image) }
+    if listed == text { @map.shows(legend_code(index), image) }
   }
 
-  claim if not @legends.has(text) { @map.shows(-1, image) }
+  claim if not @legends.has(text) { @map.shows(overflow_code, image) }
   claim every word in 0..image.size {
     every bit in 0..32 {
       @owns(word, bit) or has_bit32(image[word], bit) == has_bit32((old image)[word], bit)
@@ -141,7 +141,7 @@ fn Number.draw_legend(self, legend: Int, edit image: [u32]) -> Changed {
   proved require image.size >= @min_image_size and 0 <= legend < @legends.size
 
   claim never panics
-  claim @map.shows(legend_at(legend), image)
+  claim @map.shows(legend_code(legend), image)
   claim every word in 0..image.size {
     every bit in 0..32 {
       @owns(word, bit) or has_bit32(image[word], bit) == has_bit32((old image)[word], bit)
@@ -153,14 +153,14 @@ fn Number.draw_legend(self, legend: Int, edit image: [u32]) -> Changed {
   var changed = Changed {}
   for at, bank in @banks {
     // As in `show`.
-    invariant @is_drawn_up_to(at, legend_at(legend), old image, image)
+    invariant @is_drawn_up_to(at, legend_code(legend), old image, image)
       and changed.names_changes(old image, image)
 
     picture = @legend_pictures[legend][at]
     spec before = image
     written = deposit(bank.moves, picture, edit image)
-    proof bank.holding_is_showing(picture, legend_at(legend), image)
-    proof @drawing_a_bank(at, legend_at(legend), old image, before, image)
+    proof bank.holding_is_showing(picture, legend_code(legend), image)
+    proof @drawing_a_bank(at, legend_code(legend), old image, before, image)
     changed = changed.union(written)
   }
 
@@ -173,18 +173,18 @@ fn Number.read_legend(self, image: [u32]) -> Int? {
 
   claim never panics
   claim if result is some(found) {
-    0 <= found < @legends.size and @map.shows(legend_at(found), image)
+    0 <= found < @legends.size and @map.shows(legend_code(found), image)
   }
 
-  claim every value in @map.lowest()..-1 {
-    if @map.shows(value, image) { result is some(found) and legend_at(found) >= value }
+  claim every value in @map.lowest()..overflow_code {
+    if @map.shows(value, image) { result is some(found) and legend_code(found) >= value }
   }
 
   // Thousands of legends may share any one picture, so it takes a hash of all to skip them.
   hash = @hash_image(image)
   for legend, own in @legend_hashes {
     // The field looks like none of the earlier legends.
-    invariant every done in legend_at(legend) + 1..-1 { not @map.shows(done, image) }
+    invariant every done in legend_code(legend) + 1..overflow_code { not @map.shows(done, image) }
 
     if own == hash and @shows_legend(legend, image) { return legend }
   }
@@ -198,20 +198,20 @@ fn Number.hash_image(self, image: [u32]) -> u64 {
 
   claim never panics
   claim every legend, own in @legend_hashes {
-    if @map.shows(legend_at(legend), image) { result == own }
+    if @map.shows(legend_code(legend), image) { result == own }
   }
 
   var hash = u64(0)
   for at, bank in @banks {
     invariant every legend, pictures in @legend_pictures {
-      if @map.shows(legend_at(legend), image) { hash == hash_up_to(pictures, at) }
+      if @map.shows(legend_code(legend), image) { hash == hash_up_to(pictures, at) }
     }
 
     picture = gather(bank.moves, image)
     prove every legend, pictures in @legend_pictures {
-      if @map.shows(legend_at(legend), image) { picture == pictures[at] }
+      if @map.shows(legend_code(legend), image) { picture == pictures[at] }
     } by {
-      bank.comparing_pictures(pictures[at], picture, legend_at(legend), image)
+      bank.comparing_pictures(pictures[at], picture, legend_code(legend), image)
     }
 
     hash = next_hash(hash, picture)
@@ -234,12 +234,12 @@ fn Number.shows_legend(self, legend: Int, image: [u32]) -> Bool {
   proved require image.size >= @min_image_size and 0 <= legend < @legends.size
 
   claim never panics
-  claim result == @map.shows(legend_at(legend), image)
+  claim result == @map.shows(legend_code(legend), image)
 
-  proof @banks_show(legend_at(legend), image)
+  proof @banks_show(legend_code(legend), image)
   for at, bank in @banks {
     picture = gather(bank.moves, image)
-    proof bank.comparing_pictures(@legend_pictures[legend][at], picture, legend_at(legend), image)
+    proof bank.comparing_pictures(@legend_pictures[legend][at], picture, legend_code(legend), image)
     if picture != @legend_pictures[legend][at] { return false }
   }
 

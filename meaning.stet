@@ -17,17 +17,22 @@ pub spec fn DigitMap.shows(self, shape: Str, image: [u32]) -> Bool {
 
 pub spec fn NumberMap.fits(self, value: Int) -> Bool { 0 <= value <= @max }
 
-// A field's value is an Int here. A number is itself, the overflow mark is -1, and the legends are
-// -2, -3 and so on, down to this.
-pub spec fn NumberMap.lowest(self) -> Int { -1 - @legends.size }
+// The claims write each value of a field as an Int, which is its code. A number is its own code,
+// and the overflow mark and then the legends count down from here.
+pub const overflow_code = -1
 
-pub spec fn legend_at(index: Int) -> Int { -2 - index }
+pub spec fn legend_code(index: Int) -> Int { overflow_code - 1 - index }
 
-pub spec fn NumberMap.is_legend(self, value: Int) -> Bool { @lowest() <= value < -1 }
+pub spec fn legend_index(code: Int) -> Int { overflow_code - 1 - code }
 
-// The value that's shown when firmware asks for this number.
+// The field's codes run from this to its `max`.
+pub spec fn NumberMap.lowest(self) -> Int { overflow_code - @legends.size }
+
+pub spec fn NumberMap.is_legend(self, value: Int) -> Bool { @lowest() <= value < overflow_code }
+
+// The code of what's shown when firmware asks for this number.
 pub spec fn NumberMap.for_number(self, number: Int) -> Int {
-  if @fits(number) { number } else { -1 }
+  if @fits(number) { number } else { overflow_code }
 }
 
 // The value without the digits that are to the right of this one.
@@ -43,7 +48,8 @@ pub spec fn NumberMap.prefix(self, index: Int, value: Int) -> Int {
 pub spec fn NumberMap.shape(self, index: Int, value: Int) -> Str {
   digit = @digits.get(index) else return ""
   if @fits(value) { return @prefix_shape(index, @prefix(index, value)) }
-  if @is_legend(value) { @legend_shape(index, @legends[-2 - value]) } else { digit.shapes.overflow }
+  if @is_legend(value) { return @legend_shape(index, @legends[legend_index(value)]) }
+  digit.shapes.overflow
 }
 
 pub spec fn NumberMap.legend_shape(self, index: Int, text: Str) -> Str {
@@ -83,6 +89,9 @@ pub spec fn DigitMap.zero(self) -> Str {
 }
 
 pub spec fn DigitMap.has_zero(self) -> Bool { @shapes.numerals.size > 0 and @can_draw(@zero()) }
+
+// A number is "padded" to a width if it's drawn as it would be with that `min_digits`, which may
+// give it more leading zeros than the field does, or fewer.
 
 // The digit is dark for this number, but would show a zero if `min_digits` were `width`.
 pub spec fn NumberMap.is_stray_zero(self, width: Int, index: Int, value: Int) -> Bool {
@@ -214,7 +223,8 @@ pub spec fn DigitMap.can_draw(self, shape: Str) -> Bool {
 
 // The overflow mark lights something, and looks like no number, with any count of leading zeros.
 pub spec fn NumberMap.has_clear_mark(self) -> Bool {
-  (any digit in @digits { not digit.look_alike(digit.shapes.overflow, "") }) and @is_clear(-1)
+  (any digit in @digits { not digit.look_alike(digit.shapes.overflow, "") })
+    and @is_clear(overflow_code)
 }
 
 // There's a digit for each character, which has its shape and the wires for that.
@@ -225,7 +235,7 @@ pub spec fn NumberMap.can_spell(self, text: Str) -> Bool {
 }
 
 pub spec fn NumberMap.has_clear_legends(self) -> Bool {
-  every legend in @lowest()..-1 { @is_clear(legend) }
+  every code in @lowest()..overflow_code { @is_clear(code) }
 }
 
 // The overflow mark or a legend looks like no number, with any count of leading zeros. Nor does a

@@ -16,8 +16,8 @@ import ./digit {
 }
 import ./disguise { Disguise, Value, report }
 import ./glass {
-  DigitMap, NumberMap, Segment, Wire, are_wired_apart, has_letter, is_lit, is_wired, legend_at,
-  max_words, prefixes_keep_order,
+  DigitMap, NumberMap, Segment, Wire, are_wired_apart, has_letter, is_lit, is_wired, legend_code,
+  legend_index, max_words, overflow_code, prefixes_keep_order,
 }
 import ./refusal { LegendFault, Refusal }
 import ./shifts {
@@ -112,8 +112,8 @@ internal fn plan_number(map: NumberMap, word_count: Int) -> Number fails Refusal
       invariant is_power_of_ten(weight) and weighs(weight, map, index - 1)
 
       proof wires_have_own_slots(map.digits[index], moves, word_count)
-      is_padded = index >= map.digits.size - map.min_digits
-      place = Place { weight, max_prefix, is_leftmost: index == 0, is_padded }
+      lights_leading_zero = index >= map.digits.size - map.min_digits
+      place = Place { weight, max_prefix, is_leftmost: index == 0, lights_leading_zero }
       proof suiting_is_valid(place, map, index)
       digit = plan_digit(map.name, index, map.digits[index], place, moves) catch fault {
         fail :bad_digit(map.name, index, fault)
@@ -222,8 +222,8 @@ fn Number.check_overflow_mark(self) fails Refusal {
   proof @drawing_the_mark(blank, image, changed)
   if changed.is_empty() { fail :dark_overflow(@name) }
 
-  proof seeing_a_value(@map, -1, image)
-  if @passes_for(image) is some(value) { fail :overflow_looks_like(@name, value) }
+  proof seeing_a_value(@map, overflow_code, image)
+  if @passes_for_number(image) is some(value) { fail :overflow_looks_like(@name, value) }
 }
 
 // Returns where the longest run of digits starts that ends at `end` and fits in a picture.
@@ -254,11 +254,11 @@ fn bank_start(map: NumberMap, end: Int) -> Int fails Refusal {
 }
 
 fn Bank.overflow_picture(self) -> u64 {
-  claim @pictures(result, -1) and @has_only_digits(result)
+  claim @pictures(result, overflow_code) and @has_only_digits(result)
 
   var picture = u64(0)
   for at, digit in @digits {
-    proof @adding_a_glyph(picture, -1, at)
+    proof @adding_a_glyph(picture, overflow_code, at)
     picture |= digit.overflow
   }
 
@@ -266,12 +266,12 @@ fn Bank.overflow_picture(self) -> u64 {
 }
 
 fn Bank.shows_overflow(self, image: [u32]) -> Bool {
-  claim result == @shows(-1, image)
+  claim result == @shows(overflow_code, image)
 
   picture = gather(@moves, image)
   mark = @overflow_picture()
-  proof @picture_is_seen(picture, -1, image)
-  proof @pictures_are_whole(picture, mark, -1)
+  proof @picture_is_seen(picture, overflow_code, image)
+  proof @pictures_are_whole(picture, mark, overflow_code)
   picture == mark
 }
 
@@ -325,7 +325,7 @@ fn Number.show_overflow(self, edit image: [u32]) -> Changed {
   proved require image.size >= @min_image_size
 
   claim never panics
-  claim @map.shows(-1, image)
+  claim @map.shows(overflow_code, image)
   claim every word in 0..image.size {
     every bit in 0..32 {
       @owns(word, bit) or has_bit32(image[word], bit) == has_bit32((old image)[word], bit)
@@ -337,13 +337,14 @@ fn Number.show_overflow(self, edit image: [u32]) -> Changed {
   var changed = Changed {}
   for at, bank in @banks {
     // As in `show`.
-    invariant @is_drawn_up_to(at, -1, old image, image) and changed.names_changes(old image, image)
+    invariant @is_drawn_up_to(at, overflow_code, old image, image)
+      and changed.names_changes(old image, image)
 
     picture = bank.overflow_picture()
     spec before = image
     written = deposit(bank.moves, picture, edit image)
-    proof bank.picture_is_seen(picture, -1, image)
-    proof @drawing_a_bank(at, -1, old image, before, image)
+    proof bank.picture_is_seen(picture, overflow_code, image)
+    proof @drawing_a_bank(at, overflow_code, old image, before, image)
     changed = changed.union(written)
   }
 
@@ -361,9 +362,9 @@ pub fn Number.read(self, image: [u32]) -> Reading {
     (result == :number(value)) == (@map.fits(value) and @map.shows(value, image))
   }
 
-  claim (result is :overflow) == (result is not :number(_) and @map.shows(-1, image))
+  claim (result is :overflow) == (result is not :number(_) and @map.shows(overflow_code, image))
   claim if result is :legend(index) {
-    0 <= index < @legends.size and @map.shows(legend_at(index), image)
+    0 <= index < @legends.size and @map.shows(legend_code(index), image)
   }
 
   claim if result is :unreadable {
@@ -379,9 +380,9 @@ fn Number.shows_overflow(self, image: [u32]) -> Bool {
   proved require image.size >= @min_image_size
 
   claim never panics
-  claim result == @map.shows(-1, image)
+  claim result == @map.shows(overflow_code, image)
 
-  proof @banks_show(-1, image)
+  proof @banks_show(overflow_code, image)
   @banks.all(bank => bank.shows_overflow(image))
 }
 

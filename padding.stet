@@ -3,7 +3,7 @@
 part of number
 
 // Returns the number that the field passes for, or none if it passes for no number.
-fn Number.passes_for(self, image: [u32]) -> Int? {
+fn Number.passes_for_number(self, image: [u32]) -> Int? {
   proved require image.size >= @min_image_size
 
   claim never panics

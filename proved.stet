@@ -2,7 +2,7 @@
 // package's users can't import it.
 import ./glass {
   Glass, NumberMap, are_distinct, halves_are_apart, icon_pins, icons_are_apart, parts_are_pins,
-  is_wired, legend_at, number_pins, numbers_are_wired_apart,
+  is_wired, legend_code, legend_index, number_pins, overflow_code, numbers_are_wired_apart,
 }
 import ./changed { WordIndex }
 import ./icon { is_icon_reported }
@@ -179,9 +179,9 @@ pub fn legend_reads_back(
   prove identical(number.map, field)
   _ = number.show_legend(text, edit image)
   spec shown = if field.legends.find_where(each => each == text) is some(at) {
-    legend_at(at)
+    legend_code(at)
   } else {
-    -1
+    overflow_code
   }
 
   for update in later {
@@ -207,7 +207,7 @@ pub fn legend_is_unmistakable(map: Glass, index: Size, legend: Size, edit image:
   spec field = map.numbers[index]
   claim if succeeds {
     every value in field.lowest()..=field.max {
-      field.shows(value, image) == (value == legend_at(legend))
+      field.shows(value, image) == (value == legend_code(legend))
     }
   }
 
@@ -218,7 +218,7 @@ pub fn legend_is_unmistakable(map: Glass, index: Size, legend: Size, edit image:
   plan = segments.plan(map)
   _ = plan.numbers[index].show_legend(map.numbers[index].legends[legend], edit image)
   proof one_value_is_seen(field, image)
-  proof seeing_a_value(field, legend_at(legend), image)
+  proof seeing_a_value(field, legend_code(legend), image)
 }
 
 // Nor can a rider take what's shown for a number that doesn't fit for one that does.
@@ -310,11 +310,13 @@ pub proof fn only_mapped_names_are_found(map: Glass, name: Str) {
 
 // What the search calls a disguise is what a rider would meet. Show a value and kill a segment, and
 // another valid value is one of its disguises just when the field reads as that, or else is
-// unreadable, and has that number with too many leading zeros or too few.
+// unreadable, and has that number with too many leading zeros or too few. `shown` is the value's
+// code, and `text` is its text if it's a legend.
 pub fn read_with_a_dead_segment(
   map: Glass,
   index: Size,
   shown: Int,
+  text: Str,
   word: WordIndex,
   bit: Size,
   edit image: [u32],
@@ -322,13 +324,16 @@ pub fn read_with_a_dead_segment(
   require index < map.numbers.size, word < image.size, bit < 32
 
   spec field = map.numbers[index]
-  claim if succeeds and field.lowest() <= shown <= field.max {
+  proved require field.lowest() <= shown <= field.max
+  proved require if field.is_legend(shown) { text == field.legends[legend_index(shown)] }
+
+  claim if succeeds {
     every seen in field.lowest()..=field.max {
       field.is_disguised(word, bit, shown, seen)
         == (seen != shown and match result {
           :number(n) => n == seen
-          :overflow => seen == -1
-          :legend(at) => seen == legend_at(at)
+          :overflow => seen == overflow_code
+          :legend(at) => seen == legend_code(at)
           :unreadable => field.is_largest_padded(seen, image)
         })
     }
@@ -336,17 +341,16 @@ pub fn read_with_a_dead_segment(
 
   plan = segments.plan(map)
   number = plan.numbers[index]
-  _ = if -1 - number.legends.size <= shown < -1 {
-    number.show_legend(number.legends[-2 - shown], edit image)
+  _ = if shown < overflow_code {
+    number.show_legend(text, edit image)
   } else {
     number.show(shown, edit image)
   }
 
   spec healthy = image
   image[word] &= ~(u32(1) << bit)
-  spec drawn = if field.is_legend(shown) { shown } else { field.for_number(shown) }
-  proof darkening(field, word, bit, drawn, healthy, image)
-  proof only_lit_segments_disguise(field, word, bit, drawn, image)
+  proof darkening(field, word, bit, shown, healthy, image)
+  proof only_lit_segments_disguise(field, word, bit, shown, image)
   reading = number.read(image)
   proof readings_pass(field, reading, image)
   reading
@@ -485,10 +489,10 @@ proof fn other_values_hide_no_number(
 }
 
 proof fn mark_is_no_number(map: NumberMap, value: Int, image: [u32]) {
-  require map.has_clear_mark(), value >= -1, map.shows(value, image)
+  require map.has_clear_mark(), value >= overflow_code, map.shows(value, image)
 
   claim if not map.fits(value) {
-    map.shows(-1, image) and every other in 0..=map.max { not map.shows(other, image) }
+    map.shows(overflow_code, image) and every other in 0..=map.max { not map.shows(other, image) }
   }
 }
 
@@ -518,9 +522,9 @@ proof fn readings_pass(map: NumberMap, reading: Reading, image: [u32]) {
     (reading == :number(value)) == (map.fits(value) and map.shows(value, image))
   }
 
-  require (reading is :overflow) == (reading is not :number(_) and map.shows(-1, image))
+  require (reading is :overflow) == (reading is not :number(_) and map.shows(overflow_code, image))
   require if reading is :legend(at) {
-    0 <= at < map.legends.size and map.shows(legend_at(at), image)
+    0 <= at < map.legends.size and map.shows(legend_code(at), image)
   }
 
   require if reading is :unreadable {
@@ -530,8 +534,8 @@ proof fn readings_pass(map: NumberMap, reading: Reading, image: [u32]) {
   claim every seen in map.lowest()..=map.max {
     map.passes_for(seen, image) == match reading {
       :number(n) => n == seen
-      :overflow => seen == -1
-      :legend(at) => seen == legend_at(at)
+      :overflow => seen == overflow_code
+      :legend(at) => seen == legend_code(at)
       :unreadable => map.is_largest_padded(seen, image)
     }
   }

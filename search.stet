@@ -128,7 +128,7 @@ fn Number.each_disguise_among<E>(
     proof darkening(@map, dead.word, dead.bit, value, healthy, image)
 
     // A number that has only lost a leading zero passes for itself.
-    if @passes_for(image) is some(seen) and seen != value {
+    if @passes_for_number(image) is some(seen) and seen != value {
       report(Disguise { dead, shown: :number(value), seen: :number(seen) }, visit)
     }
   }
@@ -150,14 +150,14 @@ fn Number.each_overflow_disguise<E>(
   _ = @show_overflow(edit image)
   spec healthy = image
   is_in_mark = flip(dead, edit image)
-  proof flipping_a_segment(@map, dead, -1, healthy, image)
+  proof flipping_a_segment(@map, dead, overflow_code, healthy, image)
   if is_in_mark {
-    seen = @passes_for(image) else return
+    seen = @passes_for_number(image) else return
     report(Disguise { dead, shown: :overflow, seen: :number(seen) }, visit)
   } else {
     // This is the image before the damage, so an update has to have drawn it.
     shown = @read_number(image) else return
-    prove @map.fits(shown) and @map.is_disguised(dead.word, dead.bit, shown, -1)
+    prove @map.fits(shown) and @map.is_disguised(dead.word, dead.bit, shown, overflow_code)
     report(Disguise { dead, shown: :number(shown), seen: :overflow }, visit)
   }
 }
@@ -172,7 +172,7 @@ spec fn are_reported(map: NumberMap, word: Int, bit: Int) -> Bool {
   every shown in map.lowest()..=map.max {
     every seen in map.lowest()..=map.max {
       if map.is_disguised(word, bit, shown, seen)
-          and ((shown >= -1 and seen >= -1) or is_checked(map)) {
+          and ((shown >= overflow_code and seen >= overflow_code) or is_checked(map)) {
         was_reported(map, word, bit, shown, seen)
       }
     }

@@ -9,9 +9,13 @@ spec fn is_reported(map: NumberMap, word: Int, bit: Int, shown: Int) -> Bool {
 }
 
 spec fn is_mark_reported(map: NumberMap, word: Int, bit: Int) -> Bool {
-  every value in -1..=map.max {
-    (if map.is_disguised(word, bit, -1, value) { was_reported(map, word, bit, -1, value) })
-      and if map.is_disguised(word, bit, value, -1) { was_reported(map, word, bit, value, -1) }
+  every value in overflow_code..=map.max {
+    (if map.is_disguised(word, bit, overflow_code, value) {
+      was_reported(map, word, bit, overflow_code, value)
+    })
+      and if map.is_disguised(word, bit, value, overflow_code) {
+        was_reported(map, word, bit, value, overflow_code)
+      }
   }
 }
 
@@ -124,7 +128,7 @@ proof fn flipping_a_segment(
   flipped: [u32],
 ) {
   require are_wired_apart(map.digits, max_words), map.has_segment(dead)
-  require map.lowest() <= own <= -1, map.max >= 0, map.shows(own, healthy)
+  require map.lowest() <= own <= overflow_code, map.max >= 0, map.shows(own, healthy)
   require differs_only_at(healthy, flipped, dead.word, dead.bit)
   require is_lit(flipped, dead.word, dead.bit) != is_lit(healthy, dead.word, dead.bit)
 
@@ -141,7 +145,7 @@ proof fn flipping_a_segment(
 
   if was_lit { darkening(map, dead.word, dead.bit, own, healthy, flipped) }
 
-  // Stray zeros only make numbers.
+  // A wrong count of zeros only makes a number, so the mark or a legend has to be left exactly.
   prove every value in map.lowest()..=map.max {
     map.is_disguised(dead.word, dead.bit, value, own)
       == (map.lights(value, dead.word, dead.bit) and map.fades_to(dead.word, dead.bit, value, own))

@@ -21,7 +21,7 @@ spec fn are_pictures_of(pictures: [u64], banks: [Bank], value: Int) -> Bool {
 
 spec fn are_legend_pictures(pictures: [List<u64>], banks: [Bank], map: NumberMap) -> Bool {
   pictures.size == map.legends.size
-    and every legend, own in pictures { are_pictures_of(own, banks, legend_at(legend)) }
+    and every legend, own in pictures { are_pictures_of(own, banks, legend_code(legend)) }
 }
 
 spec fn hash_up_to(pictures: [u64], count: Int) -> u64 {
@@ -110,7 +110,7 @@ pub proof fn one_value_is_seen(map: NumberMap, image: [u32]) {
 
 spec fn are_numbers_as_legends_reported(map: NumberMap, word: Int, bit: Int) -> Bool {
   every shown in 0..=map.max {
-    every seen in map.lowest()..-1 {
+    every seen in map.lowest()..overflow_code {
       if map.is_disguised(word, bit, shown, seen) { was_reported(map, word, bit, shown, seen) }
     }
   }

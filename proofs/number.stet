@@ -89,7 +89,7 @@ proof fn masking_one_glyph(picture: u64, glyph: u64, own: u64, other: u64) {
 }
 
 proof fn Bank.digit_is_seen(self, at: Int, picture: u64, value: Int, image: [u32]) {
-  require 0 <= at < @digits.size, value >= -1, matches(@moves, picture, image)
+  require 0 <= at < @digits.size, value >= overflow_code, matches(@moves, picture, image)
 
   spec index = @end - 1 - at
   claim (picture & @digits[at].mask == @glyph_for(at, value))
@@ -107,7 +107,7 @@ proof fn Bank.digit_is_seen(self, at: Int, picture: u64, value: Int, image: [u32
 }
 
 proof fn Bank.picture_is_seen(self, picture: u64, value: Int, image: [u32]) {
-  require value >= -1, matches(@moves, picture, image)
+  require value >= overflow_code, matches(@moves, picture, image)
 
   claim @pictures(picture, value) == @shows(value, image)
 
@@ -289,7 +289,7 @@ proof fn Bank.reading_a_digit(
 
 proof fn Number.drawing_the_mark(self, blank: [u32], image: [u32], changed: Changed) {
   require blank.size == max_words, every word in blank { word == 0 }
-  require @map.shows(-1, image), changed.names_changes(blank, image)
+  require @map.shows(overflow_code, image), changed.names_changes(blank, image)
   require every word in 0..image.size {
     every bit in 0..32 {
       @owns(word, bit) or has_bit32(image[word], bit) == has_bit32(blank[word], bit)
@@ -308,7 +308,7 @@ proof fn Number.drawing_the_mark(self, blank: [u32], image: [u32], changed: Chan
     prove is_lit(image, word, bit) and @owns(word, bit)
 
     // A bit that's owned is a wire's, so the mark has that wire's letter.
-    prove @map.lights(-1, word, bit)
+    prove @map.lights(overflow_code, word, bit)
   }
 }
 

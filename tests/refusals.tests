@@ -91,8 +91,8 @@ fn spoil(edit rng: random.Rng, fault: Fault, edit number: NumberMap, glass: Glas
       number.digits[index].shapes.numerals[numeral] = ""
 
       // A digit that lights its leading zero is free to use the dark for a numeral.
-      is_padded = index >= number.digits.size - number.min_digits
-      if is_padded { "accepted" } else { "{name}[{index}] lights nothing for {numeral}" }
+      lights_leading_zero = index >= number.digits.size - number.min_digits
+      if lights_leading_zero { "accepted" } else { "{name}[{index}] lights nothing for {numeral}" }
     }
     :lookalikes => {
       other = if index == 0 { 1 } else { rng.below(2) }  // The leftmost digit may never light a 0.
