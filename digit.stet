@@ -26,7 +26,6 @@ pub type Digit {
   // The glyph for each prefix, up to `max_prefix`. After 19 they'd only repeat, so the list stops
   // there, except in the leftmost digit.
   glyphs: List<u64>,
-  pub readonly overflow: u64,
 
   // The glyph of its zero, if it has the shape and the wires. A digit that's never asked for one
   // needn't, but a dead segment can still leave it looking like one.
@@ -34,7 +33,7 @@ pub type Digit {
 }
   claim @glyphs.size == @place.last_glyph() + 1
   claim are_told_apart(@glyphs, @place)
-  claim @overflow & ~@mask == 0 and every glyph in @glyphs { glyph & ~@mask == 0 }
+  claim every glyph in @glyphs { glyph & ~@mask == 0 }
 
 pub fn plan_digit(field: Str, index: Int, map: DigitMap, place: Place, moves: [Move]) -> Digit
     fails DigitFault {
@@ -64,9 +63,11 @@ pub fn plan_digit(field: Str, index: Int, map: DigitMap, place: Place, moves: [M
   proof letters_have_own_bits(bits, map, moves)
   glyphs = plan_glyphs(map, place, bits)
   segments = map.wires.map(wire => wire.segment(field, index))
+
+  // The overflow mark is planned for the whole field, but a missing wire is this digit's fault.
   proof spelling_needs_wires(map.shapes.overflow, bits, map)
-  overflow = glyph_of(map.shapes.overflow, bits)
-  proof spelling_draws(overflow, map.shapes.overflow, bits, mask, map.wires, moves)
+  _ = glyph_of(map.shapes.overflow, bits)
+
   prove every prefix, glyph in glyphs {
     glyph & ~mask == 0 and draws(glyph, place.shape(map.shapes.numerals, prefix), map.wires, moves)
   } by {
@@ -75,7 +76,7 @@ pub fn plan_digit(field: Str, index: Int, map: DigitMap, place: Place, moves: [M
 
   zero = zero_glyph(map, bits)
   proof zero_draws(zero, bits, mask, map, moves)
-  Digit { segments, place, mask, glyphs, overflow, zero }
+  Digit { segments, place, mask, glyphs, zero }
 }
 
 fn zero_glyph(map: DigitMap, bits: Map<Char, u64>) -> u64? {
@@ -304,7 +305,6 @@ pub spec fn Digit.draws(self, map: DigitMap, moves: [Move]) -> Bool {
   opaque
 
   is_mask_of(@mask, map.wires, moves)
-    and draws(@overflow, map.shapes.overflow, map.wires, moves)
     and is_zero_of(@zero, @mask, map, moves)
     and every prefix, glyph in @glyphs {
       draws(glyph, @place.shape(map.shapes.numerals, prefix), map.wires, moves)

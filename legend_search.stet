@@ -30,7 +30,7 @@ fn Number.each_number_as_legend<E>(
       }
     }
 
-    _ = @draw_legend(legend, edit image)
+    _ = @draw_look(@legend_looks[legend], edit image)
     spec healthy = image
     was_lit = flip(dead, edit image)
     proof flipping_a_segment(@map, dead, legend_code(legend), healthy, image)
@@ -67,7 +67,7 @@ fn Number.each_overflow_as_legend<E>(
     }
   }
 
-  _ = @show_overflow(edit image)
+  _ = @draw_look(@mark, edit image)
   spec healthy = image
   was_lit = flip(dead, edit image)
   proof flipping_a_segment(@map, dead, overflow_code, healthy, image)
@@ -99,7 +99,7 @@ fn Number.each_disguised_legend<E>(
       }
     }
 
-    _ = @draw_legend(legend, edit image)
+    _ = @draw_look(@legend_looks[legend], edit image)
     spec healthy = image
     was_lit = flip(dead, edit image)
     proof flipping_a_segment(@map, dead, legend_code(legend), healthy, image)
@@ -128,7 +128,7 @@ fn Number.passes_for(self, image: [u32]) -> Value? {
 
   prove if is_checked(@map) { shows_one_value(@map, image) } by { one_value_is_seen(@map, image) }
   if @passes_for_number(image) is some(value) { return :number(value) }
-  if @shows_overflow(image) { return :overflow }
+  if @shows_look(@mark, image) { return :overflow }
   @legend_value(try @read_legend(image))
 }
 

@@ -1,10 +1,10 @@
 // A field of digits, which shows a number, the overflow mark or a legend.
 part legend_search
-part legends
+part fixed_looks
 part padding
 part search
 part proofs/disguises
-part proofs/legends
+part proofs/fixed_looks
 part proofs/number
 part proofs/padding
 
@@ -49,15 +49,17 @@ pub type Number {
   pub readonly map: ProofOnly<NumberMap>,  // The map that it was planned from.
   digit_count: Size,
   banks: List<Bank>,
-  legend_pictures: List<List<u64>>,  // Each legend has a picture for each bank.
-  legend_hashes: List<u64>,          // And a hash of them all.
+  mark: FixedLook,
+  legend_looks: List<FixedLook>,
+  legend_hashes: List<u64>,  // A hash of each one's pictures.
 }
   claim @name == @map.name and @max == @map.max and @max >= 0
   claim 1 <= @map.min_digits <= @map.digits.size and @digit_count == @map.digits.size
   claim are_in_a_row(@banks, @map, 0) and @banks.size > 0
   claim every index in 0..@map.digits.size { @map.is_valid_digit(index) }
-  claim @legends == @map.legends and are_legend_pictures(@legend_pictures, @banks, @map)
-  claim are_hashes_of(@legend_hashes, @legend_pictures)
+  claim @mark.code == overflow_code and @mark.is_for(@banks)
+  claim @legends == @map.legends and @legend_looks.size == @map.legends.size
+  claim are_legend_looks(@legend_looks, @banks) and are_hashes_of(@legend_hashes, @legend_looks)
   claim @min_image_size <= max_words and every bank in @banks {
     every move in bank.moves { move.word < @min_image_size }
   }
@@ -143,8 +145,9 @@ internal fn plan_number(map: NumberMap, word_count: Int) -> Number fails Refusal
     bank.moves_a_wire(move)
   }
 
-  legend_pictures = plan_legends(map, banks)
-  legend_hashes = legend_pictures.map(pictures => hash_pictures(pictures))
+  mark = plan_mark(map, banks)
+  legend_looks = plan_legends(map, banks)
+  legend_hashes = legend_looks.map(look => hash_pictures(look.pictures))
   number = Number {
     name: map.name,
     max: map.max,
@@ -153,7 +156,8 @@ internal fn plan_number(map: NumberMap, word_count: Int) -> Number fails Refusal
     map: proof_only(map),
     digit_count: map.digits.size,
     banks,
-    legend_pictures,
+    mark,
+    legend_looks,
     legend_hashes,
   }
 
@@ -212,20 +216,6 @@ fn wired_masks(digits: [DigitMap], word_count: Int) -> List<u32> {
   masks
 }
 
-fn Number.check_overflow_mark(self) fails Refusal {
-  claim never panics
-  claim succeeds == @map.has_clear_mark()
-
-  var image = [u32(0); max_words]
-  spec blank = image
-  changed = @show_overflow(edit image)
-  proof @drawing_the_mark(blank, image, changed)
-  if changed.is_empty() { fail :dark_overflow(@name) }
-
-  proof seeing_a_value(@map, overflow_code, image)
-  if @passes_for_number(image) is some(value) { fail :overflow_looks_like(@name, value) }
-}
-
 // Returns where the longest run of digits starts that ends at `end` and fits in a picture.
 fn bank_start(map: NumberMap, end: Int) -> Int fails Refusal {
   proved require 0 < end <= map.digits.size
@@ -253,28 +243,6 @@ fn bank_start(map: NumberMap, end: Int) -> Int fails Refusal {
   start
 }
 
-fn Bank.overflow_picture(self) -> u64 {
-  claim @pictures(result, overflow_code) and @has_only_digits(result)
-
-  var picture = u64(0)
-  for at, digit in @digits {
-    proof @adding_a_glyph(picture, overflow_code, at)
-    picture |= digit.overflow
-  }
-
-  picture
-}
-
-fn Bank.shows_overflow(self, image: [u32]) -> Bool {
-  claim result == @shows(overflow_code, image)
-
-  picture = gather(@moves, image)
-  mark = @overflow_picture()
-  proof @picture_is_seen(picture, overflow_code, image)
-  proof @pictures_are_whole(picture, mark, overflow_code)
-  picture == mark
-}
-
 // Shows a value, or the overflow mark if it's outside 0 to `max`. Returns the words that changed.
 pub fn Number.show(self, value: Int, edit image: [u32]) -> Changed {
   require image.size >= @min_image_size, "the image is too short for this number"
@@ -283,15 +251,9 @@ pub fn Number.show(self, value: Int, edit image: [u32]) -> Changed {
   claim never panics
   claim terminates
   claim @map.shows(@map.for_number(value), image)
-  claim every word in 0..image.size {
-    every bit in 0..32 {
-      @owns(word, bit) or has_bit32(image[word], bit) == has_bit32((old image)[word], bit)
-    }
-  }
+  claim @keeps_other_bits(old image, image) and result.names_changes(old image, image)
 
-  claim result.names_changes(old image, image)
-
-  if not 0 <= value <= @max { return @show_overflow(edit image) }
+  if not 0 <= value <= @max { return @draw_look(@mark, edit image) }
 
   var changed = Changed {}, prefix = u64(value)
   for at, bank in @banks {
@@ -321,36 +283,6 @@ pub fn Number.show(self, value: Int, edit image: [u32]) -> Changed {
   changed
 }
 
-fn Number.show_overflow(self, edit image: [u32]) -> Changed {
-  proved require image.size >= @min_image_size
-
-  claim never panics
-  claim @map.shows(overflow_code, image)
-  claim every word in 0..image.size {
-    every bit in 0..32 {
-      @owns(word, bit) or has_bit32(image[word], bit) == has_bit32((old image)[word], bit)
-    }
-  }
-
-  claim result.names_changes(old image, image)
-
-  var changed = Changed {}
-  for at, bank in @banks {
-    // As in `show`.
-    invariant @is_drawn_up_to(at, overflow_code, old image, image)
-      and changed.names_changes(old image, image)
-
-    picture = bank.overflow_picture()
-    spec before = image
-    written = deposit(bank.moves, picture, edit image)
-    proof bank.picture_is_seen(picture, overflow_code, image)
-    proof @drawing_a_bank(at, overflow_code, old image, before, image)
-    changed = changed.union(written)
-  }
-
-  changed
-}
-
 // Returns what the field shows in an image.
 pub fn Number.read(self, image: [u32]) -> Reading {
   require image.size >= @min_image_size, "the image is too short for this number"
@@ -372,18 +304,8 @@ pub fn Number.read(self, image: [u32]) -> Reading {
   }
 
   if @read_number(image) is some(value) { return :number(value) }
-  if @shows_overflow(image) { return :overflow }
+  if @shows_look(@mark, image) { return :overflow }
   if @read_legend(image) is some(legend) { :legend(legend) } else { :unreadable }
-}
-
-fn Number.shows_overflow(self, image: [u32]) -> Bool {
-  proved require image.size >= @min_image_size
-
-  claim never panics
-  claim result == @map.shows(overflow_code, image)
-
-  proof @banks_show(overflow_code, image)
-  @banks.all(bank => bank.shows_overflow(image))
 }
 
 fn Number.read_number(self, image: [u32]) -> Int? {
@@ -448,4 +370,13 @@ inline fn Number.read_prefix(self, first: Int, end: Int, image: [u32]) -> Int? {
 // Whether an update may write this bit.
 pub spec fn Number.owns(self, word: Int, bit: Int) -> Bool {
   any bank in @banks { covers(bank.moves, word, bit) }
+}
+
+// Two images differ only in bits that the field owns.
+pub spec fn Number.keeps_other_bits(self, before: [u32], after: [u32]) -> Bool {
+  before.size == after.size and every word in 0..after.size {
+    every bit in 0..32 {
+      @owns(word, bit) or has_bit32(after[word], bit) == has_bit32(before[word], bit)
+    }
+  }
 }

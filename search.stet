@@ -147,7 +147,7 @@ fn Number.each_overflow_disguise<E>(
   claim before report(disguise, _) { disguise.is_real(@map) }
   claim if succeeds { is_mark_reported(@map, dead.word, dead.bit) }
 
-  _ = @show_overflow(edit image)
+  _ = @draw_look(@mark, edit image)
   spec healthy = image
   is_in_mark = flip(dead, edit image)
   proof flipping_a_segment(@map, dead, overflow_code, healthy, image)

@@ -113,13 +113,11 @@ pub proof fn glyphs_are_seen(
   require digit.draws(map, moves), matches(moves, picture, image)
   require every wire in map.wires { covers(moves, wire.word, wire.bit) }
 
-  claim (picture & digit.mask == digit.overflow) == map.shows(map.shapes.overflow, image)
   claim if 0 <= prefix <= digit.place.max_prefix {
     (picture & digit.mask == digit.glyph_at(prefix))
       == map.shows(digit.place.shape(map.shapes.numerals, prefix), image)
   }
 
-  glyph_is_seen(digit.overflow, digit.mask, map.shapes.overflow, map, moves, picture, image)
   if 0 <= prefix <= digit.place.max_prefix {
     at = if prefix < digit.glyphs.size { prefix } else { 10 + prefix % 10 }
     shape = digit.place.shape(map.shapes.numerals, at)

@@ -46,7 +46,7 @@ spec fn are_in_a_row(banks: [Bank], map: NumberMap, start: Int) -> Bool {
 
 spec fn Bank.glyph_for(self, at: Int, value: Int) -> u64 {
   digit = @digits.get(at) else return 0
-  if @map.fits(value) { digit.glyph_at(@map.prefix(@end - 1 - at, value)) } else { digit.overflow }
+  digit.glyph_at(@map.prefix(@end - 1 - at, value))
 }
 
 // The picture has the value's glyphs for the bank's first `count` digits, and nothing else.
@@ -54,10 +54,6 @@ spec fn Bank.pictures_up_to(self, picture: u64, value: Int, count: Int) -> Bool 
   every at, digit in @digits {
     picture & digit.mask == if at < count { @glyph_for(at, value) } else { 0 }
   }
-}
-
-spec fn Bank.pictures(self, picture: u64, value: Int) -> Bool {
-  @pictures_up_to(picture, value, @digits.size)
 }
 
 spec fn Bank.shows(self, value: Int, image: [u32]) -> Bool {
@@ -89,13 +85,13 @@ proof fn masking_one_glyph(picture: u64, glyph: u64, own: u64, other: u64) {
 }
 
 proof fn Bank.digit_is_seen(self, at: Int, picture: u64, value: Int, image: [u32]) {
-  require 0 <= at < @digits.size, value >= overflow_code, matches(@moves, picture, image)
+  require 0 <= at < @digits.size, @map.fits(value), matches(@moves, picture, image)
 
   spec index = @end - 1 - at
   claim (picture & @digits[at].mask == @glyph_for(at, value))
     == @map.digits[index].shows(@map.shape(index, value), image)
 
-  if @map.fits(value) { prefixes_keep_order(@map, index, value, @map.max) }
+  prefixes_keep_order(@map, index, value, @map.max)
   glyphs_are_seen(
     @digits[at],
     @map.digits[index],
@@ -107,9 +103,9 @@ proof fn Bank.digit_is_seen(self, at: Int, picture: u64, value: Int, image: [u32
 }
 
 proof fn Bank.picture_is_seen(self, picture: u64, value: Int, image: [u32]) {
-  require value >= overflow_code, matches(@moves, picture, image)
+  require @map.fits(value), matches(@moves, picture, image)
 
-  claim @pictures(picture, value) == @shows(value, image)
+  claim @pictures_up_to(picture, value, @digits.size) == @shows(value, image)
 
   prove every at, digit in @digits {
     (picture & digit.mask == @glyph_for(at, value))
@@ -178,36 +174,6 @@ proof fn Number.drawing_a_bank(
     if after[word] == first[word] { before[word] == first[word] }
   } by {
     prove every bit in 0..32 { has_bit32(before[word], bit) == has_bit32(first[word], bit) }
-  }
-}
-
-spec fn Bank.has_only_digits(self, picture: u64) -> Bool {
-  every k in 0..64 {
-    if has_bit(picture, k) {
-      any digit in @digits { has_bit(digit.mask, k) }
-    }
-  }
-}
-
-// A picture that was read from an image has nothing in it but the digits' glyphs.
-proof fn Bank.pictures_are_whole(self, seen: u64, drawn: u64, value: Int) {
-  require seen & ~span(@moves) == 0, @has_only_digits(drawn), @pictures(drawn, value)
-
-  claim (seen == drawn) == @pictures(seen, value)
-
-  prove every k in 0..64 {
-    if has_bit(seen, k) {
-      any digit in @digits { has_bit(digit.mask, k) }
-    }
-  } by {
-    span_has_only_slots(@moves, k)
-    prove every index, digit in @map.digits {
-      if @start <= index < @end {
-        every wire in digit.wires {
-          has_bit(@digits[@end - 1 - index].mask, slot(@moves, wire.word, wire.bit))
-        }
-      }
-    }
   }
 }
 
@@ -284,31 +250,6 @@ proof fn Bank.reading_a_digit(
     prove shows_up_to(@map, first, index + 1, value, image)
       == (shows_up_to(@map, first, index, value, image)
         and @map.digits[index].shows(@map.shape(index, value), image))
-  }
-}
-
-proof fn Number.drawing_the_mark(self, blank: [u32], image: [u32], changed: Changed) {
-  require blank.size == max_words, every word in blank { word == 0 }
-  require @map.shows(overflow_code, image), changed.names_changes(blank, image)
-  require every word in 0..image.size {
-    every bit in 0..32 {
-      @owns(word, bit) or has_bit32(image[word], bit) == has_bit32(blank[word], bit)
-    }
-  }
-
-  claim changed.is_empty()
-    == every digit in @map.digits { digit.look_alike(digit.shapes.overflow, "") }
-
-  if changed.is_empty() {
-    prove every word in 0..max_words { not changed.has(word) and image[word] == 0 }
-  } else {
-    word = changed.bits.trailing_zeros()
-    bit = image[word].trailing_zeros()
-    prove changed.has(word) and image[word] != 0
-    prove is_lit(image, word, bit) and @owns(word, bit)
-
-    // A bit that's owned is a wire's, so the mark has that wire's letter.
-    prove @map.lights(overflow_code, word, bit)
   }
 }
 

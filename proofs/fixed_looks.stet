@@ -1,4 +1,4 @@
-// How a legend's pictures stand for its text.
+// How the pictures of the overflow mark and of a legend stand for its shapes.
 part of number
 
 // The picture has the value's shapes for the bank's digits, and nothing else.
@@ -15,13 +15,12 @@ spec fn Bank.holds(self, picture: u64, value: Int) -> Bool {
   }
 }
 
-spec fn are_pictures_of(pictures: [u64], banks: [Bank], value: Int) -> Bool {
-  pictures.size == banks.size and every at, bank in banks { bank.holds(pictures[at], value) }
+spec fn FixedLook.is_for(self, banks: [Bank]) -> Bool {
+  @pictures.size == banks.size and every at, bank in banks { bank.holds(@pictures[at], @code) }
 }
 
-spec fn are_legend_pictures(pictures: [List<u64>], banks: [Bank], map: NumberMap) -> Bool {
-  pictures.size == map.legends.size
-    and every legend, own in pictures { are_pictures_of(own, banks, legend_code(legend)) }
+spec fn are_legend_looks(looks: [FixedLook], banks: [Bank]) -> Bool {
+  every legend, look in looks { look.code == legend_code(legend) and look.is_for(banks) }
 }
 
 spec fn hash_up_to(pictures: [u64], count: Int) -> u64 {
@@ -31,11 +30,21 @@ spec fn hash_up_to(pictures: [u64], count: Int) -> u64 {
   next_hash(hash_up_to(pictures, count - 1), last)
 }
 
-spec fn are_hashes_of(hashes: [u64], pictures: [List<u64>]) -> Bool {
+spec fn are_hashes_of(hashes: [u64], looks: [FixedLook]) -> Bool {
   opaque
 
-  hashes.size == pictures.size
-    and every legend, own in pictures { hashes[legend] == hash_up_to(own, own.size) }
+  hashes.size == looks.size
+    and every at, look in looks { hashes[at] == hash_up_to(look.pictures, look.pictures.size) }
+}
+
+spec fn keeps_other_digits(map: NumberMap, index: Int, before: [u32], after: [u32]) -> Bool {
+  every i, other in map.digits {
+    if i != index {
+      every wire in other.wires {
+        is_lit(after, wire.word, wire.bit) == is_lit(before, wire.word, wire.bit)
+      }
+    }
+  }
 }
 
 // The first `count` digits show the text, and the others are dark.
