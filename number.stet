@@ -2,6 +2,7 @@
 part legend_search
 part fixed_looks
 part padding
+part planning
 part search
 part proofs/disguises
 part proofs/fixed_looks
@@ -67,181 +68,6 @@ pub type Number {
 // A field is unreadable if no update would leave it that way, as in an image that's blank or
 // damaged. A legend is given by its index in the field's `legends`.
 pub type Reading = number(Int) | overflow | legend(Int) | unreadable
-
-internal fn plan_number(map: NumberMap, word_count: Int) -> Number fails Refusal {
-  proved require word_count >= 0 and are_wired_apart(map.digits, word_count)
-
-  claim never panics
-  claim succeeds == map.is_valid()
-  claim never (fails :shared_bit(_, _))
-  claim if succeeds {
-    identical(result.map, map) and result.min_image_size <= word_count
-  }
-
-  claim if succeeds {
-    every word: Int {
-      every bit: Int {
-        if result.owns(word, bit) { is_wired(map.digits, word, bit) }
-      }
-    }
-  }
-
-  if map.max < 0 { fail :negative_max(map.name) }
-  if not 1 <= map.min_digits <= map.digits.size { fail :bad_min_digits(map.name) }
-
-  var banks = List<Bank>(), end = map.digits.size, max_prefix = map.max, weight = u64(1)
-  while end > 0 {
-    invariant end <= map.digits.size
-      and are_in_a_row(banks, map, end)
-      and max_prefix == map.prefix(end - 1, map.max)
-
-    invariant every index in end..map.digits.size {
-      map.digits[index].wires.size <= 64 and map.is_valid_digit(index)
-    }
-
-    invariant is_power_of_ten(weight) and weighs(weight, map, end - 1)
-
-    start = bank_start(map, end)
-    moves = plan_moves(wired_masks(map.digits[start..end], word_count))
-    prove every index in start..end { map.digits[index] == map.digits[start..end][index - start] }
-    prove covers_digits(moves, map, start, end)
-
-    var digits = List<Digit>()
-    for index in reverse start..end {
-      invariant digits.size == end - index and max_prefix == map.prefix(index - 1, map.max)
-      invariant every at, done in digits { is_planned(done, map, end - 1 - at, moves) }
-      invariant every done in index..map.digits.size { map.is_valid_digit(done) }
-      invariant is_power_of_ten(weight) and weighs(weight, map, index - 1)
-
-      proof wires_have_own_slots(map.digits[index], moves, word_count)
-      lights_leading_zero = index >= map.digits.size - map.min_digits
-      place = Place { weight, max_prefix, is_leftmost: index == 0, lights_leading_zero }
-      proof suiting_is_valid(place, map, index)
-      digit = plan_digit(map.name, index, map.digits[index], place, moves) catch fault {
-        fail :bad_digit(map.name, index, fault)
-      }
-
-      digits.push(digit)
-      proof next_weight(weight, map, index)
-      if max_prefix > 0 { weight *= 10 }
-      max_prefix /= 10
-    }
-
-    banks.push(Bank {
-      digits,
-      moves,
-      map: proof_only(map),
-      start: proof_only(start),
-      end: proof_only(end),
-    })
-
-    end = start
-  }
-
-  min_image_size = words_reached(map.digits)
-  prove every bank in banks {
-    every move in bank.moves { move.word < min_image_size }
-  } by {
-    bank.moves_a_wire(move)
-  }
-
-  mark = plan_mark(map, banks)
-  legend_looks = plan_legends(map, banks)
-  legend_hashes = legend_looks.map(look => hash_pictures(look.pictures))
-  number = Number {
-    name: map.name,
-    max: map.max,
-    legends: map.legends,
-    min_image_size,
-    map: proof_only(map),
-    digit_count: map.digits.size,
-    banks,
-    mark,
-    legend_looks,
-    legend_hashes,
-  }
-
-  number.check_overflow_mark()
-  number.check_legends()
-  number
-}
-
-fn words_reached(digits: [DigitMap]) -> Size {
-  proved require every digit in digits { digit.is_wired_apart(max_words) }
-
-  claim never panics
-  claim every digit in digits {
-    every wire in digit.wires { wire.word < result }
-  }
-
-  claim result == 0 or any digit in digits {
-    any wire in digit.wires { wire.word + 1 == result }
-  }
-
-  var count = 0
-  for digit in digits {
-    for wire in digit.wires { count = max(count, wire.word + 1) }
-  }
-
-  count
-}
-
-// Returns the bits of each word that these digits are wired to.
-fn wired_masks(digits: [DigitMap], word_count: Int) -> List<u32> {
-  proved require word_count >= 0 and every digit in digits { digit.is_wired_apart(word_count) }
-
-  claim never panics
-  claim result.size == word_count and result.sum(mask => mask.count_ones()) <= wire_count(digits)
-  claim every word, mask in result {
-    every bit in 0..32 {
-      if has_bit32(mask, bit) { is_wired(digits, word, bit) }
-    }
-  }
-
-  claim every digit in digits {
-    every wire in digit.wires { is_lit(result, wire.word, wire.bit) }
-  }
-
-  var masks = List.filled(word_count, u32(0))
-  for at, digit in digits {
-    invariant masks.sum(mask => mask.count_ones()) <= wire_count(digits[..at])
-
-    for done, wire in digit.wires {
-      invariant masks.sum(mask => mask.count_ones()) <= wire_count(digits[..at]) + done
-
-      masks[wire.word] |= u32(1) << wire.bit
-    }
-  }
-
-  masks
-}
-
-// Returns where the longest run of digits starts that ends at `end` and fits in a picture.
-fn bank_start(map: NumberMap, end: Int) -> Int fails Refusal {
-  proved require 0 < end <= map.digits.size
-
-  claim succeeds == (map.digits[end - 1].wires.size <= picture_bits)
-  claim if succeeds {
-    0 <= result < end and wire_count(map.digits[result..end]) <= picture_bits
-  }
-
-  claim if succeeds {
-    every index in result..end { map.digits[index].wires.size <= picture_bits }
-  }
-
-  var start = end, room = picture_bits
-  while start > 0 and map.digits[start - 1].wires.size <= room {
-    invariant 0 <= start <= end
-      and room >= 0
-      and room == picture_bits - wire_count(map.digits[start..end])
-
-    start -= 1
-    room -= map.digits[start].wires.size
-  }
-
-  if start == end { fail :bad_digit(map.name, end - 1, :too_many_segments) }
-  start
-}
 
 // Shows a value, or the overflow mark if it's outside 0 to `max`. Returns the words that changed.
 pub fn Number.show(self, value: Int, edit image: [u32]) -> Changed {

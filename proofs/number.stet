@@ -20,6 +20,12 @@ spec fn covers_digits(moves: [Move], map: NumberMap, start: Int, end: Int) -> Bo
     }
 }
 
+spec fn are_valid_digits(map: NumberMap, start: Int) -> Bool {
+  every index, digit in map.digits {
+    if index >= start { digit.wires.size <= 64 and map.is_valid_digit(index) }
+  }
+}
+
 spec fn is_planned(digit: Digit, map: NumberMap, index: Int, moves: [Move]) -> Bool {
   0 <= index < map.digits.size
     and digit.place.is_of(map, index)
@@ -278,7 +284,8 @@ spec fn weighs(weight: Int, map: NumberMap, index: Int) -> Bool {
 
 proof fn next_weight(weight: u64, map: NumberMap, index: Int) {
   require index < map.digits.size, map.max >= 0, is_power_of_ten(weight), weighs(weight, map, index)
+  require map.prefix(index, map.max) > 0
 
-  spec next = if map.prefix(index, map.max) > 0 { 10 * weight } else { weight }
+  spec next = 10 * weight
   claim next <= u64.max_value() and is_power_of_ten(next) and weighs(next, map, index - 1)
 }

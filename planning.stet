@@ -1,0 +1,212 @@
+// Checks a number's map, and arranges its digits in banks.
+part of number
+
+internal fn plan_number(map: NumberMap, word_count: Int) -> Number fails Refusal {
+  proved require word_count >= 0 and are_wired_apart(map.digits, word_count)
+
+  claim never panics
+  claim succeeds == map.is_valid()
+  claim never (fails :shared_bit(_, _))
+  claim if succeeds {
+    identical(result.map, map) and result.min_image_size <= word_count
+  }
+
+  claim if succeeds {
+    every word: Int {
+      every bit: Int {
+        if result.owns(word, bit) { is_wired(map.digits, word, bit) }
+      }
+    }
+  }
+
+  if map.max < 0 { fail :negative_max(map.name) }
+  if not 1 <= map.min_digits <= map.digits.size { fail :bad_min_digits(map.name) }
+
+  banks = plan_banks(map, word_count)
+  legend_looks = plan_legends(map, banks)
+  min_image_size = words_reached(map.digits)
+  prove every bank in banks {
+    every move in bank.moves { move.word < min_image_size }
+  } by {
+    bank.moves_a_wire(move)
+  }
+
+  mark = plan_mark(map, banks)
+  legend_hashes = legend_looks.map(look => hash_pictures(look.pictures))
+  number = Number {
+    name: map.name,
+    max: map.max,
+    legends: map.legends,
+    min_image_size,
+    map: proof_only(map),
+    digit_count: map.digits.size,
+    banks,
+    mark,
+    legend_looks,
+    legend_hashes,
+  }
+
+  number.check_overflow_mark()
+  number.check_legends()
+  number
+}
+
+// Plans the digits from right to left, so the rightmost one with a fault is the one that's refused.
+fn plan_banks(map: NumberMap, word_count: Int) -> List<Bank> fails Refusal {
+  proved require word_count >= 0, are_wired_apart(map.digits, word_count), map.max >= 0
+
+  claim never panics
+  claim never (fails :shared_bit(_, _))
+  claim succeeds == are_valid_digits(map, 0)
+  claim if succeeds { are_in_a_row(result, map, 0) }
+
+  var banks = List<Bank>(), end = map.digits.size
+  while end > 0 {
+    invariant 0 <= end <= map.digits.size and are_in_a_row(banks, map, end)
+    invariant are_valid_digits(map, end)
+
+    start = bank_start(map, end)
+    banks.push(plan_bank(map, start, end, word_count))
+    end = start
+  }
+
+  banks
+}
+
+// Returns where the longest run of digits starts that ends at `end` and fits in a picture.
+fn bank_start(map: NumberMap, end: Int) -> Int fails Refusal {
+  proved require 0 < end <= map.digits.size
+
+  claim succeeds == (map.digits[end - 1].wires.size <= picture_bits)
+  claim if succeeds {
+    0 <= result < end and wire_count(map.digits[result..end]) <= picture_bits
+  }
+
+  claim if succeeds {
+    every index in result..end { map.digits[index].wires.size <= picture_bits }
+  }
+
+  var start = end, room = picture_bits
+  while start > 0 and map.digits[start - 1].wires.size <= room {
+    invariant 0 <= start <= end
+      and room >= 0
+      and room == picture_bits - wire_count(map.digits[start..end])
+
+    start -= 1
+    room -= map.digits[start].wires.size
+  }
+
+  if start == end { fail :bad_digit(map.name, end - 1, :too_many_segments) }
+  start
+}
+
+fn plan_bank(map: NumberMap, start: Int, end: Int, word_count: Int) -> Bank fails Refusal {
+  proved require word_count >= 0, are_wired_apart(map.digits, word_count), map.max >= 0
+  proved require 0 <= start < end <= map.digits.size
+  proved require wire_count(map.digits[start..end]) <= picture_bits
+
+  claim never panics
+  claim never (fails :shared_bit(_, _))
+  claim succeeds == every index in start..end { map.is_valid_digit(index) }
+  claim if succeeds {
+    identical(result.map, map) and result.start == start and result.end == end
+  }
+
+  moves = plan_moves(wired_masks(map.digits[start..end], word_count))
+  prove every index in start..end { map.digits[index] == map.digits[start..end][index - start] }
+  prove covers_digits(moves, map, start, end)
+
+  var digits = List<Digit>()
+  for index in reverse start..end {
+    invariant digits.size == end - index and every done in index..end { map.is_valid_digit(done) }
+    invariant every at, done in digits { is_planned(done, map, end - 1 - at, moves) }
+
+    place = place_of(map, index)
+    proof wires_have_own_slots(map.digits[index], moves, word_count)
+    proof suiting_is_valid(place, map, index)
+    digit = plan_digit(map.name, index, map.digits[index], place, moves) catch fault {
+      fail :bad_digit(map.name, index, fault)
+    }
+
+    digits.push(digit)
+  }
+
+  Bank { digits, moves, map: proof_only(map), start: proof_only(start), end: proof_only(end) }
+}
+
+fn place_of(map: NumberMap, index: Int) -> Place {
+  proved require 0 <= index < map.digits.size, map.max >= 0
+
+  claim never panics
+  claim result.is_of(map, index) and weighs(result.weight, map, index)
+
+  var at = map.digits.size - 1, weight = u64(1), max_prefix = map.max
+  while at > index and max_prefix > 0 {
+    invariant index <= at < map.digits.size and max_prefix == map.prefix(at, map.max)
+    invariant is_power_of_ten(weight) and weighs(weight, map, at)
+
+    proof next_weight(weight, map, at)
+    at -= 1
+    weight *= 10
+    max_prefix /= 10
+  }
+
+  // Any digits further left are always leading zeros.
+  prove every value in 0..=map.max { map.prefix(index, value) == map.prefix(at, value) } by {
+    prefixes_grow(map, index, at, value)
+    prefixes_keep_order(map, at, value, map.max)
+  }
+
+  lights_leading_zero = map.min_digits >= map.digits.size - index
+  Place { weight, max_prefix, is_leftmost: index == 0, lights_leading_zero }
+}
+
+// Returns the bits of each word that these digits are wired to.
+fn wired_masks(digits: [DigitMap], word_count: Int) -> List<u32> {
+  proved require word_count >= 0 and every digit in digits { digit.is_wired_apart(word_count) }
+
+  claim never panics
+  claim result.size == word_count and result.sum(mask => mask.count_ones()) <= wire_count(digits)
+  claim every word, mask in result {
+    every bit in 0..32 {
+      if has_bit32(mask, bit) { is_wired(digits, word, bit) }
+    }
+  }
+
+  claim every digit in digits {
+    every wire in digit.wires { is_lit(result, wire.word, wire.bit) }
+  }
+
+  var masks = List.filled(word_count, u32(0))
+  for at, digit in digits {
+    invariant masks.sum(mask => mask.count_ones()) <= wire_count(digits[..at])
+
+    for done, wire in digit.wires {
+      invariant masks.sum(mask => mask.count_ones()) <= wire_count(digits[..at]) + done
+
+      masks[wire.word] |= u32(1) << wire.bit
+    }
+  }
+
+  masks
+}
+
+fn words_reached(digits: [DigitMap]) -> Size {
+  proved require every digit in digits { digit.is_wired_apart(max_words) }
+
+  claim never panics
+  claim every digit in digits {
+    every wire in digit.wires { wire.word < result }
+  }
+
+  claim result == 0 or any digit in digits {
+    any wire in digit.wires { wire.word + 1 == result }
+  }
+
+  var count = 0
+  for digit in digits {
+    for wire in digit.wires { count = max(count, wire.word + 1) }
+  }
+
+  count
+}
