@@ -172,102 +172,6 @@ fn Number.lookalike(self, legend: Int, image: [u32]) -> LegendFault? {
   none
 }
 
-// Shows the legend that has just this text, or the overflow mark if the field lists none. Returns
-// the words that changed.
-pub fn Number.show_legend(self, text: Str, edit image: [u32]) -> Changed {
-  require image.size >= @min_image_size, "the image is too short for this number"
-
-  claim never allocates
-  claim never panics
-  claim terminates
-  claim every index, listed in @legends {
-    if listed == text { @map.shows(legend_code(index), image) }
-  }
-
-  claim if not @legends.has(text) { @map.shows(overflow_code, image) }
-  claim @keeps_other_bits(old image, image) and result.names_changes(old image, image)
-
-  found = @legends.find_where(each => each == text)
-  look = if found is some(legend) { @legend_looks[legend] } else { @mark }
-  @draw_look(look, edit image)
-}
-
-fn Number.draw_look(self, look: FixedLook, edit image: [u32]) -> Changed {
-  proved require image.size >= @min_image_size and look.is_for(@banks)
-
-  claim never panics
-  claim @map.shows(look.code, image)
-  claim @keeps_other_bits(old image, image) and result.names_changes(old image, image)
-
-  var changed = Changed {}
-  for at, bank in @banks {
-    // As in `show`.
-    invariant @is_drawn_up_to(at, look.code, old image, image)
-      and changed.names_changes(old image, image)
-
-    spec before = image
-    written = deposit(bank.moves, look.pictures[at], edit image)
-    proof bank.holding_is_showing(look.pictures[at], look.code, image)
-    proof @drawing_a_bank(at, look.code, old image, before, image)
-    changed = changed.union(written)
-  }
-
-  changed
-}
-
-// Returns the index of the first legend that the field looks just like.
-fn Number.read_legend(self, image: [u32]) -> Int? {
-  proved require image.size >= @min_image_size
-
-  claim never panics
-  claim if result is some(found) {
-    0 <= found < @legends.size and @map.shows(legend_code(found), image)
-  }
-
-  claim every value in @map.lowest()..overflow_code {
-    if @map.shows(value, image) { result is some(found) and legend_code(found) >= value }
-  }
-
-  // Thousands of legends may share any one picture, so it takes a hash of all to skip them.
-  hash = @hash_image(image)
-  for legend, own in @legend_hashes {
-    // The field looks like none of the earlier legends.
-    invariant every done in legend_code(legend) + 1..overflow_code { not @map.shows(done, image) }
-
-    if own == hash and @shows_look(@legend_looks[legend], image) { return legend }
-  }
-
-  none
-}
-
-// Returns the hash of the field's pictures in an image, without a list of them.
-fn Number.hash_image(self, image: [u32]) -> u64 {
-  proved require image.size >= @min_image_size
-
-  claim never panics
-  claim every legend, own in @legend_hashes {
-    if @map.shows(legend_code(legend), image) { result == own }
-  }
-
-  var hash = u64(0)
-  for at, bank in @banks {
-    invariant every legend, look in @legend_looks {
-      if @map.shows(legend_code(legend), image) { hash == hash_up_to(look.pictures, at) }
-    }
-
-    picture = gather(bank.moves, image)
-    prove every legend, look in @legend_looks {
-      if @map.shows(legend_code(legend), image) { picture == look.pictures[at] }
-    } by {
-      bank.comparing_pictures(look.pictures[at], picture, legend_code(legend), image)
-    }
-
-    hash = next_hash(hash, picture)
-  }
-
-  hash
-}
-
 fn hash_pictures(pictures: [u64]) -> u64 {
   claim result == hash_up_to(pictures, pictures.size)
 
@@ -277,19 +181,3 @@ fn hash_pictures(pictures: [u64]) -> u64 {
 }
 
 fn next_hash(hash: u64, picture: u64) -> u64 { splitmix.mix(hash) ^ picture }
-
-fn Number.shows_look(self, look: FixedLook, image: [u32]) -> Bool {
-  proved require image.size >= @min_image_size and look.is_for(@banks)
-
-  claim never panics
-  claim result == @map.shows(look.code, image)
-
-  proof @banks_show(look.code, image)
-  for at, bank in @banks {
-    picture = gather(bank.moves, image)
-    proof bank.comparing_pictures(look.pictures[at], picture, look.code, image)
-    if picture != look.pictures[at] { return false }
-  }
-
-  true
-}

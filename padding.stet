@@ -41,7 +41,7 @@ fn Number.read_padded(self, image: [u32]) -> Int? {
       glyph = picture & digit.mask
       is_last = index == @digit_count - 1
       could_start = is_last or (digit.read(picture, 0) is some(numeral) and numeral > 0)
-      found = if could_start { @read_from(index, image) } else { none }
+      found = if could_start { @read_number(image, first: index) } else { none }
       proof bank.seeing_a_leading_digit(left, picture, image)
       proof starting_a_number(@map, index, blanks, found, image)
       if found is not none or is_last { return found }

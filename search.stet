@@ -57,7 +57,7 @@ fn Number.vanishing_prefix(self, index: Int, dead: Segment) -> Int? {
   var image = [u32(0); max_words]
   image[dead.word] = u32(1) << dead.bit
   proof seeing_one_segment(@map, index + 1, dead.word, dead.bit, image)
-  @read_prefix(0, index + 1, image)
+  @read_number(image, dropped: @digit_count - 1 - index)
 }
 
 // The digit only proposes values, which saves trying them all. Each is then drawn and damaged, to
