@@ -9,16 +9,16 @@ pub fn Number.show(self, value: Int, edit image: [u32]) -> Changed {
   claim never panics
   claim terminates
   claim @map.shows(@map.for_number(value), image)
-  claim @keeps_other_bits(old image, image) and result.names_changes(old image, image)
+  claim @layout.keeps_other_bits(old image, image) and result.names_changes(old image, image)
 
-  if not 0 <= value <= @max { return @draw_look(@mark, edit image) }
+  if not 0 <= value <= @max { return @layout.draw_look(@layout.mark, edit image) }
 
   var changed = Changed {}, prefix = u64(value)
-  for at, bank in @banks {
+  for at, bank in @layout.banks {
     // The banks so far show the value, and `changed` names just the words that they changed.
-    invariant @is_drawn_up_to(at, value, old image, image)
+    invariant @layout.is_drawn_up_to(at, value, old image, image)
       and changed.names_changes(old image, image)
-    invariant prefix == @map.prefix(edge(@banks, at, @map) - 1, value)
+    invariant prefix == @map.prefix(edge(@layout.banks, at, @map) - 1, value)
 
     var picture = u64(0)
     for done, digit in bank.digits {
@@ -34,7 +34,7 @@ pub fn Number.show(self, value: Int, edit image: [u32]) -> Changed {
     spec before = image
     written = deposit(bank.moves, picture, edit image)
     proof bank.picture_is_seen(picture, value, image)
-    proof @drawing_a_bank(at, value, old image, before, image)
+    proof @layout.drawing_a_bank(at, value, old image, before, image)
     changed = changed.union(written)
   }
 
@@ -54,14 +54,14 @@ pub fn Number.show_legend(self, text: Str, edit image: [u32]) -> Changed {
   }
 
   claim if not @legends.has(text) { @map.shows(overflow_code, image) }
-  claim @keeps_other_bits(old image, image) and result.names_changes(old image, image)
+  claim @layout.keeps_other_bits(old image, image) and result.names_changes(old image, image)
 
   found = @legends.find_where(each => each == text)
-  look = if found is some(legend) { @legend_looks[legend] } else { @mark }
-  @draw_look(look, edit image)
+  look = if found is some(legend) { @layout.legend_looks[legend] } else { @layout.mark }
+  @layout.draw_look(look, edit image)
 }
 
-fn Number.draw_look(self, look: FixedLook, edit image: [u32]) -> Changed {
+fn Layout.draw_look(self, look: FixedLook, edit image: [u32]) -> Changed {
   proved require image.size >= @min_image_size and look.is_for(@banks)
 
   claim never panics
@@ -85,12 +85,14 @@ fn Number.draw_look(self, look: FixedLook, edit image: [u32]) -> Changed {
 }
 
 // Whether an update may write this bit.
-pub spec fn Number.owns(self, word: Int, bit: Int) -> Bool {
+pub spec fn Number.owns(self, word: Int, bit: Int) -> Bool { @layout.owns(word, bit) }
+
+spec fn Layout.owns(self, word: Int, bit: Int) -> Bool {
   any bank in @banks { covers(bank.moves, word, bit) }
 }
 
 // Two images differ only in bits that the field owns.
-pub spec fn Number.keeps_other_bits(self, before: [u32], after: [u32]) -> Bool {
+spec fn Layout.keeps_other_bits(self, before: [u32], after: [u32]) -> Bool {
   before.size == after.size and every word in 0..after.size {
     every bit in 0..32 {
       @owns(word, bit) or has_bit32(after[word], bit) == has_bit32(before[word], bit)

@@ -127,36 +127,40 @@ fn light_digit(map: NumberMap, index: Int, shape: Str, edit image: [u32; max_wor
   }
 }
 
-fn Number.check_overflow_mark(self) fails Refusal {
+fn Layout.check_overflow_mark(self, name: Str) fails Refusal {
   claim never panics
   claim succeeds == @map.has_clear_mark()
 
   var image = [u32(0); max_words]
-  if @shows_look(@mark, image) { fail :dark_overflow(@name) }
+  if @shows_look(@mark, image) { fail :dark_overflow(name) }
 
   _ = @draw_look(@mark, edit image)
   proof seeing_a_value(@map, overflow_code, image)
-  if @passes_for_number(image) is some(value) { fail :overflow_looks_like(@name, value) }
+  if @passes_for_number(image) is some(value) { fail :overflow_looks_like(name, value) }
 }
 
 // Draws each legend and reads it as a rider would, which takes no longer for a larger max.
-fn Number.check_legends(self) fails Refusal {
+fn Layout.check_legends(self, name: Str, legends: [Text]) fails Refusal {
+  proved require legends == @map.legends
+
   claim never panics
   claim never (fails :shared_bit(_, _))
   claim succeeds == @map.has_clear_legends()
 
   var image = [u32(0); max_words]
-  for legend, text in @legends {
+  for legend, text in legends {
     invariant every done in legend_code(legend) + 1..overflow_code { @map.is_clear(done) }
 
     _ = @draw_look(@legend_looks[legend], edit image)
-    if @lookalike(legend, image) is some(fault) { fail :bad_legend(@name, text, fault) }
+    if @lookalike(legends, legend, image) is some(fault) { fail :bad_legend(name, text, fault) }
   }
 }
 
 // Returns what else an image of this legend would be taken for, apart from any later legend.
-fn Number.lookalike(self, legend: Int, image: [u32]) -> LegendFault? {
-  proved require image.size >= @min_image_size and 0 <= legend < @legends.size
+fn Layout.lookalike(self, legends: [Text], legend: Int, image: [u32]) -> LegendFault? {
+  proved require image.size >= @min_image_size
+    and legends == @map.legends
+    and 0 <= legend < legends.size
   proved require @map.shows(legend_code(legend), image)
 
   claim never panics
@@ -166,7 +170,7 @@ fn Number.lookalike(self, legend: Int, image: [u32]) -> LegendFault? {
   if @passes_for_number(image) is some(value) { return :looks_like_number(value) }
   if @shows_look(@mark, image) { return :looks_like_overflow }
   if @read_legend(image) is some(first) and first != legend {
-    return :looks_like_legend(@legends[first])
+    return :looks_like_legend(legends[first])
   }
 
   none

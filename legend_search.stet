@@ -30,11 +30,11 @@ fn Number.each_number_as_legend<E>(
       }
     }
 
-    _ = @draw_look(@legend_looks[legend], edit image)
+    _ = @layout.draw_look(@layout.legend_looks[legend], edit image)
     spec healthy = image
     was_lit = flip(dead, edit image)
     proof flipping_a_segment(@map, dead, legend_code(legend), healthy, image)
-    if not was_lit and @read_number(image) is some(shown) {
+    if not was_lit and @layout.read_number(image) is some(shown) {
       prove @map.fits(shown) and @map.shows(shown, image)
       found.push((shown, legend))
     }
@@ -59,7 +59,7 @@ fn Number.each_overflow_as_legend<E>(
   proved require @map.has_segment(dead) and 0 <= dead.word < max_words and 0 <= dead.bit < 32
 
   claim before report(disguise, _) { disguise.is_real(@map) }
-  claim if succeeds and is_checked(@map) {
+  claim if succeeds {
     every seen in @map.lowest()..overflow_code {
       if @map.is_disguised(dead.word, dead.bit, overflow_code, seen) {
         was_reported(@map, dead.word, dead.bit, overflow_code, seen)
@@ -67,12 +67,12 @@ fn Number.each_overflow_as_legend<E>(
     }
   }
 
-  _ = @draw_look(@mark, edit image)
+  _ = @layout.draw_look(@layout.mark, edit image)
   spec healthy = image
   was_lit = flip(dead, edit image)
   proof flipping_a_segment(@map, dead, overflow_code, healthy, image)
-  prove if is_checked(@map) { shows_one_value(@map, image) } by { one_value_is_seen(@map, image) }
-  if was_lit and @read_legend(image) is some(legend) {
+  proof one_value_is_seen(@map, image)
+  if was_lit and @layout.read_legend(image) is some(legend) {
     report(Disguise { dead, shown: :overflow, seen: @legend_value(legend) }, visit)
   }
 }
@@ -86,20 +86,18 @@ fn Number.each_disguised_legend<E>(
   proved require @map.has_segment(dead) and 0 <= dead.word < max_words and 0 <= dead.bit < 32
 
   claim before report(disguise, _) { disguise.is_real(@map) }
-  claim if succeeds and is_checked(@map) {
+  claim if succeeds {
     every shown in @map.lowest()..overflow_code {
       is_wholly_reported(@map, dead.word, dead.bit, shown)
     }
   }
 
   for legend in 0..@legends.size {
-    invariant if is_checked(@map) {
-      every shown in legend_code(legend) + 1..overflow_code {
-        is_wholly_reported(@map, dead.word, dead.bit, shown)
-      }
+    invariant every shown in legend_code(legend) + 1..overflow_code {
+      is_wholly_reported(@map, dead.word, dead.bit, shown)
     }
 
-    _ = @draw_look(@legend_looks[legend], edit image)
+    _ = @layout.draw_look(@layout.legend_looks[legend], edit image)
     spec healthy = image
     was_lit = flip(dead, edit image)
     proof flipping_a_segment(@map, dead, legend_code(legend), healthy, image)
@@ -120,16 +118,14 @@ fn Number.passes_for(self, image: [u32]) -> Value? {
     }
   }
 
-  claim if is_checked(@map) {
-    every value in @map.lowest()..=@max {
-      if @map.passes_for(value, image) { result is some(seen) and seen.stands_for(@map, value) }
-    }
+  claim every value in @map.lowest()..=@max {
+    if @map.passes_for(value, image) { result is some(seen) and seen.stands_for(@map, value) }
   }
 
-  prove if is_checked(@map) { shows_one_value(@map, image) } by { one_value_is_seen(@map, image) }
-  if @passes_for_number(image) is some(value) { return :number(value) }
-  if @shows_look(@mark, image) { return :overflow }
-  @legend_value(try @read_legend(image))
+  proof one_value_is_seen(@map, image)
+  if @layout.passes_for_number(image) is some(value) { return :number(value) }
+  if @layout.shows_look(@layout.mark, image) { return :overflow }
+  @legend_value(try @layout.read_legend(image))
 }
 
 fn Number.legend_value(self, legend: Int) -> Value {

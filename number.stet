@@ -44,25 +44,36 @@ type Bank {
   claim covers_digits(@moves, @map, @start, @end) and every move in @moves { move.mask != 0 }
   claim every at, digit in @digits { is_planned(digit, @map, @end - 1 - at, @moves) }
 
-pub type Number {
-  pub readonly name: Text,
-  pub readonly max: Int,
-  pub readonly legends: List<Text>,
-  pub readonly min_image_size: Size,       // One more than the last word that it's wired to.
-  pub readonly map: ProofOnly<NumberMap>,  // The map that it was planned from.
+// What it takes to draw and read a field. Its digits are valid, but its overflow mark and its
+// legends may still look like other values, as it's by drawing and reading that they're checked.
+type Layout {
+  map: ProofOnly<NumberMap>,
+  min_image_size: Size,
   digit_count: Size,
   banks: List<Bank>,
   mark: FixedLook,
   legend_looks: List<FixedLook>,
   legend_hashes: List<u64>,  // A hash of each one's pictures.
 }
-  claim @name == @map.name and @max == @map.max and @max >= 0
+  claim @map.max >= 0 and every index in 0..@map.digits.size { @map.is_valid_digit(index) }
   claim 1 <= @map.min_digits <= @map.digits.size and @digit_count == @map.digits.size
   claim are_in_a_row(@banks, @map, 0) and @banks.size > 0
-  claim every index in 0..@map.digits.size { @map.is_valid_digit(index) }
   claim @mark.code == overflow_code and @mark.is_for(@banks)
-  claim @legends == @map.legends and @legend_looks.size == @map.legends.size
-  claim are_legend_looks(@legend_looks, @banks) and are_hashes_of(@legend_hashes, @legend_looks)
+  claim @legend_looks.size == @map.legends.size and are_legend_looks(@legend_looks, @banks)
+  claim are_hashes_of(@legend_hashes, @legend_looks)
   claim @min_image_size <= max_words and every bank in @banks {
     every move in bank.moves { move.word < @min_image_size }
   }
+
+// A field whose map has passed every check.
+pub type Number {
+  pub readonly name: Text,
+  pub readonly max: Int,
+  pub readonly legends: List<Text>,
+  pub readonly min_image_size: Size,       // One more than the last word that it's wired to.
+  pub readonly map: ProofOnly<NumberMap>,  // The map that it was planned from.
+  layout: Layout,
+}
+  claim @map.is_valid()
+  claim @name == @map.name and @max == @map.max and @legends == @map.legends
+  claim identical(@layout.map, @map) and @min_image_size == @layout.min_image_size

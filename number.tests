@@ -15,7 +15,7 @@ fn scattered(edit rng: random.Rng, digit_count: Int, word_count: Int, word_bits:
 }
 
 fn Number.shifts_a_word_twice(self) -> Bool {
-  words = @banks.flat_map(bank => bank.moves.map(move => move.word))
+  words = @layout.banks.flat_map(bank => bank.moves.map(move => move.word))
   Set.of(words).size < words.size
 }
 
@@ -33,5 +33,5 @@ test "a hundred odometers in small memories each take one shift for each word" {
 
 test "each picture takes as many digits as fit" {
   var rng = random.new(1)
-  expect scattered(edit rng, 20, 8, 32).banks.map(bank => bank.digits.size) == [9, 9, 2]
+  expect scattered(edit rng, 20, 8, 32).layout.banks.map(bank => bank.digits.size) == [9, 9, 2]
 }

@@ -3,12 +3,12 @@
 part of number
 
 // Returns the number that the field passes for, or none if it passes for no number.
-fn Number.passes_for_number(self, image: [u32]) -> Int? {
+fn Layout.passes_for_number(self, image: [u32]) -> Int? {
   proved require image.size >= @min_image_size
 
   claim never panics
   claim if result is some(value) { @map.fits(value) and @map.passes_for(value, image) }
-  claim every value in 0..=@max {
+  claim every value in 0..=@map.max {
     if @map.passes_for(value, image) { result == value }
   }
 
@@ -18,7 +18,7 @@ fn Number.passes_for_number(self, image: [u32]) -> Int? {
 }
 
 // Returns the largest number that the field looks like, with any count of leading zeros.
-fn Number.read_padded(self, image: [u32]) -> Int? {
+fn Layout.read_padded(self, image: [u32]) -> Int? {
   proved require image.size >= @min_image_size
 
   claim never panics

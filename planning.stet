@@ -22,8 +22,34 @@ internal fn plan_number(map: NumberMap, word_count: Int) -> Number fails Refusal
   if map.max < 0 { fail :negative_max(map.name) }
   if not 1 <= map.min_digits <= map.digits.size { fail :bad_min_digits(map.name) }
 
+  layout = plan_layout(map, word_count)
+  layout.check_overflow_mark(map.name)
+  layout.check_legends(map.name, map.legends)
+  Number {
+    name: map.name,
+    max: map.max,
+    legends: map.legends,
+    min_image_size: layout.min_image_size,
+    map: proof_only(map),
+    layout,
+  }
+}
+
+fn plan_layout(map: NumberMap, word_count: Int) -> Layout fails Refusal {
+  proved require word_count >= 0, are_wired_apart(map.digits, word_count)
+  proved require map.max >= 0, 1 <= map.min_digits <= map.digits.size
+
+  claim never panics
+  claim never (fails :shared_bit(_, _))
+  claim succeeds == (are_valid_digits(map, 0) and every text in map.legends { map.can_spell(text) })
+  claim if succeeds {
+    identical(result.map, map) and result.min_image_size <= word_count
+  }
+
   banks = plan_banks(map, word_count)
+  mark = plan_mark(map, banks)
   legend_looks = plan_legends(map, banks)
+  legend_hashes = legend_looks.map(look => hash_pictures(look.pictures))
   min_image_size = words_reached(map.digits)
   prove every bank in banks {
     every move in bank.moves { move.word < min_image_size }
@@ -31,24 +57,15 @@ internal fn plan_number(map: NumberMap, word_count: Int) -> Number fails Refusal
     bank.moves_a_wire(move)
   }
 
-  mark = plan_mark(map, banks)
-  legend_hashes = legend_looks.map(look => hash_pictures(look.pictures))
-  number = Number {
-    name: map.name,
-    max: map.max,
-    legends: map.legends,
-    min_image_size,
+  Layout {
     map: proof_only(map),
+    min_image_size,
     digit_count: map.digits.size,
     banks,
     mark,
     legend_looks,
     legend_hashes,
   }
-
-  number.check_overflow_mark()
-  number.check_legends()
-  number
 }
 
 // Plans the digits from right to left, so the rightmost one with a fault is the one that's refused.

@@ -25,22 +25,22 @@ pub fn Number.read(self, image: [u32]) -> Reading {
     every value in @map.lowest()..=@max { not @map.shows(value, image) }
   }
 
-  if @read_number(image) is some(value) { return :number(value) }
-  if @shows_look(@mark, image) { return :overflow }
-  if @read_legend(image) is some(legend) { :legend(legend) } else { :unreadable }
+  if @layout.read_number(image) is some(value) { return :number(value) }
+  if @layout.shows_look(@layout.mark, image) { return :overflow }
+  if @layout.read_legend(image) is some(legend) { :legend(legend) } else { :unreadable }
 }
 
 // Returns the number that the field shows. With `first`, it's one that needs no digit before that,
 // and those aren't looked at. Nor are the last `dropped` digits, which leaves the number's prefix.
-inline fn Number.read_number(self, image: [u32], first: Int = 0, dropped: Int = 0) -> Int? {
+inline fn Layout.read_number(self, image: [u32], first: Int = 0, dropped: Int = 0) -> Int? {
   proved require image.size >= @min_image_size
     and 0 <= dropped
     and 0 <= first < @digit_count - dropped
 
   spec last = @digit_count - 1 - dropped
   claim never panics
-  claim if result is some(prefix) { 0 <= prefix <= @map.prefix(last, @max) }
-  claim every value in 0..=@max {
+  claim if result is some(prefix) { 0 <= prefix <= @map.prefix(last, @map.max) }
+  claim every value in 0..=@map.max {
     (result == @map.prefix(last, value)) == shows_up_to(@map, first, last + 1, value, image)
   }
 
@@ -77,7 +77,7 @@ inline fn Number.read_number(self, image: [u32], first: Int = 0, dropped: Int = 
   prefix
 }
 
-fn Number.shows_look(self, look: FixedLook, image: [u32]) -> Bool {
+fn Layout.shows_look(self, look: FixedLook, image: [u32]) -> Bool {
   proved require image.size >= @min_image_size and look.is_for(@banks)
 
   claim never panics
@@ -94,12 +94,12 @@ fn Number.shows_look(self, look: FixedLook, image: [u32]) -> Bool {
 }
 
 // Returns the index of the first legend that the field looks just like.
-fn Number.read_legend(self, image: [u32]) -> Int? {
+fn Layout.read_legend(self, image: [u32]) -> Int? {
   proved require image.size >= @min_image_size
 
   claim never panics
   claim if result is some(found) {
-    0 <= found < @legends.size and @map.shows(legend_code(found), image)
+    0 <= found < @map.legends.size and @map.shows(legend_code(found), image)
   }
 
   claim every value in @map.lowest()..overflow_code {
@@ -119,7 +119,7 @@ fn Number.read_legend(self, image: [u32]) -> Int? {
 }
 
 // Returns the hash of the field's pictures in an image, without a list of them.
-fn Number.hash_image(self, image: [u32]) -> u64 {
+fn Layout.hash_image(self, image: [u32]) -> u64 {
   proved require image.size >= @min_image_size
 
   claim never panics

@@ -21,9 +21,9 @@ pub fn Number.each_disguise<E>(self, visit: fn(Disguise) fails E) fails E {
   claim if succeeds { are_reported_up_to(@map, @map.digits.size) }
 
   var index = 0
-  for at, bank in reverse @banks {
+  for at, bank in reverse @layout.banks {
     // The digits to the left of this bank are done.
-    invariant index == edge(@banks, at, @map) and are_reported_up_to(@map, index)
+    invariant index == edge(@layout.banks, at, @map) and are_reported_up_to(@map, index)
 
     for left, digit in reverse bank.digits {
       invariant index == bank.end - left and are_reported_up_to(@map, index)
@@ -49,7 +49,9 @@ pub fn Number.each_disguise<E>(self, visit: fn(Disguise) fails E) fails E {
 // Returns the prefix of this digit for which nothing so far is lit but the dead segment. What's
 // left of that passes for dark leading zeros. It can be above 9, as a numeral may be dark.
 fn Number.vanishing_prefix(self, index: Int, dead: Segment) -> Int? {
-  proved require 0 <= index < @digit_count and 0 <= dead.word < max_words and 0 <= dead.bit < 32
+  proved require 0 <= index < @layout.digit_count
+    and 0 <= dead.word < max_words
+    and 0 <= dead.bit < 32
 
   claim never panics
   claim is_vanishing_prefix(result, @map, index, dead.word, dead.bit)
@@ -57,7 +59,7 @@ fn Number.vanishing_prefix(self, index: Int, dead: Segment) -> Int? {
   var image = [u32(0); max_words]
   image[dead.word] = u32(1) << dead.bit
   proof seeing_one_segment(@map, index + 1, dead.word, dead.bit, image)
-  @read_number(image, dropped: @digit_count - 1 - index)
+  @layout.read_number(image, dropped: @layout.digit_count - 1 - index)
 }
 
 // The digit only proposes values, which saves trying them all. Each is then drawn and damaged, to
@@ -128,7 +130,7 @@ fn Number.each_disguise_among<E>(
     proof darkening(@map, dead.word, dead.bit, value, healthy, image)
 
     // A number that has only lost a leading zero passes for itself.
-    if @passes_for_number(image) is some(seen) and seen != value {
+    if @layout.passes_for_number(image) is some(seen) and seen != value {
       report(Disguise { dead, shown: :number(value), seen: :number(seen) }, visit)
     }
   }
@@ -147,16 +149,16 @@ fn Number.each_overflow_disguise<E>(
   claim before report(disguise, _) { disguise.is_real(@map) }
   claim if succeeds { is_mark_reported(@map, dead.word, dead.bit) }
 
-  _ = @draw_look(@mark, edit image)
+  _ = @layout.draw_look(@layout.mark, edit image)
   spec healthy = image
   is_in_mark = flip(dead, edit image)
   proof flipping_a_segment(@map, dead, overflow_code, healthy, image)
   if is_in_mark {
-    seen = @passes_for_number(image) else return
+    seen = @layout.passes_for_number(image) else return
     report(Disguise { dead, shown: :overflow, seen: :number(seen) }, visit)
   } else {
     // This is the image before the damage, so an update has to have drawn it.
-    shown = @read_number(image) else return
+    shown = @layout.read_number(image) else return
     prove @map.fits(shown) and @map.is_disguised(dead.word, dead.bit, shown, overflow_code)
     report(Disguise { dead, shown: :number(shown), seen: :overflow }, visit)
   }
@@ -166,23 +168,13 @@ pub spec fn was_reported(map: NumberMap, word: Int, bit: Int, shown: Int, seen: 
   any report(disguise, _) returned _ { disguise.is_about(map, word, bit, shown, seen) }
 }
 
-// Every disguise by the segment on this bit has been reported. Those with a legend need a valid
-// map, as each that was planned is. Number can't claim that, since it's what checks the looks.
+// Every disguise by the segment on this bit has been reported.
 spec fn are_reported(map: NumberMap, word: Int, bit: Int) -> Bool {
   every shown in map.lowest()..=map.max {
     every seen in map.lowest()..=map.max {
-      if map.is_disguised(word, bit, shown, seen)
-          and ((shown >= overflow_code and seen >= overflow_code) or is_checked(map)) {
-        was_reported(map, word, bit, shown, seen)
-      }
+      if map.is_disguised(word, bit, shown, seen) { was_reported(map, word, bit, shown, seen) }
     }
   }
-}
-
-spec fn is_checked(map: NumberMap) -> Bool {
-  opaque
-
-  map.is_valid()
 }
 
 // The same goes for each segment of the first `count` digits.

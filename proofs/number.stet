@@ -122,7 +122,7 @@ proof fn Bank.picture_is_seen(self, picture: u64, value: Int, image: [u32]) {
 }
 
 // The first `count` banks show the value, and no other bit has changed.
-spec fn Number.is_drawn_up_to(self, count: Int, value: Int, before: [u32], image: [u32]) -> Bool {
+spec fn Layout.is_drawn_up_to(self, count: Int, value: Int, before: [u32], image: [u32]) -> Bool {
   image.size == before.size
     and (every index, digit in @map.digits {
       if index >= edge(@banks, count, @map) { digit.shows(@map.shape(index, value), image) }
@@ -135,7 +135,7 @@ spec fn Number.is_drawn_up_to(self, count: Int, value: Int, before: [u32], image
     }
 }
 
-proof fn Number.drawing_a_bank(
+proof fn Layout.drawing_a_bank(
   self,
   at: Int,
   value: Int,
@@ -183,7 +183,7 @@ proof fn Number.drawing_a_bank(
   }
 }
 
-proof fn Number.banks_show(self, value: Int, image: [u32]) {
+proof fn Layout.banks_show(self, value: Int, image: [u32]) {
   claim @map.shows(value, image) == every bank in @banks { bank.shows(value, image) }
 
   prove every count in 0..=@banks.size {
