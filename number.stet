@@ -1,7 +1,7 @@
 // A field of digits, which shows a number, the overflow mark or a legend.
 part drawing
 part fixed_looks
-part legend_search
+part fixed_search
 part padding
 part planning
 part reading

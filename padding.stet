@@ -2,6 +2,35 @@
 // for 5.
 part of number
 
+// Returns the value of any kind that the field passes for.
+fn Number.passes_for(self, image: [u32]) -> Value? {
+  proved require image.size >= @min_image_size
+
+  claim never panics
+  claim if result is some(seen) {
+    any value in @map.lowest()..=@max {
+      seen.stands_for(@map, value) and @map.passes_for(value, image)
+    }
+  }
+
+  claim every value in @map.lowest()..=@max {
+    if @map.passes_for(value, image) { result is some(seen) and seen.stands_for(@map, value) }
+  }
+
+  proof one_value_is_seen(@map, image)
+  if @layout.passes_for_number(image) is some(value) { return :number(value) }
+  if @layout.shows_look(@layout.mark, image) { return :overflow }
+  @legend_value(try @layout.read_legend(image))
+}
+
+fn Number.legend_value(self, legend: Int) -> Value {
+  proved require 0 <= legend < @legends.size
+
+  claim result.stands_for(@map, legend_code(legend))
+
+  :legend(Frozen.of(@legends[legend]))
+}
+
 // Returns the number that the field passes for, or none if it passes for no number.
 fn Layout.passes_for_number(self, image: [u32]) -> Int? {
   proved require image.size >= @min_image_size

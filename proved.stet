@@ -6,9 +6,7 @@ import ./glass {
 }
 import ./changed { WordIndex }
 import ./icon { is_icon_reported }
-import ./number {
-  darkening, one_value_is_seen, seeing_a_value, values_look_different, was_reported,
-}
+import ./number { darkening, one_value_is_seen, seeing_a_value, values_look_different, is_searched }
 import ./segments { Disguise, Number, Plan, Reading }
 
 // Updating a number changes no segment of another number, and no icon.
@@ -411,7 +409,7 @@ pub proof fn a_value_has_one_disguise(
 pub fn search_a_plan(map: Glass, index: Size, should_stop: pure fn(Disguise) -> Bool) {
   require index < map.numbers.size
 
-  claim if succeeds { is_number_reported(map.numbers[index]) }
+  claim if succeeds { is_searched(map.numbers[index]) }
 
   plan = segments.plan(map)
   plan.numbers[index].each_disguise(disguise => {
@@ -422,7 +420,7 @@ pub fn search_a_plan(map: Glass, index: Size, should_stop: pure fn(Disguise) -> 
 // A search of the whole glass does so for each of its fields.
 pub fn search_a_glass(map: Glass, should_stop: pure fn(Disguise) -> Bool) {
   claim if succeeds {
-    (every field in map.numbers { is_number_reported(field) })
+    (every field in map.numbers { is_searched(field) })
       and every field in map.icons { is_icon_reported(field) }
   }
 
@@ -430,20 +428,6 @@ pub fn search_a_glass(map: Glass, should_stop: pure fn(Disguise) -> Bool) {
   plan.each_disguise(disguise => {
     if should_stop(disguise) { fail Stop {} }
   })
-}
-
-spec fn is_number_reported(field: NumberMap) -> Bool {
-  every digit in field.digits {
-    every wire in digit.wires {
-      every shown in field.lowest()..=field.max {
-        every seen in field.lowest()..=field.max {
-          if field.is_disguised(wire.word, wire.bit, shown, seen) {
-            was_reported(field, wire.word, wire.bit, shown, seen)
-          }
-        }
-      }
-    }
-  }
 }
 
 pub data Stop {}

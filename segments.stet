@@ -6,7 +6,7 @@ import ./changed
 import ./disguise { report }
 import ./glass
 import ./icon { is_icon_reported, plan_icon }
-import ./number { are_reported_up_to, plan_number }
+import ./number { is_searched, plan_number }
 import ./refusal
 
 pub type Glass = glass.Glass
@@ -103,13 +103,13 @@ pub fn Plan.each_disguise<E>(self, visit: fn(Disguise) fails E) fails E {
   }
 
   claim if succeeds {
-    (every each in @numbers { are_reported_up_to(each.map, each.map.digits.size) })
+    (every each in @numbers { is_searched(each.map) })
       and every each in @icons { is_icon_reported(each.map) }
   }
 
   for at, each in @numbers {
     // The numbers before this one are done.
-    invariant every done in @numbers[..at] { are_reported_up_to(done.map, done.map.digits.size) }
+    invariant every done in @numbers[..at] { is_searched(done.map) }
 
     each.each_disguise(visit)
   }

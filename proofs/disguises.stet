@@ -1,24 +1,6 @@
 // Why the values that a digit proposes are all that a dead segment can disguise.
 part of number
 
-// Any number that this one passes for has been reported.
-spec fn is_reported(map: NumberMap, word: Int, bit: Int, shown: Int) -> Bool {
-  every seen in 0..=map.max {
-    if map.is_disguised(word, bit, shown, seen) { was_reported(map, word, bit, shown, seen) }
-  }
-}
-
-spec fn is_mark_reported(map: NumberMap, word: Int, bit: Int) -> Bool {
-  every value in overflow_code..=map.max {
-    (if map.is_disguised(word, bit, overflow_code, value) {
-      was_reported(map, word, bit, overflow_code, value)
-    })
-      and if map.is_disguised(word, bit, value, overflow_code) {
-        was_reported(map, word, bit, value, overflow_code)
-      }
-  }
-}
-
 // The digit's suspect prefixes take in each number that passes for another, and only numbers that
 // light the dead segment.
 spec fn proposes(

@@ -116,17 +116,3 @@ pub proof fn one_value_is_seen(map: NumberMap, image: [u32]) {
     if map.shows(a, image) { seeing_a_value(map, a, image) }
   }
 }
-
-spec fn are_numbers_as_legends_reported(map: NumberMap, word: Int, bit: Int) -> Bool {
-  every shown in 0..=map.max {
-    every seen in map.lowest()..overflow_code {
-      if map.is_disguised(word, bit, shown, seen) { was_reported(map, word, bit, shown, seen) }
-    }
-  }
-}
-
-spec fn is_wholly_reported(map: NumberMap, word: Int, bit: Int, shown: Int) -> Bool {
-  every seen in map.lowest()..=map.max {
-    if map.is_disguised(word, bit, shown, seen) { was_reported(map, word, bit, shown, seen) }
-  }
-}
