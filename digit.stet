@@ -4,7 +4,7 @@
 // tens of 147 have the prefix 14. A prefix of 0 is a leading zero.
 part proofs/digit
 
-import ./glass { DigitMap, NumberMap, Segment, Wire, has_letter, is_lit, max_words }
+import ./glass { DigitMap, NumberMap, Segment, Wire, has_letter, max_words }
 import ./refusal { DigitFault }
 import ./shifts { Move, are_apart, covers, matches, picture_bit, slot, slots_differ }
 

@@ -19,13 +19,13 @@ import ./digit {
 }
 import ./disguise { Disguise, Value, report }
 import ./glass {
-  DigitMap, NumberMap, Segment, Wire, are_wired_apart, has_letter, is_lit, is_wired, legend_code,
+  DigitMap, NumberMap, Segment, are_wired_apart, has_letter, is_lit, is_wired, legend_code,
   legend_index, max_words, overflow_code, prefixes_keep_order,
 }
 import ./refusal { LegendFault, Refusal }
 import ./shifts {
   Move, are_apart, covers, deposit, gather, matches, picture_bit, picture_bits, plan_moves, slot,
-  slots_differ, span, span_has_only_slots,
+  span, span_has_only_slots,
 }
 
 // Neighboring digits that share one picture. Nine seven-segment digits fit, so most numbers have

@@ -1,5 +1,5 @@
 import random
-import ./glass { Glass }
+import ./glass { Glass, Wire }
 import ./segments
 
 // Seven-segment digits, scattered at random over a memory.

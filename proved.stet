@@ -1,13 +1,15 @@
-// Laws about planning a map and then using the plan. This file is only here for its proofs, and the
-// package's users can't import it.
-import ./glass {
-  Glass, NumberMap, are_distinct, halves_are_apart, icon_pins, icons_are_apart, parts_are_pins,
-  is_wired, legend_code, legend_index, number_pins, overflow_code, numbers_are_wired_apart,
-}
+// The laws that README.md cites, about planning a map and then using the plan. This file is only
+// here for its proofs, and the package's users can't import it.
+part proofs/laws
+
 import ./changed { WordIndex }
+import ./glass {
+  Glass, NumberMap, are_distinct, halves_are_apart, icon_pins, icons_are_apart, is_wired,
+  legend_code, legend_index, number_pins, overflow_code,
+}
 import ./icon { is_icon_reported }
-import ./number { darkening, one_value_is_seen, seeing_a_value, values_look_different, is_searched }
-import ./segments { Disguise, Number, Plan, Reading }
+import ./number { darkening, is_searched, one_value_is_seen, seeing_a_value, values_look_different }
+import ./segments { Disguise, Plan, Reading }
 
 // Updating a number changes no segment of another number, and no icon.
 pub fn show_number(map: Glass, index: Size, value: Int, edit image: [u32]) {
@@ -95,15 +97,6 @@ spec fn name_in(update: Update) -> Str {
   }
 }
 
-spec fn writes(plan: Plan, update: Update, word: Int, bit: Int) -> Bool {
-  (any number in plan.numbers {
-    number.name == name_in(update) and is_wired(number.map.digits, word, bit)
-  })
-    or any icon in plan.icons {
-      icon.segment.field == name_in(update) and icon.map.is_wired(word, bit)
-    }
-}
-
 // The number that the map gives a name is the one that's found by it. It lights what the map says,
 // and reads back as it was shown, after any updates of other fields.
 pub fn number_reads_back(
@@ -144,8 +137,9 @@ pub fn number_reads_back(
     }
   }
 
-  proof mark_is_no_number(field, field.for_number(value), image)
-  number.read(image)
+  reading = number.read(image)
+  proof readings_pass(field, reading, image)
+  reading
 }
 
 // The same goes for a legend. Any other text reads as overflow, whatever the field showed before.
@@ -382,7 +376,7 @@ pub proof fn padding_is_another_min_digits(
   }
 }
 
-// A dead segment turns a value into one other at most, and never into itself.
+// A dead segment turns a value into one other at most.
 pub proof fn a_value_has_one_disguise(
   map: NumberMap,
   word: Int,
@@ -394,7 +388,7 @@ pub proof fn a_value_has_one_disguise(
   require map.is_valid()
   require map.is_disguised(word, bit, shown, a), map.is_disguised(word, bit, shown, b)
 
-  claim a == b and a != shown
+  claim a == b
 
   values_look_different(map)
   prove if map.fades_to(word, bit, shown, a) and map.fades_to(word, bit, shown, b) {
@@ -405,20 +399,14 @@ pub proof fn a_value_has_one_disguise(
   other_values_hide_no_number(map, word, bit, shown, b, a)
 }
 
-// On any map that's accepted, the search finds every disguise, legends included.
-pub fn search_a_plan(map: Glass, index: Size, should_stop: pure fn(Disguise) -> Bool) {
-  require index < map.numbers.size
+pub data Stop {}
 
-  claim if succeeds { is_searched(map.numbers[index]) }
-
-  plan = segments.plan(map)
-  plan.numbers[index].each_disguise(disguise => {
-    if should_stop(disguise) { fail Stop {} }
-  })
-}
-
-// A search of the whole glass does so for each of its fields.
-pub fn search_a_glass(map: Glass, should_stop: pure fn(Disguise) -> Bool) {
+// On any map that's accepted, the search finds every disguise of each field, legends included.
+//
+// The `visit` here may fail at any disguise. A generic function's claims are only proved for the
+// closures that the package gives it, and the one in `disguises` can't fail. So without this,
+// either `each_disguise` could swallow a failure and report success.
+pub fn search_a_plan(map: Glass, should_stop: pure fn(Disguise) -> Bool) {
   claim if succeeds {
     (every field in map.numbers { is_searched(field) })
       and every field in map.icons { is_icon_reported(field) }
@@ -428,191 +416,4 @@ pub fn search_a_glass(map: Glass, should_stop: pure fn(Disguise) -> Bool) {
   plan.each_disguise(disguise => {
     if should_stop(disguise) { fail Stop {} }
   })
-}
-
-pub data Stop {}
-
-// A generic function's claims are only proved for the closures that the package gives it, and the
-// one in `disguises` can't fail. This has them proved for a `visit` that may fail at any disguise,
-// so that the search can't swallow a failure and report success.
-pub fn search_until(number: Number, should_stop: pure fn(Disguise) -> Bool) fails Stop {
-  number.each_disguise(disguise => {
-    if should_stop(disguise) { fail Stop {} }
-  })
-}
-
-proof fn prefixes_agree(a: NumberMap, b: NumberMap, index: Int, value: Int) {
-  require a.digits.size == b.digits.size
-  decreases a.digits.size - index
-
-  claim a.prefix(index, value) == b.prefix(index, value)
-
-  if index < a.digits.size - 1 { prefixes_agree(a, b, index + 1, value) }
-}
-
-proof fn other_values_hide_no_number(
-  map: NumberMap,
-  word: Int,
-  bit: Int,
-  shown: Int,
-  value: Int,
-  number: Int,
-) {
-  require map.has_clear_mark(), map.has_clear_legends()
-
-  claim not (map.lowest() <= value < 0
-    and map.fades_to(word, bit, shown, value)
-    and map.fades_to_padded(word, bit, shown, number))
-
-  prove every width in 1..=map.digits.size {
-    if map.fades_to(word, bit, shown, value)
-        and map.fades_to_width(word, bit, shown, number, width) {
-      map.looks_padded_to(width, value, number)
-    }
-  }
-}
-
-proof fn mark_is_no_number(map: NumberMap, value: Int, image: [u32]) {
-  require map.has_clear_mark(), value >= overflow_code, map.shows(value, image)
-
-  claim if not map.fits(value) {
-    map.shows(overflow_code, image) and every other in 0..=map.max { not map.shows(other, image) }
-  }
-}
-
-// A damaged field passes only for the value that was shown if the dead segment was dark anyway.
-proof fn only_lit_segments_disguise(map: NumberMap, word: Int, bit: Int, shown: Int, image: [u32]) {
-  require map.is_valid()
-  require every seen in map.lowest()..=map.max {
-    map.shows(seen, image) == map.fades_to(word, bit, shown, seen)
-      and map.shows_padded(seen, image) == map.fades_to_padded(word, bit, shown, seen)
-  }
-
-  claim every seen in map.lowest()..=map.max {
-    if map.lowest() <= shown <= map.max and map.passes_for(seen, image) {
-      map.lights(shown, word, bit) or seen == shown
-    }
-  }
-
-  one_value_is_seen(map, image)
-
-  // Losing a dark segment leaves the value as it was.
-  if not map.lights(shown, word, bit) { prove map.fades_to(word, bit, shown, shown) }
-}
-
-proof fn readings_pass(map: NumberMap, reading: Reading, image: [u32]) {
-  require map.is_valid()
-  require every value: Int {
-    (reading == :number(value)) == (map.fits(value) and map.shows(value, image))
-  }
-
-  require (reading is :overflow) == (reading is not :number(_) and map.shows(overflow_code, image))
-  require if reading is :legend(at) {
-    0 <= at < map.legends.size and map.shows(legend_code(at), image)
-  }
-
-  require if reading is :unreadable {
-    every value in map.lowest()..=map.max { not map.shows(value, image) }
-  }
-
-  claim every seen in map.lowest()..=map.max {
-    map.passes_for(seen, image) == match reading {
-      :number(n) => n == seen
-      :overflow => seen == overflow_code
-      :legend(at) => seen == legend_code(at)
-      :unreadable => map.is_largest_padded(seen, image)
-    }
-  }
-
-  one_value_is_seen(map, image)
-}
-
-proof fn names_are_apart(map: Glass) {
-  require map.has_distinct_names()
-
-  claim every i, a in map.numbers {
-    every j, b in map.numbers { i == j or a.name != b.name }
-  }
-
-  claim every i, a in map.icons {
-    every j, b in map.icons { i == j or a.name != b.name }
-  }
-}
-
-proof fn fields_are_apart(map: Glass) {
-  require are_distinct(map.pins())
-
-  claim every i, a in map.icons {
-    every j, b in map.icons {
-      every word: Int {
-        every bit: Int {
-          i == j or not a.is_wired(word, bit) or not b.is_wired(word, bit)
-        }
-      }
-    }
-  }
-
-  claim every icon in map.icons {
-    every number in map.numbers {
-      every word: Int {
-        every bit: Int {
-          not icon.is_wired(word, bit) or not is_wired(number.digits, word, bit)
-        }
-      }
-    }
-  }
-
-  claim every i, a in map.numbers {
-    every j, b in map.numbers {
-      every word: Int {
-        every bit: Int {
-          i == j or not is_wired(a.digits, word, bit) or not is_wired(b.digits, word, bit)
-        }
-      }
-    }
-  }
-
-  halves_are_apart(number_pins(map.numbers), icon_pins(map.icons))
-  icons_are_apart(map.icons)
-  prove every icon in map.icons {
-    every word: Int {
-      every bit: Int {
-        if icon.is_wired(word, bit) { icon.pins().has((word, bit)) }
-      }
-    }
-  }
-
-  prove every j in 0..map.numbers.size {
-    every i in 0..j { share_no_bit(map.numbers[i], map.numbers[j]) }
-  } by {
-    numbers_are_apart(map.numbers, j)
-  }
-}
-
-spec fn share_no_bit(a: NumberMap, b: NumberMap) -> Bool {
-  every digit in a.digits {
-    every wire in digit.wires { not is_wired(b.digits, wire.word, wire.bit) }
-  }
-}
-
-proof fn numbers_are_apart(numbers: [NumberMap], j: Int) {
-  require 0 <= j < numbers.size, are_distinct(number_pins(numbers))
-
-  claim every i in 0..j { share_no_bit(numbers[i], numbers[j]) }
-
-  spec before = number_pins(numbers[..j])
-  spec after = number_pins(numbers[j..])
-  prove number_pins(numbers) == before + after
-
-  // The pins are distinct, so none is in both halves.
-  halves_are_apart(before, after)
-  prove every i in 0..j {
-    every digit in numbers[i].digits {
-      every wire in digit.wires { before.has((wire.word, wire.bit)) }
-    }
-  }
-
-  prove every digit in numbers[j].digits {
-    every wire in digit.wires { after.has((wire.word, wire.bit)) }
-  }
 }

@@ -20,7 +20,7 @@ pub proof fn icons_fit(map: Glass) {
   prove every icon in map.icons { icon.fits(map.word_count) } by { parts_are_pins(icon) }
 }
 
-pub proof fn parts_are_pins(icon: IconMap) {
+proof fn parts_are_pins(icon: IconMap) {
   claim icon.pins().has((icon.word, icon.bit))
   claim every each in icon.further_parts { icon.pins().has((each.word, each.bit)) }
 }
