@@ -106,6 +106,7 @@ fn plan_glyphs(map: DigitMap, place: Place, bits: Map<Char, u64>) -> List<u64> f
 
   shapes = map.shapes.numerals
   var glyphs = List<u64>()
+  glyphs.reserve(min(last, 19) + 1)  // A huge max may yet be refused.
   for prefix in 0..=last {
     invariant glyphs.size == prefix and are_told_apart(glyphs, place)
     invariant every done, glyph in glyphs { spells(glyph, place.shape(shapes, done), bits) }
