@@ -33,7 +33,6 @@ Showing, reading and disguises:
 - A dark numeral may let a smaller number fit the look of one that has lost a leading zero. That one still passes for itself, and has no entry.
 
 Messages:
-- They count digits from 0 on the left, so `speed[1].g` is the middle bar of the second digit.
 - A mark or a legend that's refused as a number is said to look like the one that the field draws just so, or else the largest that fits the look. The mark's look is checked before the legends'. Of two legends that look alike, the later is refused, and is said to look like the earlier.
 - An entry's text puts a legend in double quotes just as the map gives it, and escapes nothing.
 - A field may be named like a segment of another. If two segments of different fields share a bit and would be written alike, the refusal follows each with its field's name, as in `left[1] of the field "left"`.
