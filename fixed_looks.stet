@@ -42,9 +42,6 @@ fn plan_legends(map: NumberMap, banks: [Bank]) -> List<FixedLook> fails Refusal 
 
   var looks = List<FixedLook>()
   for legend, text in map.legends {
-    invariant looks.size == legend and are_legend_looks(looks, banks)
-    invariant every done in 0..legend { map.can_spell(map.legends[done]) }
-
     image = spell(map, text) catch fault { fail :bad_legend(map.name, text, fault) }
     looks.push(gather_look(map, banks, image, proof_only(legend_code(legend))))
   }
@@ -116,7 +113,6 @@ fn light_digit(map: NumberMap, index: Int, shape: Str, edit image: [u32; max_wor
   digit = map.digits[index]
   for letter in shape.chars {
     invariant digit.can_draw(_rest) == digit.can_draw(shape)
-    invariant keeps_other_digits(map, index, old image, image)
     invariant every wire in digit.wires {
       (is_lit(image, wire.word, wire.bit) or has_letter(_rest, wire.letter))
         == has_letter(shape, wire.letter)

@@ -42,7 +42,6 @@ fn Search.draw_flipped(self, look: FixedLook, edit image: Scratch) -> Bool {
   bit = u32(1) << @dead.bit
   is_in_look = image[@dead.word] & bit != 0
   image[@dead.word] ^= bit
-  prove is_in_look == is_lit(healthy, @dead.word, @dead.bit)
   proof flipping_a_segment(map, @dead, look.code, healthy, image)
   is_in_look
 }

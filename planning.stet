@@ -80,7 +80,6 @@ fn plan_banks(map: NumberMap, word_count: Int) -> List<Bank> fails Refusal {
   var banks = List<Bank>(), end = map.digits.size
   while end > 0 {
     invariant 0 <= end <= map.digits.size and are_in_a_row(banks, map, end)
-    invariant are_valid_digits(map, end)
 
     start = bank_start(map, end)
     banks.push(plan_bank(map, start, end, word_count))
@@ -105,6 +104,7 @@ fn bank_start(map: NumberMap, end: Int) -> Int fails Refusal {
 
   var start = end, room = picture_bits
   while start > 0 and map.digits[start - 1].wires.size <= room {
+    // `room` is what the digits start..end leave of the picture.
     invariant 0 <= start <= end
       and room >= 0
       and room == picture_bits - wire_count(map.digits[start..end])
@@ -130,11 +130,11 @@ fn plan_bank(map: NumberMap, start: Int, end: Int, word_count: Int) -> Bank fail
   }
 
   moves = plan_moves(wired_masks(map.digits[start..end], word_count))
-  prove every index in start..end { map.digits[index] == map.digits[start..end][index - start] }
   prove covers_digits(moves, map, start, end)
 
   var digits = List<Digit>()
   for index in reverse start..end {
+    // The digits to the right of this one are valid, and are planned in that order.
     invariant digits.size == end - index and every done in index..end { map.is_valid_digit(done) }
     invariant every at, done in digits { is_planned(done, map, end - 1 - at, moves) }
 
@@ -162,7 +162,6 @@ fn place_of(map: NumberMap, index: Int) -> Place {
     invariant index <= at < map.digits.size and max_prefix == map.prefix(at, map.max)
     invariant is_power_of_ten(weight) and weighs(weight, map, at)
 
-    proof next_weight(weight, map, at)
     at -= 1
     weight *= 10
     max_prefix /= 10
@@ -171,7 +170,6 @@ fn place_of(map: NumberMap, index: Int) -> Place {
   // Any digits further left are always leading zeros.
   prove every value in 0..=map.max { map.prefix(index, value) == map.prefix(at, value) } by {
     prefixes_grow(map, index, at, value)
-    prefixes_keep_order(map, at, value, map.max)
   }
 
   lights_leading_zero = map.min_digits >= map.digits.size - index
@@ -196,8 +194,6 @@ fn wired_masks(digits: [DigitMap], word_count: Int) -> List<u32> {
 
   var masks = List.filled(word_count, u32(0))
   for at, digit in digits {
-    invariant masks.sum(mask => mask.count_ones()) <= wire_count(digits[..at])
-
     for done, wire in digit.wires {
       invariant masks.sum(mask => mask.count_ones()) <= wire_count(digits[..at]) + done
 

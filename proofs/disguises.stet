@@ -276,7 +276,6 @@ proof fn Bank.disguises_are_mistakes(
   wires_have_own_slots(own, @moves, max_words)
   glyph_fades(digit, own, @moves, wire_at, dead, prefix, numeral)
   prove digit.place.shape(own.shapes.numerals, prefix) == @map.shape(index, shown)
-  prove digit.place.shape(own.shapes.numerals, numeral) == @map.prefix_shape(index, numeral)
   if digit.zero != glyph & ~dead { prove digit.reads_as(glyph & ~dead, 0, numeral) }
 }
 

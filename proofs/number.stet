@@ -281,11 +281,3 @@ spec fn weighs(weight: Int, map: NumberMap, index: Int) -> Bool {
 
   weight > 0 and every value in 0..=map.max { value / weight == map.prefix(index, value) }
 }
-
-proof fn next_weight(weight: u64, map: NumberMap, index: Int) {
-  require index < map.digits.size, map.max >= 0, is_power_of_ten(weight), weighs(weight, map, index)
-  require map.prefix(index, map.max) > 0
-
-  spec next = 10 * weight
-  claim next <= u64.max_value() and is_power_of_ten(next) and weighs(next, map, index - 1)
-}
