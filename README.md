@@ -140,12 +140,14 @@ No update leaves an icon partly lit, so `read` returns none for that, and the ne
 
 ## Readings and disguises
 
-A reading is strict, so that firmware can check its own image: a field reads as a value only if an update could have drawn it. A disguise is about what a rider would make of the glass when one segment at a time is dead. The overflow mark and the legends count as values, as numbers do. With a lit segment dead, a field passes for a value in either of two ways:
+A reading is strict, so that firmware can check its own image: a field reads as a value only if an update could have drawn it. So a wrong count of leading zeros, a gap or a number above the `max` is unreadable, unless it's just how the overflow mark or a legend looks.
+
+A disguise is about what a rider would make of the glass when one segment at a time is dead. With a lit segment dead, a field passes for a value in either of two ways:
 
 1. It looks exactly like that value, which may be the overflow mark or a legend.
 2. It looks like no value, but looks as the field would draw a number from 0 to `max` with another `min_digits`, from 1 to its count of digits. If odd shapes leave a choice of numbers, it passes for the largest.
 
-So with the middle bar of the tens dead, 85 shows as "05". That's listed as "with speed[0].g dead, 85 reads as 5", though `read` calls the image `:unreadable`, as it does one with a missing zero, a gap or a number above the `max`. In the same way, a field that draws 5 as "05" passes for 5 when the legend "-5" loses its dash. A number that loses a leading zero and still passes for itself isn't listed.
+So with the middle bar of the tens dead, 85 shows as "05". That's listed as "with speed[0].g dead, 85 reads as 5", though `read` calls the image `:unreadable`. In the same way, a field that draws 5 as "05" passes for 5 when the legend "-5" loses its dash. A number that loses a leading zero and still passes for itself isn't listed.
 
 A legend can be the value shown, the one seen or both, as in `with speed[0].c dead, 61 reads as "E1"`. In an entry it's `:legend(text)`. Each segment's entries with a legend follow its others, in order of the value shown: numbers rising, then the overflow mark, then legends in the map's order.
 
