@@ -70,7 +70,8 @@ fn plan_layout(map: NumberMap, word_count: Int) -> Layout fails Refusal {
 
 // Plans the digits from right to left, so the rightmost one with a fault is the one that's refused.
 fn plan_banks(map: NumberMap, word_count: Int) -> List<Bank> fails Refusal {
-  proved require word_count >= 0, are_wired_apart(map.digits, word_count), map.max >= 0
+  proved require word_count >= 0, are_wired_apart(map.digits, word_count)
+  proved require map.max >= 0, 1 <= map.min_digits <= map.digits.size
 
   claim never panics
   claim never (fails :shared_bit(_, _))
@@ -78,11 +79,19 @@ fn plan_banks(map: NumberMap, word_count: Int) -> List<Bank> fails Refusal {
   claim if succeeds { are_in_a_row(result, map, 0) }
 
   var banks = List<Bank>(), end = map.digits.size
+  var place = Place {
+    weight: 1,
+    max_prefix: map.max,
+    is_leftmost: end == 1,
+    lights_leading_zero: true,
+  }
+
   while end > 0 {
     invariant 0 <= end <= map.digits.size and are_in_a_row(banks, map, end)
+    invariant is_place_of(place, map, end - 1)
 
     start = bank_start(map, end)
-    banks.push(plan_bank(map, start, end, word_count))
+    banks.push(plan_bank(map, start, end, word_count, edit place))
     end = start
   }
 
@@ -117,9 +126,11 @@ fn bank_start(map: NumberMap, end: Int) -> Int fails Refusal {
   start
 }
 
-fn plan_bank(map: NumberMap, start: Int, end: Int, word_count: Int) -> Bank fails Refusal {
+// `place` starts as that of the bank's rightmost digit, and is left as the next bank's.
+fn plan_bank(map: NumberMap, start: Int, end: Int, word_count: Int, edit place: Place) -> Bank
+    fails Refusal {
   proved require word_count >= 0, are_wired_apart(map.digits, word_count), map.max >= 0
-  proved require 0 <= start < end <= map.digits.size
+  proved require 0 <= start < end <= map.digits.size, is_place_of(place, map, end - 1)
   proved require wire_count(map.digits[start..end]) <= picture_bits
 
   claim never panics
@@ -129,6 +140,8 @@ fn plan_bank(map: NumberMap, start: Int, end: Int, word_count: Int) -> Bank fail
     identical(result.map, map) and result.start == start and result.end == end
   }
 
+  claim if succeeds { is_place_of(place, map, start - 1) }
+
   moves = plan_moves(wired_masks(map.digits[start..end], word_count))
   prove covers_digits(moves, map, start, end)
 
@@ -137,8 +150,8 @@ fn plan_bank(map: NumberMap, start: Int, end: Int, word_count: Int) -> Bank fail
     // The digits to the right of this one are valid, and are planned in that order.
     invariant digits.size == end - index and every done in index..end { map.is_valid_digit(done) }
     invariant every at, done in digits { is_planned(done, map, end - 1 - at, moves) }
+    invariant is_place_of(place, map, index - 1)
 
-    place = place_of(map, index)
     proof wires_have_own_slots(map.digits[index], moves, word_count)
     proof suiting_is_valid(place, map, index)
     digit = plan_digit(map.name, index, map.digits[index], place, moves) catch fault {
@@ -146,34 +159,26 @@ fn plan_bank(map: NumberMap, start: Int, end: Int, word_count: Int) -> Bank fail
     }
 
     digits.push(digit)
+    place = next_place(place, map, index)
   }
 
   Bank { digits, moves, map: proof_only(map), start: proof_only(start), end: proof_only(end) }
 }
 
-fn place_of(map: NumberMap, index: Int) -> Place {
-  proved require 0 <= index < map.digits.size, map.max >= 0
+// Returns the place to the left of that of the digit at `index`.
+fn next_place(place: Place, map: NumberMap, index: Int) -> Place {
+  proved require 0 <= index < map.digits.size, map.max >= 0, is_place_of(place, map, index)
 
   claim never panics
-  claim result.is_of(map, index) and weighs(result.weight, map, index)
+  claim is_place_of(result, map, index - 1)
 
-  var at = map.digits.size - 1, weight = u64(1), max_prefix = map.max
-  while at > index and max_prefix > 0 {
-    invariant index <= at < map.digits.size and max_prefix == map.prefix(at, map.max)
-    invariant is_power_of_ten(weight) and weighs(weight, map, at)
-
-    at -= 1
-    weight *= 10
-    max_prefix /= 10
+  proof next_weight(place.weight, map, index)
+  Place {
+    weight: if place.max_prefix > 0 { place.weight * 10 } else { place.weight },
+    max_prefix: place.max_prefix / 10,
+    is_leftmost: index == 1,
+    lights_leading_zero: map.min_digits > map.digits.size - index,
   }
-
-  // Any digits further left are always leading zeros.
-  prove every value in 0..=map.max { map.prefix(index, value) == map.prefix(at, value) } by {
-    prefixes_grow(map, index, at, value)
-  }
-
-  lights_leading_zero = map.min_digits >= map.digits.size - index
-  Place { weight, max_prefix, is_leftmost: index == 0, lights_leading_zero }
 }
 
 // Returns the bits of each word that these digits are wired to.
