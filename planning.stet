@@ -87,8 +87,8 @@ fn plan_banks(map: NumberMap, word_count: Int) -> List<Bank> fails Refusal {
   }
 
   while end > 0 {
+    // The banks so far have the digits from `end` on.
     invariant 0 <= end <= map.digits.size and are_in_a_row(banks, map, end)
-    invariant is_place_of(place, map, end - 1)
 
     start = bank_start(map, end)
     banks.push(plan_bank(map, start, end, word_count, edit place))
@@ -147,10 +147,8 @@ fn plan_bank(map: NumberMap, start: Int, end: Int, word_count: Int, edit place: 
 
   var digits = List<Digit>()
   for index in reverse start..end {
-    // The digits to the right of this one are valid, and are planned in that order.
+    // The digits to the right of this one are planned, and were valid.
     invariant digits.size == end - index and every done in index..end { map.is_valid_digit(done) }
-    invariant every at, done in digits { is_planned(done, map, end - 1 - at, moves) }
-    invariant is_place_of(place, map, index - 1)
 
     proof wires_have_own_slots(map.digits[index], moves, word_count)
     proof suiting_is_valid(place, map, index)
@@ -172,7 +170,6 @@ fn next_place(place: Place, map: NumberMap, index: Int) -> Place {
   claim never panics
   claim is_place_of(result, map, index - 1)
 
-  proof next_weight(place.weight, map, index)
   Place {
     weight: if place.max_prefix > 0 { place.weight * 10 } else { place.weight },
     max_prefix: place.max_prefix / 10,

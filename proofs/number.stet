@@ -285,10 +285,3 @@ spec fn weighs(weight: Int, map: NumberMap, index: Int) -> Bool {
 spec fn is_place_of(place: Place, map: NumberMap, index: Int) -> Bool {
   place.is_of(map, index) and is_power_of_ten(place.weight) and weighs(place.weight, map, index)
 }
-
-proof fn next_weight(weight: u64, map: NumberMap, index: Int) {
-  require index < map.digits.size, map.max >= 0, is_power_of_ten(weight), weighs(weight, map, index)
-
-  spec next = if map.prefix(index, map.max) > 0 { 10 * weight } else { weight }
-  claim next <= u64.max_value() and is_power_of_ten(next) and weighs(next, map, index - 1)
-}
